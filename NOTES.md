@@ -1,0 +1,14 @@
+# Notes
+
+## Open questions
+- Does a train that leaves at exactly the given moment count as leaving "after" it? Here it doesn't: `next_after` is strict, and `starting_at` includes it.
+- How is a departure named when it's canceled? Here it's by the id that `add` returned, since several trains can share a time, and the same train can be added twice.
+
+## Rules that must always hold
+1. Departures are listed in time order, and those with equal times in the order they were added.
+2. The next departure is exactly right, however poor the fitted function is. So are the departures at a time or in a range.
+3. No train is ever lost or duplicated, whether by a refit or by a shift.
+4. Canceling removes the departure that I named and no other, and it never comes back.
+5. A rush hour or a stretch of cancellations doesn't make the next train a long scan away.
+
+## Other rules
