@@ -1,0 +1,110 @@
+// Records which slots are taken, so that the next departure or the nearest gap can be found without
+// reading the slots in between.
+
+// Bit i of `slots` is set if slot i is taken. Each later list has a bit for every word of the one
+// before it, which is set if that word isn't zero. So a word of `top` stands for 262,144 slots.
+pub type Occupancy { slots: List<u64>, middle: List<u64>, top: List<u64> }
+
+// Makes room for 64 slots in each word. They all start as gaps.
+pub fn Occupancy.new(word_count: Int) -> Occupancy {
+  var occupancy = Occupancy { slots: [], middle: [], top: [] }
+  occupancy.grow_to(word_count)
+  occupancy
+}
+
+pub fn Occupancy.grow_to(edit self, word_count: Int) {
+  @slots.grow_to(word_count, 0)
+  @middle.grow_to(@slots.size.ceil_div(64), 0)
+  @top.grow_to(@middle.size.ceil_div(64), 0)
+}
+
+// Returns the bits of the 64 slots that start at `64 * index`.
+pub fn Occupancy.word(self, index: Int) -> u64 { @slots[index] }
+
+pub fn Occupancy.set_word(edit self, index: Int, word: u64) {
+  if replace_word(edit @slots[index], word) and flip_bit(edit @middle, index) {
+    _ = flip_bit(edit @top, index >> 6)
+  }
+}
+
+pub fn Occupancy.mark_taken(edit self, slot: Int) {
+  @set_word(slot >> 6, @slots[slot >> 6] | bit(slot))
+}
+
+pub fn Occupancy.mark_gap(edit self, slot: Int) {
+  @set_word(slot >> 6, @slots[slot >> 6] & ~bit(slot))
+}
+
+// Returns the first taken slot at or after `start`, which may be past the end.
+pub inline fn Occupancy.next_taken(self, start: Int) -> Int? {
+  next_in_word(@slots, start) else @first_taken_from_word((start >> 6) + 1)
+}
+
+fn Occupancy.first_taken_from_word(self, start: Int) -> Int? {
+  index = next_in_word(@middle, start) else {
+    group = next_in_word(@top, (start >> 6) + 1) else try first_bit_from(@top, (start >> 12) + 1)
+    lowest_bit(@middle, group)
+  }
+
+  lowest_bit(@slots, index)
+}
+
+// Returns the gap that's nearest to the edge just before slot `edge`, or none if the 64 slots on
+// each side of that edge are all taken.
+pub fn Occupancy.nearest_gap(self, edge: Int) -> Int? {
+  taken_after = @gap_from(edge).map(gap => gap - edge) else 64
+  taken_before = @gap_before(edge).map(gap => edge - 1 - gap) else 64
+  if min(taken_after, taken_before) >= 64 { return none }
+  if taken_after <= taken_before { edge + taken_after } else { edge - 1 - taken_before }
+}
+
+fn Occupancy.gap_from(self, edge: Int) -> Int? {
+  index = edge >> 6
+  near = ~(try @slots.get(index)) & ~bits_below(edge)
+  if near != 0 { return index * 64 + near.trailing_zeros() }
+  far = ~(try @slots.get(index + 1))
+  if far != 0 { (index + 1) * 64 + far.trailing_zeros() } else { none }
+}
+
+fn Occupancy.gap_before(self, edge: Int) -> Int? {
+  index = (edge - 1) >> 6
+  near = ~(try @slots.get(index)) & (bits_below(edge - 1) | bit(edge - 1))
+  if near != 0 { return index * 64 + near.bit_width() - 1 }
+  far = ~(try @slots.get(index - 1))
+  if far != 0 { (index - 1) * 64 + far.bit_width() - 1 } else { none }
+}
+
+// Returns the start and the end of the run of gaps that has `gap` in it, within the gap's word.
+pub fn Occupancy.run_around(self, gap: Int) -> (Int, Int) {
+  word = @slots[gap >> 6]
+  start = gap & ~63
+  (start + (word & bits_below(gap)).bit_width(), start + (word & ~bits_below(gap)).trailing_zeros())
+}
+
+// Returns the mask for a position within its word.
+pub fn bit(position: Int) -> u64 { u64(1) << (position & 63) }
+
+fn bits_below(position: Int) -> u64 { bit(position) - 1 }
+
+// These two return true if the word became zero or stopped being zero.
+fn replace_word(edit word: u64, new: u64) -> Bool { (replace(edit word, new) == 0) != (new == 0) }
+
+fn flip_bit(edit words: [u64], position: Int) -> Bool {
+  flipped = words[position >> 6] ^ bit(position)
+  replace_word(edit words[position >> 6], flipped)
+}
+
+fn next_in_word(words: [u64], start: Int) -> Int? {
+  rest = (try words.get(start >> 6)) >> (start & 63)
+  if rest != 0 { start + rest.trailing_zeros() } else { none }
+}
+
+fn first_bit_from(words: [u64], first_word: Int) -> Int? {
+  for index in first_word..words.size {
+    if words[index] != 0 { return lowest_bit(words, index) }
+  }
+
+  none
+}
+
+fn lowest_bit(words: [u64], index: Int) -> Int { index * 64 + words[index].trailing_zeros() }

@@ -1,0 +1,51 @@
+import random
+
+// These are at the edges of the words on each level.
+const edge_slots = [0, 63, 64, 4031, 4032, 4095, 4096, 258_047, 258_048, 262_143, 262_144, 599_999]
+
+test "the next taken slot is found across any stretch of gaps" {
+  var occupancy = Occupancy.new(600_000 / 64)
+  for taken in edge_slots {
+    occupancy.mark_taken(taken)
+    for start in edge_slots {
+      expect occupancy.next_taken(start) == if start <= taken { some(taken) } else { none }
+    }
+
+    expect occupancy.next_taken(600_000) is none
+    occupancy.mark_gap(taken)
+    expect occupancy.next_taken(0) is none
+  }
+}
+
+fn slots_between(edge: Int, gap: Int) -> Int {
+  if gap < edge { edge - 1 - gap } else { gap - edge }
+}
+
+test "it agrees with a list of flags" (seed: u32) {
+  var rng = random.new(seed)
+  load = [0.02, 0.5, 0.9, 0.995][seed % 4]
+  is_taken = List.filled_by(256, _ => rng.chance(load))
+  slots = List.filled_by(256, slot => slot)
+  taken = slots.filter(slot => is_taken[slot])
+  gaps = slots.filter(slot => not is_taken[slot])
+  var occupancy = Occupancy.new(4)
+  for slot in taken { occupancy.mark_taken(slot) }
+
+  for edge in 0..=256 {
+    expect occupancy.next_taken(edge) == taken.first_where(slot => slot >= edge)
+    match occupancy.nearest_gap(edge) {
+      some(found) => {
+        expect not is_taken[found]
+        expect gaps.all(gap => slots_between(edge, found) <= slots_between(edge, gap))
+      }
+      none => expect gaps.all(gap => slots_between(edge, gap) >= 64)
+    }
+  }
+
+  for gap in gaps {
+    (start, end) = occupancy.run_around(gap)
+    expect start <= gap < end and start / 64 == (end - 1) / 64
+    expect not is_taken[start..end].has(true)
+    expect (start % 64 == 0 or is_taken[start - 1]) and (end % 64 == 0 or is_taken[end])
+  }
+}
