@@ -1,0 +1,21 @@
+fn curve_through(starts: [Micros]) -> Curve {
+  var curve = Curve.new(starts.size)
+  for piece, time in starts { curve.set_knot(piece, time) }
+  curve
+}
+
+test "a short, busy span gets as many slots as a long, quiet one" {
+  curve = curve_through([0, 63_999, 64_638])
+  expect [-5, 0, 32_000, 63_999].map(time => curve.home(time)) == [0, 0, 32, 63]
+  expect [64_000, 64_319, 64_638, 64_639].map(time => curve.home(time)) == [64, 96, 127, 128]
+}
+
+test "a time that fills several pieces is at home just before them" {
+  curve = curve_through([0, 639, 639, 639, 1278])
+  expect curve.home(639) == 63 and curve.home(640) == 192
+}
+
+test "a piece can span all of time" {
+  curve = curve_through([-(1 << 59)])
+  expect curve.home(-(1 << 59)) == 0 and curve.home(0) == 31 and curve.home(end_of_time) == 63
+}
