@@ -1,0 +1,79 @@
+// Fits the curve to a region again, and moves the region's departures to their new homes.
+//
+// A refit works in place, and only moves a train by swapping two slots.
+
+part of departures
+
+// The table grows when more than this percentage of its slots are taken.
+const max_load = 75
+
+// The pieces from `first` up to `end`, which hold `count` departures.
+type Region { first: Int, end: Int, count: Int }
+
+// Returns how many pieces that many departures fill halfway.
+fn pieces_for(count: Int) -> Int { count / (piece_size / 2) + 1 }
+
+fn DepartureTable.piece_count(self) -> Int { @slots.size / piece_size }
+
+fn DepartureTable.is_overloaded(self) -> Bool { @size * 100 > @slots.size * max_load }
+
+fn DepartureTable.refit_all(edit self) {
+  @gather(Region { first: 0, end: @piece_count(), count: @size })
+  @grow_to(pieces_for(@size))
+  @spread(Region { first: 0, end: @piece_count(), count: @size })
+}
+
+fn DepartureTable.grow_to(edit self, piece_count: Int) {
+  for _ in @slots.size..piece_count * piece_size { @slots.push(Slot { id: last_id, train: none }) }
+  @occupancy.grow_to(piece_count)
+  @curve.grow_to(piece_count)
+}
+
+// Packs a region's departures at its start. The region isn't usable again until it's spread.
+fn DepartureTable.gather(edit self, region: Region) {
+  var packed_end = region.first * piece_size
+  for piece in region.first..region.end {
+    var taken = @occupancy.word(piece)
+    while taken != 0 {
+      @slots.swap(packed_end, piece * piece_size + taken.trailing_zeros())
+      packed_end += 1
+      taken &= taken - 1
+    }
+  }
+}
+
+// Shares gathered departures among a region's pieces. It starts with the last piece, so that each
+// departure moves into a gap.
+fn DepartureTable.spread(edit self, region: Region) {
+  var left = region.count
+  for piece in reverse region.first..region.end {
+    share = left / (piece - region.first + 1)
+    left -= share
+    @fit_piece(piece, region.first * piece_size + left, share)
+  }
+}
+
+// Fits a piece to the `count` departures that are packed at `source`, and moves each as near to its
+// home as the others allow. The pieces after it have to be in place.
+fn DepartureTable.fit_piece(edit self, piece: Int, source: Int, count: Int) {
+  start = piece * piece_size
+  var next_id = @slots.get(start + piece_size)?.id else last_id
+  end_time = next_id.micros
+  start_time = if count > 0 { @slots[source].id.micros } else { end_time }
+
+  var offset = piece_size, taken = u64(0)
+  for rank in reverse 0..count {
+    home = offset_in_piece(@slots[source + rank].id.micros, start_time, end_time)
+    offset = home.clamp(rank, offset - 1)
+    @slots.swap(source + rank, start + offset)
+    taken |= bit(offset)
+  }
+
+  for index in reverse start..start + piece_size {
+    edit slot = @slots[index]
+    if slot.train is none { slot.id = next_id } else { next_id = slot.id }
+  }
+
+  @occupancy.set_word(piece, taken)
+  @curve.set_knot(piece, start_time)
+}
