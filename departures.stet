@@ -62,9 +62,36 @@ pub fn DepartureTable.add(edit self, time: Moment, take train: T) -> ignorable D
   id
 }
 
+// Removes a departure and returns its train, or returns none if it had already been canceled.
+pub fn DepartureTable.cancel(edit self, id: DepartureId) -> T? {
+  slot = try @slot_of(id)
+  train = @slots[slot].train.take()
+  @occupancy.mark_gap(slot)
+  @size -= 1
+  if @is_mostly_gaps() { @refit_all() }
+  train
+}
+
+// Returns a departure's train, or none if it's been canceled. To change the train in place, write
+// `if edit board.get(id) is some(train)`.
+pub fn DepartureTable.get(self, id: DepartureId) -> edit T? { try @slots[try @slot_of(id)].train }
+
 // Returns the first departure that's strictly later than `moment`.
 pub fn DepartureTable.next_after(self, moment: Moment) -> Departure<T>? {
   @departure_in(try @occupancy.next_taken(@edge_before(moment.micros() + 1)))
+}
+
+// Scans the departures at exactly `time`.
+pub fn DepartureTable.at(self, time: Moment) -> Scan<T> { @scan(time.micros(), time.micros() + 1) }
+
+// Scans the departures at or after `start` and before `end`. There are none unless `start < end`.
+pub fn DepartureTable.between(self, start: Moment, end: Moment) -> Scan<T> {
+  @scan(start.micros(), end.micros())
+}
+
+// Scans the departures at or after `start`.
+pub fn DepartureTable.starting_at(self, start: Moment) -> Scan<T> {
+  @scan(start.micros(), end_of_time)
 }
 
 // Scans every departure.
@@ -81,6 +108,16 @@ pub Scan<T: Owned> is Iterator {
     @slot = slot + 1
     @source.departure_in(slot)
   }
+}
+
+fn DepartureTable.scan(self, start: Micros, until: Micros) -> Scan<T> {
+  Scan { source: self, slot: @edge_before(start), until }
+}
+
+fn DepartureTable.slot_of(self, id: DepartureId) -> Int? {
+  edge = boundary_near(@slots, @curve.home(id.micros), slot => slot.id < id)
+  found = try @occupancy.next_taken(edge)
+  if @slots[found].id == id { found } else { none }
 }
 
 // Returns how many slots are earlier than `time`.

@@ -55,3 +55,43 @@ test "growing keeps every train, in the order of a stable sort" (seed: u32) {
   expect trains(board.iter()) == times.sorted_indexes((a, b) => a < b)
   expect_sound(board)
 }
+
+test "a range has its start and not its end" {
+  var board = DepartureTable<Int>.new()
+  for train, time in [10, 20, 20, 30] { board.add(minute(time), train) }
+  expect trains(board.between(minute(10), minute(30))) == [0, 1, 2]
+  expect trains(board.between(minute(20), minute(20))) == []
+  expect trains(board.between(minute(30), minute(10))) == []
+  expect trains(board.starting_at(minute(20))) == [1, 2, 3]
+  expect trains(board.at(minute(20))) == [1, 2]
+  expect trains(board.at(minute(20) - 1us)) == []
+}
+
+test "a canceled id doesn't name the train that takes its place" {
+  var board = DepartureTable<Text>.new()
+  canceled = board.add(minute(5), "Chur")
+  expect board.cancel(canceled) == "Chur"
+  again = board.add(minute(5), "Chur")
+  expect board.cancel(canceled) is none and board.get(canceled) is none
+  expect board.get(again) == "Chur" and board.size == 1
+}
+
+test "a train can be changed in place" {
+  var board = DepartureTable<Text>.new()
+  id = board.add(minute(5), "Chur")
+  if edit board.get(id) is some(train) { train.add(", platform 4") }
+  expect trains(board.iter()) == ["Chur, platform 4"]
+}
+
+unique type Sleeper { berths: List<Int> }
+
+test "trains that can't be copied survive growing and shrinking" {
+  var board = DepartureTable<Sleeper>.new()
+  ids = List.filled_by(2000, n => board.add(minute(n * 37 % 500), Sleeper { berths: [n] }))
+  for n, id in ids {
+    expect board.cancel(id) is some(train) and train.berths == [n]
+  }
+
+  expect board.is_empty() and board.slots.size <= 256
+  expect_sound(board)
+}

@@ -17,9 +17,16 @@ fn DepartureTable.piece_count(self) -> Int { @slots.size / piece_size }
 
 fn DepartureTable.is_overloaded(self) -> Bool { @size * 100 > @slots.size * max_load }
 
+fn DepartureTable.is_mostly_gaps(self) -> Bool { @piece_count() > 2 * pieces_for(@size) }
+
+// Resizes the table to be half full.
 fn DepartureTable.refit_all(edit self) {
   @gather(Region { first: 0, end: @piece_count(), count: @size })
+  @slots.truncate(pieces_for(@size) * piece_size)
+  @occupancy = Occupancy.new(1)
+  @curve = Curve.new(1)
   @grow_to(pieces_for(@size))
+  @slots.shrink_to_fit()
   @spread(Region { first: 0, end: @piece_count(), count: @size })
 }
 
