@@ -1,4 +1,5 @@
 import random
+import ./timetables { Pattern }
 
 fn minute(n: Int) -> Moment { Moment.from_seconds(n * 60) }
 fn micro(n: Int) -> Moment { Moment.checked_from_micros(n) else panic("not a Moment") }
@@ -94,4 +95,91 @@ test "trains that can't be copied survive growing and shrinking" {
 
   expect board.is_empty() and board.slots.size <= 256
   expect_sound(board)
+}
+
+// The plain version is a list in the order of adding, which is sorted stably when it's asked.
+data Row { id: DepartureId, time: Moment, train: Int }
+
+fn row_of(found: Departure<Int>) -> Row {
+  Row { id: found.id, time: found.time, train: found.train }
+}
+
+fn rows_of(scan: Scan<Int>) -> List<Row> { (copy scan).map(found => row_of(found)) }
+
+fn expect_same_answers(board: DepartureTable<Int>, added: [Row], moments: [Moment]) {
+  rows = added.sorted_by(row => row.time)
+  expect board.size == rows.size and rows_of(board.iter()) == rows
+  expect rows.all(row => board.get(row.id) == row.train)
+  for index, moment in moments {
+    end = moments[(index + 4) % moments.size]
+    expect board.next_after(moment).map(found => row_of(found))
+      == rows.first_where(row => row.time > moment)
+    expect rows_of(board.at(moment)) == rows.filter(row => row.time == moment)
+    expect rows_of(board.starting_at(moment)) == rows.filter(row => row.time >= moment)
+    expect rows_of(board.between(moment, end)) == rows.filter(row => moment <= row.time < end)
+  }
+}
+
+fn moments_to_ask(rows: [Row], edit rng: random.Rng) -> List<Moment> {
+  var moments: List<Moment> = [earliest, latest]
+  for _ in 0..3 {
+    if rng.choice(rows) is some(row) { moments.extend([row.time - 1us, row.time, row.time + 1us]) }
+  }
+
+  moments
+}
+
+type Step = add | add_and_cancel | cancel_some | cancel_span | refit
+
+fn expect_cancel(edit board: DepartureTable<Int>, row: Row) {
+  expect board.cancel(row.id) == row.train
+  expect board.cancel(row.id) is none
+}
+
+// The steps come from a seed, since generated lists are too short to fill many pieces.
+test "it agrees with a plain list through any mix of changes" (seed: u32) {
+  var rng = random.new(seed), board = DepartureTable<Int>.new(), rows = List<Row>(), train = 0
+  for _ in 0..10 {
+    pattern = try rng.choice(Pattern.all)
+    step = try rng.choice([Step.add, :add, :add_and_cancel, :cancel_some, :cancel_span, :refit])
+    match step {
+      :add | :add_and_cancel => for _ in 0..rng.below(400) {
+        time = pattern.time(train, edit rng)
+        rows.push(Row { id: board.add(time, train), time, train })
+        train += 1
+        if step is :add_and_cancel { expect_cancel(edit board, rows.remove(0)) }
+      }
+      :cancel_some => for _ in 0..rng.below(rows.size + 1) {
+        expect_cancel(edit board, rows.remove(rng.below(rows.size)))
+      }
+      :cancel_span => if rng.choice(rows) is some(first) and rng.choice(rows) is some(last) {
+        for row in rows.filter(row => first.time <= row.time <= last.time) {
+          expect_cancel(edit board, row)
+        }
+
+        rows.retain(row => not first.time <= row.time <= last.time)
+      }
+      :refit => board.refit_all()
+    }
+
+    expect_sound(board)
+    expect_same_answers(board, rows, moments_to_ask(rows, edit rng))
+  }
+}
+
+test "answers are exact with a curve that was fitted to another timetable" (
+  pattern: Pattern,
+  other: Pattern,
+  seed: u32,
+) {
+  var rng = random.new(seed), board = DepartureTable<Int>.new(), rows = List<Row>()
+  for train in 0..500 {
+    time = pattern.time(train, edit rng)
+    rows.push(Row { id: board.add(time, train), time, train })
+  }
+
+  knots = List.filled_by(board.piece_count(), n => other.time(n, edit rng).micros()).sorted()
+  for piece, knot in knots { board.curve.set_knot(piece, knot) }
+  for _ in 0..50 { expect_cancel(edit board, rows.remove(rng.below(rows.size))) }
+  expect_same_answers(board, rows, moments_to_ask(rows, edit rng))
 }

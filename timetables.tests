@@ -1,0 +1,34 @@
+// Orders in which times can arrive. Each one crowds the table in a different way.
+
+import random
+
+pub type Pattern =
+  | scattered
+  | rising
+  | falling
+  | one_time
+  | few_times
+  | rush_hour
+  | converging
+  | day_by_day
+  | every_scale
+  | ends_of_time
+
+// Returns the time of a timetable's nth departure.
+pub fn Pattern.time(self, n: Int, edit rng: random.Rng) -> Moment {
+  sign = if rng.chance(0.5) { 1 } else { -1 }
+  micros = match self {
+    :scattered => rng.below(1_000_000_000)
+    :rising => n * 1000
+    :falling => -n * 1000
+    :one_time => 5000
+    :few_times => rng.below(5)
+    :rush_hour => if rng.chance(0.9) { 400_000 + rng.below(2000) } else { rng.below(1_000_000) }
+    :converging => sign * (1_000_000 - n)
+    :day_by_day => n / 150 * 86_400 + rng.below(86_400)
+    :every_scale => sign * (1 << rng.below(60))
+    :ends_of_time => sign * ((1 << 59) - rng.below(3))
+  }
+
+  Moment.checked_from_micros(micros) else panic("each pattern stays in a Moment's range")
+}
