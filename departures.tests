@@ -183,3 +183,31 @@ test "answers are exact with a curve that was fitted to another timetable" (
   for _ in 0..50 { expect_cancel(edit board, rows.remove(rng.below(rows.size))) }
   expect_same_answers(board, rows, moments_to_ask(rows, edit rng))
 }
+
+test "a rush hour steepens the curve there, and moves nothing that's far away" {
+  var board = DepartureTable<Int>.new()
+  ids = List.filled_by(4000, n => board.add(minute(n), n))
+  board.refit_all()
+  far_away = ids[..1000] + ids[3000..]
+  slots_before = far_away.map(id => board.slot_of(id))
+
+  for n in 0..300 { board.add(minute(2000) + 100ms * (n * 7 % 300), 4000 + n) }
+  expect board.curve.home(minute(2001).micros()) - board.curve.home(minute(2000).micros()) > 250
+  expect far_away.map(id => board.slot_of(id)) == slots_before
+  expect_sound(board)
+}
+
+test "a search starts within one piece of where it ends, however times arrive" {
+  pattern = each(Pattern.all)
+  var rng = random.new(1), board = DepartureTable<Int>.new()
+  times = List.filled_by(5000, n => pattern.time(n, edit rng))
+  for train, time in times { board.add(time, train) }
+  for time in times {
+    for asked in [time.micros(), time.micros() + 1] {
+      expect (board.curve.home(asked) - board.edge_before(asked)).abs() <= 64
+    }
+  }
+
+  expect trains(board.iter()) == times.sorted_indexes((a, b) => a < b)
+  expect_sound(board)
+}

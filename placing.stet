@@ -20,7 +20,7 @@ inline fn DepartureTable.probe(self, time: Micros) -> Probe {
 fn DepartureTable.insert(edit self, id: DepartureId, take train: T) {
   var probe = @probe(id.micros)
   if probe.is_too_long() or @is_overloaded() {
-    @refit_all()
+    if @is_overloaded() { @refit_all() } else { @refit_around(probe.edge) }
     probe = @probe(id.micros)
   }
 

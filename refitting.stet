@@ -7,8 +7,13 @@ part of departures
 // The table grows when more than this percentage of its slots are taken.
 const max_load = 75
 
+// A refit leaves at most this percentage of a piece's slots taken.
+const max_piece_load = 90
+
 // The pieces from `first` up to `end`, which hold `count` departures.
 type Region { first: Int, end: Int, count: Int }
+
+fn Region.width(self) -> Int { @end - @first }
 
 // Returns how many pieces that many departures fill halfway.
 fn pieces_for(count: Int) -> Int { count / (piece_size / 2) + 1 }
@@ -28,6 +33,46 @@ fn DepartureTable.refit_all(edit self) {
   @grow_to(pieces_for(@size))
   @slots.shrink_to_fit()
   @spread(Region { first: 0, end: @piece_count(), count: @size })
+}
+
+// Refits the smallest region around a crowded spot that has enough gaps. One that reaches the end
+// of the array gets new pieces instead, so adding later and later times never disturbs the rest.
+fn DepartureTable.refit_around(edit self, edge: Int) {
+  piece = max(edge - 1, 0) / piece_size
+  var region = Region { first: piece, end: piece + 1, count: @count_in(piece, piece + 1) }
+  while region.end < @piece_count() and region.count > @capacity_of(region) {
+    region = @widened(region)
+  }
+
+  @gather(region)
+  if region.end == @piece_count() {
+    @grow_to(region.first + pieces_for(region.count))
+    region.end = @piece_count()
+  }
+
+  @spread(region)
+}
+
+// Returns how many departures a region may be refitted with. As in a packed memory array, wider
+// regions have to be emptier, so that a costly refit pays for many cheap ones inside it.
+fn DepartureTable.capacity_of(self, region: Region) -> Int {
+  (level, levels) = (u64(region.width()).bit_width(), u64(@piece_count()).bit_width())
+  blended_load = max_load * level + max_piece_load * (levels - level)
+  region.width() * piece_size * blended_load / (100 * levels)
+}
+
+// Makes a region about twice as wide.
+fn DepartureTable.widened(self, region: Region) -> Region {
+  margin = region.width().ceil_div(2)
+  (first, end) = (max(region.first - margin, 0), min(region.end + margin, @piece_count()))
+  count = @count_in(first, region.first) + region.count + @count_in(region.end, end)
+  Region { first, end, count }
+}
+
+fn DepartureTable.count_in(self, first_piece: Int, end_piece: Int) -> Int {
+  var count = 0
+  for piece in first_piece..end_piece { count += @occupancy.word(piece).count_ones() }
+  count
 }
 
 fn DepartureTable.grow_to(edit self, piece_count: Int) {
