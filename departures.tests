@@ -211,3 +211,21 @@ test "a search starts within one piece of where it ends, however times arrive" {
   expect trains(board.iter()) == times.sorted_indexes((a, b) => a < b)
   expect_sound(board)
 }
+
+test "a refit leaves its spare room where the adds keep landing" {
+  var board = DepartureTable<Int>.new()
+  for n in 0..1000 { board.add(minute(n), n) }
+  newest = board.add(minute(900), 1000)
+  board.refit_all()
+  expect board.is_hot_spot(board.probe(newest.micros).edge)
+  expect not board.is_hot_spot(board.probe(minute(500).micros()).edge)
+
+  before = rows_of(board.iter())
+  whole = Region { first: 0, end: board.piece_count(), count: board.size }
+  board.gather(whole)
+  board.spread_apart(whole, 902)
+  slot = try board.slot_of(newest)
+  expect (try board.occupancy.next_taken(slot + 1)) - slot > 500
+  expect rows_of(board.iter()) == before
+  expect_sound(board)
+}

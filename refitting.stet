@@ -10,6 +10,9 @@ const max_load = 75
 // A refit leaves at most this percentage of a piece's slots taken.
 const max_piece_load = 90
 
+// A departure counts as just added for this many adds, so that several hot spots can take turns.
+const recent_adds = 32
+
 // The pieces from `first` up to `end`, which hold `count` departures.
 type Region { first: Int, end: Int, count: Int }
 
@@ -44,13 +47,27 @@ fn DepartureTable.refit_around(edit self, edge: Int) {
     region = @widened(region)
   }
 
+  hot_rank = if @is_hot_spot(edge) { some(@count_before(edge, region)) } else { none }
   @gather(region)
   if region.end == @piece_count() {
     @grow_to(region.first + pieces_for(region.count))
     region.end = @piece_count()
   }
 
-  @spread(region)
+  if hot_rank is some(rank) { @spread_apart(region, rank) } else { @spread(region) }
+}
+
+// Returns true if a departure next to `edge` was only just added, as happens when a timetable is
+// loaded in order, in reverse or all at one time. The next ones are likely to land there too.
+fn DepartureTable.is_hot_spot(self, edge: Int) -> Bool {
+  neighbors = @slots[max(edge - 1, 0)..min(edge + 1, @slots.size)]
+  neighbors.any(slot => @next_serial - slot.id.serial <= recent_adds)
+}
+
+fn DepartureTable.count_before(self, edge: Int, region: Region) -> Int {
+  piece = edge / piece_size
+  in_same_piece = @slots[piece * piece_size..edge].count(slot => slot.train is not none)
+  @count_in(region.first, piece) + in_same_piece
 }
 
 // Returns how many departures a region may be refitted with. As in a packed memory array, wider
@@ -94,15 +111,42 @@ fn DepartureTable.gather(edit self, region: Region) {
   }
 }
 
-// Shares gathered departures among a region's pieces. It starts with the last piece, so that each
-// departure moves into a gap.
 fn DepartureTable.spread(edit self, region: Region) {
+  @spread_from(region.first * piece_size, region)
+}
+
+// Shares the departures that are packed at `source` evenly among a region's pieces. It starts with
+// the last piece, so that each departure moves into a gap.
+fn DepartureTable.spread_from(edit self, source: Int, region: Region) {
   var left = region.count
   for piece in reverse region.first..region.end {
     share = left / (piece - region.first + 1)
     left -= share
-    @fit_piece(piece, region.first * piece_size + left, share)
+    @fit_piece(piece, source + left, share)
   }
+}
+
+// Spreads a region so that its spare pieces are left empty, just after its first `rank` departures.
+fn DepartureTable.spread_apart(edit self, region: Region, rank: Int) {
+  per_piece = @capacity_of(region) / region.width()
+  spare = Region {
+    first: region.first + rank.ceil_div(per_piece),
+    end: region.end - (region.count - rank).ceil_div(per_piece),
+    count: 0,
+  }
+
+  if spare.width() <= 0 { return @spread(region) }
+
+  // The later departures are still packed right after the earlier ones.
+  start = region.first * piece_size
+  @spread_from(start + rank, Region {
+    first: spare.end,
+    end: region.end,
+    count: region.count - rank,
+  })
+
+  @spread(spare)
+  @spread(Region { first: region.first, end: spare.first, count: rank })
 }
 
 // Fits a piece to the `count` departures that are packed at `source`, and moves each as near to its
