@@ -33,6 +33,7 @@ fn DepartureTable.insert(edit self, id: DepartureId, take train: T) {
   }
 
   @size += 1
+  @curve.refresh_if_stale()
 }
 
 // There are only gaps between `gap` and `edge`. They get the new id, to stay in order.

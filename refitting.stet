@@ -36,6 +36,7 @@ fn DepartureTable.refit_all(edit self) {
   @grow_to(pieces_for(@size))
   @slots.shrink_to_fit()
   @spread(Region { first: 0, end: @piece_count(), count: @size })
+  @curve.refresh_if_stale()
 }
 
 // Refits the smallest region around a crowded spot that has enough gaps. One that reaches the end

@@ -8,6 +8,12 @@ pub inline fn boundary_near<T>(items: [T], guess: Int, is_before: pure fn(T) -> 
   claim result == 0 or is_before(items[result - 1])
   claim result == items.size or not is_before(items[result])
 
+  // The first steps would otherwise wait for their cache lines one after another.
+  for distance in [3, 6] {
+    items.prefetch(guess - distance)
+    items.prefetch(guess + distance)
+  }
+
   // Take doubling steps away from the guess, until the boundary is in low..=high.
   var low = guess, high = guess, step = 1
   if is_before(items[guess]) {
