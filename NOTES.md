@@ -12,3 +12,7 @@
 5. A rush hour or a stretch of cancellations doesn't make the next train a long scan away.
 
 ## Other rules
+- A range whose end isn't after its start is empty, and isn't an error.
+- Times are equal only if they match to the microsecond.
+- An id is for the table that returned it. In another table, it may name a different train at the same time.
+- To reschedule a train, cancel it and add it again. It gets a new id, and goes after the others at its new time.
