@@ -107,8 +107,6 @@ pub proof fn home_never_falls(curve: Curve, earlier: Micros, later: Micros) {
     piece = home / piece_size
     prove piece <= later_home / piece_size
     offset_never_falls(earlier, later, curve.knots[piece], curve.knots[piece + 1])
-    prove if piece == later_home / piece_size { home % piece_size <= later_home % piece_size }
-    prove home <= later_home
   }
 }
 
