@@ -167,6 +167,54 @@ test "it agrees with a plain list through any mix of changes" (seed: u32) {
   }
 }
 
+test "an id is never given twice, and later ones at a time are greater" (
+  pattern: Pattern,
+  seed: u32,
+) {
+  var rng = random.new(seed), board = DepartureTable<Int>.new(), rows = List<Row>()
+  for train in 0..300 {
+    time = pattern.time(train, edit rng)
+    rows.push(Row { id: board.add(time, train), time, train })
+    if rng.chance(0.5) { _ = board.cancel(rows[train].id) }
+  }
+
+  rows.sort_by(row => row.time)
+  expect rows.all(row => row.id.time() == row.time)
+  for index in 1..rows.size { expect rows[index - 1].id < rows[index].id }
+}
+
+// This is bench/year.stet's load, with ten days of four hours each.
+test "it agrees with a plain list through a planner's small year" (seed: u32) {
+  var rng = random.new(seed), board = DepartureTable<Int>.new(), rows = List<Row>()
+  services = List.filled_by(150, n => if n % 2 == 0 { 60 + rng.below(8) } else { rng.below(200) })
+  for train, after_midnight in services {
+    for day in 0..10 {
+      time = minute(day * 240 + after_midnight)
+      rows.push(Row { id: board.add(time, train), time, train })
+    }
+  }
+
+  for _ in 0..300 {
+    row = rows.remove(rng.below(rows.size))
+    expect_cancel(edit board, row)
+    time = row.time + 1m * rng.below(31)
+    rows.push(Row { id: board.add(time, row.train), time, train: row.train })
+  }
+
+  for day in 10..20 {
+    expect_same_answers(board, rows, moments_to_ask(rows, edit rng))
+    cutoff = minute((day - 9) * 240)
+    for row in rows.filter(row => row.time < cutoff) { expect_cancel(edit board, row) }
+    rows.retain(row => row.time >= cutoff)
+    for train, after_midnight in services {
+      time = minute(day * 240 + after_midnight)
+      rows.push(Row { id: board.add(time, train), time, train })
+    }
+  }
+
+  expect_sound(board)
+}
+
 test "answers are exact with a curve that was fitted to another timetable" (
   pattern: Pattern,
   other: Pattern,

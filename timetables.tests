@@ -13,6 +13,12 @@ pub type Pattern =
   | day_by_day
   | every_scale
   | ends_of_time
+  | whole_minutes
+  | daily_services
+  | sorted_minutes
+  | whole_seconds
+
+const minute = 60_000_000
 
 // Returns the time of a timetable's nth departure.
 pub fn Pattern.time(self, n: Int, edit rng: random.Rng) -> Moment {
@@ -28,6 +34,10 @@ pub fn Pattern.time(self, n: Int, edit rng: random.Rng) -> Moment {
     :day_by_day => n / 150 * 86_400 + rng.below(86_400)
     :every_scale => sign * (1 << rng.below(60))
     :ends_of_time => sign * ((1 << 59) - rng.below(3))
+    :whole_minutes => minute * if rng.chance(0.5) { 100 + rng.below(10) } else { rng.below(700) }
+    :daily_services => minute * (n % 20 * 60 + n / 20 * 7 % 45)
+    :sorted_minutes => minute * (n / 6 + n / 200 * 25)
+    :whole_seconds => 1_000_000 * rng.below(40_000)
   }
 
   Moment.checked_from_micros(micros) else panic("each pattern stays in a Moment's range")
