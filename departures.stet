@@ -8,7 +8,7 @@ pub module
 part placing, refitting
 
 import ./curve { Curve, Micros, end_of_time, offset_in_piece, piece_size }
-import ./occupancy { Occupancy, bit }
+import ./occupancy { Occupancy, TakenSlots, bit }
 import ./search { boundary_near }
 
 // Names a departure in the table that returned it. Ids compare in the order of their departures.
@@ -26,6 +26,9 @@ pub data Departure<T: Owned> { id: DepartureId, time: Moment, train: read T }
 // A slot without a train is a gap. A gap has an id too, which is somewhere from the id before it to
 // the id after it, so that a search needn't tell the two kinds apart.
 type Slot<T: Owned> { id: DepartureId, train: T? }
+
+// A scan asks for this many slots at once. The processor follows a longer one by itself.
+const max_prefetch = 512
 
 const last_id = DepartureId { micros: end_of_time, serial: 0 }
 
@@ -95,23 +98,27 @@ pub fn DepartureTable.starting_at(self, start: Moment) -> Scan<T> {
 }
 
 // Scans every departure.
-pub fn DepartureTable.iter(self) -> Scan<T> { Scan { source: self, slot: 0, until: end_of_time } }
+pub fn DepartureTable.iter(self) -> Scan<T> { @scan_slots(0, @slots.size) }
 
 // Goes through departures in time order, and through those with equal times in the order they were
 // added. It only reads as far as it's asked to.
-pub type Scan<T: Owned> { source: read DepartureTable<T>, slot: Int, until: Micros }
+pub type Scan<T: Owned> { source: read DepartureTable<T>, taken: TakenSlots }
 
 pub Scan<T: Owned> is Iterator {
-  fn next(edit self) -> Departure<T>? {
-    slot = try @source.occupancy.next_taken(@slot)
-    if @source.slots[slot].id.micros >= @until { return none }
-    @slot = slot + 1
-    @source.departure_in(slot)
+  inline fn next(edit self) -> Departure<T>? {
+    @source.departure_in(try @taken.next(@source.occupancy))
   }
 }
 
-fn DepartureTable.scan(self, start: Micros, until: Micros) -> Scan<T> {
-  Scan { source: self, slot: @edge_before(start), until }
+// Both ends are found first, so that the processor can see where the scan stops without waiting for
+// its slots to arrive from memory.
+inline fn DepartureTable.scan(self, start: Micros, until: Micros) -> Scan<T> {
+  @scan_slots(@edge_before(start), @edge_before(until))
+}
+
+inline fn DepartureTable.scan_slots(self, start: Int, end: Int) -> Scan<T> {
+  for slot in start..min(end, start + max_prefetch) by 2 { @slots.prefetch(slot) }
+  Scan { source: self, taken: @occupancy.taken_in(start, end) }
 }
 
 fn DepartureTable.slot_of(self, id: DepartureId) -> Int? {
@@ -125,7 +132,7 @@ inline fn DepartureTable.edge_before(self, time: Micros) -> Int {
   boundary_near(@slots, @curve.home(time), slot => slot.id.micros < time)
 }
 
-fn DepartureTable.departure_in(self, taken_slot: Int) -> Departure<T> {
+inline fn DepartureTable.departure_in(self, taken_slot: Int) -> Departure<T> {
   slot = @slots[taken_slot]
   train = slot.train else panic("a slot that's marked as taken has a train")
   Departure { id: slot.id, time: slot.id.time(), train }

@@ -49,6 +49,38 @@ fn Occupancy.first_taken_from_word(self, start: Int) -> Int? {
   lowest_bit(@slots, index)
 }
 
+// Goes through the taken slots before `end`. `rest` has those that are left in the word that starts
+// at slot `base`.
+pub type TakenSlots { base: Int, rest: u64, end: Int }
+
+pub inline fn Occupancy.taken_in(self, start: Int, end: Int) -> TakenSlots {
+  base = start & ~63
+  rest = if start < end { @word_before(base, end) & ~bits_below(start) } else { 0 }
+  TakenSlots { base, rest, end }
+}
+
+pub inline fn TakenSlots.next(edit self, occupancy: Occupancy) -> Int? {
+  while @rest == 0 {
+    if @base + 64 >= @end { return none }
+    @base += 64
+    if occupancy.slots[@base >> 6] == 0 {
+      @base = (occupancy.first_taken_from_word(@base >> 6) else @end + 63) & ~63
+      if @base >= @end { return none }
+    }
+
+    @rest = occupancy.word_before(@base, @end)
+  }
+
+  slot = @base + @rest.trailing_zeros()
+  @rest &= @rest - 1
+  slot
+}
+
+// Returns the word that starts at slot `base`, without the slots from `end` on.
+inline fn Occupancy.word_before(self, base: Int, end: Int) -> u64 {
+  @slots[base >> 6] & (u64.max_value() >> max(base + 64 - end, 0))
+}
+
 // Returns the gap that's nearest to the edge just before slot `edge`, or none if the 64 slots on
 // each side of that edge are all taken.
 pub fn Occupancy.nearest_gap(self, edge: Int) -> Int? {

@@ -3,12 +3,22 @@ import random
 // These are at the edges of the words on each level.
 const edge_slots = [0, 63, 64, 4031, 4032, 4095, 4096, 258_047, 258_048, 262_143, 262_144, 599_999]
 
+fn Occupancy.list_taken(self, start: Int, end: Int) -> List<Int> {
+  var taken = @taken_in(start, end), slots = List<Int>()
+  while taken.next(self) is some(slot) { slots.push(slot) }
+  expect taken.next(self) is none
+  slots
+}
+
 test "the next taken slot is found across any stretch of gaps" {
   var occupancy = Occupancy.new(600_000 / 64)
   for taken in edge_slots {
     occupancy.mark_taken(taken)
     for start in edge_slots {
       expect occupancy.next_taken(start) == if start <= taken { some(taken) } else { none }
+      for end in edge_slots {
+        expect occupancy.list_taken(start, end) == [taken].filter(slot => start <= slot < end)
+      }
     }
 
     expect occupancy.next_taken(600_000) is none
@@ -33,6 +43,8 @@ test "it agrees with a list of flags" (seed: u32) {
 
   for edge in 0..=256 {
     expect occupancy.next_taken(edge) == taken.first_where(slot => slot >= edge)
+    end = rng.below(257)
+    expect occupancy.list_taken(edge, end) == taken.filter(slot => edge <= slot < end)
     match occupancy.nearest_gap(edge) {
       some(found) => {
         expect not is_taken[found]
