@@ -8,11 +8,13 @@ import ./search { boundary_near }
 // A piece has one word of the occupancy bitmap, so this can't be changed alone.
 pub const piece_size = 64
 
+pub const start_of_time = -(1 << 59)
+
 // This is one microsecond later than the last Moment.
 pub const end_of_time = (1 << 59) + 1
 
 // A time in microseconds since 1970.
-pub type Micros = Int where -(1 << 59) <= it <= end_of_time
+pub type Micros = Int where start_of_time <= it <= end_of_time
 
 // Piece i runs from `knots[i]` to `knots[i + 1]`. Changes are counted from when the directory was
 // built.

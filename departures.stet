@@ -7,9 +7,10 @@ pub module
 
 part placing, refitting
 
-import ./curve { Curve, Micros, end_of_time, offset_in_piece, piece_size }
+import ./curve { Curve, Micros, end_of_time, piece_size, start_of_time }
 import ./occupancy { Occupancy, TakenSlots, bit }
-import ./search { boundary_near }
+import ./recent { RecentAdds }
+import ./slots { Slots }
 
 // Names a departure in the table that returned it. Ids compare in the order of their departures.
 pub type DepartureId { micros: Micros, serial: Int }
@@ -23,32 +24,30 @@ pub fn DepartureId.time(self) -> Moment {
 // What a query returns. It borrows its train from the table.
 pub data Departure<T: Owned> { id: DepartureId, time: Moment, train: read T }
 
-// A slot without a train is a gap. A gap has an id too, which is somewhere from the id before it to
-// the id after it, so that a search needn't tell the two kinds apart.
-type Slot<T: Owned> { id: DepartureId, train: T? }
-
 // A scan asks for this many slots at once. The processor follows a longer one by itself.
 const max_prefetch = 512
 
-const last_id = DepartureId { micros: end_of_time, serial: 0 }
-
 // Holds a train of any type T for each departure.
 //
-// The ids in `slots` never fall. The curve has a knot at the time of each piece's first slot, which
-// keeps searches short, but no answer depends on it.
+// The curve has a knot at the time of each piece's first slot, which keeps searches short, but no
+// answer depends on it.
 pub type DepartureTable<T: Owned> {
-  slots: List<Slot<T>>,
+  slots: Slots<T>,
   occupancy: Occupancy,
   curve: Curve,
+  recent: RecentAdds,
   next_serial: Int,
   pub readonly size: Size,
 }
 
 pub fn DepartureTable.new() -> DepartureTable<T> {
+  var curve = Curve.new(1)
+  curve.set_knot(0, start_of_time)
   DepartureTable {
-    slots: List.filled_by(piece_size, _ => Slot<T> { id: last_id, train: none }),
+    slots: Slots.new(),
     occupancy: Occupancy.new(1),
-    curve: Curve.new(1),
+    curve,
+    recent: RecentAdds.new(),
     next_serial: 0,
     size: 0,
   }
@@ -68,7 +67,7 @@ pub fn DepartureTable.add(edit self, time: Moment, take train: T) -> ignorable D
 // Removes a departure and returns its train, or returns none if it had already been canceled.
 pub fn DepartureTable.cancel(edit self, id: DepartureId) -> T? {
   slot = try @slot_of(id)
-  train = @slots[slot].train.take()
+  train = @slots.take_train(slot)
   @occupancy.mark_gap(slot)
   @size -= 1
   if @is_mostly_gaps() { @refit_all() }
@@ -77,7 +76,7 @@ pub fn DepartureTable.cancel(edit self, id: DepartureId) -> T? {
 
 // Returns a departure's train, or none if it's been canceled. To change the train in place, write
 // `if edit board.get(id) is some(train)`.
-pub fn DepartureTable.get(self, id: DepartureId) -> edit T? { try @slots[try @slot_of(id)].train }
+pub fn DepartureTable.get(self, id: DepartureId) -> edit T? { @slots.train(try @slot_of(id)) }
 
 // Returns the first departure that's strictly later than `moment`.
 pub fn DepartureTable.next_after(self, moment: Moment) -> Departure<T>? {
@@ -98,7 +97,7 @@ pub fn DepartureTable.starting_at(self, start: Moment) -> Scan<T> {
 }
 
 // Scans every departure.
-pub fn DepartureTable.iter(self) -> Scan<T> { @scan_slots(0, @slots.size) }
+pub fn DepartureTable.iter(self) -> Scan<T> { @scan_slots(0, @slots.size()) }
 
 // Goes through departures in time order, and through those with equal times in the order they were
 // added. It only reads as far as it's asked to.
@@ -122,18 +121,29 @@ inline fn DepartureTable.scan_slots(self, start: Int, end: Int) -> Scan<T> {
 }
 
 fn DepartureTable.slot_of(self, id: DepartureId) -> Int? {
-  edge = boundary_near(@slots, @curve.home(id.micros), slot => slot.id < id)
-  found = try @occupancy.next_taken(edge)
-  if @slots[found].id == id { found } else { none }
+  var start = @edge_before(id.micros), end = @edge_before(id.micros + 1)
+  while end - start > piece_size {
+    middle = (start + end) / 2
+    match @occupancy.next_taken(middle) {
+      some(slot) if slot < end and @slots.serial(slot) <= id.serial => start = slot
+      else => end = middle
+    }
+  }
+
+  var taken = @occupancy.taken_in(start, end)
+  while taken.next(@occupancy) is some(slot) {
+    if @slots.serial(slot) == id.serial { return slot }
+  }
+
+  none
 }
 
 // Returns how many slots are earlier than `time`.
 inline fn DepartureTable.edge_before(self, time: Micros) -> Int {
-  boundary_near(@slots, @curve.home(time), slot => slot.id.micros < time)
+  @slots.edge_near(@curve.home(time), time)
 }
 
 inline fn DepartureTable.departure_in(self, taken_slot: Int) -> Departure<T> {
-  slot = @slots[taken_slot]
-  train = slot.train else panic("a slot that's marked as taken has a train")
-  Departure { id: slot.id, time: slot.id.time(), train }
+  id = DepartureId { micros: @slots.time(taken_slot), serial: @slots.serial(taken_slot) }
+  Departure { id, time: id.time(), train: @slots.train(taken_slot) }
 }

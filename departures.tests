@@ -11,12 +11,17 @@ fn trains<T: Owned + Copy>(scan: Scan<T>) -> List<T> { (copy scan).map(found => 
 
 // Checks all that the table's code takes for granted.
 fn expect_sound<T: Owned>(board: DepartureTable<T>) {
-  expect board.slots.is_sorted_by(slot => slot.id)
-  expect board.slots.count(slot => slot.train is not none) == board.size
-  expect board.slots.size == (board.curve.knots.size - 1) * 64
-  for index, slot in board.slots {
-    expect (board.occupancy.next_taken(index) == index) == (slot.train is not none)
-    if index % 64 == 0 { expect board.curve.knots[index / 64] == slot.id.micros }
+  slots = List.filled_by(board.slots.size(), slot => slot)
+  taken = slots.filter(slot => board.slots.is_taken(slot))
+  expect slots.is_sorted_by(slot => board.slots.time(slot))
+  expect taken.is_sorted_by(slot => (board.slots.time(slot), board.slots.serial(slot)))
+  expect taken.size == board.size and board.occupancy.next_taken(slots.size) is none
+  expect slots.size.ceil_div(64) == board.curve.knots.size - 1
+  for slot in slots {
+    expect (board.occupancy.next_taken(slot) == slot) == board.slots.is_taken(slot)
+    if slot % 64 == 0 {
+      expect board.curve.knots[slot / 64] == board.slots.time(slot)
+    }
   }
 }
 
@@ -93,7 +98,7 @@ test "trains that can't be copied survive growing and shrinking" {
     expect board.cancel(id) is some(train) and train.berths == [n]
   }
 
-  expect board.is_empty() and board.slots.size <= 256
+  expect board.is_empty() and board.slots.size() <= 256
   expect_sound(board)
 }
 
@@ -226,7 +231,7 @@ test "answers are exact with a curve that was fitted to another timetable" (
     rows.push(Row { id: board.add(time, train), time, train })
   }
 
-  knots = List.filled_by(board.piece_count(), n => other.time(n, edit rng).micros()).sorted()
+  knots = List.filled_by(board.curve.knots.size - 1, n => other.time(n, edit rng).micros()).sorted()
   for piece, knot in knots { board.curve.set_knot(piece, knot) }
   for _ in 0..50 { expect_cancel(edit board, rows.remove(rng.below(rows.size))) }
   expect_same_answers(board, rows, moments_to_ask(rows, edit rng))
@@ -265,13 +270,15 @@ test "a refit leaves its spare room where the adds keep landing" {
   for n in 0..1000 { board.add(minute(n), n) }
   newest = board.add(minute(900), 1000)
   board.refit_all()
-  expect board.is_hot_spot(board.probe(newest.micros).edge)
-  expect not board.is_hot_spot(board.probe(minute(500).micros()).edge)
+  expect board.is_hot_spot(board.edge_before(newest.micros + 1))
+  expect not board.is_hot_spot(board.edge_before(minute(500).micros() + 1))
 
   before = rows_of(board.iter())
-  whole = Region { first: 0, end: board.piece_count(), count: board.size }
-  board.gather(whole)
-  board.spread_apart(whole, 902)
+  board.refit(
+    board.whole(),
+    2000,
+    board.hot_spot(board.edge_before(newest.micros + 1), newest.micros),
+  )
   slot = try board.slot_of(newest)
   expect (try board.occupancy.next_taken(slot + 1)) - slot > 500
   expect rows_of(board.iter()) == before

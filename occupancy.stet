@@ -49,6 +49,13 @@ fn Occupancy.first_taken_from_word(self, start: Int) -> Int? {
   lowest_bit(@slots, index)
 }
 
+// Returns how many slots are taken in start..end. `start` has to be the first slot of a word.
+pub fn Occupancy.count(self, start: Int, end: Int) -> Int {
+  var count = 0
+  for base in start..end by 64 { count += @word_before(base, end).count_ones() }
+  count
+}
+
 // Goes through the taken slots before `end`. `rest` has those that are left in the word that starts
 // at slot `base`.
 pub type TakenSlots { base: Int, rest: u64, end: Int }
@@ -82,35 +89,20 @@ inline fn Occupancy.word_before(self, base: Int, end: Int) -> u64 {
 }
 
 // Returns the gap that's nearest to the edge just before slot `edge`, or none if the 64 slots on
-// each side of that edge are all taken.
-pub fn Occupancy.nearest_gap(self, edge: Int) -> Int? {
-  taken_after = @gap_from(edge).map(gap => gap - edge) else 64
-  taken_before = @gap_before(edge).map(gap => edge - 1 - gap) else 64
-  if min(taken_after, taken_before) >= 64 { return none }
+// each side of that edge are all taken. Slots past the last word count as gaps.
+pub inline fn Occupancy.nearest_gap(self, edge: Int) -> Int? {
+  (index, offset) = (edge >> 6, edge & 63)
+  word = @slots[index]
+  after = window(word, @slots.get(index + 1) else 0, offset)
+  before = window(@slots.get(index - 1) else u64.max_value(), word, offset)
+  if after & before == u64.max_value() { return none }
+  (taken_after, taken_before) = ((~after).trailing_zeros(), (~before).leading_zeros())
   if taken_after <= taken_before { edge + taken_after } else { edge - 1 - taken_before }
 }
 
-fn Occupancy.gap_from(self, edge: Int) -> Int? {
-  index = edge >> 6
-  near = ~(try @slots.get(index)) & ~bits_below(edge)
-  if near != 0 { return index * 64 + near.trailing_zeros() }
-  far = ~(try @slots.get(index + 1))
-  if far != 0 { (index + 1) * 64 + far.trailing_zeros() } else { none }
-}
-
-fn Occupancy.gap_before(self, edge: Int) -> Int? {
-  index = (edge - 1) >> 6
-  near = ~(try @slots.get(index)) & (bits_below(edge - 1) | bit(edge - 1))
-  if near != 0 { return index * 64 + near.bit_width() - 1 }
-  far = ~(try @slots.get(index - 1))
-  if far != 0 { (index - 1) * 64 + far.bit_width() - 1 } else { none }
-}
-
-// Returns the start and the end of the run of gaps that has `gap` in it, within the gap's word.
-pub fn Occupancy.run_around(self, gap: Int) -> (Int, Int) {
-  word = @slots[gap >> 6]
-  start = gap & ~63
-  (start + (word & bits_below(gap)).bit_width(), start + (word & ~bits_below(gap)).trailing_zeros())
+// Returns the 64 bits that start at `offset` in `low` and run on into `high`.
+inline fn window(low: u64, high: u64, offset: Int) -> u64 {
+  (low >> offset) | ((high <<% 1) <<% (63 - offset))
 }
 
 // Returns the mask for a position within its word.

@@ -34,17 +34,18 @@ fn slots_between(edge: Int, gap: Int) -> Int {
 test "it agrees with a list of flags" (seed: u32) {
   var rng = random.new(seed)
   load = [0.02, 0.5, 0.9, 0.995][seed % 4]
-  is_taken = List.filled_by(256, _ => rng.chance(load))
-  slots = List.filled_by(256, slot => slot)
+  is_taken = List.filled_by(320, slot => slot < 256 and rng.chance(load))
+  slots = List.filled_by(320, slot => slot)
   taken = slots.filter(slot => is_taken[slot])
   gaps = slots.filter(slot => not is_taken[slot])
-  var occupancy = Occupancy.new(4)
+  var occupancy = Occupancy.new(5)
   for slot in taken { occupancy.mark_taken(slot) }
 
   for edge in 0..=256 {
     expect occupancy.next_taken(edge) == taken.first_where(slot => slot >= edge)
     end = rng.below(257)
     expect occupancy.list_taken(edge, end) == taken.filter(slot => edge <= slot < end)
+    expect occupancy.count(64, edge) == taken.count(slot => 64 <= slot < edge)
     match occupancy.nearest_gap(edge) {
       some(found) => {
         expect not is_taken[found]
@@ -52,12 +53,5 @@ test "it agrees with a list of flags" (seed: u32) {
       }
       none => expect gaps.all(gap => slots_between(edge, gap) >= 64)
     }
-  }
-
-  for gap in gaps {
-    (start, end) = occupancy.run_around(gap)
-    expect start <= gap < end and start / 64 == (end - 1) / 64
-    expect not is_taken[start..end].has(true)
-    expect (start % 64 == 0 or is_taken[start - 1]) and (end % 64 == 0 or is_taken[end])
   }
 }

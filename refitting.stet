@@ -1,176 +1,186 @@
-// Fits the curve to a region again, and moves the region's departures to their new homes.
+// Spreads a region's departures among its gaps again, and fits the curve to where they land.
 //
 // A refit works in place, and only moves a train by swapping two slots.
 
 part of departures
 
-// The table grows when more than this percentage of its slots are taken.
-const max_load = 75
+// These are percentages of the slots that are taken. The whole table is resized to `fresh_load`
+// when it's under `min_load`, or when it's over `max_load` and an add finds no gap.
+const min_load = 50
+const fresh_load = 66
+const max_load = 85
 
 // A refit leaves at most this percentage of a piece's slots taken.
-const max_piece_load = 90
+const max_piece_load = 92
 
-// A departure counts as just added for this many adds, so that several hot spots can take turns.
-const recent_adds = 32
+// A refit keeps departures at one time together, but puts gaps after this many.
+const max_run = 32
 
-// The pieces from `first` up to `end`, which hold `count` departures.
-type Region { first: Int, end: Int, count: Int }
+// The slots from `start` up to `end`, which hold `count` departures. It starts where a piece does,
+// and ends where a piece or the array does.
+type Region { start: Int, end: Int, count: Int }
 
-fn Region.width(self) -> Int { @end - @first }
+fn Region.width(self) -> Int { @end - @start }
 
-// Returns how many pieces that many departures fill halfway.
-fn pieces_for(count: Int) -> Int { count / (piece_size / 2) + 1 }
+// A place where adds keep landing, as when a timetable is loaded in order, in reverse or all at one
+// time.
+type HotSpot { edge: Int, is_falling: Bool }
 
-fn DepartureTable.piece_count(self) -> Int { @slots.size / piece_size }
+fn slots_for(count: Int) -> Int { count * 100 / fresh_load + 1 }
 
-fn DepartureTable.is_overloaded(self) -> Bool { @size * 100 > @slots.size * max_load }
+fn DepartureTable.whole(self) -> Region { Region { start: 0, end: @slots.size(), count: @size } }
 
-fn DepartureTable.is_mostly_gaps(self) -> Bool { @piece_count() > 2 * pieces_for(@size) }
+fn DepartureTable.is_overloaded(self) -> Bool { @size * 100 > @slots.size() * max_load }
 
-// Resizes the table to be half full.
-fn DepartureTable.refit_all(edit self) {
-  @gather(Region { first: 0, end: @piece_count(), count: @size })
-  @slots.truncate(pieces_for(@size) * piece_size)
-  @occupancy = Occupancy.new(1)
-  @curve = Curve.new(1)
-  @grow_to(pieces_for(@size))
-  @slots.shrink_to_fit()
-  @spread(Region { first: 0, end: @piece_count(), count: @size })
-  @curve.refresh_if_stale()
+inline fn DepartureTable.is_mostly_gaps(self) -> Bool {
+  (@size + piece_size) * 100 < @slots.size() * min_load
 }
 
-// Refits the smallest region around a crowded spot that has enough gaps. One that reaches the end
-// of the array gets new pieces instead, so adding later and later times never disturbs the rest.
-fn DepartureTable.refit_around(edit self, edge: Int) {
-  piece = max(edge - 1, 0) / piece_size
-  var region = Region { first: piece, end: piece + 1, count: @count_in(piece, piece + 1) }
-  while region.end < @piece_count() and region.count > @capacity_of(region) {
+fn DepartureTable.refit_all(edit self) { @refit(@whole(), slots_for(@size), none) }
+
+// Refits the smallest region around a crowded edge that has enough gaps. One that reaches the end
+// of the array gets new slots instead, so adding later and later times never disturbs the rest.
+fn DepartureTable.make_room(edit self, edge: Int, time: Micros) {
+  var region = if @is_overloaded() { @whole() } else { @piece_at(max(edge - 1, 0)) }
+  while region.end < @slots.size() and region.count > @capacity_of(region) {
     region = @widened(region)
   }
 
-  hot_rank = if @is_hot_spot(edge) { some(@count_before(edge, region)) } else { none }
-  @gather(region)
-  if region.end == @piece_count() {
-    @grow_to(region.first + pieces_for(region.count))
-    region.end = @piece_count()
-  }
-
-  if hot_rank is some(rank) { @spread_apart(region, rank) } else { @spread(region) }
+  is_last = region.end == @slots.size()
+  end = if is_last { region.start + slots_for(region.count) } else { region.end }
+  @refit(region, max(end, region.end), @hot_spot(edge, time))
 }
 
-// Returns true if a departure next to `edge` was only just added, as happens when a timetable is
-// loaded in order, in reverse or all at one time. The next ones are likely to land there too.
+fn DepartureTable.hot_spot(self, edge: Int, time: Micros) -> HotSpot? {
+  if @is_hot_spot(edge) { HotSpot { edge, is_falling: time < @recent.last() } } else { none }
+}
+
 fn DepartureTable.is_hot_spot(self, edge: Int) -> Bool {
-  neighbors = @slots[max(edge - 1, 0)..min(edge + 1, @slots.size)]
-  neighbors.any(slot => @next_serial - slot.id.serial <= recent_adds)
-}
-
-fn DepartureTable.count_before(self, edge: Int, region: Region) -> Int {
-  piece = edge / piece_size
-  in_same_piece = @slots[piece * piece_size..edge].count(slot => slot.train is not none)
-  @count_in(region.first, piece) + in_same_piece
+  @recent.has(@slots.time(edge)) or (edge > 0 and @recent.has(@slots.time(edge - 1)))
 }
 
 // Returns how many departures a region may be refitted with. As in a packed memory array, wider
 // regions have to be emptier, so that a costly refit pays for many cheap ones inside it.
 fn DepartureTable.capacity_of(self, region: Region) -> Int {
-  (level, levels) = (u64(region.width()).bit_width(), u64(@piece_count()).bit_width())
+  level = u64(region.width() / piece_size).bit_width()
+  levels = u64(@slots.size() / piece_size).bit_width() + 1
   blended_load = max_load * level + max_piece_load * (levels - level)
-  region.width() * piece_size * blended_load / (100 * levels)
+  region.width() * blended_load / (100 * levels)
+}
+
+fn DepartureTable.piece_at(self, slot: Int) -> Region {
+  start = slot.round_down(piece_size)
+  end = min(start + piece_size, @slots.size())
+  Region { start, end, count: @occupancy.count(start, end) }
 }
 
 // Makes a region about twice as wide.
 fn DepartureTable.widened(self, region: Region) -> Region {
-  margin = region.width().ceil_div(2)
-  (first, end) = (max(region.first - margin, 0), min(region.end + margin, @piece_count()))
-  count = @count_in(first, region.first) + region.count + @count_in(region.end, end)
-  Region { first, end, count }
+  margin = (region.width() / 2).round_up(piece_size)
+  (start, end) = (max(region.start - margin, 0), min(region.end + margin, @slots.size()))
+  added = @occupancy.count(start, region.start) + @occupancy.count(region.end, end)
+  Region { start, end, count: region.count + added }
 }
 
-fn DepartureTable.count_in(self, first_piece: Int, end_piece: Int) -> Int {
-  var count = 0
-  for piece in first_piece..end_piece { count += @occupancy.word(piece).count_ones() }
-  count
-}
+// Only a region that reaches the end of the array can be given a new end.
+fn DepartureTable.refit(edit self, region: Region, new_end: Int, hot_spot: HotSpot?) {
+  rank = @occupancy.count(region.start, hot_spot?.edge else region.start)
+  @gather(region)
+  if new_end != region.end {
+    @slots.resize(new_end)
+    if new_end < region.end { (@occupancy, @curve) = (Occupancy.new(1), Curve.new(1)) }
+    @resize_indexes()
+  }
 
-fn DepartureTable.grow_to(edit self, piece_count: Int) {
-  for _ in @slots.size..piece_count * piece_size { @slots.push(Slot { id: last_id, train: none }) }
-  @occupancy.grow_to(piece_count)
-  @curve.grow_to(piece_count)
+  resized = Region { ..region, end: new_end }
+  match hot_spot {
+    some(spot) => @spread_apart(resized, rank, spot.is_falling)
+    none => @spread(resized.start, resized)
+  }
+
+  @update_knots(region.start, new_end)
+  @curve.refresh_if_stale()
 }
 
 // Packs a region's departures at its start. The region isn't usable again until it's spread.
 fn DepartureTable.gather(edit self, region: Region) {
-  var packed_end = region.first * piece_size
-  for piece in region.first..region.end {
+  var packed_end = region.start
+  for piece in region.start / piece_size..region.end.ceil_div(piece_size) {
     var taken = @occupancy.word(piece)
     while taken != 0 {
       @slots.swap(packed_end, piece * piece_size + taken.trailing_zeros())
       packed_end += 1
       taken &= taken - 1
     }
-  }
-}
 
-fn DepartureTable.spread(edit self, region: Region) {
-  @spread_from(region.first * piece_size, region)
-}
-
-// Shares the departures that are packed at `source` evenly among a region's pieces. It starts with
-// the last piece, so that each departure moves into a gap.
-fn DepartureTable.spread_from(edit self, source: Int, region: Region) {
-  var left = region.count
-  for piece in reverse region.first..region.end {
-    share = left / (piece - region.first + 1)
-    left -= share
-    @fit_piece(piece, source + left, share)
+    @occupancy.set_word(piece, 0)
   }
 }
 
 // Spreads a region so that its spare pieces are left empty, just after its first `rank` departures.
-fn DepartureTable.spread_apart(edit self, region: Region, rank: Int) {
-  per_piece = @capacity_of(region) / region.width()
-  spare = Region {
-    first: region.first + rank.ceil_div(per_piece),
-    end: region.end - (region.count - rank).ceil_div(per_piece),
-    count: 0,
-  }
-
-  if spare.width() <= 0 { return @spread(region) }
+fn DepartureTable.spread_apart(edit self, region: Region, rank: Int, is_falling: Bool) {
+  capacity = @capacity_of(region)
+  start = region.start + (rank * region.width()).ceil_div(capacity).round_up(piece_size)
+  end = (region.end - ((region.count - rank) * region.width()).ceil_div(capacity))
+  spare = Region { start, end: end.round_down(piece_size), count: 0 }
+  if spare.width() <= 0 { return @spread(region.start, region) }
 
   // The later departures are still packed right after the earlier ones.
-  start = region.first * piece_size
-  @spread_from(start + rank, Region {
-    first: spare.end,
+  @spread(region.start + rank, Region {
+    start: spare.end,
     end: region.end,
     count: region.count - rank,
   })
 
-  @spread(spare)
-  @spread(Region { first: region.first, end: spare.first, count: rank })
+  @spread(spare.start, spare)
+  @spread(region.start, Region { start: region.start, end: spare.start, count: rank })
+
+  // An add takes the gap beside it, so falling times have to sort after the spare slots.
+  if is_falling {
+    time = if spare.start > 0 { @slots.time(spare.start - 1) } else { start_of_time }
+    for slot in spare.start..spare.end { @slots.set_time(slot, time) }
+  }
 }
 
-// Fits a piece to the `count` departures that are packed at `source`, and moves each as near to its
-// home as the others allow. The pieces after it have to be in place.
-fn DepartureTable.fit_piece(edit self, piece: Int, source: Int, count: Int) {
-  start = piece * piece_size
-  var next_id = @slots.get(start + piece_size)?.id else last_id
-  end_time = next_id.micros
-  start_time = if count > 0 { @slots[source].id.micros } else { end_time }
+// Spreads the departures that are packed at `source` over a region, with gaps between their times.
+// It starts with the last, so that each moves into a gap. The slots after the region have to be in
+// place.
+fn DepartureTable.spread(edit self, source: Int, region: Region) {
+  if region.count > 0 { @move_apart(source, region) }
+  @time_gaps(region)
+}
 
-  var offset = piece_size, taken = u64(0)
-  for rank in reverse 0..count {
-    home = offset_in_piece(@slots[source + rank].id.micros, start_time, end_time)
-    offset = home.clamp(rank, offset - 1)
-    @slots.swap(source + rank, start + offset)
-    taken |= bit(offset)
-  }
+fn DepartureTable.move_apart(edit self, source: Int, region: Region) {
+  // `even` is where a departure would go if the spacing were even, and `error` is its fraction.
+  (step, remainder) = (region.width() / region.count, region.width() % region.count)
+  var even = region.end - 1, error = 0, slot = region.end, later: Micros = end_of_time
+  var piece = even / piece_size, taken = u64(0)
+  for rank in reverse 0..region.count {
+    time = @slots.time(source + rank)
+    slot = if (time != later) | (rank % max_run == 0) { even } else { slot - 1 }
+    @slots.swap(source + rank, slot)
+    if slot >> 6 != piece {
+      @occupancy.set_word(piece, taken)
+      (piece, taken) = (slot >> 6, 0)
+    }
 
-  for index in reverse start..start + piece_size {
-    edit slot = @slots[index]
-    if slot.train is none { slot.id = next_id } else { next_id = slot.id }
+    taken |= bit(slot)
+    later = time
+    error += remainder
+    carry = Int(error >= region.count)
+    error -= carry * region.count
+    even -= step + carry
   }
 
   @occupancy.set_word(piece, taken)
-  @curve.set_knot(piece, start_time)
+}
+
+// Gives each gap the time of the departure after it. So an add finds a gap right after the others
+// at its time.
+fn DepartureTable.time_gaps(edit self, region: Region) {
+  var later = if region.end < @slots.size() { @slots.time(region.end) } else { start_of_time }
+  for slot in reverse region.start..region.end {
+    later = if @slots.is_taken(slot) { @slots.time(slot) } else { later }
+    @slots.set_time(slot, later)
+  }
 }
