@@ -3,33 +3,25 @@
 // Every piece covers the same number of slots, and runs from the time at one knot to the time at
 // the next. So knots crowd together where departures do, and the function is steep in a rush hour.
 
+import ./scale { Tick, end_of_time }
 import ./search { boundary_near }
 
 // A piece has one word of the occupancy bitmap, so this can't be changed alone.
 pub const piece_size = 64
 
-pub const start_of_time = -(1 << 59)
-
-// This is one microsecond later than the last Moment.
-pub const end_of_time = (1 << 59) + 1
-
-// A time in microseconds since 1970.
-pub type Micros = Int where start_of_time <= it <= end_of_time
-
 // Piece i runs from `knots[i]` to `knots[i + 1]`. Changes are counted from when the directory was
 // built.
 pub type Curve {
-  pub readonly knots: List<Micros>,
+  pub readonly knots: List<Tick>,
   directory: Directory = Directory {},
   knot_changes: Int = 0,
 } where knots.size >= 2
 
 // Guesses a time's piece in one step. It cuts time into buckets of `1 << shift` microseconds from
 // `origin`, and has the piece that was at the middle of each when it was built.
-type Directory { origin: Micros = 0, shift: Int = 0, pieces: List<Int> = [0] }
-  where pieces.size >= 1
+type Directory { origin: Tick = 0, shift: Int = 0, pieces: List<Int> = [0] } where pieces.size >= 1
 
-fn Directory.of(starts: [Micros]) -> Directory {
+fn Directory.of(starts: [Tick]) -> Directory {
   // The ends are left out, so that a few far-off times don't make every bucket wide.
   margin = starts.size / 64
   origin = starts[margin]
@@ -45,7 +37,7 @@ fn Directory.of(starts: [Micros]) -> Directory {
   Directory { origin, shift, pieces }
 }
 
-fn Directory.guess(self, time: Micros) -> Int {
+fn Directory.guess(self, time: Tick) -> Int {
   @pieces[((time - @origin) >> @shift).clamp(0, @pieces.size - 1)]
 }
 
@@ -57,7 +49,7 @@ pub fn Curve.new(piece_count: Int) -> Curve {
 pub fn Curve.grow_to(edit self, piece_count: Int) { @knots.grow_to(piece_count + 1, end_of_time) }
 
 // The knots have to be back in order before the next call of `home`.
-pub fn Curve.set_knot(edit self, piece: Int, time: Micros) {
+pub fn Curve.set_knot(edit self, piece: Int, time: Tick) {
   @knots[piece] = time
   @knot_changes += 1
 }
@@ -70,10 +62,10 @@ pub fn Curve.refresh_if_stale(edit self) {
   @knot_changes = 0
 }
 
-fn Curve.piece_starts(self) -> [Micros] { @knots[..@knots.size - 1] }
+fn Curve.piece_starts(self) -> [Tick] { @knots[..@knots.size - 1] }
 
 // Estimates the first slot whose time is `time` or later.
-pub inline fn Curve.home(self, time: Micros) -> Int {
+pub inline fn Curve.home(self, time: Tick) -> Int {
   spec found = result / piece_size
 
   claim 0 <= result < (@knots.size - 1) * piece_size
@@ -86,20 +78,20 @@ pub inline fn Curve.home(self, time: Micros) -> Int {
 }
 
 // Returns the last piece that starts before `time`, or the first piece if none does.
-inline fn Curve.piece_for(self, time: Micros) -> Int {
+inline fn Curve.piece_for(self, time: Tick) -> Int {
   max(boundary_near(@piece_starts(), @directory.guess(time), knot => knot < time) - 1, 0)
 }
 
 // Places a time in the piece that runs from `start` to `end`. The function is flat outside that
 // span.
-pub fn offset_in_piece(time: Micros, start: Micros, end: Micros) -> Int {
+pub fn offset_in_piece(time: Tick, start: Tick, end: Tick) -> Int {
   require start <= end
   claim 0 <= result < piece_size
 
   (time.clamp(start, end) - start) / ((end - start) / piece_size + 1)
 }
 
-pub proof fn home_never_falls(curve: Curve, earlier: Micros, later: Micros) {
+pub proof fn home_never_falls(curve: Curve, earlier: Tick, later: Tick) {
   require curve.knots.is_sorted(), earlier <= later
   claim if curve.home(earlier) returns home and curve.home(later) returns later_home {
     home <= later_home
@@ -112,7 +104,7 @@ pub proof fn home_never_falls(curve: Curve, earlier: Micros, later: Micros) {
   }
 }
 
-proof fn offset_never_falls(earlier: Micros, later: Micros, start: Micros, end: Micros) {
+proof fn offset_never_falls(earlier: Tick, later: Tick, start: Tick, end: Tick) {
   require start <= end, earlier <= later
   claim offset_in_piece(earlier, start, end) <= offset_in_piece(later, start, end)
 }

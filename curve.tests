@@ -1,7 +1,7 @@
 import random
 import ./timetables { Pattern }
 
-fn curve_through(starts: [Micros]) -> Curve {
+fn curve_through(starts: [Tick]) -> Curve {
   var curve = Curve.new(starts.size)
   for piece, time in starts { curve.set_knot(piece, time) }
   curve
@@ -19,14 +19,14 @@ test "a time that fills several pieces is at home just before them" {
 }
 
 test "a piece can span all of time" {
-  curve = curve_through([-(1 << 59)])
-  expect curve.home(-(1 << 59)) == 0 and curve.home(0) == 31 and curve.home(end_of_time) == 63
+  curve = curve_through([-(1 << 60)])
+  expect curve.home(-(1 << 60)) == 0 and curve.home(0) == 31 and curve.home(end_of_time) == 63
 }
 
 test "a fresh directory gives the same homes as a stale one" (pattern: Pattern, seed: u32) {
   var rng = random.new(seed)
   starts =
-    List.filled_by(1 + rng.below(200), n => Micros(pattern.time(n, edit rng).micros())).sorted()
+    List.filled_by(1 + rng.below(200), n => Tick(pattern.time(n, edit rng).micros())).sorted()
   stale = curve_through(starts)
   var fresh = curve_through(starts)
   fresh.refresh_if_stale()
@@ -38,7 +38,7 @@ test "a fresh directory gives the same homes as a stale one" (pattern: Pattern, 
 
 test "one far-off departure doesn't spoil the directory's guesses" {
   var curve =
-    curve_through(List.filled_by(200, n => Micros(if n < 199 { n * 1000 } else { 1 << 59 })))
+    curve_through(List.filled_by(200, n => Tick(if n < 199 { n * 1000 } else { 1 << 59 })))
   curve.refresh_if_stale()
 
   // The first three pieces are left out of the directory, and share its first bucket.

@@ -7,9 +7,11 @@ pub module
 
 part placing, refitting
 
-import ./curve { Curve, Micros, end_of_time, piece_size, start_of_time }
+import ./curve { Curve, piece_size }
 import ./occupancy { Occupancy, TakenSlots, bit }
 import ./recent { RecentAdds }
+import ./scale { Micros, Scale, Tick, end_of_time }
+import ./serials { Serials }
 import ./slots { Slots }
 
 // Names a departure in the table that returned it. Ids compare in the order of their departures.
@@ -18,7 +20,7 @@ pub type DepartureId { micros: Micros, serial: Int }
 DepartureId is Ordered
 
 pub fn DepartureId.time(self) -> Moment {
-  Moment.checked_from_micros(@micros) else panic("only a gap can be at the end of time")
+  Moment.checked_from_micros(@micros) else panic("a Micros is in a Moment's range")
 }
 
 // What a query returns. It borrows its train from the table.
@@ -33,22 +35,25 @@ const max_prefetch = 512
 // answer depends on it.
 pub type DepartureTable<T: Owned> {
   slots: Slots<T>,
+  scale: Scale,
   occupancy: Occupancy,
   curve: Curve,
   recent: RecentAdds,
-  next_serial: Int,
+  serials: Serials,
   pub readonly size: Size,
 }
 
 pub fn DepartureTable.new() -> DepartureTable<T> {
+  slots = Slots<T>.new()
   var curve = Curve.new(1)
-  curve.set_knot(0, start_of_time)
+  curve.set_knot(0, slots.tick(0))
   DepartureTable {
-    slots: Slots.new(),
+    slots,
+    scale: Scale.new(),
     occupancy: Occupancy.new(1),
     curve,
     recent: RecentAdds.new(),
-    next_serial: 0,
+    serials: Serials.new(),
     size: 0,
   }
 }
@@ -58,9 +63,8 @@ pub fn DepartureTable.is_empty(self) -> Bool { @size == 0 }
 // Adds a departure after any others at the same time. Its id is one that this table has never
 // returned before.
 pub fn DepartureTable.add(edit self, time: Moment, take train: T) -> ignorable DepartureId {
-  id = DepartureId { micros: time.micros(), serial: @next_serial }
-  @next_serial += 1
-  @insert(id, train)
+  id = DepartureId { micros: time.micros(), serial: @serials.next(time.micros()) }
+  @insert(@scale.tick_at(id.micros) else @rescale_for(id.micros), id.serial, train)
   id
 }
 
@@ -80,20 +84,22 @@ pub fn DepartureTable.get(self, id: DepartureId) -> edit T? { @slots.train(try @
 
 // Returns the first departure that's strictly later than `moment`.
 pub fn DepartureTable.next_after(self, moment: Moment) -> Departure<T>? {
-  @departure_in(try @occupancy.next_taken(@edge_before(moment.micros() + 1)))
+  @departure_in(try @occupancy.next_taken(@edge_before(@scale.tick_after(moment.micros()))))
 }
 
 // Scans the departures at exactly `time`.
-pub fn DepartureTable.at(self, time: Moment) -> Scan<T> { @scan(time.micros(), time.micros() + 1) }
+pub fn DepartureTable.at(self, time: Moment) -> Scan<T> {
+  @scan(@scale.tick_from(time.micros()), @scale.tick_after(time.micros()))
+}
 
 // Scans the departures at or after `start` and before `end`. There are none unless `start < end`.
 pub fn DepartureTable.between(self, start: Moment, end: Moment) -> Scan<T> {
-  @scan(start.micros(), end.micros())
+  @scan(@scale.tick_from(start.micros()), @scale.tick_from(end.micros()))
 }
 
 // Scans the departures at or after `start`.
 pub fn DepartureTable.starting_at(self, start: Moment) -> Scan<T> {
-  @scan(start.micros(), end_of_time)
+  @scan_slots(@edge_before(@scale.tick_from(start.micros())), @slots.size())
 }
 
 // Scans every departure.
@@ -111,17 +117,18 @@ pub Scan<T: Owned> is Iterator {
 
 // Both ends are found first, so that the processor can see where the scan stops without waiting for
 // its slots to arrive from memory.
-inline fn DepartureTable.scan(self, start: Micros, until: Micros) -> Scan<T> {
+inline fn DepartureTable.scan(self, start: Tick, until: Tick) -> Scan<T> {
   @scan_slots(@edge_before(start), @edge_before(until))
 }
 
 inline fn DepartureTable.scan_slots(self, start: Int, end: Int) -> Scan<T> {
-  for slot in start..min(end, start + max_prefetch) by 2 { @slots.prefetch(slot) }
+  @slots.prefetch(start, min(end, start + max_prefetch))
   Scan { source: self, taken: @occupancy.taken_in(start, end) }
 }
 
 fn DepartureTable.slot_of(self, id: DepartureId) -> Int? {
-  var start = @edge_before(id.micros), end = @edge_before(id.micros + 1)
+  tick = try @scale.tick_at(id.micros)
+  var start = @edge_before(tick), end = @edge_before(tick + 1)
   while end - start > piece_size {
     middle = (start + end) / 2
     match @occupancy.next_taken(middle) {
@@ -138,12 +145,13 @@ fn DepartureTable.slot_of(self, id: DepartureId) -> Int? {
   none
 }
 
-// Returns how many slots are earlier than `time`.
-inline fn DepartureTable.edge_before(self, time: Micros) -> Int {
-  @slots.edge_near(@curve.home(time), time)
+// Returns how many slots are earlier than `tick`.
+inline fn DepartureTable.edge_before(self, tick: Tick) -> Int {
+  @slots.edge_near(@curve.home(tick), tick)
 }
 
 inline fn DepartureTable.departure_in(self, taken_slot: Int) -> Departure<T> {
-  id = DepartureId { micros: @slots.time(taken_slot), serial: @slots.serial(taken_slot) }
+  micros = @scale.time_of(@slots.tick(taken_slot))
+  id = DepartureId { micros, serial: @slots.serial(taken_slot) }
   Departure { id, time: id.time(), train: @slots.train(taken_slot) }
 }

@@ -9,18 +9,20 @@ const latest = micro(1 << 59)
 
 fn trains<T: Owned + Copy>(scan: Scan<T>) -> List<T> { (copy scan).map(found => copy found.train) }
 
+fn DepartureTable.tick(self, time: Moment) -> Tick { @scale.tick_from(time.micros()) }
+
 // Checks all that the table's code takes for granted.
 fn expect_sound<T: Owned>(board: DepartureTable<T>) {
   slots = List.filled_by(board.slots.size(), slot => slot)
   taken = slots.filter(slot => board.slots.is_taken(slot))
-  expect slots.is_sorted_by(slot => board.slots.time(slot))
-  expect taken.is_sorted_by(slot => (board.slots.time(slot), board.slots.serial(slot)))
+  expect slots.is_sorted_by(slot => board.slots.tick(slot))
+  expect taken.is_sorted_by(slot => (board.slots.tick(slot), board.slots.serial(slot)))
   expect taken.size == board.size and board.occupancy.next_taken(slots.size) is none
   expect slots.size.ceil_div(64) == board.curve.knots.size - 1
   for slot in slots {
     expect (board.occupancy.next_taken(slot) == slot) == board.slots.is_taken(slot)
     if slot % 64 == 0 {
-      expect board.curve.knots[slot / 64] == board.slots.time(slot)
+      expect board.curve.knots[slot / 64] == board.slots.tick(slot)
     }
   }
 }
@@ -71,6 +73,15 @@ test "a range has its start and not its end" {
   expect trains(board.starting_at(minute(20))) == [1, 2, 3]
   expect trains(board.at(minute(20))) == [1, 2]
   expect trains(board.at(minute(20) - 1us)) == []
+}
+
+test "a time between the stored ones keeps them all exact" {
+  var board = DepartureTable<Int>.new()
+  times = [minute(3), minute(-7), minute(3) + 30s, minute(2) + 1s, minute(3) - 1ms, micro(7)]
+  ids = List.filled_by(times.size, train => board.add(times[train], train))
+  expect board.iter().map(found => found.time) == times.sorted()
+  for train, id in ids { expect board.get(id) == train }
+  expect_sound(board)
 }
 
 test "a canceled id doesn't name the train that takes its place" {
@@ -231,7 +242,8 @@ test "answers are exact with a curve that was fitted to another timetable" (
     rows.push(Row { id: board.add(time, train), time, train })
   }
 
-  knots = List.filled_by(board.curve.knots.size - 1, n => other.time(n, edit rng).micros()).sorted()
+  knots =
+    List.filled_by(board.curve.knots.size - 1, n => board.tick(other.time(n, edit rng))).sorted()
   for piece, knot in knots { board.curve.set_knot(piece, knot) }
   for _ in 0..50 { expect_cancel(edit board, rows.remove(rng.below(rows.size))) }
   expect_same_answers(board, rows, moments_to_ask(rows, edit rng))
@@ -245,7 +257,8 @@ test "a rush hour steepens the curve there, and moves nothing that's far away" {
   slots_before = far_away.map(id => board.slot_of(id))
 
   for n in 0..300 { board.add(minute(2000) + 100ms * (n * 7 % 300), 4000 + n) }
-  expect board.curve.home(minute(2001).micros()) - board.curve.home(minute(2000).micros()) > 250
+  expect board.curve.home(board.tick(minute(2001))) - board.curve.home(board.tick(minute(2000)))
+    > 250
   expect far_away.map(id => board.slot_of(id)) == slots_before
   expect_sound(board)
 }
@@ -256,7 +269,7 @@ test "a search starts within one piece of where it ends, however times arrive" {
   times = List.filled_by(5000, n => pattern.time(n, edit rng))
   for train, time in times { board.add(time, train) }
   for time in times {
-    for asked in [time.micros(), time.micros() + 1] {
+    for asked in [board.tick(time), board.tick(time) + 1] {
       expect (board.curve.home(asked) - board.edge_before(asked)).abs() <= 64
     }
   }
@@ -270,14 +283,14 @@ test "a refit leaves its spare room where the adds keep landing" {
   for n in 0..1000 { board.add(minute(n), n) }
   newest = board.add(minute(900), 1000)
   board.refit_all()
-  expect board.is_hot_spot(board.edge_before(newest.micros + 1))
-  expect not board.is_hot_spot(board.edge_before(minute(500).micros() + 1))
+  expect board.is_hot_spot(board.edge_before(board.tick(newest.time()) + 1))
+  expect not board.is_hot_spot(board.edge_before(board.tick(minute(500)) + 1))
 
   before = rows_of(board.iter())
   board.refit(
     board.whole(),
     2000,
-    board.hot_spot(board.edge_before(newest.micros + 1), newest.micros),
+    board.hot_spot(board.edge_before(board.tick(newest.time()) + 1), board.tick(newest.time())),
   )
   slot = try board.slot_of(newest)
   expect (try board.occupancy.next_taken(slot + 1)) - slot > 500

@@ -2,11 +2,12 @@
 
 part of departures
 
-inline fn DepartureTable.insert(edit self, id: DepartureId, take train: T) {
-  if id.micros >= @slots.time(@slots.size() - 1) {
-    @append(id, train)
+inline fn DepartureTable.insert(edit self, tick: Tick, serial: Int, take train: T) {
+  @slots.widen_for(tick, serial)
+  if tick >= @slots.tick(@slots.size() - 1) {
+    @append(tick, serial, train)
   } else {
-    @insert_among(id, train)
+    @insert_among(tick, serial, train)
   }
 
   @size += 1
@@ -14,19 +15,19 @@ inline fn DepartureTable.insert(edit self, id: DepartureId, take train: T) {
 }
 
 // A timetable that's loaded in order gets no gaps, until something has to go among its departures.
-inline fn DepartureTable.append(edit self, id: DepartureId, take train: T) {
+inline fn DepartureTable.append(edit self, tick: Tick, serial: Int, take train: T) {
   slot = @slots.size()
-  @slots.push(id.micros, id.serial, train)
+  @slots.push(tick, serial, train)
   if slot % piece_size == 0 { @add_piece() }
   @occupancy.mark_taken(slot)
 }
 
-fn DepartureTable.insert_among(edit self, id: DepartureId, take train: T) {
-  // It goes after the others at its time, which is where the next microsecond starts.
-  var edge = @edge_before(id.micros + 1)
+fn DepartureTable.insert_among(edit self, tick: Tick, serial: Int, take train: T) {
+  // It goes after the others at its time, which is where the next tick starts.
+  var edge = @edge_before(tick + 1)
   gap = @occupancy.nearest_gap(edge) else {
-    @make_room(edge, id.micros)
-    edge = @edge_before(id.micros + 1)
+    @make_room(edge, tick)
+    edge = @edge_before(tick + 1)
     @occupancy.nearest_gap(edge) else panic("a refit leaves a gap in each piece")
   }
 
@@ -35,10 +36,10 @@ fn DepartureTable.insert_among(edit self, id: DepartureId, take train: T) {
     if gap % piece_size == 0 { @add_piece() }
   }
 
-  @slots.insert(edge, gap, id.micros, id.serial, train)
+  @slots.insert(edge, gap, tick, serial, train)
   @occupancy.mark_taken(gap)
   @update_knots(min(gap, edge), max(gap + 1, edge))
-  @recent.record(id.micros)
+  @recent.record(tick)
 }
 
 // Call this when the last slot is the first of a new piece.
@@ -57,6 +58,6 @@ fn DepartureTable.resize_indexes(edit self) {
 // Keeps the curve true to the slots in start..end, after they've changed.
 inline fn DepartureTable.update_knots(edit self, start: Int, end: Int) {
   for piece in start.ceil_div(piece_size)..end.ceil_div(piece_size) {
-    @curve.set_knot(piece, @slots.time(piece * piece_size))
+    @curve.set_knot(piece, @slots.tick(piece * piece_size))
   }
 }

@@ -1,20 +1,20 @@
 // Remembers the times of the last few adds, which show where the next ones are likely to land.
 
-import ./curve { Micros, end_of_time }
+import ./scale { Tick, end_of_time }
 
 // This is enough for several hot spots to take turns.
 const remembered = 32
 
 // `times` is a ring, and `newest` is the position of the last add's time.
-pub type RecentAdds { times: [Micros; remembered], newest: Int where 0 <= it < remembered }
+pub type RecentAdds { times: [Tick; remembered], newest: Int where 0 <= it < remembered }
 
 pub fn RecentAdds.new() -> RecentAdds { RecentAdds { times: [end_of_time; remembered], newest: 0 } }
 
-pub inline fn RecentAdds.record(edit self, time: Micros) {
+pub inline fn RecentAdds.record(edit self, time: Tick) {
   @newest = (@newest + 1) % remembered
   @times[@newest] = time
 }
 
-pub fn RecentAdds.last(self) -> Micros { @times[@newest] }
+pub fn RecentAdds.last(self) -> Tick { @times[@newest] }
 
-pub fn RecentAdds.has(self, time: Micros) -> Bool { @times.has(time) }
+pub fn RecentAdds.has(self, time: Tick) -> Bool { @times.has(time) }

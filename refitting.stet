@@ -40,7 +40,7 @@ fn DepartureTable.refit_all(edit self) { @refit(@whole(), slots_for(@size), none
 
 // Refits the smallest region around a crowded edge that has enough gaps. One that reaches the end
 // of the array gets new slots instead, so adding later and later times never disturbs the rest.
-fn DepartureTable.make_room(edit self, edge: Int, time: Micros) {
+fn DepartureTable.make_room(edit self, edge: Int, tick: Tick) {
   var region = if @is_overloaded() { @whole() } else { @piece_at(max(edge - 1, 0)) }
   while region.end < @slots.size() and region.count > @capacity_of(region) {
     region = @widened(region)
@@ -48,15 +48,15 @@ fn DepartureTable.make_room(edit self, edge: Int, time: Micros) {
 
   is_last = region.end == @slots.size()
   end = if is_last { region.start + slots_for(region.count) } else { region.end }
-  @refit(region, max(end, region.end), @hot_spot(edge, time))
+  @refit(region, max(end, region.end), @hot_spot(edge, tick))
 }
 
-fn DepartureTable.hot_spot(self, edge: Int, time: Micros) -> HotSpot? {
-  if @is_hot_spot(edge) { HotSpot { edge, is_falling: time < @recent.last() } } else { none }
+fn DepartureTable.hot_spot(self, edge: Int, tick: Tick) -> HotSpot? {
+  if @is_hot_spot(edge) { HotSpot { edge, is_falling: tick < @recent.last() } } else { none }
 }
 
 fn DepartureTable.is_hot_spot(self, edge: Int) -> Bool {
-  @recent.has(@slots.time(edge)) or (edge > 0 and @recent.has(@slots.time(edge - 1)))
+  @recent.has(@slots.tick(edge)) or (edge > 0 and @recent.has(@slots.tick(edge - 1)))
 }
 
 // Returns how many departures a region may be refitted with. As in a packed memory array, wider
@@ -137,8 +137,8 @@ fn DepartureTable.spread_apart(edit self, region: Region, rank: Int, is_falling:
 
   // An add takes the gap beside it, so falling times have to sort after the spare slots.
   if is_falling {
-    time = if spare.start > 0 { @slots.time(spare.start - 1) } else { start_of_time }
-    for slot in spare.start..spare.end { @slots.set_time(slot, time) }
+    tick = if spare.start > 0 { @slots.tick(spare.start - 1) } else { @first_tick() }
+    for slot in spare.start..spare.end { @slots.set_tick(slot, tick) }
   }
 }
 
@@ -153,11 +153,11 @@ fn DepartureTable.spread(edit self, source: Int, region: Region) {
 fn DepartureTable.move_apart(edit self, source: Int, region: Region) {
   // `even` is where a departure would go if the spacing were even, and `error` is its fraction.
   (step, remainder) = (region.width() / region.count, region.width() % region.count)
-  var even = region.end - 1, error = 0, slot = region.end, later: Micros = end_of_time
+  var even = region.end - 1, error = 0, slot = region.end, later: Tick = end_of_time
   var piece = even / piece_size, taken = u64(0)
   for rank in reverse 0..region.count {
-    time = @slots.time(source + rank)
-    slot = if (time != later) | (rank % max_run == 0) { even } else { slot - 1 }
+    tick = @slots.tick(source + rank)
+    slot = if (tick != later) | (rank % max_run == 0) { even } else { slot - 1 }
     @slots.swap(source + rank, slot)
     if slot >> 6 != piece {
       @occupancy.set_word(piece, taken)
@@ -165,7 +165,7 @@ fn DepartureTable.move_apart(edit self, source: Int, region: Region) {
     }
 
     taken |= bit(slot)
-    later = time
+    later = tick
     error += remainder
     carry = Int(error >= region.count)
     error -= carry * region.count
@@ -178,9 +178,22 @@ fn DepartureTable.move_apart(edit self, source: Int, region: Region) {
 // Gives each gap the time of the departure after it. So an add finds a gap right after the others
 // at its time.
 fn DepartureTable.time_gaps(edit self, region: Region) {
-  var later = if region.end < @slots.size() { @slots.time(region.end) } else { start_of_time }
+  var later = if region.end < @slots.size() { @slots.tick(region.end) } else { @first_tick() }
   for slot in reverse region.start..region.end {
-    later = if @slots.is_taken(slot) { @slots.time(slot) } else { later }
-    @slots.set_time(slot, later)
+    later = if @slots.is_taken(slot) { @slots.tick(slot) } else { later }
+    @slots.set_tick(slot, later)
   }
+}
+
+fn DepartureTable.first_tick(self) -> Tick { @slots.nearest_tick(@scale.first_tick()) }
+
+// Moves to a finer scale that has a tick at `time`, and returns that tick.
+fn DepartureTable.rescale_for(edit self, time: Micros) -> Tick {
+  (coarse, fine) = (@scale, @scale.refined(time))
+  @slots.rescale(tick => fine.tick_from(coarse.time_of(tick)))
+  @scale = fine
+  @recent = RecentAdds.new()
+  @update_knots(0, @slots.size())
+  @curve.refresh_if_stale()
+  0
 }

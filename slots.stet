@@ -1,87 +1,186 @@
 // The array that holds the departures, in time order among gaps.
+//
+// Its slots start narrow, with 7 bytes for a tick and a serial number. They're all widened the
+// first time that a number doesn't fit.
 
-import ./curve { Micros, start_of_time }
+import hint
+import ./scale { Tick }
 import ./search { boundary_near }
 
-// A gap has a time too, which is somewhere from the time before it to the time after it, so that a
+// A gap has a tick too, which is somewhere from the tick before it to the tick after it, so that a
 // search needn't tell the two kinds apart.
-type Slot<T: Owned> { time: Micros, content: Content<T> }
+type Slot<K, S, T: Owned> { tick: K, content: Content<S, T> }
 
 // A serial number tells apart the departures at one time, and rises in the order they were added.
-type Content<T: Owned> = gap | taken(Int, T)
+type Content<S, T: Owned> = gap | taken(S, T)
 
-// There's always at least one slot. `room` is the most that have been seen since memory was last
-// given back.
-pub type Slots<T: Owned> { items: List<Slot<T>>, room: Int = 0 }
+// With the case of its Content, this fills four bytes.
+type ShortSerial = [u8; 3]
 
-pub fn Slots.new() -> Slots<T> {
-  Slots { items: [Slot { time: start_of_time, content: :gap }] }
+inline fn shortened(serial: Int) -> ShortSerial {
+  [u8.wrap(serial), u8.wrap(serial >> 8), u8(serial >> 16)]
 }
 
-pub inline fn Slots.size(self) -> Int { @items.size }
+inline fn lengthened(serial: ShortSerial) -> Int {
+  Int(serial[0]) | (Int(serial[1]) << 8) | (Int(serial[2]) << 16)
+}
 
-pub inline fn Slots.time(self, slot: Int) -> Micros { @items[slot].time }
+// One of the two lists is empty, and the other never is. So the test that an index is in range also
+// picks the list. `room` is the most slots that have been seen since memory was last given back.
+pub type Slots<T: Owned> {
+  narrow: List<Slot<i32, ShortSerial, T>>,
+  wide: List<Slot<Tick, Int, T>> = [],
+  room: Int = 0,
+}
 
-pub fn Slots.is_taken(self, slot: Int) -> Bool { @items[slot].content is not :gap }
+pub fn Slots.new() -> Slots<T> {
+  Slots { narrow: [Slot { tick: i32.min_value(), content: :gap }] }
+}
+
+pub inline fn Slots.size(self) -> Int { @narrow.size + @wide.size }
+
+pub inline fn Slots.is_narrow(self) -> Bool { @wide.is_empty() }
+
+pub inline fn Slots.tick(self, slot: Int) -> Tick {
+  if @narrow.get(slot) is some(item) { item.tick } else { @wide[slot].tick }
+}
+
+pub inline fn Slots.is_taken(self, slot: Int) -> Bool {
+  if @narrow.get(slot) is some(item) { return item.content is not :gap }
+  @wide[slot].content is not :gap
+}
 
 pub inline fn Slots.serial(self, slot: Int) -> Int {
-  :taken(serial, _) = @items[slot].content else panic("a gap has no serial number")
-  serial
+  if @narrow.get(slot) is some(item) { lengthened(item.serial()) } else { @wide[slot].serial() }
 }
 
 pub inline fn Slots.train(self, slot: Int) -> edit T {
-  if edit @items[slot].content is :taken(_, train) { train } else { panic("a gap has no train") }
+  if 0 <= slot < @narrow.size { @narrow[slot].train() } else { @wide[slot].train() }
 }
 
-// Leaves a gap at the train's time.
+// Leaves a gap at the train's tick.
 pub inline fn Slots.take_train(edit self, slot: Int) -> T {
-  :taken(_, train) = replace(edit @items[slot].content, :gap) else panic("a gap has no train")
-  train
+  if @is_narrow() { @narrow[slot].take_train() } else { @wide[slot].take_train() }
 }
 
-pub inline fn Slots.prefetch(self, slot: Int) { @items.prefetch(slot) }
-
-// Returns how many slots are earlier than `time`. The guess only affects how long that takes.
-pub inline fn Slots.edge_near(self, guess: Int, time: Micros) -> Int {
-  boundary_near(@items, min(guess, @items.size - 1), slot => slot.time < time)
+// Asks for the slots in start..end, with a step that misses no cache line if trains are small.
+pub inline fn Slots.prefetch(self, start: Int, end: Int) {
+  if @is_narrow() {
+    for slot in start..end + 4 by 5 { @narrow.prefetch(slot) }
+  } else {
+    for slot in start..end by 2 { @wide.prefetch(slot) }
+  }
 }
 
-pub inline fn Slots.push(edit self, time: Micros, serial: Int, take train: T) {
-  @items.push(Slot { time, content: :taken(serial, train) })
+// Returns how many slots are earlier than `tick`. The guess only affects how long that takes.
+pub inline fn Slots.edge_near(self, guess: Int, tick: Tick) -> Int {
+  start = min(guess, @size() - 1)
+  if @is_narrow() {
+    return boundary_near(@narrow, start, slot => slot.tick < tick)
+  }
+
+  boundary_near(@wide, start, slot => slot.tick < tick)
 }
 
-// Adds gaps at the last slot's time, or drops gaps from the end.
-pub fn Slots.resize(edit self, size: Int) {
-  time = @time(@size() - 1)
-  for _ in @size()..size { @items.push(Slot { time, content: :gap }) }
-  @room = max(@room, @size())
-  @items.truncate(size)
+// Call this before `push` or `insert`.
+pub inline fn Slots.widen_for(edit self, tick: Tick, serial: Int) {
+  if (i32.of(tick) is none or serial >= 1 << 24) and @is_narrow() { @widen() }
+}
 
-  // Shrinking holds two copies for a moment, so it has to save a lot.
-  if size < @room / 2 {
-    @items.shrink_to_fit()
-    @room = size
+fn Slots.widen(edit self) {
+  hint.cold_path()
+  @wide.reserve_exact(@narrow.size)
+  for slot in take @narrow.take() {
+    content: Content<Int, T> = match take slot.content {
+      :gap => :gap
+      :taken(serial, train) => :taken(lengthened(serial), train)
+    }
+
+    @wide.push(Slot { tick: slot.tick, content })
+  }
+}
+
+pub inline fn Slots.push(edit self, tick: Tick, serial: Int, take train: T) {
+  if @is_narrow() {
+    @narrow.push(Slot { tick: i32(tick), content: :taken(shortened(serial), train) })
+  } else {
+    @wide.push(Slot { tick, content: :taken(serial, train) })
   }
 }
 
 // Puts a departure at `edge`, by moving those between there and `gap` one slot toward the gap.
-pub inline fn Slots.insert(
-  edit self,
-  edge: Int,
-  gap: Int,
-  time: Micros,
-  serial: Int,
-  take train: T,
-) {
-  var carried = Slot { time, content: :taken(serial, train) }
-  if gap >= edge {
-    for edit slot in @items[edge..gap + 1] { swap(edit slot, edit carried) }
+pub inline fn Slots.insert(edit self, edge: Int, gap: Int, tick: Tick, serial: Int, take train: T) {
+  if @is_narrow() {
+    shift(edit @narrow, edge, gap, Slot {
+      tick: i32(tick),
+      content: :taken(shortened(serial), train),
+    })
   } else {
-    for edit slot in reverse @items[gap..edge] { swap(edit slot, edit carried) }
+    shift(edit @wide, edge, gap, Slot { tick, content: :taken(serial, train) })
   }
 }
 
-// These two can leave the times out of order, until a refit has finished.
-pub inline fn Slots.swap(edit self, a: Int, b: Int) { @items.swap(a, b) }
+inline fn shift<Item>(edit items: [Item], edge: Int, gap: Int, take new: Item) {
+  var carried = new
+  if gap >= edge {
+    for edit item in items[edge..gap + 1] { swap(edit item, edit carried) }
+  } else {
+    for edit item in reverse items[gap..edge] { swap(edit item, edit carried) }
+  }
+}
 
-pub inline fn Slots.set_time(edit self, slot: Int, time: Micros) { @items[slot].time = time }
+// Adds gaps at the last slot's tick, or drops gaps from the end.
+pub fn Slots.resize(edit self, size: Int) {
+  @room = max(@room, @size())
+  if @is_narrow() { resize_list(edit @narrow, size) } else { resize_list(edit @wide, size) }
+
+  // Shrinking holds two copies for a moment, so it has to save a lot.
+  if size < @room / 2 {
+    @narrow.shrink_to_fit()
+    @wide.shrink_to_fit()
+    @room = size
+  }
+}
+
+fn resize_list<K: Plain, S, T: Owned>(edit items: List<Slot<K, S, T>>, size: Int) {
+  tick = items[items.size - 1].tick
+  for _ in items.size..size { items.push(Slot { tick, content: :gap }) }
+  items.truncate(size)
+}
+
+// `convert` has to keep the ticks in order.
+pub fn Slots.rescale(edit self, convert: pure fn(Tick) -> Tick) {
+  if @narrow.any(slot => slot.content is not :gap and i32.of(convert(slot.tick)) is none) {
+    @widen()
+  }
+
+  for slot in 0..@size() { @set_tick(slot, @nearest_tick(convert(@tick(slot)))) }
+}
+
+// Returns the nearest tick that fits in a slot. That's as good as any other for a gap.
+pub fn Slots.nearest_tick(self, tick: Tick) -> Tick {
+  if @is_narrow() { tick.clamp(i32.min_value(), i32.max_value()) } else { tick }
+}
+
+// These two can leave the ticks out of order, until a refit has finished.
+pub inline fn Slots.swap(edit self, a: Int, b: Int) {
+  if @is_narrow() { @narrow.swap(a, b) } else { @wide.swap(a, b) }
+}
+
+pub inline fn Slots.set_tick(edit self, slot: Int, tick: Tick) {
+  if 0 <= slot < @narrow.size { @narrow[slot].tick = i32(tick) } else { @wide[slot].tick = tick }
+}
+
+inline fn Slot.serial<K, S: Plain, T: Owned>(self) -> S {
+  :taken(serial, _) = @content else panic("a gap has no serial number")
+  serial
+}
+
+inline fn Slot.train(self) -> edit T {
+  if edit @content is :taken(_, train) { train } else { panic("a gap has no train") }
+}
+
+inline fn Slot.take_train(edit self) -> T {
+  :taken(_, train) = replace(edit @content, :gap) else panic("a gap has no train")
+  train
+}
