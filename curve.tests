@@ -23,26 +23,14 @@ test "a piece can span all of time" {
   expect curve.home(-(1 << 60)) == 0 and curve.home(0) == 31 and curve.home(end_of_time) == 63
 }
 
-test "a fresh directory gives the same homes as a stale one" (pattern: Pattern, seed: u32) {
+test "every guess gives the same home" (pattern: Pattern, seed: u32) {
   var rng = random.new(seed)
   starts =
     List.filled_by(1 + rng.below(200), n => Tick(pattern.time(n, edit rng).micros())).sorted()
-  stale = curve_through(starts)
-  var fresh = curve_through(starts)
-  fresh.refresh_if_stale()
-  expect fresh.directory.pieces.size <= 2 * starts.size
+  curve = curve_through(starts)
   for time in starts {
-    expect fresh.home(time) == stale.home(time) and fresh.home(time + 1) == stale.home(time + 1)
-  }
-}
-
-test "one far-off departure doesn't spoil the directory's guesses" {
-  var curve =
-    curve_through(List.filled_by(200, n => Tick(if n < 199 { n * 1000 } else { 1 << 59 })))
-  curve.refresh_if_stale()
-
-  // The first three pieces are left out of the directory, and share its first bucket.
-  for piece in 0..190 {
-    expect (curve.directory.guess(piece * 1000 + 500) - max(piece, 3)).abs() <= 1
+    guess = rng.below(starts.size * 64 + 1)
+    expect curve.home(time, guess) == curve.home(time)
+    expect curve.home(time + 1, guess) == curve.home(time + 1)
   }
 }

@@ -7,7 +7,9 @@ pub module
 
 part placing, refitting
 
+import hint
 import ./curve { Curve, piece_size }
+import ./grid { Bracket, Grid }
 import ./occupancy { Occupancy, TakenSlots, bit }
 import ./recent { RecentAdds }
 import ./scale { Micros, Scale, Tick, end_of_time }
@@ -31,12 +33,13 @@ const max_prefetch = 512
 
 // Holds a train of any type T for each departure.
 //
-// The curve has a knot at the time of each piece's first slot, which keeps searches short, but no
-// answer depends on it.
+// The grid and the curve have the knots of the hash, and follow every change to the slots. That
+// keeps searches short, but no answer depends on it.
 pub type DepartureTable<T: Owned> {
   slots: Slots<T>,
   scale: Scale,
   occupancy: Occupancy,
+  grid: Grid,
   curve: Curve,
   recent: RecentAdds,
   serials: Serials,
@@ -51,6 +54,7 @@ pub fn DepartureTable.new() -> DepartureTable<T> {
     slots,
     scale: Scale.new(),
     occupancy: Occupancy.new(1),
+    grid: Grid.new(),
     curve,
     recent: RecentAdds.new(),
     serials: Serials.new(),
@@ -147,7 +151,19 @@ fn DepartureTable.slot_of(self, id: DepartureId) -> Int? {
 
 // Returns how many slots are earlier than `tick`.
 inline fn DepartureTable.edge_before(self, tick: Tick) -> Int {
-  @slots.edge_near(@curve.home(tick), tick)
+  if @grid.quick_home(tick) is some(home) and @slots.is_edge(home, tick) { return home }
+  @search_from_home(tick)
+}
+
+fn DepartureTable.search_from_home(self, tick: Tick) -> Int {
+  hint.no_inline()
+  @slots.edge_near(@home(tick), tick)
+}
+
+// The table's hash, which estimates the first slot that's at `tick` or later.
+inline fn DepartureTable.home(self, tick: Tick) -> Int {
+  Bracket { low, home, high } = @grid.bracket(tick, @slots.size())
+  if high - low <= piece_size { home } else { @curve.home(tick, home).clamp(low, high) }
 }
 
 inline fn DepartureTable.departure_in(self, taken_slot: Int) -> Departure<T> {

@@ -25,6 +25,15 @@ fn expect_sound<T: Owned>(board: DepartureTable<T>) {
       expect board.curve.knots[slot / 64] == board.slots.tick(slot)
     }
   }
+
+  // The hash rises, and is within one piece of the truth at and just after each stored time.
+  ticks =
+    slots.flat_map(slot => [board.slots.tick(slot), Tick(board.slots.tick(slot) + 1)]).sorted()
+  expect ticks.is_sorted_by(tick => board.home(tick))
+  for tick in ticks {
+    edge = board.edge_before(tick)
+    expect (board.home(tick) - edge).abs() <= 64 and (board.grid.quick_home(tick) else edge) == edge
+  }
 }
 
 test "departures come in time order, and equal times in the order they were added" {
@@ -245,6 +254,13 @@ test "answers are exact with a curve that was fitted to another timetable" (
   knots =
     List.filled_by(board.curve.knots.size - 1, n => board.tick(other.time(n, edit rng))).sorted()
   for piece, knot in knots { board.curve.set_knot(piece, knot) }
+  var other_slots = Slots<Int>.new()
+  for knot in knots.flat_map(knot => List.filled(60, knot)) {
+    other_slots.widen_for(knot, 0)
+    other_slots.push(max(knot, other_slots.tick(0)), 0, 0)
+  }
+
+  board.grid.fit(other_slots)
   for _ in 0..50 { expect_cancel(edit board, rows.remove(rng.below(rows.size))) }
   expect_same_answers(board, rows, moments_to_ask(rows, edit rng))
 }
@@ -257,8 +273,7 @@ test "a rush hour steepens the curve there, and moves nothing that's far away" {
   slots_before = far_away.map(id => board.slot_of(id))
 
   for n in 0..300 { board.add(minute(2000) + 100ms * (n * 7 % 300), 4000 + n) }
-  expect board.curve.home(board.tick(minute(2001))) - board.curve.home(board.tick(minute(2000)))
-    > 250
+  expect board.home(board.tick(minute(2001))) - board.home(board.tick(minute(2000))) > 250
   expect far_away.map(id => board.slot_of(id)) == slots_before
   expect_sound(board)
 }
@@ -270,7 +285,7 @@ test "a search starts within one piece of where it ends, however times arrive" {
   for train, time in times { board.add(time, train) }
   for time in times {
     for asked in [board.tick(time), board.tick(time) + 1] {
-      expect (board.curve.home(asked) - board.edge_before(asked)).abs() <= 64
+      expect (board.home(asked) - board.edge_before(asked)).abs() <= 64
     }
   }
 

@@ -11,13 +11,14 @@ inline fn DepartureTable.insert(edit self, tick: Tick, serial: Int, take train: 
   }
 
   @size += 1
-  @curve.refresh_if_stale()
 }
 
 // A timetable that's loaded in order gets no gaps, until something has to go among its departures.
 inline fn DepartureTable.append(edit self, tick: Tick, serial: Int, take train: T) {
   slot = @slots.size()
   @slots.push(tick, serial, train)
+  @grid.append(tick)
+  @grid.extend_to(@slots, slot, tick)
   if slot % piece_size == 0 { @add_piece() }
   @occupancy.mark_taken(slot)
 }
@@ -33,10 +34,13 @@ fn DepartureTable.insert_among(edit self, tick: Tick, serial: Int, take train: T
 
   if gap == @slots.size() {
     @slots.resize(gap + 1)
+    @grid.append(@slots.tick(gap))
     if gap % piece_size == 0 { @add_piece() }
   }
 
+  @grid.replace(@slots.tick(gap), tick)
   @slots.insert(edge, gap, tick, serial, train)
+  @grid.extend_to(@slots, edge, tick)
   @occupancy.mark_taken(gap)
   @update_knots(min(gap, edge), max(gap + 1, edge))
   @recent.record(tick)
@@ -47,6 +51,7 @@ fn DepartureTable.add_piece(edit self) {
   last = @slots.size() - 1
   @resize_indexes()
   @update_knots(last, last + 1)
+  if @grid.is_stale(@slots) { @grid.fit(@slots) }
 }
 
 fn DepartureTable.resize_indexes(edit self) {

@@ -99,7 +99,11 @@ fn DepartureTable.refit(edit self, region: Region, new_end: Int, hot_spot: HotSp
   }
 
   @update_knots(region.start, new_end)
-  @curve.refresh_if_stale()
+  if resized.width() == @slots.size() or @grid.is_stale(@slots) {
+    @grid.fit(@slots)
+  } else {
+    @grid.refit(@slots, region.start, new_end)
+  }
 }
 
 // Packs a region's departures at its start. The region isn't usable again until it's spread.
@@ -194,6 +198,6 @@ fn DepartureTable.rescale_for(edit self, time: Micros) -> Tick {
   @scale = fine
   @recent = RecentAdds.new()
   @update_knots(0, @slots.size())
-  @curve.refresh_if_stale()
+  @grid.fit(@slots)
   0
 }

@@ -82,6 +82,20 @@ pub inline fn Slots.edge_near(self, guess: Int, tick: Tick) -> Int {
   boundary_near(@wide, start, slot => slot.tick < tick)
 }
 
+// Returns true if `edge` is how many slots are earlier than `tick`, and isn't at either end.
+pub inline fn Slots.is_edge(self, edge: Int, tick: Tick) -> Bool {
+  if 1 <= edge < @narrow.size { return @narrow[edge - 1].tick < tick <= @narrow[edge].tick }
+  1 <= edge < @wide.size and @wide[edge - 1].tick < tick <= @wide[edge].tick
+}
+
+// Returns the first slot from `start` on that's at `tick` or later, or the number of slots.
+pub inline fn Slots.edge_from(self, start: Int, tick: Int) -> Int {
+  var edge = start
+  while edge < @narrow.size and @narrow[edge].tick < tick { edge += 1 }
+  while edge < @wide.size and @wide[edge].tick < tick { edge += 1 }
+  edge
+}
+
 // Call this before `push` or `insert`.
 pub inline fn Slots.widen_for(edit self, tick: Tick, serial: Int) {
   if (i32.of(tick) is none or serial >= 1 << 24) and @is_narrow() { @widen() }

@@ -1,0 +1,169 @@
+// The knots of the table's hash that are evenly spaced in time, so that they're found without a
+// search. Each says how many slots are earlier than its tick, and the hash is linear between them.
+//
+// A busy timetable has a knot at every tick, and then each time's home is exactly where it begins.
+
+import hint
+import ./scale { Tick, end_of_time }
+import ./slots { Slots }
+
+// A knot is stored as an offset from the first in its group. That keeps the grid small enough for
+// the cache, and lets a long stretch of knots move in a few steps.
+const group_bits = 8
+const group_size = 1 << group_bits
+
+// A change to this many knots in a row is made by one vector instruction.
+const lanes = 16
+
+// Knot i is at tick `origin + (i << shift)`, and cell i runs from there to the next. There's always
+// at least one knot. Offsets wrap in a group that has over 65,535 slots, and aren't used there.
+pub type Grid {
+  origin: Tick,
+  shift: Int where 0 <= it <= 62,
+  bases: List<Int>,
+  offsets: List<u16>,
+  slots_when_fitted: Int,
+}
+
+// A tick's edge is in `low..=high`, and `home` is a linear estimate of it.
+pub data Bracket { low: Int, home: Int, high: Int }
+
+fn max_knots(slot_count: Int) -> Int { 2 * slot_count + group_size }
+
+pub fn Grid.new() -> Grid {
+  Grid { origin: -(1 << 60), shift: 0, bases: [0], offsets: [0], slots_when_fitted: 0 }
+}
+
+// Chooses the knots' ticks again, to suit the slots.
+pub fn Grid.fit<T: Owned>(edit self, slots: Slots<T>) {
+  // The ends may be left out, so that a few far-off times don't make every cell wide.
+  count = slots.size()
+  (early, late) = (slots.tick(count / 64), slots.tick(count - 1 - count / 64))
+  margin = (late - early) / 8
+  @origin = max(slots.tick(0), early - margin)
+  span = min(slots.tick(count - 1), late + margin) - @origin
+  @shift = if span < max_knots(count) { 0 } else { u64(span / (count / 4 + 1)).bit_width() }
+  @slots_when_fitted = count
+  (@bases, @offsets) = ([], [])
+  @push_knots(slots, 0, (span >> @shift) + 1)
+}
+
+// Returns true if the array has doubled since the last fit, and a new one could be better.
+pub fn Grid.is_stale<T: Owned>(self, slots: Slots<T>) -> Bool {
+  count = slots.size()
+  count > 2 * @slots_when_fitted
+    and not (@shift == 0
+      and @bases[0] <= count / 64
+      and @cell_of(slots.tick(count - 1)) < @offsets.size)
+}
+
+inline fn Grid.cell_of(self, tick: Tick) -> Int { (tick - @origin) >> @shift }
+
+inline fn Grid.tick_of(self, knot: Int) -> Int { @origin + (knot << @shift) }
+
+inline fn Grid.slot_of(self, knot: Int) -> Int { @bases[knot >> group_bits] + @offsets[knot] }
+
+// Returns the first knot that's later than `tick`, or the number of knots.
+inline fn Grid.knot_after(self, tick: Tick) -> Int { (@cell_of(tick) + 1).clamp(0, @offsets.size) }
+
+// Returns a tick's home if every tick has a knot. In an overfull group, it's only a guess.
+pub inline fn Grid.quick_home(self, tick: Tick) -> Int? {
+  knot = tick - @origin
+  if @shift == 0 and 0 <= knot < @offsets.size { @slot_of(knot) } else { none }
+}
+
+pub inline fn Grid.bracket(self, tick: Tick, slot_count: Int) -> Bracket {
+  cell = @cell_of(tick)
+  if cell < 0 { return Bracket { low: 0, home: 0, high: @bases[0] } }
+  knot = min(cell, @offsets.size - 1)
+  (base, next_base) =
+    (@bases[knot >> group_bits], @bases.get((knot >> group_bits) + 1) else slot_count)
+  if next_base - base > u16.max_value() { return @interpolate(tick, base, next_base, group_bits) }
+  low = @slot_of(knot)
+  if cell > knot { return Bracket { low, home: slot_count, high: slot_count } }
+  @interpolate(tick, low, if knot + 1 < @offsets.size { @slot_of(knot + 1) } else { slot_count }, 0)
+}
+
+// `low` and `high` are the knots at the ends of the `1 << cell_bits` cells that `tick` is in.
+inline fn Grid.interpolate(self, tick: Tick, low: Int, high: Int, cell_bits: Int) -> Bracket {
+  fraction = (u64(tick - @origin) <<% 1) <<% (63 - min(@shift + cell_bits, 63))
+  Bracket { low, home: low + Int(fraction.mul_high(u64(high - low))), high }
+}
+
+// Keeps the knots true when a slot with `new_tick` takes the place of one with `old_tick`.
+pub inline fn Grid.replace(edit self, old_tick: Tick, new_tick: Tick) {
+  (start, end) = (@knot_after(min(old_tick, new_tick)), @knot_after(max(old_tick, new_tick)))
+  step = if new_tick < old_tick { 1 } else { -1 }
+  is_in_one_group = (start - 1) >> group_bits == (end - 1) >> group_bits
+  if is_in_one_group and end - start <= lanes and start + lanes <= @offsets.size {
+    edit row = @offsets[start..start + lanes]
+    (count, change) = (u16(end - start), u16.wrap(step))
+    for lane in 0..lanes {
+      row[lane] +%= if u16(lane) < count { change } else { 0 }
+    }
+  } else {
+    @move_knots(start, end, step)
+  }
+}
+
+fn Grid.move_knots(edit self, start: Int, end: Int, step: Int) {
+  hint.no_inline()
+  (first_group, end_group) = (start.ceil_div(group_size), end.ceil_div(group_size))
+  if first_group == end_group { return @move_offsets(start, end, step) }
+  @move_offsets(start, first_group * group_size, step)
+  for edit base in @bases[first_group..end_group] { base += step }
+  @move_offsets(end, min(end_group * group_size, @offsets.size), -step)
+}
+
+inline fn Grid.move_offsets(edit self, start: Int, end: Int, step: Int) {
+  for edit offset in @offsets[start..end] { offset +%= u16.wrap(step) }
+}
+
+// Keeps the knots true when a slot is added at the end of the array.
+pub inline fn Grid.append(edit self, tick: Tick) {
+  if @cell_of(tick) + 1 < @offsets.size { @move_knots(@knot_after(tick), @offsets.size, 1) }
+}
+
+// Adds knots up to the tick of a new departure, unless it's far beyond the rest.
+pub inline fn Grid.extend_to<T: Owned>(edit self, slots: Slots<T>, slot: Int, tick: Tick) {
+  cell = @cell_of(tick)
+  if @offsets.size <= cell < max_knots(slots.size()) {
+    var edge = slot
+    while edge > 0 and @cell_of(slots.tick(edge - 1)) >= @offsets.size { edge -= 1 }
+    @push_knots(slots, edge, cell + 1)
+  }
+}
+
+// No slot before `start` may be as late as the first new knot.
+fn Grid.push_knots<T: Owned>(edit self, slots: Slots<T>, start: Int, knot_count: Int) {
+  var edge = start
+  for knot in @offsets.size..knot_count {
+    edge = slots.edge_from(edge, @tick_of(knot))
+    if knot % group_size == 0 { @bases.push(edge) }
+    @offsets.push(u16.wrap(edge - @bases[knot >> group_bits]))
+  }
+}
+
+// Keeps the knots true after the slots in start..end have been refitted.
+pub fn Grid.refit<T: Owned>(edit self, slots: Slots<T>, start: Int, end: Int) {
+  var knot = if start > 0 { @knot_after(slots.tick(start - 1)) } else { 0 }, edge = start
+  end_knot = @knot_after(if end < slots.size() { slots.tick(end) } else { end_of_time })
+  while knot < end_knot {
+    edge = slots.edge_from(edge, @tick_of(knot))
+    group = knot >> group_bits
+    if knot % group_size == 0 {
+      group_end = min(knot + group_size, @offsets.size)
+      was_empty = @bases.get(group + 1) == @bases[group]
+      rise = edge - replace(edit @bases[group], edge)
+      if was_empty and edge < slots.size() and slots.tick(edge) >= @tick_of(group_end - 1) {
+        knot = group_end
+        continue
+      }
+
+      if end_knot < group_end { @move_offsets(end_knot, group_end, -rise) }
+    }
+
+    @offsets[knot] = u16.wrap(edge - @bases[group])
+    knot += 1
+  }
+}
