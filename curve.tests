@@ -19,8 +19,8 @@ test "a time that fills several pieces is at home just before them" {
 }
 
 test "a piece can span all of time" {
-  curve = curve_through([-(1 << 60)])
-  expect curve.home(-(1 << 60)) == 0 and curve.home(0) == 31 and curve.home(end_of_time) == 63
+  curve = curve_through([-end_of_time])
+  expect curve.home(-end_of_time) == 0 and curve.home(0) == 31 and curve.home(end_of_time) == 63
 }
 
 test "every guess gives the same home" (pattern: Pattern, seed: u32) {

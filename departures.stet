@@ -12,18 +12,16 @@ import ./curve { Curve, piece_size }
 import ./grid { Bracket, Grid }
 import ./occupancy { Occupancy, TakenSlots, bit }
 import ./recent { RecentAdds }
-import ./scale { Micros, Scale, Tick, end_of_time }
+import ./scale { Micros, Scale, Tick, end_of_time, moment_at }
 import ./serials { Serials }
-import ./slots { Slots }
+import ./slots { Entry, Slots }
 
 // Names a departure in the table that returned it. Ids compare in the order of their departures.
 pub type DepartureId { micros: Micros, serial: Int }
 
 DepartureId is Ordered
 
-pub fn DepartureId.time(self) -> Moment {
-  Moment.checked_from_micros(@micros) else panic("a Micros is in a Moment's range")
-}
+pub fn DepartureId.time(self) -> Moment { moment_at(@micros) }
 
 // What a query returns. It borrows its train from the table.
 pub data Departure<T: Owned> { id: DepartureId, time: Moment, train: read T }
@@ -87,17 +85,17 @@ pub fn DepartureTable.cancel(edit self, id: DepartureId) -> T? {
 pub fn DepartureTable.get(self, id: DepartureId) -> edit T? { @slots.train(try @slot_of(id)) }
 
 // Returns the first departure that's strictly later than `moment`.
-pub fn DepartureTable.next_after(self, moment: Moment) -> Departure<T>? {
+pub inline fn DepartureTable.next_after(self, moment: Moment) -> Departure<T>? {
   @departure_in(try @occupancy.next_taken(@edge_before(@scale.tick_after(moment.micros()))))
 }
 
 // Scans the departures at exactly `time`.
-pub fn DepartureTable.at(self, time: Moment) -> Scan<T> {
+pub inline fn DepartureTable.at(self, time: Moment) -> Scan<T> {
   @scan(@scale.tick_from(time.micros()), @scale.tick_after(time.micros()))
 }
 
 // Scans the departures at or after `start` and before `end`. There are none unless `start < end`.
-pub fn DepartureTable.between(self, start: Moment, end: Moment) -> Scan<T> {
+pub inline fn DepartureTable.between(self, start: Moment, end: Moment) -> Scan<T> {
   @scan(@scale.tick_from(start.micros()), @scale.tick_from(end.micros()))
 }
 
@@ -167,7 +165,6 @@ inline fn DepartureTable.home(self, tick: Tick) -> Int {
 }
 
 inline fn DepartureTable.departure_in(self, taken_slot: Int) -> Departure<T> {
-  micros = @scale.time_of(@slots.tick(taken_slot))
-  id = DepartureId { micros, serial: @slots.serial(taken_slot) }
-  Departure { id, time: id.time(), train: @slots.train(taken_slot) }
+  Entry { time, serial, train } = @slots.entry(taken_slot, @scale)
+  Departure { id: DepartureId { micros: time.micros(), serial }, time, train }
 }

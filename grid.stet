@@ -20,7 +20,7 @@ const lanes = 16
 pub type Grid {
   origin: Tick,
   shift: Int where 0 <= it <= 62,
-  bases: List<Int>,
+  bases: List<Size>,
   offsets: List<u16>,
   slots_when_fitted: Int,
 }
@@ -31,7 +31,7 @@ pub data Bracket { low: Int, home: Int, high: Int }
 fn max_knots(slot_count: Int) -> Int { 2 * slot_count + group_size }
 
 pub fn Grid.new() -> Grid {
-  Grid { origin: -(1 << 60), shift: 0, bases: [0], offsets: [0], slots_when_fitted: 0 }
+  Grid { origin: -end_of_time, shift: 0, bases: [0], offsets: [0], slots_when_fitted: 0 }
 }
 
 // Chooses the knots' ticks again, to suit the slots.

@@ -1,6 +1,8 @@
 // Records which slots are taken, so that the next departure or the nearest gap can be found without
 // reading the slots in between.
 
+import hint
+
 // Bit i of `slots` is set if slot i is taken. Each later list has a bit for every word of the one
 // before it, which is set if that word isn't zero. So a word of `top` stands for 262,144 slots.
 pub type Occupancy { slots: List<u64>, middle: List<u64>, top: List<u64> }
@@ -41,6 +43,7 @@ pub inline fn Occupancy.next_taken(self, start: Int) -> Int? {
 }
 
 fn Occupancy.first_taken_from_word(self, start: Int) -> Int? {
+  hint.no_inline()
   index = next_in_word(@middle, start) else {
     group = next_in_word(@top, (start >> 6) + 1) else try first_bit_from(@top, (start >> 12) + 1)
     lowest_bit(@middle, group)
@@ -58,7 +61,7 @@ pub fn Occupancy.count(self, start: Int, end: Int) -> Int {
 
 // Goes through the taken slots before `end`. `rest` has those that are left in the word that starts
 // at slot `base`.
-pub type TakenSlots { base: Int, rest: u64, end: Int }
+pub type TakenSlots { base: Size, rest: u64, end: Size }
 
 pub inline fn Occupancy.taken_in(self, start: Int, end: Int) -> TakenSlots {
   base = start & ~63

@@ -199,5 +199,5 @@ fn DepartureTable.rescale_for(edit self, time: Micros) -> Tick {
   @recent = RecentAdds.new()
   @update_knots(0, @slots.size())
   @grid.fit(@slots)
-  0
+  fine.tick_from(time)
 }

@@ -10,15 +10,26 @@ test "a refined scale has a tick for each time so far" (numbers: List<Int>, step
 }
 
 test "times between ticks round up" {
-  scale = Scale.new().refined(30_000_000)
-  expect scale.unit == 30_000_000 and scale.tick_at(-1) is none and scale.tick_at(0) == -1
+  scale = Scale.new().refined(90_000_000)
+  expect scale.unit == 30_000_000 and scale.tick_at(-1) is none and scale.tick_at(0) == -2
   times = [-1, 0, 1, 30_000_000, 30_000_001]
-  expect times.map(time => scale.tick_from(time)) == [-1, -1, 0, 0, 1]
-  expect times.map(time => scale.tick_after(time)) == [-1, 0, 0, 1, 1]
+  expect times.map(time => scale.tick_from(time)) == [-2, -2, -1, -1, 0]
+  expect times.map(time => scale.tick_after(time)) == [-2, -1, -1, 0, 0]
 }
 
-test "the finest scale reaches from one end of time to the other" {
-  (earliest, latest) = (-(1 << 59), 1 << 59)
-  expect Scale.new().refined(1).refined(earliest).tick_after(latest) == end_of_time
-  expect Scale.new().refined(1).refined(latest).first_tick() == -(1 << 60)
+test "every scale agrees with plain division, out to the ends of time" (a: Int, b: Int) {
+  units = List.filled_by(9 * 2 * 8, n => 2.pow(n % 9) * 3.pow(n / 9 % 2) * 5.pow(n / 18))
+  for unit in units {
+    for origin in [-(1 << 59), micros_of(a), 1 << 59] {
+      scale = Scale.of(Scale.new().refined(origin).origin, unit)
+      for near in [-(1 << 59), micros_of(b), 1 << 59] {
+        for nudge in [-unit, -1, 0, 1] {
+          time = (near.round_up(unit) + nudge).clamp(-(1 << 59), 1 << 59)
+          expect scale.tick_after(time) == (time - scale.origin).floor_div(unit) + 1
+          expect scale.tick_from(time) == -(scale.origin - time).floor_div(unit)
+          expect (scale.tick_at(time) is not none) == (time % unit == 0)
+        }
+      }
+    }
+  }
 }

@@ -4,7 +4,7 @@
 // first time that a number doesn't fit.
 
 import hint
-import ./scale { Tick }
+import ./scale { Scale, Tick, moment_at }
 import ./search { boundary_near }
 
 // A gap has a tick too, which is somewhere from the tick before it to the tick after it, so that a
@@ -52,6 +52,21 @@ pub inline fn Slots.is_taken(self, slot: Int) -> Bool {
 
 pub inline fn Slots.serial(self, slot: Int) -> Int {
   if @narrow.get(slot) is some(item) { lengthened(item.serial()) } else { @wide[slot].serial() }
+}
+
+pub data Entry<T: Owned> { time: Moment, serial: Int, train: read T }
+
+pub inline fn Slots.entry(self, slot: Int, scale: Scale) -> Entry<T> {
+  from self
+
+  if @narrow.get(slot) is some(item) {
+    :taken(serial, train) = item.content else panic("a gap has no entry")
+    return Entry { time: moment_at(scale.time_of(item.tick)), serial: lengthened(serial), train }
+  }
+
+  hint.cold_path()
+  :taken(serial, train) = @wide[slot].content else panic("a gap has no entry")
+  Entry { time: moment_at(scale.time_of(@wide[slot].tick)), serial, train }
 }
 
 pub inline fn Slots.train(self, slot: Int) -> edit T {
