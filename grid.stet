@@ -72,6 +72,14 @@ pub inline fn Grid.quick_home(self, tick: Tick) -> Int? {
   if @shift == 0 and 0 <= knot < @offsets.size { @slot_of(knot) } else { none }
 }
 
+pub inline fn Grid.prefetch(self, tick: Tick) { @offsets.prefetch(@cell_of(tick)) }
+
+// Returns the slot where a tick's cell starts, if the grid reaches it.
+pub inline fn Grid.cell_start(self, tick: Tick) -> Int? {
+  cell = @cell_of(tick)
+  if 0 <= cell < @offsets.size { @slot_of(cell) } else { none }
+}
+
 pub inline fn Grid.bracket(self, tick: Tick, slot_count: Int) -> Bracket {
   cell = @cell_of(tick)
   if cell < 0 { return Bracket { low: 0, home: 0, high: @bases[0] } }

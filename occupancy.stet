@@ -1,8 +1,6 @@
 // Records which slots are taken, so that the next departure or the nearest gap can be found without
 // reading the slots in between.
 
-import hint
-
 // Bit i of `slots` is set if slot i is taken. Each later list has a bit for every word of the one
 // before it, which is set if that word isn't zero. So a word of `top` stands for 262,144 slots.
 pub type Occupancy { slots: List<u64>, middle: List<u64>, top: List<u64> }
@@ -22,6 +20,8 @@ pub fn Occupancy.grow_to(edit self, word_count: Int) {
 
 // Returns the bits of the 64 slots that start at `64 * index`.
 pub fn Occupancy.word(self, index: Int) -> u64 { @slots[index] }
+
+pub inline fn Occupancy.prefetch(self, slot: Int) { @slots.prefetch(slot >> 6) }
 
 pub fn Occupancy.set_word(edit self, index: Int, word: u64) {
   if replace_word(edit @slots[index], word) and flip_bit(edit @middle, index) {
@@ -43,7 +43,6 @@ pub inline fn Occupancy.next_taken(self, start: Int) -> Int? {
 }
 
 fn Occupancy.first_taken_from_word(self, start: Int) -> Int? {
-  hint.no_inline()
   index = next_in_word(@middle, start) else {
     group = next_in_word(@top, (start >> 6) + 1) else try first_bit_from(@top, (start >> 12) + 1)
     lowest_bit(@middle, group)

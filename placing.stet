@@ -24,6 +24,8 @@ inline fn DepartureTable.append(edit self, tick: Tick, serial: Int, take train: 
 }
 
 fn DepartureTable.insert_among(edit self, tick: Tick, serial: Int, take train: T) {
+  if @recent.stride_to(tick) is some(stride) { @prefetch_ahead(tick, stride) }
+
   // It goes after the others at its time, which is where the next tick starts.
   var edge = @edge_before(tick + 1)
   gap = @occupancy.nearest_gap(edge) else {
@@ -44,6 +46,16 @@ fn DepartureTable.insert_among(edit self, tick: Tick, serial: Int, take train: T
   @occupancy.mark_taken(gap)
   @update_knots(min(gap, edge), max(gap + 1, edge))
   @recent.record(tick)
+}
+
+// Asks for what later adds will need if they keep to this stride. A knot has to arrive first, since
+// it says where the slots are.
+inline fn DepartureTable.prefetch_ahead(self, tick: Tick, stride: Int) {
+  if stride.abs() > 1 << 55 { return }
+  @grid.prefetch((Tick.of(tick + 1 + 12 * stride) else return))
+  slot = @grid.cell_start(Tick.of(tick + 1 + 6 * stride) else return) else return
+  @occupancy.prefetch(slot)
+  @slots.prefetch_around(slot)
 }
 
 // Call this when the last slot is the first of a new piece.

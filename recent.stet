@@ -15,6 +15,15 @@ pub inline fn RecentAdds.record(edit self, time: Tick) {
   @times[@newest] = time
 }
 
-pub fn RecentAdds.last(self) -> Tick { @times[@newest] }
+pub inline fn RecentAdds.last(self) -> Tick { @times[@newest] }
+
+pub fn RecentAdds.earliest(self) -> Tick { @times.min() else end_of_time }
+
+// Returns the step from the last add to `time`, if it's the same as the step before, as it is when
+// a service is entered for day after day.
+pub inline fn RecentAdds.stride_to(self, time: Tick) -> Int? {
+  stride = time - @last()
+  if stride == @last() - @times[(@newest + remembered - 1) % remembered] { stride } else { none }
+}
 
 pub fn RecentAdds.has(self, time: Tick) -> Bool { @times.has(time) }

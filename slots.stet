@@ -87,6 +87,15 @@ pub inline fn Slots.prefetch(self, start: Int, end: Int) {
   }
 }
 
+// Asks for the slots that an add at `edge` is likely to shift.
+pub inline fn Slots.prefetch_around(self, edge: Int) {
+  if @is_narrow() {
+    for distance in [-5, 0, 5] { @narrow.prefetch(edge + distance) }
+  } else {
+    for distance in [-2, 0, 2, 4] { @wide.prefetch(edge + distance) }
+  }
+}
+
 // Returns how many slots are earlier than `tick`. The guess only affects how long that takes.
 pub inline fn Slots.edge_near(self, guess: Int, tick: Tick) -> Int {
   start = min(guess, @size() - 1)
