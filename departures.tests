@@ -268,7 +268,7 @@ test "answers are exact with a curve that was fitted to another timetable" (
 test "a rush hour steepens the curve there, and moves nothing that's far away" {
   var board = DepartureTable<Int>.new()
   ids = List.filled_by(4000, n => board.add(minute(n), n))
-  board.refit_all()
+  board.refit(board.whole(), slots_for(board.size, grown_load), none)
   far_away = ids[..1000] + ids[3000..]
   slots_before = far_away.map(id => board.slot_of(id))
 
@@ -310,5 +310,14 @@ test "a refit leaves its spare room where the adds keep landing" {
   slot = try board.slot_of(newest)
   expect (try board.occupancy.next_taken(slot + 1)) - slot > 500
   expect rows_of(board.iter()) == before
+  expect_sound(board)
+}
+
+test "a new last day gets its room at the end, and moves no earlier day" {
+  var rng = random.new(1), board = DepartureTable<Int>.new()
+  ids = List.filled_by(8000, n => board.add(minute(n / 4), n))
+  slots_before = ids[..7800].map(id => board.slot_of(id))
+  for n in 0..300 { board.add(minute(2000 + rng.below(75)), n) }
+  expect ids[..7800].map(id => board.slot_of(id)) == slots_before
   expect_sound(board)
 }

@@ -4,11 +4,15 @@
 
 part of departures
 
-// These are percentages of the slots that are taken. The whole table is resized to `fresh_load`
-// when it's under `min_load`, or when it's over `max_load` and an add finds no gap.
-const min_load = 50
-const fresh_load = 66
+// These are percentages of the slots that are taken. The table grows when it's over `max_load` and
+// an add finds no gap, and shrinks when it's under `min_load`.
 const max_load = 85
+const grown_load = 66
+const min_load = 60
+const shrunk_load = 80
+
+// New days are entered at the end of the array, which gets more room since it fills quickly.
+const tail_load = 50
 
 // A refit leaves at most this percentage of a piece's slots taken.
 const max_piece_load = 92
@@ -26,7 +30,7 @@ fn Region.width(self) -> Int { @end - @start }
 // time.
 type HotSpot { edge: Int, is_falling: Bool }
 
-fn slots_for(count: Int) -> Int { count * 100 / fresh_load + 1 }
+fn slots_for(count: Int, load: Int) -> Int { count * 100 / load + 1 }
 
 fn DepartureTable.whole(self) -> Region { Region { start: 0, end: @slots.size(), count: @size } }
 
@@ -36,19 +40,32 @@ inline fn DepartureTable.is_mostly_gaps(self) -> Bool {
   (@size + piece_size) * 100 < @slots.size() * min_load
 }
 
-fn DepartureTable.refit_all(edit self) { @refit(@whole(), slots_for(@size), none) }
+fn DepartureTable.refit_all(edit self) { @refit(@whole(), slots_for(@size, shrunk_load), none) }
 
 // Refits the smallest region around a crowded edge that has enough gaps. One that reaches the end
 // of the array gets new slots instead, so adding later and later times never disturbs the rest.
 fn DepartureTable.make_room(edit self, edge: Int, tick: Tick) {
+  hot_spot = @hot_spot(edge, tick)
+  if @busy_tail(edge) is some(tail) {
+    return @refit(tail, tail.start + slots_for(tail.count, tail_load), none)
+  }
+
   var region = if @is_overloaded() { @whole() } else { @piece_at(max(edge - 1, 0)) }
   while region.end < @slots.size() and region.count > @capacity_of(region) {
     region = @widened(region)
   }
 
   is_last = region.end == @slots.size()
-  end = if is_last { region.start + slots_for(region.count) } else { region.end }
-  @refit(region, max(end, region.end), @hot_spot(edge, tick))
+  end = if is_last { region.start + slots_for(region.count, grown_load) } else { region.end }
+  @refit(region, max(end, region.end), hot_spot)
+}
+
+// Returns a short, crowded stretch at the end of the array that has `edge` and all the recent adds.
+fn DepartureTable.busy_tail(self, edge: Int) -> Region? {
+  start = max(min(@edge_before(@recent.earliest()), edge) - 1, 0).round_down(piece_size)
+  if start < @slots.size() - @slots.size() / 16 { return none }
+  tail = Region { start, end: @slots.size(), count: @occupancy.count(start, @slots.size()) }
+  if tail.count * 100 > tail.width() * grown_load { tail } else { none }
 }
 
 fn DepartureTable.hot_spot(self, edge: Int, tick: Tick) -> HotSpot? {
