@@ -10,7 +10,7 @@ part placing, refitting
 import hint
 import ./curve { Curve, piece_size }
 import ./grid { Bracket, Grid }
-import ./occupancy { Occupancy, TakenSlots, bit }
+import ./occupancy { Occupancy, TakenSlots }
 import ./recent { RecentAdds }
 import ./scale { Micros, Scale, Tick, end_of_time, moment_at }
 import ./serials { Serials }

@@ -44,8 +44,10 @@ pub fn Grid.fit<T: Owned>(edit self, slots: Slots<T>) {
   span = min(slots.tick(count - 1), late + margin) - @origin
   @shift = if span < max_knots(count) { 0 } else { u64(span / (count / 4 + 1)).bit_width() }
   @slots_when_fitted = count
-  (@bases, @offsets) = ([], [])
-  @push_knots(slots, 0, (span >> @shift) + 1)
+  knot_count = (span >> @shift) + 1
+  @bases = List.filled(knot_count.ceil_div(group_size), 0)
+  @offsets = List.filled(knot_count, 0)
+  @refit(slots, 0, count)
 }
 
 // Returns true if the array has doubled since the last fit, and a new one could be better.
@@ -156,22 +158,30 @@ fn Grid.push_knots<T: Owned>(edit self, slots: Slots<T>, start: Int, knot_count:
 pub fn Grid.refit<T: Owned>(edit self, slots: Slots<T>, start: Int, end: Int) {
   var knot = if start > 0 { @knot_after(slots.tick(start - 1)) } else { 0 }, edge = start
   end_knot = @knot_after(if end < slots.size() { slots.tick(end) } else { end_of_time })
-  while knot < end_knot {
-    edge = slots.edge_from(edge, @tick_of(knot))
-    group = knot >> group_bits
-    if knot % group_size == 0 {
-      group_end = min(knot + group_size, @offsets.size)
-      was_empty = @bases.get(group + 1) == @bases[group]
-      rise = edge - replace(edit @bases[group], edge)
-      if was_empty and edge < slots.size() and slots.tick(edge) >= @tick_of(group_end - 1) {
-        knot = group_end
-        continue
-      }
 
-      if end_knot < group_end { @move_offsets(end_knot, group_end, -rise) }
+  // What's left here from an earlier group is too small to matter.
+  var cell_ends = [0; group_size]
+  while knot < end_knot {
+    group = knot >> group_bits
+    group_end = min((group + 1) * group_size, @offsets.size)
+    stop = min(group_end, end_knot)
+    edge = slots.edge_from(edge, @tick_of(knot))
+    var was_empty = false
+    if knot % group_size == 0 {
+      was_empty = @bases.get(group + 1) == @bases[group]
+      @move_offsets(stop, group_end, replace(edit @bases[group], edge) - edge)
     }
 
-    @offsets[knot] = u16.wrap(edge - @bases[group])
-    knot += 1
+    var knot_slot = edge
+    edge = slots.note_cell_ends(edge, @tick_of(knot), @shift, edit cell_ends[..stop - knot - 1])
+    if not (was_empty and edge == knot_slot) {
+      base = @bases[group]
+      for index, edit offset in @offsets[knot..stop] {
+        offset = u16.wrap(knot_slot - base)
+        knot_slot = max(knot_slot, cell_ends[index])
+      }
+    }
+
+    knot = stop
   }
 }

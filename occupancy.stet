@@ -1,6 +1,8 @@
 // Records which slots are taken, so that the next departure or the nearest gap can be found without
 // reading the slots in between.
 
+import hint
+
 // Bit i of `slots` is set if slot i is taken. Each later list has a bit for every word of the one
 // before it, which is set if that word isn't zero. So a word of `top` stands for 262,144 slots.
 pub type Occupancy { slots: List<u64>, middle: List<u64>, top: List<u64> }
@@ -23,17 +25,20 @@ pub fn Occupancy.word(self, index: Int) -> u64 { @slots[index] }
 
 pub inline fn Occupancy.prefetch(self, slot: Int) { @slots.prefetch(slot >> 6) }
 
-pub fn Occupancy.set_word(edit self, index: Int, word: u64) {
-  if replace_word(edit @slots[index], word) and flip_bit(edit @middle, index) {
-    _ = flip_bit(edit @top, index >> 6)
-  }
+pub inline fn Occupancy.set_word(edit self, index: Int, word: u64) {
+  if replace_word(edit @slots[index], word) { @flip_summary(index) }
 }
 
-pub fn Occupancy.mark_taken(edit self, slot: Int) {
+fn Occupancy.flip_summary(edit self, index: Int) {
+  hint.no_inline()
+  if flip_bit(edit @middle, index) { _ = flip_bit(edit @top, index >> 6) }
+}
+
+pub inline fn Occupancy.mark_taken(edit self, slot: Int) {
   @set_word(slot >> 6, @slots[slot >> 6] | bit(slot))
 }
 
-pub fn Occupancy.mark_gap(edit self, slot: Int) {
+pub inline fn Occupancy.mark_gap(edit self, slot: Int) {
   @set_word(slot >> 6, @slots[slot >> 6] & ~bit(slot))
 }
 

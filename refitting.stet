@@ -1,6 +1,4 @@
 // Spreads a region's departures among its gaps again, and fits the curve to where they land.
-//
-// A refit works in place, and only moves a train by swapping two slots.
 
 part of departures
 
@@ -16,9 +14,6 @@ const tail_load = 50
 
 // A refit leaves at most this percentage of a piece's slots taken.
 const max_piece_load = 92
-
-// A refit keeps departures at one time together, but puts gaps after this many.
-const max_run = 32
 
 // The slots from `start` up to `end`, which hold `count` departures. It starts where a piece does,
 // and ends where a piece or the array does.
@@ -102,7 +97,7 @@ fn DepartureTable.widened(self, region: Region) -> Region {
 // Only a region that reaches the end of the array can be given a new end.
 fn DepartureTable.refit(edit self, region: Region, new_end: Int, hot_spot: HotSpot?) {
   rank = @occupancy.count(region.start, hot_spot?.edge else region.start)
-  @gather(region)
+  @slots.gather(edit @occupancy, region.start, region.end)
   if new_end != region.end {
     @slots.resize(new_end)
     if new_end < region.end { (@occupancy, @curve) = (Occupancy.new(1), Curve.new(1)) }
@@ -120,21 +115,6 @@ fn DepartureTable.refit(edit self, region: Region, new_end: Int, hot_spot: HotSp
     @grid.fit(@slots)
   } else {
     @grid.refit(@slots, region.start, new_end)
-  }
-}
-
-// Packs a region's departures at its start. The region isn't usable again until it's spread.
-fn DepartureTable.gather(edit self, region: Region) {
-  var packed_end = region.start
-  for piece in region.start / piece_size..region.end.ceil_div(piece_size) {
-    var taken = @occupancy.word(piece)
-    while taken != 0 {
-      @slots.swap(packed_end, piece * piece_size + taken.trailing_zeros())
-      packed_end += 1
-      taken &= taken - 1
-    }
-
-    @occupancy.set_word(piece, 0)
   }
 }
 
@@ -163,47 +143,8 @@ fn DepartureTable.spread_apart(edit self, region: Region, rank: Int, is_falling:
   }
 }
 
-// Spreads the departures that are packed at `source` over a region, with gaps between their times.
-// It starts with the last, so that each moves into a gap. The slots after the region have to be in
-// place.
 fn DepartureTable.spread(edit self, source: Int, region: Region) {
-  if region.count > 0 { @move_apart(source, region) }
-  @time_gaps(region)
-}
-
-fn DepartureTable.move_apart(edit self, source: Int, region: Region) {
-  // `even` is where a departure would go if the spacing were even, and `error` is its fraction.
-  (step, remainder) = (region.width() / region.count, region.width() % region.count)
-  var even = region.end - 1, error = 0, slot = region.end, later: Tick = end_of_time
-  var piece = even / piece_size, taken = u64(0)
-  for rank in reverse 0..region.count {
-    tick = @slots.tick(source + rank)
-    slot = if (tick != later) | (rank % max_run == 0) { even } else { slot - 1 }
-    @slots.swap(source + rank, slot)
-    if slot >> 6 != piece {
-      @occupancy.set_word(piece, taken)
-      (piece, taken) = (slot >> 6, 0)
-    }
-
-    taken |= bit(slot)
-    later = tick
-    error += remainder
-    carry = Int(error >= region.count)
-    error -= carry * region.count
-    even -= step + carry
-  }
-
-  @occupancy.set_word(piece, taken)
-}
-
-// Gives each gap the time of the departure after it. So an add finds a gap right after the others
-// at its time.
-fn DepartureTable.time_gaps(edit self, region: Region) {
-  var later = if region.end < @slots.size() { @slots.tick(region.end) } else { @first_tick() }
-  for slot in reverse region.start..region.end {
-    later = if @slots.is_taken(slot) { @slots.tick(slot) } else { later }
-    @slots.set_tick(slot, later)
-  }
+  @slots.spread(edit @occupancy, source, region.count, region.start, region.end)
 }
 
 fn DepartureTable.first_tick(self) -> Tick { @slots.nearest_tick(@scale.first_tick()) }

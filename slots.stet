@@ -3,7 +3,10 @@
 // Its slots start narrow, with 7 bytes for a tick and a serial number. They're all widened the
 // first time that a number doesn't fit.
 
+part spreading
+
 import hint
+import ./occupancy { Occupancy, bit }
 import ./scale { Scale, Tick, moment_at }
 import ./search { boundary_near }
 
@@ -120,6 +123,27 @@ pub inline fn Slots.edge_from(self, start: Int, tick: Int) -> Int {
   edge
 }
 
+// Cuts time into cells of `1 << shift` ticks from `origin`, and notes the slot where each cell
+// ends, unless it's empty. It goes from slot `start`, and returns where the last cell ends.
+pub fn Slots.note_cell_ends(self, start: Int, origin: Int, shift: Int, edit ends: [Int]) -> Int {
+  require 0 <= shift < 64
+
+  var edge = start
+  while edge < @narrow.size {
+    edit end = ends.get((@narrow[edge].tick - origin) >> shift) else break
+    edge += 1
+    end = edge
+  }
+
+  while edge < @wide.size {
+    edit end = ends.get((@wide[edge].tick - origin) >> shift) else break
+    edge += 1
+    end = edge
+  }
+
+  edge
+}
+
 // Call this before `push` or `insert`.
 pub inline fn Slots.widen_for(edit self, tick: Tick, serial: Int) {
   if (i32.of(tick) is none or serial >= 1 << 24) and @is_narrow() { @widen() }
@@ -200,11 +224,7 @@ pub fn Slots.nearest_tick(self, tick: Tick) -> Tick {
   if @is_narrow() { tick.clamp(i32.min_value(), i32.max_value()) } else { tick }
 }
 
-// These two can leave the ticks out of order, until a refit has finished.
-pub inline fn Slots.swap(edit self, a: Int, b: Int) {
-  if @is_narrow() { @narrow.swap(a, b) } else { @wide.swap(a, b) }
-}
-
+// This can leave the ticks out of order, until a refit has finished.
 pub inline fn Slots.set_tick(edit self, slot: Int, tick: Tick) {
   if 0 <= slot < @narrow.size { @narrow[slot].tick = i32(tick) } else { @wide[slot].tick = tick }
 }
