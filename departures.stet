@@ -128,20 +128,27 @@ inline fn DepartureTable.scan_slots(self, start: Int, end: Int) -> Scan<T> {
   Scan { source: self, taken: @occupancy.taken_in(start, end) }
 }
 
-fn DepartureTable.slot_of(self, id: DepartureId) -> Int? {
+inline fn DepartureTable.slot_of(self, id: DepartureId) -> Int? {
   tick = try @scale.tick_at(id.micros)
-  var start = @edge_before(tick), end = @edge_before(tick + 1)
+  first = try @occupancy.next_taken(@edge_before(tick))
+  if @slots.serial(first) == id.serial and @slots.tick(first) == tick { return first }
+  @slot_among(first, @edge_before(tick + 1), id.serial)
+}
+
+// Finds a serial number in the slots of one time.
+inline fn DepartureTable.slot_among(self, first: Int, last: Int, serial: Int) -> Int? {
+  var start = first, end = last
   while end - start > piece_size {
     middle = (start + end) / 2
     match @occupancy.next_taken(middle) {
-      some(slot) if slot < end and @slots.serial(slot) <= id.serial => start = slot
+      some(slot) if slot < end and @slots.serial(slot) <= serial => start = slot
       else => end = middle
     }
   }
 
   var taken = @occupancy.taken_in(start, end)
   while taken.next(@occupancy) is some(slot) {
-    if @slots.serial(slot) == id.serial { return slot }
+    if @slots.serial(slot) == serial { return slot }
   }
 
   none

@@ -15,6 +15,19 @@ const group_size = 1 << group_bits
 // A change to this many knots in a row is made by one vector instruction.
 const lanes = 16
 
+// Row `lanes + n` adds 1 to the first n knots, and row `lanes - n` takes 1 from them.
+const steps_by_distance = rows_of_steps()
+
+fn rows_of_steps() -> [[u16; lanes]; 2 * lanes + 1] {
+  var rows = [[u16(0); lanes]; 2 * lanes + 1]
+  for n in 1..=lanes {
+    rows[lanes + n][..n].fill(1)
+    rows[lanes - n][..n].fill(u16.wrap(-1))
+  }
+
+  rows
+}
+
 // Knot i is at tick `origin + (i << shift)`, and cell i runs from there to the next. There's always
 // at least one knot. Offsets wrap in a group that has over 65,535 slots, and aren't used there.
 pub type Grid {
@@ -102,22 +115,25 @@ inline fn Grid.interpolate(self, tick: Tick, low: Int, high: Int, cell_bits: Int
 
 // Keeps the knots true when a slot with `new_tick` takes the place of one with `old_tick`.
 pub inline fn Grid.replace(edit self, old_tick: Tick, new_tick: Tick) {
-  (start, end) = (@knot_after(min(old_tick, new_tick)), @knot_after(max(old_tick, new_tick)))
-  step = if new_tick < old_tick { 1 } else { -1 }
-  is_in_one_group = (start - 1) >> group_bits == (end - 1) >> group_bits
-  if is_in_one_group and end - start <= lanes and start + lanes <= @offsets.size {
-    edit row = @offsets[start..start + lanes]
-    (count, change) = (u16(end - start), u16.wrap(step))
-    for lane in 0..lanes {
-      row[lane] +%= if u16(lane) < count { change } else { 0 }
-    }
+  (old_cell, new_cell) = (@cell_of(old_tick), @cell_of(new_tick))
+  (first, distance) = (min(old_cell, new_cell) + 1, old_cell - new_cell)
+  is_near = -lanes <= distance <= lanes and old_cell >> group_bits == new_cell >> group_bits
+  if is_near and 1 <= first <= @offsets.size - lanes {
+    edit row = @offsets[first..first + lanes]
+    steps = steps_by_distance[distance + lanes]
+    for lane in 0..lanes { row[lane] +%= steps[lane] }
   } else {
-    @move_knots(start, end, step)
+    @move_between(old_tick, new_tick)
   }
 }
 
-fn Grid.move_knots(edit self, start: Int, end: Int, step: Int) {
+fn Grid.move_between(edit self, old_tick: Tick, new_tick: Tick) {
   hint.no_inline()
+  (start, end) = (@knot_after(min(old_tick, new_tick)), @knot_after(max(old_tick, new_tick)))
+  @move_knots(start, end, if new_tick < old_tick { 1 } else { -1 })
+}
+
+fn Grid.move_knots(edit self, start: Int, end: Int, step: Int) {
   (first_group, end_group) = (start.ceil_div(group_size), end.ceil_div(group_size))
   if first_group == end_group { return @move_offsets(start, end, step) }
   @move_offsets(start, first_group * group_size, step)

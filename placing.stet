@@ -23,29 +23,33 @@ inline fn DepartureTable.append(edit self, tick: Tick, serial: Int, take train: 
   @occupancy.mark_taken(slot)
 }
 
-fn DepartureTable.insert_among(edit self, tick: Tick, serial: Int, take train: T) {
+simd fn DepartureTable.insert_among(edit self, tick: Tick, serial: Int, take train: T) {
   if @recent.stride_to(tick) is some(stride) { @prefetch_ahead(tick, stride) }
 
   // It goes after the others at its time, which is where the next tick starts.
-  var edge = @edge_before(tick + 1)
-  gap = @occupancy.nearest_gap(edge) else {
-    @make_room(edge, tick)
-    edge = @edge_before(tick + 1)
-    @occupancy.nearest_gap(edge) else panic("a refit leaves a gap in each piece")
-  }
-
-  if gap == @slots.size() {
-    @slots.resize(gap + 1)
-    @grid.append(@slots.tick(gap))
-    if gap % piece_size == 0 { @add_piece() }
-  }
-
+  var edge = @edge_before(tick + 1), gap = @occupancy.nearest_gap(edge) else @slots.size()
+  if gap == @slots.size() { (edge, gap) = @open_gap(edge, tick) }
   @grid.replace(@slots.tick(gap), tick)
   @slots.insert(edge, gap, tick, serial, train)
   @grid.extend_to(@slots, edge, tick)
   @occupancy.mark_taken(gap)
   @update_knots(min(gap, edge), max(gap + 1, edge))
   @recent.record(tick)
+}
+
+// Makes a gap near an edge that has none, and returns the new edge and the gap.
+fn DepartureTable.open_gap(edit self, crowded_edge: Int, tick: Tick) -> (Int, Int) {
+  hint.no_inline()
+  if @occupancy.nearest_gap(crowded_edge) is none { @make_room(crowded_edge, tick) }
+  edge = @edge_before(tick + 1)
+  gap = @occupancy.nearest_gap(edge) else panic("a refit leaves a gap in each piece")
+  if gap == @slots.size() {
+    @slots.resize(gap + 1)
+    @grid.append(@slots.tick(gap))
+    if gap % piece_size == 0 { @add_piece() }
+  }
+
+  (edge, gap)
 }
 
 // Asks for what later adds will need if they keep to this stride. A knot has to arrive first, since
@@ -73,7 +77,7 @@ fn DepartureTable.resize_indexes(edit self) {
 }
 
 // Keeps the curve true to the slots in start..end, after they've changed.
-inline fn DepartureTable.update_knots(edit self, start: Int, end: Int) {
+inline fn DepartureTable.update_knots(edit self, start: Size, end: Size) {
   for piece in start.ceil_div(piece_size)..end.ceil_div(piece_size) {
     @curve.set_knot(piece, @slots.tick(piece * piece_size))
   }
