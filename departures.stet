@@ -11,7 +11,7 @@ import hint
 import ./curve { Curve, piece_size }
 import ./grid { Bracket, Grid }
 import ./occupancy { Occupancy, TakenSlots }
-import ./recent { RecentAdds }
+import ./recent { RecentAdds, remembered }
 import ./scale { Micros, Scale, Tick, end_of_time, moment_at }
 import ./serials { Serials }
 import ./slots { Entry, Slots }

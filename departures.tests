@@ -313,6 +313,19 @@ test "a refit leaves its spare room where the adds keep landing" {
   expect_sound(board)
 }
 
+test "a sorted timetable that's merged in finds its room ahead of it" {
+  is_falling = each(false, true)
+  var board = DepartureTable<Int>.new(), times = List.filled_by(3000, n => minute(2 * n))
+  times.extend(List.filled_by(3000, n => minute(if is_falling { 5999 - 2 * n } else { 2 * n + 1 })))
+  for train, time in times[..4000] { board.add(time, train) }
+  tick = board.tick(times[4000])
+  spot = try board.hot_spot(board.edge_before(tick + 1), tick)
+  expect spot.is_falling == is_falling and 28 <= spot.passed <= 64
+  for train in 4000..6000 { board.add(times[train], train) }
+  expect trains(board.iter()) == times.sorted_indexes((a, b) => a < b)
+  expect_sound(board)
+}
+
 test "a new last day gets its room at the end, and moves no earlier day" {
   var rng = random.new(1), board = DepartureTable<Int>.new()
   ids = List.filled_by(8000, n => board.add(minute(n / 4), n))

@@ -47,13 +47,14 @@ pub fn Grid.new() -> Grid {
   Grid { origin: -end_of_time, shift: 0, bases: [0], offsets: [0], slots_when_fitted: 0 }
 }
 
-// Chooses the knots' ticks again, to suit the slots.
-pub fn Grid.fit<T: Owned>(edit self, slots: Slots<T>) {
+// Chooses the knots' ticks again, to suit the slots from `first` on.
+pub fn Grid.fit<T: Owned>(edit self, slots: Slots<T>, first: Int = 0) {
   // The ends may be left out, so that a few far-off times don't make every cell wide.
   count = slots.size()
-  (early, late) = (slots.tick(count / 64), slots.tick(count - 1 - count / 64))
+  left_out = (count - first) / 64
+  (early, late) = (slots.tick(first + left_out), slots.tick(count - 1 - left_out))
   margin = (late - early) / 8
-  @origin = max(slots.tick(0), early - margin)
+  @origin = max(slots.tick(first), early - margin)
   span = min(slots.tick(count - 1), late + margin) - @origin
   @shift = if span < max_knots(count) { 0 } else { u64(span / (count / 4 + 1)).bit_width() }
   @slots_when_fitted = count

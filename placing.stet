@@ -67,7 +67,7 @@ fn DepartureTable.add_piece(edit self) {
   last = @slots.size() - 1
   @resize_indexes()
   @update_knots(last, last + 1)
-  if @grid.is_stale(@slots) { @grid.fit(@slots) }
+  if @grid.is_stale(@slots) { @fit_grid() }
 }
 
 fn DepartureTable.resize_indexes(edit self) {

@@ -3,7 +3,7 @@
 import ./scale { Tick, end_of_time }
 
 // This is enough for several hot spots to take turns.
-const remembered = 32
+pub const remembered = 32
 
 // `times` is a ring, and `newest` is the position of the last add's time.
 pub type RecentAdds { times: [Tick; remembered], newest: Int where 0 <= it < remembered }
@@ -16,6 +16,14 @@ pub inline fn RecentAdds.record(edit self, time: Tick) {
 }
 
 pub inline fn RecentAdds.last(self) -> Tick { @times[@newest] }
+
+pub fn RecentAdds.oldest(self) -> Tick { @times[(@newest + 1) % remembered] }
+
+// Returns true if the recent adds all lie between the oldest of them and `time`.
+pub fn RecentAdds.is_heading_for(self, time: Tick) -> Bool {
+  (low, high) = (min(@oldest(), time), max(@oldest(), time))
+  high < end_of_time and @times.all(recent => low <= recent <= high)
+}
 
 pub fn RecentAdds.earliest(self) -> Tick { @times.min() else end_of_time }
 

@@ -15,6 +15,10 @@ const tail_load = 50
 // A refit leaves at most this percentage of a piece's slots taken.
 const max_piece_load = 92
 
+// Adds in time order are too thinly spread to be a hot spot if the recent ones cover this many
+// slots.
+const max_trail = 16 * remembered
+
 // The slots from `start` up to `end`, which hold `count` departures. It starts where a piece does,
 // and ends where a piece or the array does.
 type Region { start: Int, end: Int, count: Int }
@@ -22,8 +26,9 @@ type Region { start: Int, end: Int, count: Int }
 fn Region.width(self) -> Int { @end - @start }
 
 // A place where adds keep landing, as when a timetable is loaded in order, in reverse or all at one
-// time.
-type HotSpot { edge: Int, is_falling: Bool }
+// time. It moves if they're merged with what's there, and `passed` is how many departures the
+// recent adds have gone past.
+type HotSpot { edge: Int, is_falling: Bool, passed: Int }
 
 fn slots_for(count: Int, load: Int) -> Int { count * 100 / load + 1 }
 
@@ -64,7 +69,15 @@ fn DepartureTable.busy_tail(self, edge: Int) -> Region? {
 }
 
 fn DepartureTable.hot_spot(self, edge: Int, tick: Tick) -> HotSpot? {
-  if @is_hot_spot(edge) { HotSpot { edge, is_falling: tick < @recent.last() } } else { none }
+  is_falling = tick < @recent.last()
+  if @recent.is_heading_for(tick) {
+    trail = (edge - @edge_before(@recent.oldest() + 1)).abs()
+    if trail < max_trail {
+      return HotSpot { edge, is_falling, passed: max(trail - remembered, 0) }
+    }
+  }
+
+  if @is_hot_spot(edge) { HotSpot { edge, is_falling, passed: 0 } } else { none }
 }
 
 fn DepartureTable.is_hot_spot(self, edge: Int) -> Bool {
@@ -106,46 +119,58 @@ fn DepartureTable.refit(edit self, region: Region, new_end: Int, hot_spot: HotSp
 
   resized = Region { ..region, end: new_end }
   match hot_spot {
-    some(spot) => @spread_apart(resized, rank, spot.is_falling)
+    some(spot) => @spread_apart(resized, rank, spot)
     none => @spread(resized.start, resized)
   }
 
   @update_knots(region.start, new_end)
   if resized.width() == @slots.size() or @grid.is_stale(@slots) {
-    @grid.fit(@slots)
+    @fit_grid()
   } else {
     @grid.refit(@slots, region.start, new_end)
   }
 }
 
-// Spreads a region so that its spare pieces are left empty, just after its first `rank` departures.
-fn DepartureTable.spread_apart(edit self, region: Region, rank: Int, is_falling: Bool) {
+// Spreads a region so that its spare slots are where a hot spot will reach them. The hot spot is
+// just after the first `rank` departures.
+fn DepartureTable.spread_apart(edit self, region: Region, rank: Int, spot: HotSpot) {
   capacity = @capacity_of(region)
-  start = region.start + (rank * region.width()).ceil_div(capacity).round_up(piece_size)
-  end = (region.end - ((region.count - rank) * region.width()).ceil_div(capacity))
-  spare = Region { start, end: end.round_down(piece_size), count: 0 }
-  if spare.width() <= 0 { return @spread(region.start, region) }
+  in_path = if spot.is_falling { rank } else { region.count - rank }
+  count = ((capacity - region.count) * spot.passed / remembered).clamp(0, in_path)
+  before = if spot.is_falling { rank - count } else { rank }
+  after = region.count - before - count
+  start = region.start + width_for(before, region, capacity).round_up(piece_size)
+  end = if after == 0 {
+    region.end
+  } else {
+    (region.end - width_for(after, region, capacity)).round_down(piece_size)
+  }
 
-  // The later departures are still packed right after the earlier ones.
-  @spread(region.start + rank, Region {
-    start: spare.end,
-    end: region.end,
-    count: region.count - rank,
-  })
+  if end - start <= width_for(count, region, capacity) { return @spread(region.start, region) }
 
-  @spread(spare.start, spare)
-  @spread(region.start, Region { start: region.start, end: spare.start, count: rank })
+  // Each part's departures are still packed right after the earlier ones.
+  @spread(region.start + before + count, Region { start: end, end: region.end, count: after })
+  @spread(region.start + before, Region { start, end, count })
+  @spread(region.start, Region { start: region.start, end: start, count: before })
 
   // An add takes the gap beside it, so falling times have to sort after the spare slots.
-  if is_falling {
-    tick = if spare.start > 0 { @slots.tick(spare.start - 1) } else { @first_tick() }
-    for slot in spare.start..spare.end { @slots.set_tick(slot, tick) }
+  if spot.is_falling and count == 0 {
+    tick = if start > 0 { @slots.tick(start - 1) } else { @first_tick() }
+    for slot in start..end { @slots.set_tick(slot, tick) }
   }
+}
+
+// Returns how many slots `count` departures need, at the load of a region that's filled to
+// capacity.
+fn width_for(count: Int, region: Region, capacity: Int) -> Int {
+  count.mul_div(region.width(), capacity, :up) else panic("a refitted region has some capacity")
 }
 
 fn DepartureTable.spread(edit self, source: Int, region: Region) {
   @slots.spread(edit @occupancy, source, region.count, region.start, region.end)
 }
+
+fn DepartureTable.fit_grid(edit self) { @grid.fit(@slots, @occupancy.next_taken(0) else 0) }
 
 fn DepartureTable.first_tick(self) -> Tick { @slots.nearest_tick(@scale.first_tick()) }
 
@@ -156,6 +181,6 @@ fn DepartureTable.rescale_for(edit self, time: Micros) -> Tick {
   @scale = fine
   @recent = RecentAdds.new()
   @update_knots(0, @slots.size())
-  @grid.fit(@slots)
+  @fit_grid()
   fine.tick_from(time)
 }

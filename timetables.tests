@@ -17,6 +17,8 @@ pub type Pattern =
   | daily_services
   | sorted_minutes
   | whole_seconds
+  | rising_sweeps
+  | falling_sweeps
 
 const minute = 60_000_000
 
@@ -38,6 +40,8 @@ pub fn Pattern.time(self, n: Int, edit rng: random.Rng) -> Moment {
     :daily_services => minute * (n % 20 * 60 + n / 20 * 7 % 45)
     :sorted_minutes => minute * (n / 6 + n / 200 * 25)
     :whole_seconds => 1_000_000 * rng.below(40_000)
+    :rising_sweeps => minute * (n % 350)
+    :falling_sweeps => -minute * (n % 350)
   }
 
   Moment.checked_from_micros(micros) else panic("each pattern stays in a Moment's range")
