@@ -39,6 +39,13 @@ pub inline fn Curve.home(self, time: Tick, guess: Size = 0) -> Int {
   piece * piece_size + offset_in_piece(time, @knots[piece], @knots[piece + 1])
 }
 
+// Returns a guess for `home`, for a time that begins in the slots `low..=high`.
+pub inline fn Curve.guess_between(self, time: Tick, low: Size, high: Size) -> Size {
+  first = low / piece_size
+  (first + @knots[first..high.ceil_div(piece_size)].partition_point(knot => knot < time))
+    * piece_size
+}
+
 // Returns the last piece that starts before `time`, or the first piece if none does.
 inline fn Curve.piece_for(self, time: Tick, guess: Size) -> Int {
   start = min(guess / piece_size, @knots.size - 2)

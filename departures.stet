@@ -140,6 +140,10 @@ inline fn DepartureTable.slot_among(self, first: Int, last: Int, serial: Int) ->
   var start = first, end = last
   while end - start > piece_size {
     middle = (start + end) / 2
+    for next_middle in [(start + middle) / 2, (middle + end) / 2] {
+      @slots.prefetch_around(next_middle)
+    }
+
     match @occupancy.next_taken(middle) {
       some(slot) if slot < end and @slots.serial(slot) <= serial => start = slot
       else => end = middle
@@ -168,7 +172,8 @@ fn DepartureTable.search_from_home(self, tick: Tick) -> Int {
 // The table's hash, which estimates the first slot that's at `tick` or later.
 inline fn DepartureTable.home(self, tick: Tick) -> Int {
   Bracket { low, home, high } = @grid.bracket(tick, @slots.size())
-  if high - low <= piece_size { home } else { @curve.home(tick, home).clamp(low, high) }
+  if high - low <= piece_size { return home }
+  @curve.home(tick, @curve.guess_between(tick, low, high)).clamp(low, high)
 }
 
 inline fn DepartureTable.departure_in(self, taken_slot: Int) -> Departure<T> {
