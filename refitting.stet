@@ -4,16 +4,16 @@ part of departures
 
 // These are percentages of the slots that are taken. The table grows when it's over `max_load` and
 // an add finds no gap, and shrinks when it's under `min_load`.
-const max_load = 85
-const grown_load = 66
-const min_load = 60
-const shrunk_load = 80
+const max_load = 88
+const grown_load = 72
+const min_load = 66
+const shrunk_load = 84
 
 // New days are entered at the end of the array, which gets more room since it fills quickly.
-const tail_load = 50
+const tail_load = 52
 
 // A refit leaves at most this percentage of a piece's slots taken.
-const max_piece_load = 92
+const max_piece_load = 95
 
 // Adds in time order are too thinly spread to be a hot spot if the recent ones cover this many
 // slots.
