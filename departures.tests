@@ -334,3 +334,31 @@ test "a new last day gets its room at the end, and moves no earlier day" {
   expect ids[..7800].map(id => board.slot_of(id)) == slots_before
   expect_sound(board)
 }
+
+test "a serial number that outgrows a narrow slot widens the table" {
+  var board = DepartureTable<Int>.new(), rows = List<Row>()
+  for train in 0..300 {
+    if train == 150 { board.serials = Serials.new(last: (1 << 24) - 3) }
+    time = minute(train * 7 % 10)
+    rows.push(Row { id: board.add(time, train), time, train })
+  }
+
+  expect not board.slots.is_narrow()
+  expect_same_answers(board, rows, [minute(0), minute(4), minute(9)])
+  expect_sound(board)
+}
+
+test "a time with more departures than the grid's offsets can count is still exact" {
+  set_time_limit(120s)
+  var board = DepartureTable<Int>.new()
+  for n in 0..2000 { board.add(minute(n), n) }
+  crowd = List.filled_by(70_000, n => board.add(minute(1000), n))
+  for n in 700..1300 { expect board.next_after(minute(n))?.train == n + 1 }
+  expect board.at(minute(1000)).count() == 70_001
+  for n in 0..70_000 {
+    expect board.cancel(crowd[n * 11 % 70_000]) == n * 11 % 70_000
+  }
+
+  expect trains(board.iter()) == List.filled_by(2000, n => n)
+  expect_sound(board)
+}
