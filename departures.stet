@@ -7,7 +7,6 @@ pub module
 
 part placing, refitting
 
-import hint
 import ./curve { Curve, piece_size }
 import ./grid { Bracket, Grid }
 import ./occupancy { Occupancy, TakenSlots }
@@ -164,10 +163,7 @@ inline fn DepartureTable.edge_before(self, tick: Tick) -> Int {
   @search_from_home(tick)
 }
 
-fn DepartureTable.search_from_home(self, tick: Tick) -> Int {
-  hint.no_inline()
-  @slots.edge_near(@home(tick), tick)
-}
+fn DepartureTable.search_from_home(self, tick: Tick) -> Int { @slots.edge_near(@home(tick), tick) }
 
 // The table's hash, which estimates the first slot that's at `tick` or later.
 inline fn DepartureTable.home(self, tick: Tick) -> Int {

@@ -3,7 +3,6 @@
 //
 // A busy timetable has a knot at every tick, and then each time's home is exactly where it begins.
 
-import hint
 import ./scale { Tick, end_of_time }
 import ./slots { Slots }
 
@@ -129,7 +128,6 @@ pub inline fn Grid.replace(edit self, old_tick: Tick, new_tick: Tick) {
 }
 
 fn Grid.move_between(edit self, old_tick: Tick, new_tick: Tick) {
-  hint.no_inline()
   (start, end) = (@knot_after(min(old_tick, new_tick)), @knot_after(max(old_tick, new_tick)))
   @move_knots(start, end, if new_tick < old_tick { 1 } else { -1 })
 }

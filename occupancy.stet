@@ -1,8 +1,6 @@
 // Records which slots are taken, so that the next departure or the nearest gap can be found without
 // reading the slots in between.
 
-import hint
-
 // Bit i of `slots` is set if slot i is taken. Each later list has a bit for every word of the one
 // before it, which is set if that word isn't zero. So a word of `top` stands for 262,144 slots.
 pub type Occupancy { slots: List<u64>, middle: List<u64>, top: List<u64> }
@@ -30,7 +28,6 @@ pub inline fn Occupancy.set_word(edit self, index: Int, word: u64) {
 }
 
 fn Occupancy.flip_summary(edit self, index: Int) {
-  hint.no_inline()
   if flip_bit(edit @middle, index) { _ = flip_bit(edit @top, index >> 6) }
 }
 

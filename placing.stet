@@ -39,7 +39,6 @@ simd fn DepartureTable.insert_among(edit self, tick: Tick, serial: Int, take tra
 
 // Makes a gap near an edge that has none, and returns the new edge and the gap.
 fn DepartureTable.open_gap(edit self, crowded_edge: Int, tick: Tick) -> (Int, Int) {
-  hint.no_inline()
   if @occupancy.nearest_gap(crowded_edge) is none { @make_room(crowded_edge, tick) }
   edge = @edge_before(tick + 1)
   gap = @occupancy.nearest_gap(edge) else panic("a refit leaves a gap in each piece")

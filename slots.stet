@@ -5,7 +5,6 @@
 
 part spreading
 
-import hint
 import ./occupancy { Occupancy, bit }
 import ./scale { Scale, Tick, moment_at }
 import ./search { boundary_near }
@@ -67,7 +66,6 @@ pub inline fn Slots.entry(self, slot: Int, scale: Scale) -> Entry<T> {
     return Entry { time: moment_at(scale.time_of(item.tick)), serial: lengthened(serial), train }
   }
 
-  hint.cold_path()
   :taken(serial, train) = @wide[slot].content else panic("a gap has no entry")
   Entry { time: moment_at(scale.time_of(@wide[slot].tick)), serial, train }
 }
@@ -150,7 +148,6 @@ pub inline fn Slots.widen_for(edit self, tick: Tick, serial: Int) {
 }
 
 fn Slots.widen(edit self) {
-  hint.cold_path()
   @wide.reserve_exact(@narrow.size)
   for slot in take @narrow.take() {
     content: Content<Int, T> = match take slot.content {
