@@ -34,4 +34,8 @@ pub inline fn RecentAdds.stride_to(self, time: Tick) -> Int? {
   if stride == @last() - @times[(@newest + remembered - 1) % remembered] { stride } else { none }
 }
 
+pub fn RecentAdds.count_in(self, low: Tick, high: Tick) -> Int {
+  @times.count(time => low <= time <= high)
+}
+
 pub fn RecentAdds.has(self, time: Tick) -> Bool { @times.has(time) }

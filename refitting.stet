@@ -110,6 +110,7 @@ fn DepartureTable.widened(self, region: Region) -> Region {
 // Only a region that reaches the end of the array can be given a new end.
 fn DepartureTable.refit(edit self, region: Region, new_end: Int, hot_spot: HotSpot?) {
   rank = @occupancy.count(region.start, hot_spot?.edge else region.start)
+  capacity = @capacity_beside(hot_spot, region, new_end)
   @slots.gather(edit @occupancy, region.start, region.end)
   if new_end != region.end {
     @slots.resize(new_end)
@@ -119,7 +120,7 @@ fn DepartureTable.refit(edit self, region: Region, new_end: Int, hot_spot: HotSp
 
   resized = Region { ..region, end: new_end }
   match hot_spot {
-    some(spot) => @spread_apart(resized, rank, spot)
+    some(spot) => @spread_apart(resized, rank, spot, capacity)
     none => @spread(resized.start, resized)
   }
 
@@ -131,10 +132,25 @@ fn DepartureTable.refit(edit self, region: Region, new_end: Int, hot_spot: HotSp
   }
 }
 
+// Returns how full the rest of a region is packed to leave room for a hot spot. If recent adds have
+// landed elsewhere in the region too, the spot only gets its share of the room.
+fn DepartureTable.capacity_beside(self, hot_spot: HotSpot?, region: Region, new_end: Int) -> Int {
+  spot = hot_spot else return region.count
+  room = @capacity_of(Region { ..region, end: new_end }) - region.count
+  near = @recent_adds_in(
+    max(spot.edge - max_trail, region.start),
+    min(spot.edge + max_trail, region.end),
+  )
+  region.count + room * (near + 1) / (@recent_adds_in(region.start, region.end) + 1)
+}
+
+fn DepartureTable.recent_adds_in(self, start: Int, end: Int) -> Int {
+  @recent.count_in(@slots.tick(start), @slots.tick(end - 1))
+}
+
 // Spreads a region so that its spare slots are where a hot spot will reach them. The hot spot is
 // just after the first `rank` departures.
-fn DepartureTable.spread_apart(edit self, region: Region, rank: Int, spot: HotSpot) {
-  capacity = @capacity_of(region)
+fn DepartureTable.spread_apart(edit self, region: Region, rank: Int, spot: HotSpot, capacity: Int) {
   in_path = if spot.is_falling { rank } else { region.count - rank }
   count = ((capacity - region.count) * spot.passed / remembered).clamp(0, in_path)
   before = if spot.is_falling { rank - count } else { rank }
