@@ -31,32 +31,49 @@ fn main() {
 A time is any `Moment`, and a train is a value of your own type. demo/main.stet is a longer example, which `stet build demo/main.stet -o tmp/demo` builds.
 
 ## How it works
-- Each piece of the function covers 64 slots, so the function is steep where trains are frequent (curve.stet).
-- A query searches outward from its time's home slot (search.stet), and skips gaps by a bitmap (occupancy.stet).
-- An add shifts its neighbors toward the nearest gap (placing.stet). If that gap is over 64 slots from its home, a region around it is refitted first (refitting.stet).
-- The array is resized to half full when it's over three quarters or under about a quarter full. So an occasional add or cancel takes time in proportion to the whole table.
+- Times are stored as ticks, of the longest step up to a minute that they're all whole multiples of. A time between two ticks makes the step finer, so nothing is rounded (scale.stet).
+- The function has knots that are evenly spaced in time, and a busy timetable gets one at every tick (grid.stet). Where those are over 64 slots apart, it also uses a knot at every 64th slot (curve.stet).
+- A query checks its time's home slot, searches outward if that's wrong (search.stet), and skips gaps by a bitmap (occupancy.stet).
+- An add shifts its neighbors toward the nearest gap (placing.stet). If there's none within 64 slots, a region around it is refitted first (refitting.stet). An add that's later than all the rest is just appended.
+- The array grows when it's over 88% full and an add finds no gap, and shrinks when it's under about 66% full. So an occasional add or cancel takes time in proportion to the whole table. So does an add that makes the step finer, which can happen 16 times, or one that widens the slots.
+
+## Memory
+With a `u32` train, a slot takes 12 bytes (slots.stet). The slots widen to 24 bytes for good when a number no longer fits, and the answers stay the same. That takes times about 2 billion ticks apart, which is 4,000 years of whole minutes, 68 years of seconds or half an hour of microseconds. It also happens after about a billion adds, or 16 million at one time.
 
 ## Speed
-`stet build bench/main.stet -o tmp/bench && tmp/bench 1000000` times nine workloads against the library's SortedMap. These are from one run on a shared machine, in nanoseconds a call, as this table / SortedMap.
+`stet build bench/year.stet -o tmp/year && tmp/year` times a planner's year of 8,000 daily services, which is 2.92 million departures. These are medians on a shared machine, where the rounds vary by a tenth.
+
+| Work | Milliseconds |
+|-|-|
+| Loading one service at a time | 200 |
+| Loading a second table in time order | 30 |
+| A million rounds of eight `next_after`s, an `at`, a `between` of 15 minutes, a cancel and an add | 1,550 |
+| Rolling forward a day at a time for a year | 280 |
+| Scanning both tables | 8 |
+
+Its peak memory is 143 MB, of which 47 MB is the caller's list of ids.
+
+`stet build bench/main.stet -o tmp/bench && tmp/bench 1000000` times nine workloads against the library's SortedMap. These are from one run, in nanoseconds a call, as this table / SortedMap.
 
 | A million departures | add | next_after | cancel and add | cancel |
 |-|-|-|-|-|
-| Uniform over a year | 440 / 614 | 143 / 718 | 546 / 2237 | 207 / 675 |
-| Rush hours, on whole minutes | 426 / 737 | 247 / 919 | 1021 / 2755 | 300 / 888 |
-| Added in time order | 119 / 17 | 141 / 815 | 817 / 2565 | 203 / 577 |
-| Added in reverse order | 741 / 31 | 133 / 750 | 635 / 2247 | 185 / 511 |
+| Uniform over a year | 109 / 299 | 71 / 500 | 420 / 1353 | 83 / 390 |
+| Rush hours, on whole minutes | 96 / 338 | 24 / 455 | 417 / 1256 | 81 / 381 |
+| Added in time order | 15 / 8 | 35 / 435 | 380 / 1377 | 64 / 324 |
+| Added in reverse order | 110 / 17 | 45 / 413 | 382 / 1295 | 59 / 264 |
 
-SortedMap is much faster at loading times that are already in order or in reverse, and about twice as fast at a long scan.
+SortedMap is faster at loading times that are already in order, and much faster if they're in reverse.
 
 ## What's proved and what's tested
 These are proved, for calls that return:
-- Wherever a search starts, it stops just after an item that's too early and just before one that isn't, or at the matching end of the array.
-- A home lies in one of the function's pieces. While the function's knots are in order, a later time never has an earlier home.
+- Wherever an outward search starts, it stops just after an item that's too early and just before one that isn't, or at the matching end of the array.
+- A home that's estimated from the knots at every 64th slot lies in one of their pieces. While those knots are in order, a later time never has an earlier estimate. Homes from the evenly timed knots, which most queries use, are only tested.
 
-The rest is only tested, mostly against a plain list, with times that arrive in ten patterns:
+The rest is only tested, mostly against a plain list, with times that arrive in 16 patterns. The scripts in test/ also run the planner's full year, and compare 200,000 departures with a SortedMap.
 - The array and the knots stay in time order, with equal times in the order they were added.
 - Next-departure, exact and range answers are right, even with a function fitted to another timetable.
-- Shifts and refits lose and duplicate no train, and a cancel removes only its own.
-- A search starts within 64 slots of where its time begins.
+- Shifts, refits and widening lose and duplicate no train, a cancel removes only its own, and no id is given twice.
+- Times convert to ticks and back exactly.
+- The whole function rises, and a search starts within 64 slots of where its time begins.
 
 Indexes and arithmetic that aren't proved safe are checked at run time.
