@@ -156,6 +156,10 @@ fn moments_to_ask(rows: [Row], edit rng: random.Rng) -> List<Moment> {
 
 type Step = add | add_and_cancel | cancel_some | cancel_span | refit
 
+fn add_row(edit board: DepartureTable<Int>, edit rows: List<Row>, time: Moment, train: Int) {
+  rows.push(Row { id: board.add(time, train), time, train })
+}
+
 fn expect_cancel(edit board: DepartureTable<Int>, row: Row) {
   expect board.cancel(row.id) == row.train
   expect board.cancel(row.id) is none
@@ -323,6 +327,18 @@ test "a sorted timetable that's merged in finds its room ahead of it" {
   expect spot.is_falling == is_falling and 28 <= spot.passed <= 64
   for train in 4000..6000 { board.add(times[train], train) }
   expect trains(board.iter()) == times.sorted_indexes((a, b) => a < b)
+  expect_sound(board)
+}
+
+// The refit gives all that's after the hot spot to its path, which leaves an empty last part.
+test "a hot spot whose path reaches the end of the array changes no train's time" {
+  var board = DepartureTable<Int>.new(), rows = List<Row>()
+  for train in 0..189 { add_row(edit board, edit rows, minute(10 * train), train) }
+  for _ in 0..54 { expect_cancel(edit board, rows.remove(134)) }
+  add_row(edit board, edit rows, minute(1875), 189)
+  for _ in 0..remembered - 2 { _ = board.cancel(board.add(minute(495), 0)) }
+  for train in [190, 191] { add_row(edit board, edit rows, minute(495), train) }
+  expect_same_answers(board, rows, [minute(495), minute(1300)])
   expect_sound(board)
 }
 

@@ -39,6 +39,8 @@ pub fn Slots.spread(
   start: Size,
   end: Size,
 ) {
+  // An empty part at the end of the array may start inside a word that still has packed departures.
+  if start == end { return }
   if @is_narrow() {
     move_apart(edit @narrow, edit occupancy, source, count, start, end)
     time_gaps(edit @narrow, occupancy, start, end)
