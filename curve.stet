@@ -20,7 +20,6 @@ pub fn Curve.new(piece_count: Int) -> Curve {
 
 pub fn Curve.grow_to(edit self, piece_count: Int) { @knots.grow_to(piece_count + 1, end_of_time) }
 
-// The knots have to be back in order before the next call of `home`.
 pub inline fn Curve.set_knot(edit self, piece: Int, time: Tick) { @knots[piece] = time }
 
 fn Curve.piece_starts(self) -> [Tick] { @knots[..@knots.size - 1] }
@@ -53,12 +52,12 @@ inline fn Curve.piece_for(self, time: Tick, guess: Size) -> Int {
 }
 
 // Places a time in the piece that runs from `start` to `end`. The function is flat outside that
-// span.
+// span, and everywhere if the knots are out of order.
 pub fn offset_in_piece(time: Tick, start: Tick, end: Tick) -> Int {
-  require start <= end
   claim 0 <= result < piece_size
 
-  (time.clamp(start, end) - start) / ((end - start) / piece_size + 1)
+  span = max(end - start, 0)
+  (time - start).clamp(0, span) / (span / piece_size + 1)
 }
 
 pub proof fn home_never_falls(
@@ -82,6 +81,6 @@ pub proof fn home_never_falls(
 }
 
 proof fn offset_never_falls(earlier: Tick, later: Tick, start: Tick, end: Tick) {
-  require start <= end, earlier <= later
+  require earlier <= later
   claim offset_in_piece(earlier, start, end) <= offset_in_piece(later, start, end)
 }

@@ -244,6 +244,20 @@ test "it agrees with a plain list through a planner's small year" (seed: u32) {
   expect_sound(board)
 }
 
+// Gives the table the hash of `count` other departures, without moving its own.
+fn DepartureTable.misfit(edit self, other: Pattern, count: Int, edit rng: random.Rng) {
+  ticks = List.filled_by(count, n => @tick(other.time(n, edit rng))).sorted()
+  pieces = @curve.knots.size - 1
+  for piece in 0..pieces { @curve.set_knot(piece, ticks[piece * count / pieces]) }
+  var other_slots = Slots<Int>.new()
+  for tick in ticks {
+    other_slots.widen_for(tick, 0)
+    other_slots.push(max(tick, other_slots.tick(0)), 0, 0)
+  }
+
+  @grid.fit(other_slots)
+}
+
 test "answers are exact with a curve that was fitted to another timetable" (
   pattern: Pattern,
   other: Pattern,
@@ -267,6 +281,29 @@ test "answers are exact with a curve that was fitted to another timetable" (
   board.grid.fit(other_slots)
   for _ in 0..50 { expect_cancel(edit board, rows.remove(rng.below(rows.size))) }
   expect_same_answers(board, rows, moments_to_ask(rows, edit rng))
+}
+
+test "adds are exact with a function that was fitted to another timetable" (
+  pattern: Pattern,
+  other: Pattern,
+  later: Pattern,
+  seed: u32,
+) {
+  var rng = random.new(seed), board = DepartureTable<Int>.new(), rows = List<Row>()
+  for train in 0..300 {
+    add_row(edit board, edit rows, pattern.time(train, edit rng), train)
+  }
+
+  for round in 1..=3 {
+    board.misfit(other, try rng.choice([1, 30, 300, 1500]), edit rng)
+    for train in round * 300..round * 300 + 150 {
+      time = (if rng.chance(0.5) { pattern } else { later }).time(train % 400, edit rng)
+      add_row(edit board, edit rows, time, train)
+      if rng.chance(0.2) { expect_cancel(edit board, rows.remove(rng.below(rows.size))) }
+    }
+
+    expect_same_answers(board, rows, moments_to_ask(rows, edit rng))
+  }
 }
 
 test "a rush hour steepens the curve there, and moves nothing that's far away" {

@@ -37,7 +37,7 @@ pub type Grid {
   slots_when_fitted: Int,
 }
 
-// A tick's edge is in `low..=high`, and `home` is a linear estimate of it.
+// A tick's edge is in `low..=high` if the knots are true, and `home` is a linear estimate of it.
 pub data Bracket { low: Int, home: Int, high: Int }
 
 fn max_knots(slot_count: Int) -> Int { 2 * slot_count + group_size }
@@ -95,16 +95,24 @@ pub inline fn Grid.cell_start(self, tick: Tick) -> Int? {
   if 0 <= cell < @offsets.size { @slot_of(cell) } else { none }
 }
 
-pub inline fn Grid.bracket(self, tick: Tick, slot_count: Int) -> Bracket {
+// The bracket is inside the array even if the knots are wrong.
+pub inline fn Grid.bracket(self, tick: Tick, slot_count: Size) -> Bracket {
   cell = @cell_of(tick)
-  if cell < 0 { return Bracket { low: 0, home: 0, high: @bases[0] } }
+  if cell < 0 {
+    return Bracket { low: 0, home: 0, high: min(@bases[0], slot_count) }
+  }
+
   knot = min(cell, @offsets.size - 1)
   (base, next_base) =
     (@bases[knot >> group_bits], @bases.get((knot >> group_bits) + 1) else slot_count)
-  if next_base - base > u16.max_value() { return @interpolate(tick, base, next_base, group_bits) }
-  low = @slot_of(knot)
+  if next_base - base > u16.max_value() {
+    return @interpolate(tick, min(base, slot_count), min(next_base, slot_count), group_bits)
+  }
+
+  low = min(@slot_of(knot), slot_count)
   if cell > knot { return Bracket { low, home: slot_count, high: slot_count } }
-  @interpolate(tick, low, if knot + 1 < @offsets.size { @slot_of(knot + 1) } else { slot_count }, 0)
+  high = if knot + 1 < @offsets.size { @slot_of(knot + 1) } else { slot_count }
+  @interpolate(tick, low, high.clamp(low, slot_count), 0)
 }
 
 // `low` and `high` are the knots at the ends of the `1 << cell_bits` cells that `tick` is in.
@@ -136,7 +144,9 @@ fn Grid.move_knots(edit self, start: Int, end: Int, step: Int) {
   (first_group, end_group) = (start.ceil_div(group_size), end.ceil_div(group_size))
   if first_group == end_group { return @move_offsets(start, end, step) }
   @move_offsets(start, first_group * group_size, step)
-  for edit base in @bases[first_group..end_group] { base += step }
+
+  // Only a knot that was already wrong could move to before the first slot.
+  for edit base in @bases[first_group..end_group] { base = max(base + step, 0) }
   @move_offsets(end, min(end_group * group_size, @offsets.size), -step)
 }
 
