@@ -109,6 +109,7 @@ pub fn DepartureTable.iter(self) -> Scan<T> { @scan_slots(0, @slots.size()) }
 // Goes through departures in time order, and through those with equal times in the order they were
 // added. It only reads as far as it's asked to.
 pub type Scan<T: Owned> { source: read DepartureTable<T>, taken: TakenSlots }
+  claim @taken.follows(@source.occupancy)
 
 pub Scan<T: Owned> is Iterator {
   inline fn next(edit self) -> Departure<T>? {
@@ -122,7 +123,7 @@ inline fn DepartureTable.scan(self, start: Tick, until: Tick) -> Scan<T> {
   @scan_slots(@edge_before(start), @edge_before(until))
 }
 
-inline fn DepartureTable.scan_slots(self, start: Int, end: Int) -> Scan<T> {
+inline fn DepartureTable.scan_slots(self, start: Size, end: Size) -> Scan<T> {
   @slots.prefetch(start, min(end, start + max_prefetch))
   Scan { source: self, taken: @occupancy.taken_in(start, end) }
 }

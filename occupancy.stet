@@ -1,77 +1,193 @@
 // Records which slots are taken, so that the next departure or the nearest gap can be found without
 // reading the slots in between.
 
+part proofs/occupancy
+
 // Bit i of `slots` is set if slot i is taken. Each later list has a bit for every word of the one
 // before it, which is set if that word isn't zero. So a word of `top` stands for 262,144 slots.
 pub type Occupancy { slots: List<u64>, middle: List<u64>, top: List<u64> }
+  claim summarizes(@middle, @slots) and summarizes(@top, @middle)
+
+// Whether a slot is marked as taken.
+pub spec fn Occupancy.has(self, slot: Int) -> Bool { is_set(@slots, slot) }
+
+spec fn is_set(words: [u64], position: Int) -> Bool {
+  opaque
+  0 <= position < words.size * 64 and has_bit(words[position / 64], position % 64)
+}
+
+spec fn summarizes(summary: [u64], words: [u64]) -> Bool {
+  every index: Int {
+    is_set(summary, index) == (0 <= index < words.size and words[index] != 0)
+  }
+}
 
 // Makes room for 64 slots in each word. They all start as gaps.
 pub fn Occupancy.new(word_count: Int) -> Occupancy {
+  claim every slot: Int { not result.has(slot) }
+
   var occupancy = Occupancy { slots: [], middle: [], top: [] }
   occupancy.grow_to(word_count)
   occupancy
 }
 
 pub fn Occupancy.grow_to(edit self, word_count: Int) {
-  @slots.grow_to(word_count, 0)
-  @middle.grow_to(@slots.size.ceil_div(64), 0)
-  @top.grow_to(@middle.size.ceil_div(64), 0)
+  claim every slot: Int { @has(slot) == (old self).has(slot) }
+
+  grow_words(edit @slots, word_count)
+  grow_words(edit @middle, @slots.size.ceil_div(64))
+  grow_words(edit @top, @middle.size.ceil_div(64))
+}
+
+inline fn grow_words(edit words: List<u64>, count: Int) {
+  claim every position: Int { is_set(words, position) == is_set(old words, position) }
+  claim words.size >= old words.size
+  claim every i in 0..words.size { words[i] == ((old words).get(i) else 0) }
+
+  words.grow_to(count, 0)
+  proof zero_has_no_bits()
 }
 
 // Returns the bits of the 64 slots that start at `64 * index`.
-pub fn Occupancy.word(self, index: Int) -> u64 { @slots[index] }
+pub fn Occupancy.word(self, index: Int) -> u64 {
+  claim every slot in index * 64..index * 64 + 64 {
+    has_bit(result, slot - index * 64) == @has(slot)
+  }
+
+  @slots[index]
+}
 
 pub inline fn Occupancy.prefetch(self, slot: Int) { @slots.prefetch(slot >> 6) }
 
 pub inline fn Occupancy.set_word(edit self, index: Int, word: u64) {
-  if replace_word(edit @slots[index], word) { @flip_summary(index) }
+  claim every slot: Int {
+    @has(slot) == if slot >> 6 == index { has_bit(word, slot & 63) } else { (old self).has(slot) }
+  }
+
+  if replace_word(edit @slots[index], word) { flip_summary(edit @middle, edit @top, index) }
 }
 
-fn Occupancy.flip_summary(edit self, index: Int) {
-  if flip_bit(edit @middle, index) { _ = flip_bit(edit @top, index >> 6) }
+fn flip_summary(edit middle: List<u64>, edit top: List<u64>, index: Int) {
+  proved require summarizes(top, middle)
+  claim summarizes(top, middle)
+  claim every other: Int {
+    is_set(middle, other) == (is_set(old middle, other) != (other == index))
+  }
+
+  if flip_bit(edit middle, index) { _ = flip_bit(edit top, index >> 6) }
 }
 
 pub inline fn Occupancy.mark_taken(edit self, slot: Int) {
+  claim every other: Int { @has(other) == (other == slot or (old self).has(other)) }
+
+  proof changes_one_bit(@slots.get(slot >> 6) else 0, slot & 63)
   @set_word(slot >> 6, @slots[slot >> 6] | bit(slot))
 }
 
 pub inline fn Occupancy.mark_gap(edit self, slot: Int) {
+  claim every other: Int { @has(other) == (other != slot and (old self).has(other)) }
+
+  proof changes_one_bit(@slots.get(slot >> 6) else 0, slot & 63)
   @set_word(slot >> 6, @slots[slot >> 6] & ~bit(slot))
 }
 
 // Returns the first taken slot at or after `start`, which may be past the end.
 pub inline fn Occupancy.next_taken(self, start: Int) -> Int? {
+  proved require start >= 0
+  claim if result is some(found) { start <= found and @has(found) }
+  claim every slot: Int {
+    if start <= slot and @has(slot) { result is some(found) and found <= slot }
+  }
+
   next_in_word(@slots, start) else @first_taken_from_word((start >> 6) + 1)
 }
 
 fn Occupancy.first_taken_from_word(self, start: Int) -> Int? {
+  proved require start >= 0
+  claim is_first_from(@slots, start * 64, result)
+
+  spec groups = next_in_word(@top, (start >> 6) + 1) else first_bit_from(@top, (start >> 12) + 1)
+  prove is_first_from(@top, (start >> 6) + 1, groups)
+  proof summary_finds_first(@top, @middle, (start >> 6) + 1, groups)
+  proof if next_in_word(@middle, start) is none and groups is none {
+    summary_finds_first(@middle, @slots, start, none)
+  }
+
   index = next_in_word(@middle, start) else {
     group = next_in_word(@top, (start >> 6) + 1) else try first_bit_from(@top, (start >> 12) + 1)
     lowest_bit(@middle, group)
   }
 
+  proof summary_finds_first(@middle, @slots, start, index)
   lowest_bit(@slots, index)
 }
 
 // Returns how many slots are taken in start..end. `start` has to be the first slot of a word.
 pub fn Occupancy.count(self, start: Int, end: Int) -> Int {
-  var count = 0
-  for base in start..end by 64 { count += @word_before(base, end).count_ones() }
+  require start >= 0, start % 64 == 0
+  claim result == range_list(start, max(start, end)).count(slot => @has(slot))
+
+  var count = 0, base = start
+  while base < end {
+    invariant start <= base, base % 64 == 0
+    invariant count == range_list(start, min(base, max(start, end))).count(slot => @has(slot))
+
+    word = @word_before(base, end)
+    proof ones_are_counted(self, word, base, min(base + 64, end))
+    count += word.count_ones()
+    base += 64
+  }
+
   count
 }
 
 // Goes through the taken slots before `end`. `rest` has those that are left in the word that starts
 // at slot `base`.
-pub type TakenSlots { base: Size, rest: u64, end: Size }
+pub type TakenSlots {
+  base: Size,
+  rest: u64,
+  pub readonly start: ProofOnly<Int>,
+  pub readonly end: Size,
+}
+
+// Whether what it has left is exactly the taken slots in start..end.
+pub spec fn TakenSlots.follows(self, occupancy: Occupancy) -> Bool {
+  opaque
+  @base % 64 == 0
+    and 0 <= @start <= @base + 64
+    and (every k in 0..64 {
+      has_bit(@rest, k) == (@start <= @base + k < @end and occupancy.has(@base + k))
+    })
+    and every slot in @start..min(@base, @end) { not occupancy.has(slot) }
+}
 
 pub inline fn Occupancy.taken_in(self, start: Int, end: Int) -> TakenSlots {
+  proved require start >= 0
+  claim result.follows(self) and result.start == start and result.end == end
+
   base = start & ~63
+  prove base == start - start % 64
+  proof if start < end { masks_low_bits(@word_before(base, end), start & 63) }
+  proof zero_has_no_bits()
   rest = if start < end { @word_before(base, end) & ~bits_below(start) } else { 0 }
-  TakenSlots { base, rest, end }
+  TakenSlots { base, rest, start: proof_only(start), end }
 }
 
 pub inline fn TakenSlots.next(edit self, occupancy: Occupancy) -> Int? {
+  proved require @follows(occupancy)
+  claim @follows(occupancy) and @end == old @end
+  claim if result is some(found) {
+    old @start <= found < @end and occupancy.has(found) and @start == found + 1
+  } else {
+    @start == old @start
+  }
+
+  claim every slot in old @start..(result else @end) { not occupancy.has(slot) }
+
+  proof zero_has_no_bits()
   while @rest == 0 {
+    invariant @follows(occupancy) and @end == old @end and @start == old @start
+
     if @base + 64 >= @end { return none }
     @base += 64
     if occupancy.slots[@base >> 6] == 0 {
@@ -83,22 +199,44 @@ pub inline fn TakenSlots.next(edit self, occupancy: Occupancy) -> Int? {
   }
 
   slot = @base + @rest.trailing_zeros()
+  proof lowest_bit_is_first(@rest)
   @rest &= @rest - 1
+  @start = proof_only(slot + 1)
   slot
 }
 
 // Returns the word that starts at slot `base`, without the slots from `end` on.
 inline fn Occupancy.word_before(self, base: Int, end: Int) -> u64 {
+  proved require 0 <= base < end, base % 64 == 0
+  claim every k in 0..64 { has_bit(result, k) == (base + k < end and @has(base + k)) }
+
+  proof masks_high_bits(@slots.get(base >> 6) else 0, max(base + 64 - end, 0))
   @slots[base >> 6] & (u64.max_value() >> max(base + 64 - end, 0))
 }
 
 // Returns the gap that's nearest to the edge just before slot `edge`, or none if the 64 slots on
 // each side of that edge are all taken. Slots past the last word count as gaps.
 pub inline fn Occupancy.nearest_gap(self, edge: Int) -> Int? {
+  claim if result is some(gap) {
+    0 <= gap
+      and edge - 64 <= gap < edge + 64
+      and not @has(gap)
+      and every slot in min(gap + 1, edge)..max(gap, edge) { @has(slot) }
+  } else {
+    @has(edge)
+  }
+
   (index, offset) = (edge >> 6, edge & 63)
   word = @slots[index]
   after = window(word, @slots.get(index + 1) else 0, offset)
   before = window(@slots.get(index - 1) else u64.max_value(), word, offset)
+  proof zero_has_no_bits()
+  proof runs_of_ones(after, before)
+  prove every slot in edge..edge + 64 { has_bit(after, slot - edge) == @has(slot) }
+  prove every slot in edge - 64..edge {
+    has_bit(before, slot - edge + 64) == (slot < 0 or @has(slot))
+  }
+
   if after & before == u64.max_value() { return none }
   (taken_after, taken_before) = ((~after).trailing_zeros(), (~before).leading_zeros())
   if taken_after <= taken_before { edge + taken_after } else { edge - 1 - taken_before }
@@ -106,6 +244,12 @@ pub inline fn Occupancy.nearest_gap(self, edge: Int) -> Int? {
 
 // Returns the 64 bits that start at `offset` in `low` and run on into `high`.
 inline fn window(low: u64, high: u64, offset: Int) -> u64 {
+  proved require 0 <= offset < 64
+  claim every k in 0..64 {
+    has_bit(result, k)
+      == if k + offset < 64 { has_bit(low, k + offset) } else { has_bit(high, k + offset - 64) }
+  }
+
   (low >> offset) | ((high <<% 1) <<% (63 - offset))
 }
 
@@ -118,21 +262,52 @@ fn bits_below(position: Int) -> u64 { bit(position) - 1 }
 fn replace_word(edit word: u64, new: u64) -> Bool { (replace(edit word, new) == 0) != (new == 0) }
 
 fn flip_bit(edit words: [u64], position: Int) -> Bool {
+  claim every other: Int {
+    is_set(words, other) == (is_set(old words, other) != (other == position))
+  }
+
+  claim words.size == old words.size and 0 <= position >> 6 < words.size
+  claim every i in 0..words.size {
+    (words[i] == 0) == (((old words)[i] == 0) != (result and i == position >> 6))
+  }
+
+  proof changes_one_bit(words.get(position >> 6) else 0, position & 63)
   flipped = words[position >> 6] ^ bit(position)
   replace_word(edit words[position >> 6], flipped)
 }
 
 fn next_in_word(words: [u64], start: Int) -> Int? {
+  proved require start >= 0
+  claim if result is some(found) { start <= found and is_set(words, found) }
+  claim every position in start..(result else start / 64 * 64 + 64) { not is_set(words, position) }
+
   rest = (try words.get(start >> 6)) >> (start & 63)
+  proof shifts_bits(words[start >> 6], start & 63)
+  proof lowest_bit_is_first(rest)
+  prove every position in start..start / 64 * 64 + 64 {
+    is_set(words, position) == has_bit(rest, position - start)
+  }
+
   if rest != 0 { start + rest.trailing_zeros() } else { none }
 }
 
 fn first_bit_from(words: [u64], first_word: Int) -> Int? {
+  proved require first_word >= 0
+  claim is_first_from(words, first_word * 64, result)
+
+  proof zero_has_no_bits()
   for index in first_word..words.size {
+    invariant every position in first_word * 64..index * 64 { not is_set(words, position) }
+
     if words[index] != 0 { return lowest_bit(words, index) }
   }
 
   none
 }
 
-fn lowest_bit(words: [u64], index: Int) -> Int { index * 64 + words[index].trailing_zeros() }
+fn lowest_bit(words: [u64], index: Int) -> Int {
+  claim if words[index] != 0 { is_first_from(words, index * 64, result) }
+
+  proof lowest_bit_is_first(words.get(index) else 0)
+  index * 64 + words[index].trailing_zeros()
+}
