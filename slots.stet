@@ -11,15 +11,17 @@ import ./search { boundary_near }
 
 // A gap has a tick too, which is somewhere from the tick before it to the tick after it, so that a
 // search needn't tell the two kinds apart.
-type Slot<K, S, T: Owned> { tick: K, content: Content<S, T> }
+pub data Slot<K, S, T: Owned> { tick: K, content: Content<S, T> }
 
 // A serial number tells apart the departures at one time, and rises in the order they were added.
-type Content<S, T: Owned> = gap | taken(S, T)
+pub type Content<S, T: Owned> = gap | taken(S, T)
 
 // With the case of its Content, this fills four bytes.
 type ShortSerial = [u8; 3]
 
 inline fn shortened(serial: Int) -> ShortSerial {
+  claim lengthened(result) == serial
+
   [u8.wrap(serial), u8.wrap(serial >> 8), u8(serial >> 16)]
 }
 
@@ -34,16 +36,58 @@ pub type Slots<T: Owned> {
   wide: List<Slot<Tick, Int, T>> = [],
   room: Int = 0,
 }
+  claim @narrow.is_empty() != @wide.is_empty()
+
+// Claims are about the slots as they'd be if they were wide.
+pub type Cell<T: Owned> = Slot<Tick, Int, T>
+
+pub spec fn Slots.cells(self) -> [Cell<T>] {
+  opaque
+
+  claim result.size == @narrow.size + @wide.size
+
+  @narrow.map(slot => widened(slot)) + @wide
+}
+
+spec fn widened<T: Owned>(slot: Slot<i32, ShortSerial, T>) -> Cell<T> {
+  match slot.content {
+    :gap => Slot { tick: slot.tick, content: :gap }
+    :taken(serial, train) => Slot { tick: slot.tick, content: :taken(lengthened(serial), train) }
+  }
+}
+
+pub spec fn Slot.is_taken(self) -> Bool { @content is not :gap }
+
+pub spec fn Slot.emptied(self) -> Slot<K, S, T> { Slot { tick: @tick, content: :gap } }
+
+pub spec fn in_order<T: Owned>(cells: [Cell<T>]) -> Bool {
+  every j in 0..cells.size {
+    every i in 0..j { cells[i].tick <= cells[j].tick }
+  }
+}
+
+// Whether `edge` is how many slots are earlier than `tick`.
+pub spec fn splits_at<T: Owned>(cells: [Cell<T>], edge: Int, tick: Int) -> Bool {
+  0 <= edge <= cells.size and every i in 0..cells.size { (i < edge) == (cells[i].tick < tick) }
+}
 
 pub fn Slots.new() -> Slots<T> {
+  claim result.cells().size == 1 and not result.cells()[0].is_taken()
+
   Slots { narrow: [Slot { tick: i32.min_value(), content: :gap }] }
 }
 
-pub inline fn Slots.size(self) -> Int { @narrow.size + @wide.size }
+pub inline fn Slots.size(self) -> Int {
+  claim result == @cells().size and result >= 1
+
+  @narrow.size + @wide.size
+}
 
 pub inline fn Slots.is_narrow(self) -> Bool { @wide.is_empty() }
 
 pub inline fn Slots.tick(self, slot: Int) -> Tick {
+  claim 0 <= slot < @cells().size and result == @cells()[slot].tick
+
   if @narrow.get(slot) is some(item) { item.tick } else { @wide[slot].tick }
 }
 
@@ -53,6 +97,10 @@ pub inline fn Slots.is_taken(self, slot: Int) -> Bool {
 }
 
 pub inline fn Slots.serial(self, slot: Int) -> Int {
+  claim 0 <= slot < @cells().size
+    and @cells()[slot].content is :taken(serial, _)
+    and result == serial
+
   if @narrow.get(slot) is some(item) { lengthened(item.serial()) } else { @wide[slot].serial() }
 }
 
@@ -60,6 +108,10 @@ pub data Entry<T: Owned> { time: Moment, serial: Int, train: read T }
 
 pub inline fn Slots.entry(self, slot: Int, scale: Scale) -> Entry<T> {
   from self
+  claim 0 <= slot < @cells().size and result.time.micros() == scale.exact_time(@cells()[slot].tick)
+  claim @cells()[slot].content is :taken(serial, train)
+    and result.serial == serial
+    and identical(result.train, train)
 
   if @narrow.get(slot) is some(item) {
     :taken(serial, train) = item.content else panic("a gap has no entry")
@@ -76,6 +128,13 @@ pub inline fn Slots.train(self, slot: Int) -> edit T {
 
 // Leaves a gap at the train's tick.
 pub inline fn Slots.take_train(edit self, slot: Int) -> T {
+  spec before = (old self).cells()
+
+  claim 0 <= slot < before.size
+    and before[slot].content is :taken(_, train)
+    and identical(result, train)
+  claim identical(@cells(), before.with_item_at(slot, before[slot].emptied()))
+
   if @is_narrow() { @narrow[slot].take_train() } else { @wide[slot].take_train() }
 }
 
@@ -99,6 +158,9 @@ pub inline fn Slots.prefetch_around(self, edge: Int) {
 
 // Returns how many slots are earlier than `tick`. The guess only affects how long that takes.
 pub inline fn Slots.edge_near(self, guess: Int, tick: Tick) -> Int {
+  claim 0 <= result <= @cells().size
+  claim if in_order(@cells()) { splits_at(@cells(), result, tick) }
+
   start = min(guess, @size() - 1)
   if @is_narrow() {
     return boundary_near(@narrow, start, slot => slot.tick < tick)
@@ -109,6 +171,8 @@ pub inline fn Slots.edge_near(self, guess: Int, tick: Tick) -> Int {
 
 // Returns true if `edge` is how many slots are earlier than `tick`, and isn't at either end.
 pub inline fn Slots.is_edge(self, edge: Int, tick: Tick) -> Bool {
+  claim if result and in_order(@cells()) { splits_at(@cells(), edge, tick) }
+
   if 1 <= edge < @narrow.size { return @narrow[edge - 1].tick < tick <= @narrow[edge].tick }
   1 <= edge < @wide.size and @wide[edge - 1].tick < tick <= @wide[edge].tick
 }
@@ -144,12 +208,20 @@ pub fn Slots.note_cell_ends(self, start: Int, origin: Int, shift: Int, edit ends
 
 // Call this before `push` or `insert`.
 pub inline fn Slots.widen_for(edit self, tick: Tick, serial: Int) {
+  claim identical(@cells(), (old self).cells())
+
   if (i32.of(tick) is none or serial >= 1 << 24) and @is_narrow() { @widen() }
 }
 
 fn Slots.widen(edit self) {
+  proved require @is_narrow()
+  claim identical(@cells(), (old self).cells()) and not @is_narrow()
+
+  spec before = @narrow
   @wide.reserve_exact(@narrow.size)
-  for slot in take @narrow.take() {
+  for done, slot in take @narrow.take() {
+    invariant @narrow.is_empty() and identical(@wide, before[..done].map(item => widened(item)))
+
     content: Content<Int, T> = match take slot.content {
       :gap => :gap
       :taken(serial, train) => :taken(lengthened(serial), train)
@@ -160,6 +232,8 @@ fn Slots.widen(edit self) {
 }
 
 pub inline fn Slots.push(edit self, tick: Tick, serial: Int, take train: T) {
+  claim identical(@cells(), (old self).cells() + [Slot { tick, content: :taken(serial, train) }])
+
   if @is_narrow() {
     @narrow.push(Slot { tick: i32(tick), content: :taken(shortened(serial), train) })
   } else {
@@ -169,6 +243,11 @@ pub inline fn Slots.push(edit self, tick: Tick, serial: Int, take train: T) {
 
 // Puts a departure at `edge`, by moving those between there and `gap` one slot toward the gap.
 pub inline fn Slots.insert(edit self, edge: Int, gap: Int, tick: Tick, serial: Int, take train: T) {
+  claim is_shifted(@cells(), (old self).cells(), edge, gap, Slot {
+    tick,
+    content: :taken(serial, train),
+  })
+
   if @is_narrow() {
     shift(edit @narrow, edge, gap, Slot {
       tick: i32(tick),
@@ -180,16 +259,73 @@ pub inline fn Slots.insert(edit self, edge: Int, gap: Int, tick: Tick, serial: I
 }
 
 inline fn shift<Item>(edit items: [Item], edge: Int, gap: Int, take new: Item) {
+  claim is_shifted(items, old items, edge, gap, new)
+
   var carried = new
   if gap >= edge {
-    for edit item in items[edge..gap + 1] { swap(edit item, edit carried) }
+    for done, edit item in items[edge..gap + 1] {
+      invariant identical(carried, if done == 0 { old new } else { (old items)[edge + done - 1] })
+      invariant if done == 0 {
+        identical(items, old items)
+      } else {
+        is_shifted(items, old items, edge, edge + done - 1, old new)
+      }
+
+      swap(edit item, edit carried)
+    }
   } else {
-    for edit item in reverse items[gap..edge] { swap(edit item, edit carried) }
+    for left, edit item in reverse items[gap..edge] {
+      invariant identical(
+        carried,
+        if gap + left == edge { old new } else { (old items)[gap + left] },
+      )
+      invariant if gap + left == edge {
+        identical(items, old items)
+      } else {
+        is_shifted(items, old items, edge, gap + left, old new)
+      }
+
+      swap(edit item, edit carried)
+    }
   }
+}
+
+pub spec fn is_shifted<Item: Exact>(
+  after: [Item],
+  before: [Item],
+  edge: Int,
+  gap: Int,
+  new: Item,
+) -> Bool {
+  0 <= gap < before.size
+    and 0 <= edge <= before.size
+    and after.size == before.size
+    and every i in 0..after.size {
+      identical(
+        after[i],
+        if i == edge - Int(gap < edge) {
+          new
+        } else if edge < i <= gap {
+          before[i - 1]
+        } else if gap <= i < edge {
+          before[i + 1]
+        } else {
+          before[i]
+        },
+      )
+    }
 }
 
 // Adds gaps at the last slot's tick, or drops gaps from the end.
 pub fn Slots.resize(edit self, size: Int) {
+  spec before = (old self).cells()
+
+  require size >= 1
+  claim @cells().size == size
+  claim every i in 0..size {
+    identical(@cells()[i], before.get(i) else before[before.size - 1].emptied())
+  }
+
   @room = max(@room, @size())
   if @is_narrow() { resize_list(edit @narrow, size) } else { resize_list(edit @wide, size) }
 
@@ -202,18 +338,67 @@ pub fn Slots.resize(edit self, size: Int) {
 }
 
 fn resize_list<K: Plain, S, T: Owned>(edit items: List<Slot<K, S, T>>, size: Int) {
+  spec before = old items
+
+  require size >= 1, items.size >= 1
+  claim items.size == size
+  claim every i in 0..size {
+    identical(items[i], before.get(i) else before[before.size - 1].emptied())
+  }
+
   tick = items[items.size - 1].tick
-  for _ in items.size..size { items.push(Slot { tick, content: :gap }) }
+  for slot in items.size..size {
+    invariant items.size == slot
+    invariant every i in 0..slot {
+      identical(items[i], before.get(i) else before[before.size - 1].emptied())
+    }
+
+    items.push(Slot { tick, content: :gap })
+  }
+
   items.truncate(size)
 }
 
 // `convert` has to keep the ticks in order.
 pub fn Slots.rescale(edit self, convert: pure fn(Tick) -> Tick) {
+  spec before = (old self).cells()
+
+  claim @cells().size == before.size
+  claim every i in 0..before.size {
+    is_rescaled(@cells()[i], before[i], convert(before[i].tick), @is_narrow())
+  }
+
   if @narrow.any(slot => slot.content is not :gap and i32.of(convert(slot.tick)) is none) {
     @widen()
   }
 
-  for slot in 0..@size() { @set_tick(slot, @nearest_tick(convert(@tick(slot)))) }
+  spec is_narrow = @is_narrow()
+  prove every i in 0..before.size {
+    if is_narrow and before[i].is_taken() { i32.of(convert(before[i].tick)) is not none }
+  }
+
+  for slot in 0..@size() {
+    invariant @cells().size == before.size and @is_narrow() == is_narrow
+    invariant every i in slot..before.size { identical(@cells()[i], before[i]) }
+    invariant every i in 0..slot {
+      is_rescaled(@cells()[i], before[i], convert(before[i].tick), is_narrow)
+    }
+
+    @set_tick(slot, @nearest_tick(convert(@tick(slot))))
+  }
+}
+
+// A departure gets exactly its new tick, and a gap gets the nearest one that fits.
+pub spec fn is_rescaled<T: Owned>(
+  after: Cell<T>,
+  before: Cell<T>,
+  tick: Int,
+  is_narrow: Bool,
+) -> Bool {
+  identical(after.content, before.content)
+    and (after.tick == tick or not before.is_taken())
+    and after.tick
+      == if is_narrow { max(i32.min_value(), min(tick, i32.max_value())) } else { tick }
 }
 
 // Returns the nearest tick that fits in a slot. That's as good as any other for a gap.
@@ -223,6 +408,11 @@ pub fn Slots.nearest_tick(self, tick: Tick) -> Tick {
 
 // This can leave the ticks out of order, until a refit has finished.
 pub inline fn Slots.set_tick(edit self, slot: Int, tick: Tick) {
+  spec before = (old self).cells()
+
+  claim 0 <= slot < before.size and @is_narrow() == (old self).is_narrow()
+  claim identical(@cells(), before.with_item_at(slot, Slot { ..before[slot], tick }))
+
   if 0 <= slot < @narrow.size { @narrow[slot].tick = i32(tick) } else { @wide[slot].tick = tick }
 }
 
