@@ -13,7 +13,7 @@ import ./occupancy { Occupancy, TakenSlots }
 import ./recent { RecentAdds, remembered }
 import ./scale { Micros, Scale, Tick, end_of_time, moment_at }
 import ./serials { Serials }
-import ./slots { Entry, Slots }
+import ./slots { Entry, Slots, is_gathered, is_whole_words, taken_of }
 
 // Names a departure in the table that returned it. Ids compare in the order of their departures.
 pub type DepartureId { micros: Micros, serial: Int }

@@ -11,6 +11,10 @@ pub type Occupancy { slots: List<u64>, middle: List<u64>, top: List<u64> }
 // Whether a slot is marked as taken.
 pub spec fn Occupancy.has(self, slot: Int) -> Bool { is_set(@slots, slot) }
 
+pub spec fn Occupancy.number_in(self, start: Int, end: Int) -> Int {
+  range_list(start, max(start, end)).count(slot => @has(slot))
+}
+
 spec fn is_set(words: [u64], position: Int) -> Bool {
   opaque
   0 <= position < words.size * 64 and has_bit(words[position / 64], position % 64)
@@ -125,12 +129,12 @@ fn Occupancy.first_taken_from_word(self, start: Int) -> Int? {
 // Returns how many slots are taken in start..end. `start` has to be the first slot of a word.
 pub fn Occupancy.count(self, start: Int, end: Int) -> Int {
   require start >= 0, start % 64 == 0
-  claim result == range_list(start, max(start, end)).count(slot => @has(slot))
+  claim result == @number_in(start, end)
 
   var count = 0, base = start
   while base < end {
     invariant start <= base, base % 64 == 0
-    invariant count == range_list(start, min(base, max(start, end))).count(slot => @has(slot))
+    invariant count == @number_in(start, min(base, end))
 
     word = @word_before(base, end)
     proof ones_are_counted(self, word, base, min(base + 64, end))

@@ -64,15 +64,15 @@ inline fn DepartureTable.prefetch_ahead(self, tick: Tick, stride: Int) {
 // Call this when the last slot is the first of a new piece.
 fn DepartureTable.add_piece(edit self) {
   last = @slots.size() - 1
-  @resize_indexes()
+  grow_indexes(edit @occupancy, edit @curve, @slots.size())
   @update_knots(last, last + 1)
   if @grid.is_stale(@slots) { @fit_grid() }
 }
 
-fn DepartureTable.resize_indexes(edit self) {
-  pieces = @slots.size().ceil_div(piece_size)
-  @occupancy.grow_to(pieces)
-  @curve.grow_to(pieces)
+fn grow_indexes(edit occupancy: Occupancy, edit curve: Curve, slot_count: Int) {
+  pieces = slot_count.ceil_div(piece_size)
+  occupancy.grow_to(pieces)
+  curve.grow_to(pieces)
 }
 
 // Keeps the curve true to the slots in start..end, after they've changed.

@@ -25,10 +25,29 @@ type Region { start: Int, end: Int, count: Int }
 
 fn Region.width(self) -> Int { @end - @start }
 
+spec fn Region.has_room(self) -> Bool { 0 <= @count <= @end - @start }
+
 // A place where adds keep landing, as when a timetable is loaded in order, in reverse or all at one
 // time. It moves if they're merged with what's there, and `passed` is how many departures the
 // recent adds have gone past.
 type HotSpot { edge: Int, is_falling: Bool, passed: Int }
+
+// A region that's split at a hot spot. The spare slots go in its `path`, where it will reach them.
+type Parts { before: Region, path: Region, after: Region }
+
+// Whether the parts have exactly a region's slots and departures, and each has room for its own.
+spec fn Parts.divide(self, region: Region) -> Bool {
+  region.start == @before.start
+    and @before.end == @path.start
+    and @path.end == @after.start
+    and @after.end == region.end
+    and @before.count + @path.count + @after.count == region.count
+    and @before.has_room()
+    and @path.has_room()
+    and @after.has_room()
+    and @path.start % piece_size == 0
+    and (@after.start % piece_size == 0 or @after.start == region.end)
+}
 
 fn slots_for(count: Int, load: Int) -> Int { count * 100 / load + 1 }
 
@@ -109,19 +128,30 @@ fn DepartureTable.widened(self, region: Region) -> Region {
 
 // Only a region that reaches the end of the array can be given a new end.
 fn DepartureTable.refit(edit self, region: Region, new_end: Int, hot_spot: HotSpot?) {
-  rank = @occupancy.count(region.start, hot_spot?.edge else region.start)
-  capacity = @capacity_beside(hot_spot, region, new_end)
+  resized = Region { ..region, end: new_end }
+  parts = if hot_spot is some(spot) {
+    rank = @occupancy.count(region.start, spot.edge)
+    resized.split(rank, spot, @capacity_beside(spot, region, new_end))
+  } else {
+    none
+  }
+
   @slots.gather(edit @occupancy, region.start, region.end)
   if new_end != region.end {
     @slots.resize(new_end)
     if new_end < region.end { (@occupancy, @curve) = (Occupancy.new(1), Curve.new(1)) }
-    @resize_indexes()
+    grow_indexes(edit @occupancy, edit @curve, new_end)
   }
 
-  resized = Region { ..region, end: new_end }
-  match hot_spot {
-    some(spot) => @spread_apart(resized, rank, spot, capacity)
-    none => @spread(resized.start, resized)
+  match parts {
+    some(Parts { before, path, after }) => {
+      // Each part's departures are still packed right after the earlier ones.
+      after.spread(edit @slots, edit @occupancy, region.start, before.count + path.count)
+      path.spread(edit @slots, edit @occupancy, region.start, before.count)
+      before.spread(edit @slots, edit @occupancy, region.start, 0)
+      if hot_spot?.is_falling == true and path.count == 0 { @backdate(path) }
+    }
+    none => resized.spread(edit @slots, edit @occupancy, region.start, 0)
   }
 
   @update_knots(region.start, new_end)
@@ -134,8 +164,7 @@ fn DepartureTable.refit(edit self, region: Region, new_end: Int, hot_spot: HotSp
 
 // Returns how full the rest of a region is packed to leave room for a hot spot. If recent adds have
 // landed elsewhere in the region too, the spot only gets its share of the room.
-fn DepartureTable.capacity_beside(self, hot_spot: HotSpot?, region: Region, new_end: Int) -> Int {
-  spot = hot_spot else return region.count
+fn DepartureTable.capacity_beside(self, spot: HotSpot, region: Region, new_end: Int) -> Int {
   room = @capacity_of(Region { ..region, end: new_end }) - region.count
   near = @recent_adds_in(
     max(spot.edge - max_trail, region.start),
@@ -148,42 +177,56 @@ fn DepartureTable.recent_adds_in(self, start: Int, end: Int) -> Int {
   @recent.count_in(@slots.tick(start), @slots.tick(end - 1))
 }
 
-// Spreads a region so that its spare slots are where a hot spot will reach them. The hot spot is
-// just after the first `rank` departures.
-fn DepartureTable.spread_apart(edit self, region: Region, rank: Int, spot: HotSpot, capacity: Int) {
-  in_path = if spot.is_falling { rank } else { region.count - rank }
-  count = ((capacity - region.count) * spot.passed / remembered).clamp(0, in_path)
-  before = if spot.is_falling { rank - count } else { rank }
-  after = region.count - before - count
-  start = region.start + width_for(before, region, capacity).round_up(piece_size)
-  end = if after == 0 {
-    region.end
-  } else {
-    (region.end - width_for(after, region, capacity)).round_down(piece_size)
+// Splits a region at a hot spot that's just after its first `rank` departures, if there's room to.
+fn Region.split(self, rank: Int, spot: HotSpot, capacity: Int) -> Parts? {
+  proved require 0 <= rank <= @count, @start % piece_size == 0
+  claim if result is some(parts) {
+    parts.divide(self)
+      and parts.before.count <= rank
+      and (parts.after.count > 0 or parts.after.start == @end)
   }
 
-  if end - start <= width_for(count, region, capacity) { return @spread(region.start, region) }
-
-  // Each part's departures are still packed right after the earlier ones.
-  @spread(region.start + before + count, Region { start: end, end: region.end, count: after })
-  @spread(region.start + before, Region { start, end, count })
-  @spread(region.start, Region { start: region.start, end: start, count: before })
-
-  // An add takes the gap beside it, so falling times have to sort after the spare slots.
-  if spot.is_falling and count == 0 {
-    tick = if start > 0 { @slots.tick(start - 1) } else { @first_tick() }
-    for slot in start..end { @slots.set_tick(slot, tick) }
+  in_path = if spot.is_falling { rank } else { @count - rank }
+  count = ((capacity - @count) * spot.passed / remembered).clamp(0, in_path)
+  before = if spot.is_falling { rank - count } else { rank }
+  after = @count - before - count
+  start = @start + @width_for(before, capacity).round_up(piece_size)
+  end = if after == 0 { @end } else { (@end - @width_for(after, capacity)).round_down(piece_size) }
+  if end - start <= @width_for(count, capacity) { return none }
+  Parts {
+    before: Region { start: @start, end: start, count: before },
+    path: Region { start, end, count },
+    after: Region { start: end, end: @end, count: after },
   }
 }
 
 // Returns how many slots `count` departures need, at the load of a region that's filled to
-// capacity.
-fn width_for(count: Int, region: Region, capacity: Int) -> Int {
-  count.mul_div(region.width(), capacity, :up) else panic("a refitted region has some capacity")
+// capacity. However badly that was chosen, they get a slot each.
+fn Region.width_for(self, count: Int, capacity: Int) -> Int {
+  width = count.mul_div(@width(), capacity, :up) else panic("a refitted region has some capacity")
+  max(width, count)
 }
 
-fn DepartureTable.spread(edit self, source: Int, region: Region) {
-  @slots.spread(edit @occupancy, source, region.count, region.start, region.end)
+// Its departures are packed after `earlier` others, which begin at slot `first`.
+inline fn Region.spread<T: Owned>(
+  self,
+  edit slots: Slots<T>,
+  edit occupancy: Occupancy,
+  first: Int,
+  earlier: Int,
+) {
+  slots.spread(edit occupancy, proof_only(first), first + earlier, @count, @start, @end)
+}
+
+// An add takes the gap beside it, so falling times have to sort after the spare slots.
+fn DepartureTable.backdate(edit self, spare: Region) {
+  tick = if spare.start > 0 {
+    @slots.tick(spare.start - 1)
+  } else {
+    min(@first_tick(), @slots.tick(0))
+  }
+
+  for slot in spare.start..spare.end { @slots.set_tick(slot, tick) }
 }
 
 fn DepartureTable.fit_grid(edit self) { @grid.fit(@slots, @occupancy.next_taken(0) else 0) }

@@ -3,9 +3,12 @@
 // Its slots start narrow, with 7 bytes for a tick and a serial number. They're all widened the
 // first time that a number doesn't fit.
 
-part spreading
+part spreading, proofs/slots
 
-import ./occupancy { Occupancy, bit }
+import ./occupancy {
+  Occupancy, bit, changes_one_bit, flips_bits, highest_bit_is_last, lowest_bit_is_first,
+  masks_high_bits,
+}
 import ./scale { Scale, Tick, moment_at }
 import ./search { boundary_near }
 
@@ -59,6 +62,12 @@ spec fn widened<T: Owned>(slot: Slot<i32, ShortSerial, T>) -> Cell<T> {
 pub spec fn Slot.is_taken(self) -> Bool { @content is not :gap }
 
 pub spec fn Slot.emptied(self) -> Slot<K, S, T> { Slot { tick: @tick, content: :gap } }
+
+// The departures, in the order of their slots.
+pub spec fn taken_of<K, S, T: Owned>(items: [Slot<K, S, T>]) -> [Slot<K, S, T>] {
+  opaque
+  items.filter(slot => slot.is_taken())
+}
 
 pub spec fn in_order<T: Owned>(cells: [Cell<T>]) -> Bool {
   every j in 0..cells.size {

@@ -68,6 +68,19 @@ pub proof fn lowest_bit_is_first(word: u64) {
   }
 }
 
+pub proof fn highest_bit_is_last(word: u64) {
+  spec last = word.bit_width() - 1
+
+  claim (word != 0) == has_bit(word, last)
+  claim every k in 0..64 {
+    if k > last { not has_bit(word, k) }
+  }
+}
+
+pub proof fn flips_bits(word: u64) {
+  claim every k in 0..64 { has_bit(~word, k) != has_bit(word, k) }
+}
+
 proof fn runs_of_ones(after: u64, before: u64) {
   spec rising = (~after).trailing_zeros()
   spec falling = (~before).leading_zeros()
@@ -91,7 +104,7 @@ proof fn ones_are_counted(occupancy: Occupancy, word: u64, base: Int, end: Int) 
   }
 
   decreases end - base
-  claim word.count_ones() == range_list(base, end).count(slot => occupancy.has(slot))
+  claim word.count_ones() == occupancy.number_in(base, end)
 
   if base == end {
     lowest_bit_is_first(word)
