@@ -5,7 +5,7 @@
 
 pub module
 
-part placing, refitting
+part listing, placing, refitting, proofs/listing, proofs/changes
 
 import ./curve { Curve, piece_size }
 import ./grid { Bracket, Grid }
@@ -13,7 +13,10 @@ import ./occupancy { Occupancy, TakenSlots }
 import ./recent { RecentAdds, remembered }
 import ./scale { Micros, Scale, Tick, end_of_time, moment_at }
 import ./serials { Serials }
-import ./slots { Entry, Slots, is_gathered, is_whole_words, taken_of }
+import ./slots {
+  Cell, Entry, Slot, Slots, in_order, is_gathered, is_shifted, is_whole_words, only_gaps_differ,
+  gaps_hold_nothing, has_same_departure, splits_at, taken_of, taken_splits,
+}
 
 // Names a departure in the table that returned it. Ids compare in the order of their departures.
 pub type DepartureId { micros: Micros, serial: Int }
@@ -42,11 +45,17 @@ pub type DepartureTable<T: Owned> {
   serials: Serials,
   pub readonly size: Size,
 }
+  claim is_laid_out(@slots.cells(), @occupancy)
+  claim serials_rise(@slots.cells()) and are_used(@slots.cells(), @scale, @serials)
+  claim @size == @occupancy.number_in(0, @slots.cells().size)
 
 pub fn DepartureTable.new() -> DepartureTable<T> {
+  claim result.listing().size == 0
+
   slots = Slots<T>.new()
   var curve = Curve.new(1)
   curve.set_knot(0, slots.tick(0))
+  proof gaps_list_nothing(slots.cells(), Scale.new())
   DepartureTable {
     slots,
     scale: Scale.new(),
@@ -64,6 +73,14 @@ pub fn DepartureTable.is_empty(self) -> Bool { @size == 0 }
 // Adds a departure after any others at the same time. Its id is one that this table has never
 // returned before.
 pub fn DepartureTable.add(edit self, time: Moment, take train: T) -> ignorable DepartureId {
+  claim result.time() == time
+  claim identical(@listing(), with_added((old self).listing(), result.listed(train)))
+  claim @has_issued(result) and not (old self).has_issued(result)
+  claim every id: DepartureId {
+    if (old self).has_issued(id) { @has_issued(id) }
+  }
+
+  proof @listing_is_sound()
   id = DepartureId { micros: time.micros(), serial: @serials.next(time.micros()) }
   @insert(@scale.tick_at(id.micros) else @rescale_for(id.micros), id.serial, train)
   id
@@ -71,10 +88,24 @@ pub fn DepartureTable.add(edit self, time: Moment, take train: T) -> ignorable D
 
 // Removes a departure and returns its train, or returns none if it had already been canceled.
 pub fn DepartureTable.cancel(edit self, id: DepartureId) -> T? {
+  spec before = (old self).listing()
+
+  claim identical(@listing(), before.filter(row => not id.names(row)))
+  claim (result is none) == before.all(row => not id.names(row))
+  claim every row in before {
+    if id.names(row) { identical(result, some(row.train)) }
+  }
+
+  claim every other: DepartureId { @has_issued(other) == (old self).has_issued(other) }
+
   slot = try @slot_of(id)
+  proof @listing_is_sound()
+  spec cells = @slots.cells()
   train = @slots.take_train(slot)
   @occupancy.mark_gap(slot)
+  proof emptying_removes(cells, @slots.cells(), @scale, slot, id)
   @size -= 1
+  proof slots_follow_listing(@slots.cells(), @occupancy, @scale, @serials)
   if @is_mostly_gaps() { @refit_all() }
   train
 }
@@ -129,6 +160,15 @@ inline fn DepartureTable.scan_slots(self, start: Size, end: Size) -> Scan<T> {
 }
 
 inline fn DepartureTable.slot_of(self, id: DepartureId) -> Int? {
+  spec cells = @slots.cells()
+
+  claim if result is some(slot) {
+    0 <= slot < cells.size and cells[slot].is_taken() and id.names(listed(cells[slot], @scale))
+  } else {
+    every row in @listing() { not id.names(row) }
+  }
+
+  proof rows_are_in_slots(cells, @scale)
   tick = try @scale.tick_at(id.micros)
   first = try @occupancy.next_taken(@edge_before(tick))
   if @slots.serial(first) == id.serial and @slots.tick(first) == tick { return first }
@@ -137,8 +177,30 @@ inline fn DepartureTable.slot_of(self, id: DepartureId) -> Int? {
 
 // Finds a serial number in the slots of one time.
 inline fn DepartureTable.slot_among(self, first: Int, last: Int, serial: Int) -> Int? {
+  spec cells = @slots.cells()
+
+  proved require first >= 0, last <= cells.size
+  proved require every j in first..last {
+    every i in first..j {
+      if cells[i].is_taken() and cells[j].is_taken() { serial_of(cells[i]) < serial_of(cells[j]) }
+    }
+  }
+
+  claim if result is some(slot) {
+    first <= slot < last and cells[slot].is_taken() and serial_of(cells[slot]) == serial
+  } else {
+    every slot in first..last {
+      not (cells[slot].is_taken() and serial_of(cells[slot]) == serial)
+    }
+  }
+
   var start = first, end = last
   while end - start > piece_size {
+    invariant first <= start and end <= last
+    invariant every slot in first..last {
+      if cells[slot].is_taken() and serial_of(cells[slot]) == serial { start <= slot < end }
+    }
+
     middle = (start + end) / 2
     for next_middle in [(start + middle) / 2, (middle + end) / 2] {
       @slots.prefetch_around(next_middle)
@@ -152,19 +214,30 @@ inline fn DepartureTable.slot_among(self, first: Int, last: Int, serial: Int) ->
 
   var taken = @occupancy.taken_in(start, end)
   while taken.next(@occupancy) is some(slot) {
+    invariant taken.follows(@occupancy) and taken.end == end and taken.start >= start
+    invariant every passed in start..min(taken.start, end) {
+      not (cells[passed].is_taken() and serial_of(cells[passed]) == serial)
+    }
+
     if @slots.serial(slot) == serial { return slot }
   }
 
   none
 }
 
-// Returns how many slots are earlier than `tick`.
+// Returns how many slots are earlier than `tick`, whatever the hash says.
 inline fn DepartureTable.edge_before(self, tick: Tick) -> Int {
+  claim splits_at(@slots.cells(), result, tick)
+
   if @grid.quick_home(tick) is some(home) and @slots.is_edge(home, tick) { return home }
   @search_from_home(tick)
 }
 
-fn DepartureTable.search_from_home(self, tick: Tick) -> Int { @slots.edge_near(@home(tick), tick) }
+fn DepartureTable.search_from_home(self, tick: Tick) -> Int {
+  claim splits_at(@slots.cells(), result, tick)
+
+  @slots.edge_near(@home(tick), tick)
+}
 
 // The table's hash, which estimates the first slot that's at `tick` or later.
 inline fn DepartureTable.home(self, tick: Tick) -> Int {

@@ -3,49 +3,97 @@
 part of departures
 
 inline fn DepartureTable.insert(edit self, tick: Tick, serial: Int, take train: T) {
+  spec new = Listed { micros: (old @scale).exact_time(tick), serial, train: old train }
+
+  proved require can_add(@listing(), @serials, new)
+  claim identical(@listing(), with_added((old self).listing(), new))
+
   @slots.widen_for(tick, serial)
   if tick >= @slots.tick(@slots.size() - 1) {
     @append(tick, serial, train)
   } else {
     @insert_among(tick, serial, train)
   }
-
-  @size += 1
 }
 
 // A timetable that's loaded in order gets no gaps, until something has to go among its departures.
 inline fn DepartureTable.append(edit self, tick: Tick, serial: Int, take train: T) {
+  spec new = Listed { micros: (old @scale).exact_time(tick), serial, train: old train }
+
+  proved require can_add(@listing(), @serials, new)
+  claim identical(@listing(), with_added((old self).listing(), new))
+  proved require @slots.cells()[@slots.cells().size - 1].tick <= tick
+
+  proof @listing_is_sound()
   slot = @slots.size()
   @slots.push(tick, serial, train)
   @grid.append(tick)
   @grid.extend_to(@slots, slot, tick)
-  if slot % piece_size == 0 { @add_piece() }
+  if slot % piece_size == 0 { grow_indexes(edit @occupancy, edit @curve, slot + 1) }
   @occupancy.mark_taken(slot)
+  @size += 1
+  proof appending_adds((old @slots).cells(), @slots.cells(), @scale)
+  proof adding_keeps_order((old self).listing(), @serials, new)
+  proof slots_follow_listing(@slots.cells(), @occupancy, @scale, @serials)
+  if slot % piece_size == 0 { @fit_last_piece() }
 }
 
 simd fn DepartureTable.insert_among(edit self, tick: Tick, serial: Int, take train: T) {
+  spec new = Listed { micros: (old @scale).exact_time(tick), serial, train: old train }
+
+  proved require can_add(@listing(), @serials, new)
+  claim identical(@listing(), with_added((old self).listing(), new))
+  proved require tick < @slots.cells()[@slots.cells().size - 1].tick
+
+  proof @listing_is_sound()
   if @recent.stride_to(tick) is some(stride) { @prefetch_ahead(tick, stride) }
 
   // It goes after the others at its time, which is where the next tick starts.
   var edge = @edge_before(tick + 1), gap = @occupancy.nearest_gap(edge) else @slots.size()
   if gap == @slots.size() { (edge, gap) = @open_gap(edge, tick) }
   @grid.replace(@slots.tick(gap), tick)
+  spec cells = @slots.cells()
+  spec marks = @occupancy
   @slots.insert(edge, gap, tick, serial, train)
   @grid.extend_to(@slots, edge, tick)
   @occupancy.mark_taken(gap)
+  @size += 1
+  spec cell: Cell<T> = Slot { tick, content: :taken(serial, old train) }
+  proof shifting_keeps_layout(cells, @slots.cells(), marks, @occupancy, edge, gap, cell)
+  proof shifting_adds(cells, @slots.cells(), @scale, edge, gap, cell)
+  proof adding_keeps_order((old self).listing(), @serials, new)
+  proof slots_follow_listing(@slots.cells(), @occupancy, @scale, @serials)
   @update_knots(min(gap, edge), max(gap + 1, edge))
   @recent.record(tick)
 }
 
 // Makes a gap near an edge that has none, and returns the new edge and the gap.
 fn DepartureTable.open_gap(edit self, crowded_edge: Int, tick: Tick) -> (Int, Int) {
-  if @occupancy.nearest_gap(crowded_edge) is none { @make_room(crowded_edge, tick) }
+  proved require crowded_edge < @slots.cells().size,
+    splits_at(@slots.cells(), crowded_edge, tick + 1)
+  claim identical(@listing(), (old self).listing())
+  claim splits_at(@slots.cells(), result.0, tick + 1)
+    and is_next_gap(@occupancy, result.0, result.1)
+
+  if @occupancy.nearest_gap(crowded_edge) is none {
+    @make_room(crowded_edge, tick)
+    proof departure_is_still_there((old @slots).cells(), @slots.cells(), @scale, crowded_edge)
+  }
+
   edge = @edge_before(tick + 1)
   gap = @occupancy.nearest_gap(edge) else panic("a refit leaves a gap in each piece")
   if gap == @slots.size() {
+    proof @listing_is_sound()
+    spec cells = @slots.cells()
     @slots.resize(gap + 1)
+    proof resizing_keeps_listing(cells, @slots.cells(), @scale)
+    proof slots_follow_listing(@slots.cells(), @occupancy, @scale, @serials)
     @grid.append(@slots.tick(gap))
-    if gap % piece_size == 0 { @add_piece() }
+    if gap % piece_size == 0 {
+      grow_indexes(edit @occupancy, edit @curve, gap + 1)
+      proof slots_follow_listing(@slots.cells(), @occupancy, @scale, @serials)
+      @fit_last_piece()
+    }
   }
 
   (edge, gap)
@@ -62,14 +110,15 @@ inline fn DepartureTable.prefetch_ahead(self, tick: Tick, stride: Int) {
 }
 
 // Call this when the last slot is the first of a new piece.
-fn DepartureTable.add_piece(edit self) {
+fn DepartureTable.fit_last_piece(edit self) {
   last = @slots.size() - 1
-  grow_indexes(edit @occupancy, edit @curve, @slots.size())
   @update_knots(last, last + 1)
   if @grid.is_stale(@slots) { @fit_grid() }
 }
 
 fn grow_indexes(edit occupancy: Occupancy, edit curve: Curve, slot_count: Int) {
+  claim every slot: Int { occupancy.has(slot) == (old occupancy).has(slot) }
+
   pieces = slot_count.ceil_div(piece_size)
   occupancy.grow_to(pieces)
   curve.grow_to(pieces)

@@ -27,6 +27,12 @@ fn Region.width(self) -> Int { @end - @start }
 
 spec fn Region.has_room(self) -> Bool { 0 <= @count <= @end - @start }
 
+spec fn DepartureTable.has_region(self, region: Region) -> Bool {
+  is_whole_words(region.start, region.end, @slots.cells().size)
+    and region.start < region.end
+    and region.count == @occupancy.number_in(region.start, region.end)
+}
+
 // A place where adds keep landing, as when a timetable is loaded in order, in reverse or all at one
 // time. It moves if they're merged with what's there, and `passed` is how many departures the
 // recent adds have gone past.
@@ -51,7 +57,11 @@ spec fn Parts.divide(self, region: Region) -> Bool {
 
 fn slots_for(count: Int, load: Int) -> Int { count * 100 / load + 1 }
 
-fn DepartureTable.whole(self) -> Region { Region { start: 0, end: @slots.size(), count: @size } }
+fn DepartureTable.whole(self) -> Region {
+  claim @has_region(result) and result.start == 0 and result.end == @slots.cells().size
+
+  Region { start: 0, end: @slots.size(), count: @size }
+}
 
 fn DepartureTable.is_overloaded(self) -> Bool { @size * 100 > @slots.size() * max_load }
 
@@ -59,11 +69,18 @@ inline fn DepartureTable.is_mostly_gaps(self) -> Bool {
   (@size + piece_size) * 100 < @slots.size() * min_load
 }
 
-fn DepartureTable.refit_all(edit self) { @refit(@whole(), slots_for(@size, shrunk_load), none) }
+fn DepartureTable.refit_all(edit self) {
+  claim identical(@listing(), (old self).listing())
+
+  @refit(@whole(), slots_for(@size, shrunk_load), none)
+}
 
 // Refits the smallest region around a crowded edge that has enough gaps. One that reaches the end
 // of the array gets new slots instead, so adding later and later times never disturbs the rest.
 fn DepartureTable.make_room(edit self, edge: Int, tick: Tick) {
+  proved require @occupancy.has(edge)
+  claim identical(@listing(), (old self).listing())
+
   hot_spot = @hot_spot(edge, tick)
   if @busy_tail(edge) is some(tail) {
     return @refit(tail, tail.start + slots_for(tail.count, tail_load), none)
@@ -71,9 +88,12 @@ fn DepartureTable.make_room(edit self, edge: Int, tick: Tick) {
 
   var region = if @is_overloaded() { @whole() } else { @piece_at(max(edge - 1, 0)) }
   while region.end < @slots.size() and region.count > @capacity_of(region) {
+    invariant @has_region(region) and region.start <= edge <= region.end
+
     region = @widened(region)
   }
 
+  proof counts_add_up(@occupancy, region.start, edge, region.end)
   is_last = region.end == @slots.size()
   end = if is_last { region.start + slots_for(region.count, grown_load) } else { region.end }
   @refit(region, max(end, region.end), hot_spot)
@@ -81,6 +101,12 @@ fn DepartureTable.make_room(edit self, edge: Int, tick: Tick) {
 
 // Returns a short, crowded stretch at the end of the array that has `edge` and all the recent adds.
 fn DepartureTable.busy_tail(self, edge: Int) -> Region? {
+  claim if result is some(tail) {
+    @has_region(tail) and tail.end == @slots.cells().size and tail.count > 0
+  }
+
+  proved require edge < @slots.cells().size
+
   start = max(min(@edge_before(@recent.earliest()), edge) - 1, 0).round_down(piece_size)
   if start < @slots.size() - @slots.size() / 16 { return none }
   tail = Region { start, end: @slots.size(), count: @occupancy.count(start, @slots.size()) }
@@ -88,6 +114,8 @@ fn DepartureTable.busy_tail(self, edge: Int) -> Region? {
 }
 
 fn DepartureTable.hot_spot(self, edge: Int, tick: Tick) -> HotSpot? {
+  claim if result is some(spot) { spot.edge == edge }
+
   is_falling = tick < @recent.last()
   if @recent.is_heading_for(tick) {
     trail = (edge - @edge_before(@recent.oldest() + 1)).abs()
@@ -113,6 +141,9 @@ fn DepartureTable.capacity_of(self, region: Region) -> Int {
 }
 
 fn DepartureTable.piece_at(self, slot: Int) -> Region {
+  proved require 0 <= slot < @slots.cells().size
+  claim @has_region(result) and result.start <= slot < result.end
+
   start = slot.round_down(piece_size)
   end = min(start + piece_size, @slots.size())
   Region { start, end, count: @occupancy.count(start, end) }
@@ -120,38 +151,70 @@ fn DepartureTable.piece_at(self, slot: Int) -> Region {
 
 // Makes a region about twice as wide.
 fn DepartureTable.widened(self, region: Region) -> Region {
+  proved require @has_region(region)
+  claim @has_region(result) and result.start <= region.start and region.end <= result.end
+
   margin = (region.width() / 2).round_up(piece_size)
   (start, end) = (max(region.start - margin, 0), min(region.end + margin, @slots.size()))
   added = @occupancy.count(start, region.start) + @occupancy.count(region.end, end)
+  proof counts_add_up(@occupancy, start, region.start, region.end)
+  proof counts_add_up(@occupancy, start, region.end, end)
   Region { start, end, count: region.count + added }
 }
 
 // Only a region that reaches the end of the array can be given a new end.
 fn DepartureTable.refit(edit self, region: Region, new_end: Int, hot_spot: HotSpot?) {
+  spec slot_count = (old @slots).cells().size
+
+  proved require @has_region(region), new_end > region.start, new_end >= region.start + region.count
+  proved require new_end == region.end or region.end == slot_count
+  proved require new_end >= region.end or region.start == 0
+
+  // A region at the end of the array needs a departure for its last slot, after any hot spot.
+  proved require region.end < slot_count or region.count > 0 or region.start == 0
+  proved require if hot_spot is some(spot) {
+    region.start <= spot.edge <= region.end and @occupancy.has(spot.edge)
+  }
+
+  claim identical(@listing(), (old self).listing())
+
+  proof @listing_is_sound()
   resized = Region { ..region, end: new_end }
   parts = if hot_spot is some(spot) {
     rank = @occupancy.count(region.start, spot.edge)
+    proof counts_add_up(@occupancy, region.start, spot.edge, region.end)
     resized.split(rank, spot, @capacity_beside(spot, region, new_end))
   } else {
     none
   }
 
   @slots.gather(edit @occupancy, region.start, region.end)
+  proof same_taken_same_listing((old @slots).cells(), @slots.cells(), @scale)
   if new_end != region.end {
+    spec unsized = @slots.cells()
     @slots.resize(new_end)
+    proof resizing_keeps_listing(unsized, @slots.cells(), @scale)
     if new_end < region.end { (@occupancy, @curve) = (Occupancy.new(1), Curve.new(1)) }
     grow_indexes(edit @occupancy, edit @curve, new_end)
   }
 
+  prove is_gathered(@slots.cells(), @occupancy, region.start, region.start + region.count, new_end)
+  spec gathered = @slots.cells()
+  prove identical(listing_of(gathered, @scale), (old self).listing())
   match parts {
     some(Parts { before, path, after }) => {
       // Each part's departures are still packed right after the earlier ones.
       after.spread(edit @slots, edit @occupancy, region.start, before.count + path.count)
       path.spread(edit @slots, edit @occupancy, region.start, before.count)
       before.spread(edit @slots, edit @occupancy, region.start, 0)
-      if hot_spot?.is_falling == true and path.count == 0 { @backdate(path) }
     }
     none => resized.spread(edit @slots, edit @occupancy, region.start, 0)
+  }
+
+  proof same_taken_same_listing(gathered, @slots.cells(), @scale)
+  proof slots_follow_listing(@slots.cells(), @occupancy, @scale, @serials)
+  if parts is some(Parts { path, .. }) and path.count == 0 and hot_spot?.is_falling == true {
+    @backdate(path)
   }
 
   @update_knots(region.start, new_end)
@@ -220,13 +283,34 @@ inline fn Region.spread<T: Owned>(
 
 // An add takes the gap beside it, so falling times have to sort after the spare slots.
 fn DepartureTable.backdate(edit self, spare: Region) {
+  spec before = (old @slots).cells()
+
+  proved require 0 <= spare.start <= spare.end <= before.size
+  proved require every slot in spare.start..spare.end { not before[slot].is_taken() }
+  claim identical(@listing(), (old self).listing())
+
+  proof @listing_is_sound()
   tick = if spare.start > 0 {
     @slots.tick(spare.start - 1)
   } else {
     min(@first_tick(), @slots.tick(0))
   }
 
-  for slot in spare.start..spare.end { @slots.set_tick(slot, tick) }
+  for slot in spare.start..spare.end {
+    invariant @slots.cells().size == before.size
+    invariant every i in 0..before.size {
+      identical(
+        @slots.cells()[i],
+        if spare.start <= i < slot { Slot { ..before[i], tick } } else { before[i] },
+      )
+    }
+
+    @slots.set_tick(slot, tick)
+  }
+
+  proof gaps_hold_nothing(@slots.cells(), before)
+  proof same_taken_same_listing(before, @slots.cells(), @scale)
+  proof slots_follow_listing(@slots.cells(), @occupancy, @scale, @serials)
 }
 
 fn DepartureTable.fit_grid(edit self) { @grid.fit(@slots, @occupancy.next_taken(0) else 0) }
@@ -235,9 +319,14 @@ fn DepartureTable.first_tick(self) -> Tick { @slots.nearest_tick(@scale.first_ti
 
 // Moves to a finer scale that has a tick at `time`, and returns that tick.
 fn DepartureTable.rescale_for(edit self, time: Micros) -> Tick {
+  claim identical(@listing(), (old self).listing()) and @scale.exact_time(result) == time
+
+  proof @listing_is_sound()
   (coarse, fine) = (@scale, @scale.refined(time))
-  @slots.rescale(tick => fine.tick_from(coarse.time_of(tick)))
+  @slots.rescale(coarse, fine)
   @scale = fine
+  proof rescaling_keeps_listing((old @slots).cells(), @slots.cells(), coarse, fine)
+  proof slots_follow_listing(@slots.cells(), @occupancy, @scale, @serials)
   @recent = RecentAdds.new()
   @update_knots(0, @slots.size())
   @fit_grid()

@@ -33,6 +33,10 @@ pub spec fn Scale.exact_time(self, tick: Int) -> Int { @origin + tick * @unit }
 
 pub spec fn Scale.has_tick_at(self, time: Int) -> Bool { (time - @origin) % @unit == 0 }
 
+pub spec fn Scale.refines(self, coarse: Scale) -> Bool {
+  every tick: Tick { @has_tick_at(coarse.exact_time(tick)) }
+}
+
 // This is far enough from the ends of time that any 32-bit tick is a Moment, with no need to check.
 type Origin = Int where -(1 << 58) - minute <= it <= 1 << 58
 
@@ -90,6 +94,7 @@ pub inline fn Scale.tick_after(self, time: Micros) -> Tick {
 // Returns the first tick that's at `time` or later.
 pub inline fn Scale.tick_from(self, time: Micros) -> Tick {
   claim every tick: Tick { (tick < result) == (@exact_time(tick) < time) }
+  claim if @has_tick_at(time) { @exact_time(result) == time }
 
   @tick_until(time - 1) + 1
 }
@@ -102,6 +107,14 @@ pub inline fn Scale.time_of(self, tick: Tick) -> Micros {
   @origin + tick * @unit
 }
 
+// Returns this scale's tick at the time of a coarser scale's.
+pub inline fn Scale.converted(self, coarse: Scale, tick: Tick) -> Tick {
+  proved require @refines(coarse)
+  claim @exact_time(result) == coarse.exact_time(tick)
+
+  @tick_from(coarse.time_of(tick))
+}
+
 pub inline fn moment_at(time: Micros) -> Moment {
   claim result.micros() == time
 
@@ -112,7 +125,7 @@ pub inline fn moment_at(time: Micros) -> Moment {
 // The unit at least halves if `time` is new, so a table's scale is refined at most 16 times.
 pub fn Scale.refined(self, time: Micros) -> Scale {
   claim result.has_tick_at(time)
-  claim every tick: Tick { result.has_tick_at(@exact_time(tick)) }
+  claim result.refines(self)
 
   proof divides_whole_minutes(@unit.gcd(time), minute)
   Scale.of(time.clamp(-(1 << 58), 1 << 58).round_down(minute), @unit.gcd(time))

@@ -9,7 +9,7 @@ import ./occupancy {
   Occupancy, bit, changes_one_bit, flips_bits, highest_bit_is_last, lowest_bit_is_first,
   masks_high_bits,
 }
-import ./scale { Scale, Tick, moment_at }
+import ./scale { Scale, Tick, end_of_time, moment_at }
 import ./search { boundary_near }
 
 // A gap has a tick too, which is somewhere from the tick before it to the tick after it, so that a
@@ -368,46 +368,52 @@ fn resize_list<K: Plain, S, T: Owned>(edit items: List<Slot<K, S, T>>, size: Int
   items.truncate(size)
 }
 
-// `convert` has to keep the ticks in order.
-pub fn Slots.rescale(edit self, convert: pure fn(Tick) -> Tick) {
+// Gives each departure the finer scale's tick for its time.
+pub fn Slots.rescale(edit self, coarse: Scale, fine: Scale) {
   spec before = (old self).cells()
 
-  claim @cells().size == before.size
-  claim every i in 0..before.size {
-    is_rescaled(@cells()[i], before[i], convert(before[i].tick), @is_narrow())
-  }
+  proved require fine.refines(coarse), in_order(before)
+  claim @cells().size == before.size and in_order(@cells())
+  claim every i in 0..before.size { has_same_departure(@cells()[i], fine, before[i], coarse) }
 
-  if @narrow.any(slot => slot.content is not :gap and i32.of(convert(slot.tick)) is none) {
+  if @narrow.any(
+    slot => slot.content is not :gap and i32.of(fine.converted(coarse, slot.tick)) is none
+  ) {
     @widen()
   }
 
   spec is_narrow = @is_narrow()
+  spec low = if is_narrow { Int(i32.min_value()) } else { -end_of_time }
+  spec high = if is_narrow { Int(i32.max_value()) } else { end_of_time }
+  spec earliest = fine.exact_time(low)
+  spec latest = fine.exact_time(high)
   prove every i in 0..before.size {
-    if is_narrow and before[i].is_taken() { i32.of(convert(before[i].tick)) is not none }
+    if is_narrow and before[i].is_taken() {
+      earliest <= coarse.exact_time(before[i].tick) <= latest
+    }
   }
 
   for slot in 0..@size() {
     invariant @cells().size == before.size and @is_narrow() == is_narrow
     invariant every i in slot..before.size { identical(@cells()[i], before[i]) }
+    invariant every i in 0..slot { has_same_departure(@cells()[i], fine, before[i], coarse) }
     invariant every i in 0..slot {
-      is_rescaled(@cells()[i], before[i], convert(before[i].tick), is_narrow)
+      fine.exact_time(@cells()[i].tick)
+        == max(earliest, min(coarse.exact_time(before[i].tick), latest))
     }
 
-    @set_tick(slot, @nearest_tick(convert(@tick(slot))))
+    @set_tick(slot, @nearest_tick(fine.converted(coarse, @tick(slot))))
   }
 }
 
-// A departure gets exactly its new tick, and a gap gets the nearest one that fits.
-pub spec fn is_rescaled<T: Owned>(
+pub spec fn has_same_departure<T: Owned>(
   after: Cell<T>,
+  fine: Scale,
   before: Cell<T>,
-  tick: Int,
-  is_narrow: Bool,
+  coarse: Scale,
 ) -> Bool {
   identical(after.content, before.content)
-    and (after.tick == tick or not before.is_taken())
-    and after.tick
-      == if is_narrow { max(i32.min_value(), min(tick, i32.max_value())) } else { tick }
+    and (not before.is_taken() or fine.exact_time(after.tick) == coarse.exact_time(before.tick))
 }
 
 // Returns the nearest tick that fits in a slot. That's as good as any other for a gap.

@@ -18,8 +18,9 @@ test "slots widen only for a number that doesn't fit, and keep what they held" {
 test "a finer scale widens the slots for a departure, but not for a gap" {
   var slots = Slots<Text>.new()
   slots.put(1000, 0, "Chur")
-  slots.rescale(tick => tick * 60)
+  seconds = Scale.new().refined(1_000_000)
+  slots.rescale(Scale.new(), seconds)
   expect slots.is_narrow() and slots.tick(0) < slots.tick(1) and slots.tick(1) == 60_000
-  slots.rescale(tick => tick * 1_000_000)
+  slots.rescale(seconds, seconds.refined(1))
   expect not slots.is_narrow() and slots.tick(1) == 60_000_000_000
 }

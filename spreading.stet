@@ -159,6 +159,10 @@ pub fn Slots.spread(
   proved require start == end or end < before.size or count > 0 or source == 0
   claim @cells().size == before.size and identical(taken_of(@cells()), taken_of(before))
   claim is_gathered(@cells(), occupancy, first, source, start)
+  claim every slot in end..before.size { occupancy.has(slot) == (old occupancy).has(slot) }
+  claim if count == 0 {
+    every slot in start..end { not @cells()[slot].is_taken() }
+  }
 
   // An empty part at the end of the array may start inside a word that still has packed departures.
   if start == end { return }
@@ -189,6 +193,7 @@ simd fn move_apart<K: Plain + Ordered, S, T: Owned>(
   claim identical(taken_of(items), taken_of(old items))
   claim is_packed(items, first, source, start) and in_order_around(items, first, end)
   claim marks_around(items, occupancy, first, start)
+  claim every slot in end..items.size { occupancy.has(slot) == (old occupancy).has(slot) }
   claim if count > 0 { items[end - 1].is_taken() } else { identical(items, old items) }
 
   if count == 0 { return }
@@ -218,6 +223,7 @@ simd fn move_apart<K: Plain + Ordered, S, T: Owned>(
     invariant identical(taken_of(items), taken_of(old items))
     invariant is_packed(items, first, source + rank, placed) and in_order_around(items, first, end)
     invariant marks_around(items, occupancy, first, min(word * 64 + 64, end))
+    invariant every slot in end..items.size { occupancy.has(slot) == (old occupancy).has(slot) }
     invariant every k in 0..64 {
       has_bit(taken, k) == (placed <= word * 64 + k < end and items[word * 64 + k].is_taken())
     }
