@@ -20,6 +20,27 @@ pub proof fn DepartureTable.listing_is_sound(self) {
   bitmap_counts_rows(@slots.cells(), @occupancy, @scale, @slots.cells().size)
 }
 
+// This is `get`'s claim, since a function that lends a place can't have one of its own.
+pub proof fn DepartureTable.get_finds_train(self, id: DepartureId) {
+  claim if @get(id) returns train {
+    (train is none) == @listing().all(row => not id.names(row)) and every row in @listing() {
+      if id.names(row) { identical(train, some(row.train)) }
+    }
+  }
+
+  rows_are_in_slots(@slots.cells(), @scale)
+  if @slot_of(id) returns some(slot) {
+    @listing_is_sound()
+    emptying_removes(
+      @slots.cells(),
+      @slots.cells().with_item_at(slot, @slots.cells()[slot].emptied()),
+      @scale,
+      slot,
+      id,
+    )
+  }
+}
+
 // The same list, with a new departure after all those that aren't later.
 pub spec fn with_added<T: Owned>(rows: [Listed<T>], new: Listed<T>) -> [Listed<T>] {
   opaque
@@ -43,6 +64,15 @@ pub spec fn DepartureId.names<T: Owned>(self, row: Listed<T>) -> Bool {
 
 pub spec fn DepartureId.listed<T: Owned>(self, train: T) -> Listed<T> {
   Listed { micros: @micros, serial: @serial, train }
+}
+
+pub spec fn Departure.shows(self, row: Listed<T>) -> Bool {
+  @id.names(row) and @time.micros() == row.micros and identical(@train, row.train)
+}
+
+// What a scan has yet to return.
+pub spec fn Scan.remaining(self) -> [Listed<T>] {
+  listing_of(@source.slots.cells()[min(@taken.start, @taken.end)..@taken.end], @source.scale)
 }
 
 // Whether `add` will never return this id from now on.

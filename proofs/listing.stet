@@ -43,6 +43,34 @@ proof fn gaps_list_nothing<T: Owned>(cells: [Cell<T>], scale: Scale) {
   claim listing_of(cells, scale).size == 0
 }
 
+// What start..end lists begins with its first taken slot.
+proof fn listing_starts_at<T: Owned>(
+  cells: [Cell<T>],
+  scale: Scale,
+  start: Int,
+  first: Int?,
+  end: Int,
+) {
+  spec rows = listing_of(cells[start..end], scale)
+
+  require 0 <= start <= (first else end) <= end <= cells.size
+  require if first is some(slot) { slot < end and cells[slot].is_taken() }
+  require every slot in start..(first else end) { not cells[slot].is_taken() }
+
+  claim if first is some(slot) {
+    identical(rows, [listed(cells[slot], scale)] + listing_of(cells[slot + 1..end], scale))
+  } else {
+    rows.size == 0
+  }
+
+  gaps_list_nothing(cells[start..(first else end)], scale)
+  if first is some(slot) {
+    listing_splits_around(cells[start..end], scale, slot - start)
+    prove identical(cells[start..end][..slot - start], cells[start..slot])
+    prove identical(cells[start..end][slot - start + 1..], cells[slot + 1..end])
+  }
+}
+
 // If a test picks the departures in start..end, those slots list just what passes it.
 proof fn slots_list_matches<T: Owned>(
   cells: [Cell<T>],
