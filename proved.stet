@@ -1,0 +1,81 @@
+// Laws about any sequence of calls, proved as a user of the package would, from its public claims.
+// This file is only here for its proofs.
+
+import ./departures { DepartureId, DepartureTable }
+
+pub type Change = add(Moment, Text) | cancel(DepartureId)
+
+inline fn Change.apply(self, edit board: DepartureTable<Text>) {
+  match self {
+    :add(time, train) => board.add(time, train)
+    :cancel(id) => _ = board.cancel(id)
+  }
+}
+
+spec fn lists(board: DepartureTable<Text>, id: DepartureId, train: Text) -> Bool {
+  any row in board.listing() { id.names(row) and row.train == train }
+}
+
+// A train stays at its time until it's canceled itself, whatever refits that takes.
+pub fn train_is_never_lost(
+  edit board: DepartureTable<Text>,
+  time: Moment,
+  train: Text,
+  changes: [Change],
+) -> DepartureId {
+  claim result.time() == time
+  claim changes.any(change => change is :cancel(id) and id == result) or lists(board, result, train)
+
+  added = board.add(time, train)
+  for done, change in changes {
+    invariant changes[..done].any(earlier => earlier is :cancel(id) and id == added)
+      or lists(board, added, train)
+
+    change.apply(edit board)
+  }
+
+  added
+}
+
+pub fn canceled_train_never_returns(
+  edit board: DepartureTable<Text>,
+  id: DepartureId,
+  changes: [Change],
+) -> Bool {
+  claim result
+
+  proof board.listing_is_sound()
+  if board.cancel(id) is none { return true }
+  for change in changes {
+    invariant board.has_issued(id) and every row in board.listing() { not id.names(row) }
+
+    change.apply(edit board)
+  }
+
+  proof board.get_finds_train(id)
+  board.get(id) is none
+}
+
+// The listing is in the order of its ids, so this is also the order that they're scanned in.
+pub fn later_add_gets_greater_id(
+  edit board: DepartureTable<Text>,
+  time: Moment,
+  changes: [Change],
+) -> Bool {
+  claim result
+
+  first = board.add(time, "first")
+  for change in changes {
+    invariant board.has_issued(first)
+
+    change.apply(edit board)
+  }
+
+  first < board.add(time, "second")
+}
+
+// A user who changes a train in place has to prove that the table keeps its claims. This shows that
+// it takes no steps.
+pub fn edit_in_place(edit board: DepartureTable<Text>, id: DepartureId) {
+  if edit board.get(id) is some(train) { train.add(", platform 4") }
+}
