@@ -5,9 +5,9 @@
 
 pub module
 
-part listing, placing, refitting, proofs/listing, proofs/changes
+part hashing, listing, placing, refitting, proofs/listing, proofs/changes
 
-import ./curve { Curve, piece_size }
+import ./curve { Curve, home_never_falls, piece_size }
 import ./grid { Bracket, Grid }
 import ./occupancy { Occupancy, TakenSlots }
 import ./recent { RecentAdds, remembered }
@@ -15,7 +15,7 @@ import ./scale { Micros, Scale, Tick, end_of_time, moment_at }
 import ./serials { Serials }
 import ./slots {
   Cell, Entry, Slot, Slots, in_order, is_gathered, is_shifted, is_whole_words, only_gaps_differ,
-  gaps_hold_nothing, has_same_departure, splits_at, taken_of, taken_splits,
+  edge_of, edge_splits, gaps_hold_nothing, has_same_departure, splits_at, taken_of, taken_splits,
 }
 
 // Names a departure in the table that returned it. Ids compare in the order of their departures.
@@ -308,13 +308,6 @@ fn DepartureTable.search_from_home(self, tick: Tick) -> Int {
   claim splits_at(@slots.cells(), result, tick)
 
   @slots.edge_near(@home(tick), tick)
-}
-
-// The table's hash, which estimates the first slot that's at `tick` or later.
-inline fn DepartureTable.home(self, tick: Tick) -> Int {
-  Bracket { low, home, high } = @grid.bracket(tick, @slots.size())
-  if high - low <= piece_size { return home }
-  @curve.home(tick, @curve.guess_between(tick, low, high)).clamp(low, high)
 }
 
 inline fn DepartureTable.departure_in(self, taken_slot: Int) -> Departure<T> {

@@ -3,8 +3,10 @@
 //
 // A busy timetable has a knot at every tick, and then each time's home is exactly where it begins.
 
+part proofs/grid
+
 import ./scale { Tick, end_of_time }
-import ./slots { Slots }
+import ./slots { Cell, Slots, edge_never_falls, edge_of, edge_splits, in_order }
 
 // A knot is stored as an offset from the first in its group. That keeps the grid small enough for
 // the cache, and lets a long stretch of knots move in a few steps.
@@ -35,6 +37,35 @@ pub type Grid {
   bases: List<Size>,
   offsets: List<u16>,
   slots_when_fitted: Int,
+}
+
+// Whether each knot says how many of these slots are earlier than its tick.
+pub spec fn Grid.is_true<T: Owned>(self, cells: [Cell<T>]) -> Bool {
+  @is_well_formed()
+    and every knot in 0..@offsets.size { @has_knot(knot, edge_of(cells, @exact_tick(knot))) }
+}
+
+spec fn Grid.is_well_formed(self) -> Bool {
+  @offsets.size >= 1
+    and @bases.size == @offsets.size.ceil_div(group_size)
+    and @exact_tick(@offsets.size - 1) <= end_of_time
+}
+
+spec fn Grid.exact_tick(self, knot: Int) -> Int { tick_at_knot(@origin, @shift, knot) }
+
+spec fn tick_at_knot(origin: Int, shift: Int, knot: Int) -> Int {
+  opaque
+
+  require 0 <= shift
+
+  origin + knot * (1 << shift)
+}
+
+spec fn Grid.has_knot(self, knot: Int, slot: Int) -> Bool {
+  require 0 <= knot < @offsets.size, knot / group_size < @bases.size
+
+  base = @bases[knot / group_size]
+  (base + @offsets[knot] - slot) % (1 << 16) == 0 and (knot % group_size != 0 or base == slot)
 }
 
 // A tick's edge is in `low..=high` if the knots are true, and `home` is a linear estimate of it.
@@ -72,9 +103,17 @@ pub fn Grid.is_stale<T: Owned>(self, slots: Slots<T>) -> Bool {
       and @cell_of(slots.tick(count - 1)) < @offsets.size)
 }
 
-inline fn Grid.cell_of(self, tick: Tick) -> Int { (tick - @origin) >> @shift }
+inline fn Grid.cell_of(self, tick: Tick) -> Int {
+  claim @exact_tick(result) <= tick < @exact_tick(result + 1)
 
-inline fn Grid.tick_of(self, knot: Int) -> Int { @origin + (knot << @shift) }
+  (tick - @origin) >> @shift
+}
+
+inline fn Grid.tick_of(self, knot: Int) -> Int {
+  claim result == @exact_tick(knot)
+
+  @origin + (knot << @shift)
+}
 
 inline fn Grid.slot_of(self, knot: Int) -> Int { @bases[knot >> group_bits] + @offsets[knot] }
 
@@ -97,6 +136,8 @@ pub inline fn Grid.cell_start(self, tick: Tick) -> Int? {
 
 // The bracket is inside the array even if the knots are wrong.
 pub inline fn Grid.bracket(self, tick: Tick, slot_count: Size) -> Bracket {
+  claim 0 <= result.low <= result.home <= result.high <= slot_count
+
   cell = @cell_of(tick)
   if cell < 0 {
     return Bracket { low: 0, home: 0, high: min(@bases[0], slot_count) }
@@ -117,6 +158,8 @@ pub inline fn Grid.bracket(self, tick: Tick, slot_count: Size) -> Bracket {
 
 // `low` and `high` are the knots at the ends of the `1 << cell_bits` cells that `tick` is in.
 inline fn Grid.interpolate(self, tick: Tick, low: Int, high: Int, cell_bits: Int) -> Bracket {
+  claim result.low == low and result.high == high and low <= result.home <= high
+
   fraction = (u64(tick - @origin) <<% 1) <<% (63 - min(@shift + cell_bits, 63))
   Bracket { low, home: low + Int(fraction.mul_high(u64(high - low))), high }
 }

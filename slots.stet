@@ -75,9 +75,18 @@ pub spec fn in_order<T: Owned>(cells: [Cell<T>]) -> Bool {
   }
 }
 
-// Whether `edge` is how many slots are earlier than `tick`.
+// Whether the slots before `edge` are exactly those that are earlier than `tick`.
 pub spec fn splits_at<T: Owned>(cells: [Cell<T>], edge: Int, tick: Int) -> Bool {
   0 <= edge <= cells.size and every i in 0..cells.size { (i < edge) == (cells[i].tick < tick) }
+}
+
+// How many slots are earlier than `tick`.
+pub spec fn edge_of<T: Owned>(cells: [Cell<T>], tick: Int) -> Int {
+  opaque
+
+  claim 0 <= result <= cells.size
+
+  cells.count(cell => cell.tick < tick)
 }
 
 pub fn Slots.new() -> Slots<T> {

@@ -99,3 +99,19 @@ proof fn widening_keeps_taken<T: Owned>(items: [Slot<i32, ShortSerial, T>]) {
     taken_of(items).map(slot => widened(slot)),
   )
 }
+
+pub proof fn edge_never_falls<T: Owned>(cells: [Cell<T>], earlier: Int, later: Int) {
+  require earlier <= later
+  claim edge_of(cells, earlier) <= edge_of(cells, later)
+}
+
+pub proof fn edge_splits<T: Owned>(cells: [Cell<T>], tick: Int) {
+  require in_order(cells)
+  claim splits_at(cells, edge_of(cells, tick), tick)
+
+  if cells.size > 0 {
+    last = cells.size - 1
+    edge_splits(cells[..last], tick)
+    prove edge_of(cells, tick) == edge_of(cells[..last], tick) + Int(cells[last].tick < tick)
+  }
+}

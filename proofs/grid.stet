@@ -1,0 +1,149 @@
+// What follows from a grid's knots being true.
+
+part of grid
+
+proof fn knots_rise(origin: Int, shift: Int, first: Int, second: Int) {
+  require 0 <= shift
+
+  about tick_at_knot(origin, shift, first), tick_at_knot(origin, shift, second)
+  claim (first < second)
+    == (tick_at_knot(origin, shift, first) < tick_at_knot(origin, shift, second))
+}
+
+// The slot at a knot, or the end of the array if the grid stops before it.
+spec fn Grid.slot_at<T: Owned>(self, cells: [Cell<T>], knot: Int) -> Int {
+  if knot < 0 {
+    0
+  } else if knot < @offsets.size {
+    edge_of(cells, @exact_tick(knot))
+  } else {
+    cells.size
+  }
+}
+
+proof fn Grid.slots_rise<T: Owned>(self, cells: [Cell<T>], first: Int, second: Int) {
+  require first <= second
+  claim @slot_at(cells, first) <= @slot_at(cells, second)
+
+  edge_never_falls(cells, @exact_tick(first), @exact_tick(second))
+}
+
+spec fn Grid.is_overfull<T: Owned>(self, cells: [Cell<T>], group: Int) -> Bool {
+  @slot_at(cells, (group + 1) * group_size) - @slot_at(cells, group * group_size) > u16.max_value()
+}
+
+// The knots at the two ends of a cell's bracket.
+spec fn Grid.ends_of<T: Owned>(self, cells: [Cell<T>], cell: Int) -> (Int, Int) {
+  knot = min(cell, @offsets.size - 1)
+  group = knot / group_size
+  if cell < 0 {
+    (-1, 0)
+  } else if @is_overfull(cells, group) {
+    (group * group_size, (group + 1) * group_size)
+  } else {
+    (knot, knot + 1)
+  }
+}
+
+proof fn Grid.knot_is_exact<T: Owned>(self, cells: [Cell<T>], knot: Int) {
+  require @is_true(cells), 0 <= knot < @offsets.size
+  claim if knot % group_size == 0 or not @is_overfull(cells, knot / group_size) {
+    @bases[knot / group_size] + @offsets[knot] == @slot_at(cells, knot)
+  }
+
+  group = knot / group_size
+  prove @has_knot(group * group_size, @slot_at(cells, group * group_size))
+  prove @has_knot(knot, @slot_at(cells, knot))
+  @slots_rise(cells, group * group_size, knot)
+  @slots_rise(cells, knot, (group + 1) * group_size)
+}
+
+proof fn Grid.bracket_is_at_knots<T: Owned>(self, cells: [Cell<T>], size: Size, tick: Tick) {
+  spec ends = @ends_of(cells, @cell_of(tick))
+
+  require @is_true(cells), size == cells.size
+
+  claim if @bracket(tick, size) returns found {
+    found.low == @slot_at(cells, ends.0) and found.high == @slot_at(cells, ends.1)
+  }
+
+  knot = max(min(@cell_of(tick), @offsets.size - 1), 0)
+  group = knot / group_size
+  prove @has_knot(group * group_size, @slot_at(cells, group * group_size))
+  if group + 1 < @bases.size {
+    prove @has_knot((group + 1) * group_size, @slot_at(cells, (group + 1) * group_size))
+  }
+
+  @knot_is_exact(cells, knot)
+  if knot + 1 < @offsets.size { @knot_is_exact(cells, knot + 1) }
+  @slots_rise(cells, knot, knot + 1)
+}
+
+pub proof fn Grid.bracket_has_edge<T: Owned>(self, cells: [Cell<T>], size: Size, tick: Tick) {
+  require @is_true(cells), size == cells.size
+  claim if @bracket(tick, size) returns found { found.low <= edge_of(cells, tick) <= found.high }
+
+  @bracket_is_at_knots(cells, size, tick)
+  (low, high) = @ends_of(cells, @cell_of(tick))
+  if low >= 0 { edge_never_falls(cells, @exact_tick(low), tick) }
+  if high < @offsets.size { edge_never_falls(cells, tick, @exact_tick(high)) }
+}
+
+// A later tick has a later bracket, or else the same one and a home that's no earlier. The home in
+// an overfull group is left out, since the table doesn't use it.
+pub proof fn Grid.brackets_never_fall<T: Owned>(
+  self,
+  cells: [Cell<T>],
+  size: Size,
+  earlier: Tick,
+  later: Tick,
+) {
+  require @is_true(cells), size == cells.size, earlier <= later
+  claim if @bracket(earlier, size) returns first and @bracket(later, size) returns second {
+    first.high <= second.low
+      or (first.low == second.low
+        and first.high == second.high
+        and (first.home <= second.home or first.high - first.low > u16.max_value()))
+  }
+
+  @bracket_is_at_knots(cells, size, earlier)
+  @bracket_is_at_knots(cells, size, later)
+  (cell, later_cell) = (@cell_of(earlier), @cell_of(later))
+  prove cell <= later_cell
+  (ends, later_ends) = (@ends_of(cells, cell), @ends_of(cells, later_cell))
+  if ends.1 <= later_ends.0 {
+    @slots_rise(cells, ends.1, later_ends.0)
+  } else {
+    prove ends == later_ends
+    if cell == later_cell and cell >= 0 {
+      if @bracket(earlier, size) returns first {
+        @interpolation_rises(earlier, later, first.low, first.high)
+      }
+    }
+  }
+}
+
+proof fn Grid.interpolation_rises(self, earlier: Tick, later: Tick, low: Size, high: Size) {
+  require @origin <= earlier <= later, @cell_of(earlier) == @cell_of(later), low <= high
+  claim @interpolate(earlier, low, high, 0).home <= @interpolate(later, low, high, 0).home
+
+  fraction_rises(u64(earlier - @origin), u64(later - @origin), @shift)
+}
+
+proof fn fraction_rises(earlier: u64, later: u64, shift: Int) {
+  require 0 <= shift <= 62, earlier <= later, earlier >> shift == later >> shift
+  claim (earlier <<% 1) <<% (63 - shift) <= (later <<% 1) <<% (63 - shift) by bits
+}
+
+// The shortcut that most queries take is exactly where a time begins, unless its group is overfull.
+pub proof fn Grid.quick_home_is_exact<T: Owned>(self, cells: [Cell<T>], tick: Tick) {
+  require @is_true(cells)
+  claim if @quick_home(tick) returns some(home) {
+    home == edge_of(cells, tick) or @is_overfull(cells, (tick - @origin) / group_size)
+  }
+
+  if @shift == 0 and 0 <= tick - @origin < @offsets.size {
+    prove @exact_tick(tick - @origin) == tick
+    @knot_is_exact(cells, tick - @origin)
+  }
+}
