@@ -6,7 +6,7 @@
 part proofs/grid
 
 import ./scale { Tick, end_of_time }
-import ./slots { Cell, Slots, edge_never_falls, edge_of, edge_splits, in_order }
+import ./slots { Cell, Slots, edge_never_falls, edge_of, edge_splits, has_cell_ends, in_order }
 
 // A knot is stored as an offset from the first in its group. That keeps the grid small enough for
 // the cache, and lets a long stretch of knots move in a few steps.
@@ -45,6 +45,54 @@ pub spec fn Grid.is_true<T: Owned>(self, cells: [Cell<T>]) -> Bool {
     and every knot in 0..@offsets.size { @has_knot(knot, edge_of(cells, @exact_tick(knot))) }
 }
 
+// Whether it's true of any slots.
+pub spec fn Grid.is_blank(self) -> Bool {
+  @origin == -end_of_time and @bases == [0] and @offsets == [0]
+}
+
+// Whether the knots in start..end have moved by `step` slots, and the rest haven't.
+spec fn Grid.has_moved(self, before: Grid, start: Int, end: Int, step: Int) -> Bool {
+  @origin == before.origin
+    and @shift == before.shift
+    and @offsets.size == before.offsets.size
+    and @is_well_formed()
+    and before.is_well_formed()
+    and (every group in 0..@bases.size {
+      @bases[group]
+        == max(before.bases[group] + if start <= group * group_size < end { step } else { 0 }, 0)
+    })
+    and every knot in 0..@offsets.size {
+      moved = (if start <= knot < end { step } else { 0 })
+        - if start <= knot / group_size * group_size < end { step } else { 0 }
+      (before.offsets[knot] + moved - @offsets[knot]) % (1 << 16) == 0
+    }
+}
+
+// Whether the knots have followed a slot from one tick to another.
+pub spec fn Grid.has_replaced(self, before: Grid, old_tick: Tick, new_tick: Tick) -> Bool {
+  opaque
+  start = before.first_after(min(old_tick, new_tick))
+  end = before.first_after(max(old_tick, new_tick))
+  if before.is_well_formed() {
+    @has_moved(before, start, end, if new_tick < old_tick { 1 } else { -1 })
+  } else {
+    true
+  }
+}
+
+pub spec fn Grid.has_appended(self, before: Grid, tick: Tick) -> Bool {
+  opaque
+  if before.is_well_formed() {
+    @has_moved(before, before.first_after(tick), @offsets.size, 1)
+  } else {
+    true
+  }
+}
+
+spec fn Grid.first_after(self, tick: Int) -> Int {
+  max(0, min(((tick - @origin) >> @shift) + 1, @offsets.size))
+}
+
 spec fn Grid.is_well_formed(self) -> Bool {
   @offsets.size >= 1
     and @bases.size == @offsets.size.ceil_div(group_size)
@@ -74,6 +122,8 @@ pub data Bracket { low: Int, home: Int, high: Int }
 fn max_knots(slot_count: Int) -> Int { 2 * slot_count + group_size }
 
 pub fn Grid.new() -> Grid {
+  claim result.is_blank()
+
   Grid { origin: -end_of_time, shift: 0, bases: [0], offsets: [0], slots_when_fitted: 0 }
 }
 
@@ -118,7 +168,11 @@ inline fn Grid.tick_of(self, knot: Int) -> Int {
 inline fn Grid.slot_of(self, knot: Int) -> Int { @bases[knot >> group_bits] + @offsets[knot] }
 
 // Returns the first knot that's later than `tick`, or the number of knots.
-inline fn Grid.knot_after(self, tick: Tick) -> Int { (@cell_of(tick) + 1).clamp(0, @offsets.size) }
+inline fn Grid.knot_after(self, tick: Tick) -> Int {
+  claim result == @first_after(tick)
+
+  (@cell_of(tick) + 1).clamp(0, @offsets.size)
+}
 
 // Returns a tick's home if every tick has a knot. In an overfull group, it's only a guess.
 pub inline fn Grid.quick_home(self, tick: Tick) -> Int? {
@@ -166,56 +220,127 @@ inline fn Grid.interpolate(self, tick: Tick, low: Int, high: Int, cell_bits: Int
 
 // Keeps the knots true when a slot with `new_tick` takes the place of one with `old_tick`.
 pub inline fn Grid.replace(edit self, old_tick: Tick, new_tick: Tick) {
+  claim @has_replaced(old self, old_tick, new_tick)
+
   (old_cell, new_cell) = (@cell_of(old_tick), @cell_of(new_tick))
   (first, distance) = (min(old_cell, new_cell) + 1, old_cell - new_cell)
   is_near = -lanes <= distance <= lanes and old_cell >> group_bits == new_cell >> group_bits
   if is_near and 1 <= first <= @offsets.size - lanes {
     edit row = @offsets[first..first + lanes]
     steps = steps_by_distance[distance + lanes]
-    for lane in 0..lanes { row[lane] +%= steps[lane] }
+    proof rows_have_steps(distance)
+    prove every lane in 0..lanes { steps[lane] == step_in_lane(distance, lane) }
+    for lane in 0..lanes {
+      invariant has_added(
+        @offsets,
+        old @offsets,
+        first,
+        first + min(lane, distance.abs()),
+        distance.sign(),
+      )
+
+      row[lane] +%= steps[lane]
+    }
+
+    prove (old_cell < new_cell or new_tick < old_tick or distance == 0)
+      and (new_cell < old_cell or old_tick <= new_tick or distance == 0)
   } else {
     @move_between(old_tick, new_tick)
   }
 }
 
 fn Grid.move_between(edit self, old_tick: Tick, new_tick: Tick) {
+  claim @has_replaced(old self, old_tick, new_tick)
+
   (start, end) = (@knot_after(min(old_tick, new_tick)), @knot_after(max(old_tick, new_tick)))
   @move_knots(start, end, if new_tick < old_tick { 1 } else { -1 })
 }
 
 fn Grid.move_knots(edit self, start: Int, end: Int, step: Int) {
+  proved require 0 <= start <= end <= @offsets.size
+  claim if (old self).is_well_formed() { @has_moved(old self, start, end, step) }
+
   (first_group, end_group) = (start.ceil_div(group_size), end.ceil_div(group_size))
   if first_group == end_group { return @move_offsets(start, end, step) }
   @move_offsets(start, first_group * group_size, step)
 
   // Only a knot that was already wrong could move to before the first slot.
-  for edit base in @bases[first_group..end_group] { base = max(base + step, 0) }
+  for done, edit base in @bases[first_group..end_group] {
+    invariant every group in 0..@bases.size {
+      @bases[group] == max(
+        (old @bases)[group] + if first_group <= group < first_group + done { step } else { 0 },
+        0,
+      )
+    }
+
+    base = max(base + step, 0)
+  }
+
   @move_offsets(end, min(end_group * group_size, @offsets.size), -step)
 }
 
 inline fn Grid.move_offsets(edit self, start: Int, end: Int, step: Int) {
-  for edit offset in @offsets[start..end] { offset +%= u16.wrap(step) }
+  claim has_added(@offsets, old @offsets, start, end, step)
+
+  for done, edit offset in @offsets[start..end] {
+    invariant has_added(@offsets, old @offsets, start, start + done, step)
+
+    offset +%= u16.wrap(step)
+  }
+}
+
+spec fn has_added(offsets: [u16], before: [u16], start: Int, end: Int, step: Int) -> Bool {
+  offsets.size == before.size and every knot in 0..offsets.size {
+    if start <= knot < end {
+      (before[knot] + step - offsets[knot]) % (1 << 16) == 0
+    } else {
+      offsets[knot] == before[knot]
+    }
+  }
 }
 
 // Keeps the knots true when a slot is added at the end of the array.
 pub inline fn Grid.append(edit self, tick: Tick) {
+  claim @has_appended(old self, tick)
+
   if @cell_of(tick) + 1 < @offsets.size { @move_knots(@knot_after(tick), @offsets.size, 1) }
 }
 
 // Adds knots up to the tick of a new departure, unless it's far beyond the rest.
 pub inline fn Grid.extend_to<T: Owned>(edit self, slots: Slots<T>, slot: Int, tick: Tick) {
+  spec cells = slots.cells()
+
+  claim if (old self).is_true(cells) and in_order(cells) and 0 <= slot <= cells.size {
+    @is_true(cells)
+  }
+
   cell = @cell_of(tick)
   if @offsets.size <= cell < max_knots(slots.size()) {
     var edge = slot
     while edge > 0 and @cell_of(slots.tick(edge - 1)) >= @offsets.size { edge -= 1 }
+    proof if in_order(cells) { edge_splits(cells, @exact_tick(@offsets.size)) }
     @push_knots(slots, edge, cell + 1)
   }
 }
 
 // No slot before `start` may be as late as the first new knot.
 fn Grid.push_knots<T: Owned>(edit self, slots: Slots<T>, start: Int, knot_count: Int) {
+  spec cells = slots.cells()
+  spec was_true = (old self).is_true(cells)
+    and in_order(cells)
+    and 0 <= start <= edge_of(cells, (old self).exact_tick(old @offsets.size))
+    and (old self).exact_tick(knot_count - 1) <= end_of_time
+
+  claim if was_true { @is_true(cells) }
+
   var edge = start
   for knot in @offsets.size..knot_count {
+    invariant @offsets.size == knot
+    invariant if was_true {
+      @is_true(cells) and 0 <= edge <= edge_of(cells, @exact_tick(knot))
+    }
+
+    proof edge_never_falls(cells, @exact_tick(knot), @exact_tick(knot + 1))
     edge = slots.edge_from(edge, @tick_of(knot))
     if knot % group_size == 0 { @bases.push(edge) }
     @offsets.push(u16.wrap(edge - @bases[knot >> group_bits]))

@@ -197,31 +197,77 @@ pub inline fn Slots.is_edge(self, edge: Int, tick: Tick) -> Bool {
 
 // Returns the first slot from `start` on that's at `tick` or later, or the number of slots.
 pub inline fn Slots.edge_from(self, start: Int, tick: Int) -> Int {
+  claim if in_order(@cells()) and 0 <= start <= edge_of(@cells(), tick) {
+    result == edge_of(@cells(), tick)
+  }
+
+  proof if in_order(@cells()) { edge_splits(@cells(), tick) }
   var edge = start
-  while edge < @narrow.size and @narrow[edge].tick < tick { edge += 1 }
-  while edge < @wide.size and @wide[edge].tick < tick { edge += 1 }
+  while edge < @narrow.size and @narrow[edge].tick < tick {
+    invariant edge == start or (0 < edge <= @cells().size and @cells()[edge - 1].tick < tick)
+
+    edge += 1
+  }
+
+  while edge < @wide.size and @wide[edge].tick < tick {
+    invariant edge == start or (0 < edge <= @cells().size and @cells()[edge - 1].tick < tick)
+
+    edge += 1
+  }
+
   edge
 }
 
 // Cuts time into cells of `1 << shift` ticks from `origin`, and notes the slot where each cell
 // ends, unless it's empty. It goes from slot `start`, and returns where the last cell ends.
 pub fn Slots.note_cell_ends(self, start: Int, origin: Int, shift: Int, edit ends: [Int]) -> Int {
+  spec cells = @cells()
+
   require 0 <= shift < 64
+  require 0 <= start
+  claim has_cell_ends(cells, start, result, origin, shift, ends, old ends)
+  claim result >= cells.size or not 0 <= (cells[result].tick - origin) >> shift < ends.size
 
   var edge = start
   while edge < @narrow.size {
+    invariant has_cell_ends(cells, start, edge, origin, shift, ends, old ends)
+
     edit end = ends.get((@narrow[edge].tick - origin) >> shift) else break
     edge += 1
     end = edge
   }
 
   while edge < @wide.size {
+    invariant has_cell_ends(cells, start, edge, origin, shift, ends, old ends)
+
     edit end = ends.get((@wide[edge].tick - origin) >> shift) else break
     edge += 1
     end = edge
   }
 
   edge
+}
+
+// Whether `ends` is as it was, but for the end of each cell that has a slot in start..end.
+pub spec fn has_cell_ends<T: Owned>(
+  cells: [Cell<T>],
+  start: Int,
+  end: Int,
+  origin: Int,
+  shift: Int,
+  ends: [Int],
+  before: [Int],
+) -> Bool {
+  0 <= start <= end <= max(start, cells.size)
+    and 0 <= shift
+    and ends.size == before.size
+    and (every slot in start..end {
+      ends.get((cells[slot].tick - origin) >> shift) is some(noted) and noted > slot
+    })
+    and every cell in 0..ends.size {
+      ends[cell] == before[cell]
+        or (start < ends[cell] <= end and (cells[ends[cell] - 1].tick - origin) >> shift == cell)
+    }
 }
 
 // Call this before `push` or `insert`.

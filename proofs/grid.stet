@@ -1,4 +1,4 @@
-// What follows from a grid's knots being true.
+// What follows from a grid's knots being true, and why they stay so.
 
 part of grid
 
@@ -146,4 +146,115 @@ pub proof fn Grid.quick_home_is_exact<T: Owned>(self, cells: [Cell<T>], tick: Ti
     prove @exact_tick(tick - @origin) == tick
     @knot_is_exact(cells, tick - @origin)
   }
+}
+
+pub proof fn Grid.blank_is_true<T: Owned>(self, cells: [Cell<T>]) {
+  require @is_blank()
+  claim @is_true(cells)
+
+  prove @exact_tick(0) == -end_of_time
+  prove edge_of(cells, -end_of_time) == 0
+}
+
+spec fn step_in_lane(distance: Int, lane: Int) -> Int {
+  if lane < distance { 1 } else if lane < -distance { u16.max_value() } else { 0 }
+}
+
+proof fn rows_have_steps(distance: Int) {
+  require -lanes <= distance <= lanes
+  claim every lane in 0..lanes {
+    steps_by_distance[distance + lanes][lane] == step_in_lane(distance, lane)
+  }
+}
+
+proof fn Grid.first_after_is_first(self, tick: Tick) {
+  claim every knot in 0..@offsets.size {
+    (knot >= @first_after(tick)) == (@exact_tick(knot) > tick)
+  }
+
+  cell = (tick - @origin) >> @shift
+  prove @exact_tick(cell) <= tick < @exact_tick(cell + 1)
+}
+
+proof fn Grid.moved_is_true<T: Owned>(
+  self,
+  before: Grid,
+  old_cells: [Cell<T>],
+  cells: [Cell<T>],
+  start: Int,
+  end: Int,
+  step: Int,
+) {
+  require before.is_true(old_cells), @has_moved(before, start, end, step)
+  require every knot in 0..@offsets.size {
+    edge_of(cells, @exact_tick(knot))
+      == edge_of(old_cells, @exact_tick(knot)) + if start <= knot < end { step } else { 0 }
+  }
+
+  claim @is_true(cells)
+
+  prove every knot in 0..@offsets.size { @has_knot(knot, edge_of(cells, @exact_tick(knot))) } by {
+    head = knot / group_size * group_size
+    prove before.has_knot(head, edge_of(old_cells, @exact_tick(head)))
+    prove before.has_knot(knot, edge_of(old_cells, @exact_tick(knot)))
+    prove edge_of(cells, @exact_tick(head)) >= 0
+  }
+}
+
+pub proof fn Grid.replaced_is_true<T: Owned>(
+  self,
+  before: Grid,
+  old_cells: [Cell<T>],
+  cells: [Cell<T>],
+  old_tick: Tick,
+  new_tick: Tick,
+) {
+  require before.is_true(old_cells), @has_replaced(before, old_tick, new_tick)
+  require every tick: Tick {
+    edge_of(cells, tick) == edge_of(old_cells, tick) - Int(old_tick < tick) + Int(new_tick < tick)
+  }
+
+  claim @is_true(cells)
+
+  (low, high) = (min(old_tick, new_tick), max(old_tick, new_tick))
+  before.first_after_is_first(low)
+  before.first_after_is_first(high)
+  before.knots_are_ticks()
+  @moved_is_true(
+    before,
+    old_cells,
+    cells,
+    before.first_after(low),
+    before.first_after(high),
+    if new_tick < old_tick { 1 } else { -1 },
+  )
+}
+
+pub proof fn Grid.appended_is_true<T: Owned>(
+  self,
+  before: Grid,
+  old_cells: [Cell<T>],
+  cells: [Cell<T>],
+) {
+  spec new = cells[old_cells.size]
+
+  require cells.size == old_cells.size + 1, identical(cells[..old_cells.size], old_cells)
+  require before.is_true(old_cells), @has_appended(before, new.tick)
+
+  claim @is_true(cells)
+
+  prove every tick: Tick {
+    edge_of(cells, tick) == edge_of(old_cells, tick) + Int(new.tick < tick)
+  }
+
+  before.first_after_is_first(new.tick)
+  before.knots_are_ticks()
+  @moved_is_true(before, old_cells, cells, before.first_after(new.tick), @offsets.size, 1)
+}
+
+proof fn Grid.knots_are_ticks(self) {
+  require @is_well_formed()
+  claim every knot in 0..@offsets.size { @origin <= @exact_tick(knot) <= end_of_time }
+
+  prove @exact_tick(0) == @origin
 }
