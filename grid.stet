@@ -129,6 +129,8 @@ pub fn Grid.new() -> Grid {
 
 // Chooses the knots' ticks again, to suit the slots from `first` on.
 pub fn Grid.fit<T: Owned>(edit self, slots: Slots<T>, first: Int = 0) {
+  claim if in_order(slots.cells()) { @is_true(slots.cells()) }
+
   // The ends may be left out, so that a few far-off times don't make every cell wide.
   count = slots.size()
   left_out = (count - first) / 64
@@ -141,7 +143,9 @@ pub fn Grid.fit<T: Owned>(edit self, slots: Slots<T>, first: Int = 0) {
   knot_count = (span >> @shift) + 1
   @bases = List.filled(knot_count.ceil_div(group_size), 0)
   @offsets = List.filled(knot_count, 0)
-  @refit(slots, 0, count)
+  prove @exact_tick(span >> @shift) <= @origin + span
+  proof if span >= 0 { @zeros_are_true(slots.cells()[..0]) }
+  @refit(slots, 0, count, proof_only(slots.cells()[..0]))
 }
 
 // Returns true if the array has doubled since the last fit, and a new one could be better.
@@ -347,34 +351,139 @@ fn Grid.push_knots<T: Owned>(edit self, slots: Slots<T>, start: Int, knot_count:
   }
 }
 
-// Keeps the knots true after the slots in start..end have been refitted.
-pub fn Grid.refit<T: Owned>(edit self, slots: Slots<T>, start: Int, end: Int) {
+// Keeps the knots true after the slots in start..end have been refitted. They were `before`.
+pub fn Grid.refit<T: Owned>(
+  edit self,
+  slots: Slots<T>,
+  start: Int,
+  end: Int,
+  before: ProofOnly<List<Cell<T>>>,
+) {
+  spec cells = slots.cells()
+  spec was_true = (old self).is_true(before)
+    and in_order(cells)
+    and keeps_edges_outside(cells, before, start, end)
+
+  claim if was_true { @is_true(cells) }
+
   var knot = if start > 0 { @knot_after(slots.tick(start - 1)) } else { 0 }, edge = start
   end_knot = @knot_after(if end < slots.size() { slots.tick(end) } else { end_of_time })
+  proof if was_true {
+    @refit_covers_changes(cells, before, start, end, knot, end_knot)
+  }
 
   // What's left here from an earlier group is too small to matter.
   var cell_ends = [0; group_size]
   while knot < end_knot {
-    group = knot >> group_bits
-    group_end = min((group + 1) * group_size, @offsets.size)
-    stop = min(group_end, end_knot)
-    edge = slots.edge_from(edge, @tick_of(knot))
-    var was_empty = false
-    if knot % group_size == 0 {
-      was_empty = @bases.get(group + 1) == @bases[group]
-      @move_offsets(stop, group_end, replace(edit @bases[group], edge) - edge)
+    invariant 0 <= knot and @offsets.size == old @offsets.size
+    invariant if was_true { @is_true_up_to(knot, cells, before) }
+    invariant if was_true and knot < end_knot { 0 <= edge <= edge_of(cells, @exact_tick(knot)) }
+    invariant if was_true {
+      every noted in cell_ends { noted <= edge }
     }
 
-    var knot_slot = edge
-    edge = slots.note_cell_ends(edge, @tick_of(knot), @shift, edit cell_ends[..stop - knot - 1])
-    if not (was_empty and edge == knot_slot) {
-      base = @bases[group]
-      for index, edit offset in @offsets[knot..stop] {
-        offset = u16.wrap(knot_slot - base)
-        knot_slot = max(knot_slot, cell_ends[index])
-      }
+    stop = min(((knot >> group_bits) + 1) * group_size, end_knot)
+    first_edge = slots.edge_from(edge, @tick_of(knot))
+    spec noted = cell_ends
+    edge =
+      slots.note_cell_ends(first_edge, @tick_of(knot), @shift, edit cell_ends[..stop - knot - 1])
+    proof if was_true {
+      @cell_ends_are_edges(
+        cells,
+        knot,
+        edge,
+        cell_ends[..stop - knot - 1],
+        noted[..stop - knot - 1],
+      )
+      edge_never_falls(cells, @exact_tick(knot), @exact_tick(stop - 1))
+      edge_never_falls(cells, @exact_tick(stop - 1), @exact_tick(stop))
     }
 
+    @refit_group(knot, stop, first_edge, edge, cell_ends, proof_only(cells), before)
     knot = stop
+  }
+}
+
+// Moves the knots in knot..stop, which are in one group, to the slots from `first_edge` to
+// `last_edge`.
+inline fn Grid.refit_group<T: Owned>(
+  edit self,
+  knot: Int,
+  stop: Int,
+  first_edge: Int,
+  last_edge: Int,
+  cell_ends: [Int; group_size],
+  cells: ProofOnly<List<Cell<T>>>,
+  before: ProofOnly<List<Cell<T>>>,
+) {
+  spec was_true = (old self).is_true_up_to(knot, cells, before)
+    and first_edge == edge_of(cells, (old self).exact_tick(knot))
+    and last_edge == edge_of(cells, (old self).exact_tick(stop - 1))
+    and (old self).has_edges(cells, knot, cell_ends[..stop - knot - 1])
+
+  proved require 0 <= knot < stop <= min((knot / group_size + 1) * group_size, @offsets.size)
+  claim if was_true { @is_true_up_to(stop, cells, before) }
+
+  group = knot >> group_bits
+  var was_empty = false
+  if knot % group_size == 0 {
+    was_empty = @bases.get(group + 1) == @bases[group]
+    group_end = min((group + 1) * group_size, @offsets.size)
+    @move_offsets(stop, group_end, replace(edit @bases[group], first_edge) - first_edge)
+  }
+
+  spec offsets = @offsets
+  if was_empty and last_edge == first_edge {
+    proof if was_true {
+      (old self).empty_group_has_no_offsets(cells, before, knot, stop)
+    }
+  } else {
+    base = @bases[group]
+    var knot_slot = first_edge
+    for index, edit offset in @offsets[knot..stop] {
+      invariant if was_true and knot + index < stop {
+        knot_slot == edge_of(cells, @exact_tick(knot + index))
+      }
+
+      invariant every other in 0..@offsets.size {
+        knot <= other < knot + index or @offsets[other] == offsets[other]
+      }
+
+      invariant if was_true {
+        every other in knot..knot + index {
+          (base + @offsets[other] - edge_of(cells, @exact_tick(other))) % (1 << 16) == 0
+        }
+      }
+
+      offset = u16.wrap(knot_slot - base)
+      knot_slot = max(knot_slot, cell_ends[index])
+    }
+  }
+
+  prove if was_true {
+    every other in 0..knot { @has_knot(other, edge_of(cells, @exact_tick(other))) }
+  }
+
+  prove if was_true {
+    every other in knot..stop { @has_knot(other, edge_of(cells, @exact_tick(other))) }
+  }
+
+  prove if was_true {
+    every other in stop..@offsets.size { @has_knot(other, edge_of(before, @exact_tick(other))) }
+  }
+}
+
+// Whether a change to the slots in start..end has moved no edge outside them.
+pub spec fn keeps_edges_outside<T: Owned>(
+  cells: [Cell<T>],
+  before: [Cell<T>],
+  start: Int,
+  end: Int,
+) -> Bool {
+  0 <= start <= end <= cells.size and every tick: Tick {
+    if (start > 0 and tick <= cells[start - 1].tick)
+        or (end < cells.size and tick > cells[end].tick) {
+      edge_of(cells, tick) == edge_of(before, tick)
+    }
   }
 }

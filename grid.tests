@@ -86,7 +86,7 @@ test "the knots stay true through any change" (seed: u32) {
         }
 
         ticks[start..end].sort()
-        grid.refit(slots_at(ticks), start, end)
+        grid.refit(slots_at(ticks), start, end, proof_only([]))
       }
     }
 

@@ -221,7 +221,7 @@ fn DepartureTable.refit(edit self, region: Region, new_end: Int, hot_spot: HotSp
   if resized.width() == @slots.size() or @grid.is_stale(@slots) {
     @fit_grid()
   } else {
-    @grid.refit(@slots, region.start, new_end)
+    @grid.refit(@slots, region.start, new_end, proof_only((old @slots).cells()))
   }
 }
 

@@ -258,3 +258,135 @@ proof fn Grid.knots_are_ticks(self) {
 
   prove @exact_tick(0) == @origin
 }
+
+proof fn Grid.zeros_are_true<T: Owned>(self, cells: [Cell<T>]) {
+  require cells.size == 0, @is_well_formed()
+  require (every base in @bases { base == 0 }), every offset in @offsets { offset == 0 }
+  claim @is_true(cells)
+}
+
+// The state in the middle of a refit, where the knots from `next` on are still as they were.
+spec fn Grid.is_true_up_to<T: Owned>(self, next: Int, cells: [Cell<T>], before: [Cell<T>]) -> Bool {
+  @is_well_formed() and every knot in 0..@offsets.size {
+    @has_knot(
+      knot,
+      if knot < next {
+        edge_of(cells, @exact_tick(knot))
+      } else {
+        edge_of(before, @exact_tick(knot))
+      },
+    )
+  }
+}
+
+proof fn Grid.refit_covers_changes<T: Owned>(
+  self,
+  cells: [Cell<T>],
+  before: [Cell<T>],
+  start: Int,
+  end: Int,
+  first: Int,
+  stop: Int,
+) {
+  require @is_well_formed(), in_order(cells), keeps_edges_outside(cells, before, start, end)
+  require first == if start > 0 { @first_after(cells[start - 1].tick) } else { 0 }
+  require stop == @first_after(if end < cells.size { cells[end].tick } else { end_of_time })
+  claim every knot in 0..@offsets.size {
+    first <= knot < stop or edge_of(cells, @exact_tick(knot)) == edge_of(before, @exact_tick(knot))
+  }
+
+  claim first >= @offsets.size or start <= edge_of(cells, @exact_tick(first))
+
+  @knots_are_ticks()
+  edge_splits(cells, @exact_tick(first))
+  if start > 0 { @first_after_is_first(cells[start - 1].tick) }
+  @first_after_is_first(if end < cells.size { cells[end].tick } else { end_of_time })
+}
+
+// Whether `ends` says how to get from each knot's slot to the next one's.
+spec fn Grid.has_edges<T: Owned>(self, cells: [Cell<T>], first: Int, ends: [Int]) -> Bool {
+  every cell in 0..ends.size {
+    max(edge_of(cells, @exact_tick(first + cell)), ends[cell])
+      == edge_of(cells, @exact_tick(first + cell + 1))
+  }
+}
+
+proof fn Grid.cell_ends_are_edges<T: Owned>(
+  self,
+  cells: [Cell<T>],
+  first: Int,
+  end: Int,
+  ends: [Int],
+  before: [Int],
+) {
+  spec origin = @exact_tick(first)
+  spec start = edge_of(cells, origin)
+
+  require in_order(cells), has_cell_ends(cells, start, end, origin, @shift, ends, before)
+  require end >= cells.size or not 0 <= (cells[end].tick - origin) >> @shift < ends.size
+  require every noted in before { noted <= start }
+
+  claim end == edge_of(cells, @exact_tick(first + ends.size)) and @has_edges(cells, first, ends)
+
+  @edge_splits_cells(cells, first, 0)
+  @edge_splits_cells(cells, first, ends.size)
+  prove if end > start { (cells[end - 1].tick - origin) >> @shift < ends.size }
+  prove end == edge_of(cells, @exact_tick(first + ends.size))
+  prove every cell in 0..ends.size {
+    max(edge_of(cells, @exact_tick(first + cell)), ends[cell])
+      == edge_of(cells, @exact_tick(first + cell + 1))
+  } by {
+    (low, high) =
+      (edge_of(cells, @exact_tick(first + cell)), edge_of(cells, @exact_tick(first + cell + 1)))
+    @edge_splits_cells(cells, first, cell)
+    @edge_splits_cells(cells, first, cell + 1)
+    edge_never_falls(cells, origin, @exact_tick(first + cell))
+    edge_never_falls(cells, @exact_tick(first + cell), @exact_tick(first + cell + 1))
+    edge_never_falls(cells, @exact_tick(first + cell + 1), @exact_tick(first + ends.size))
+    prove ends[cell] <= high
+    prove if low < high {
+      (cells[high - 1].tick - origin) >> @shift == cell and ends[cell] >= high
+    }
+  }
+}
+
+proof fn Grid.edge_splits_cells<T: Owned>(self, cells: [Cell<T>], first: Int, cell: Int) {
+  require in_order(cells)
+  claim every slot in 0..cells.size {
+    (slot < edge_of(cells, @exact_tick(first + cell)))
+      == ((cells[slot].tick - @exact_tick(first)) >> @shift < cell)
+  } by {
+    edge_splits(cells, @exact_tick(first + cell))
+    prove @exact_tick(first + cell) == @exact_tick(first) + cell * (1 << @shift)
+  }
+}
+
+// A group that had no slots, and has none now, keeps its offsets of 0.
+proof fn Grid.empty_group_has_no_offsets<T: Owned>(
+  self,
+  cells: [Cell<T>],
+  before: [Cell<T>],
+  first: Int,
+  stop: Int,
+) {
+  spec group = first / group_size
+
+  require @is_true_up_to(first, cells, before),
+    first % group_size == 0,
+    0 <= first < stop <= first + group_size
+  require group + 1 < @bases.size, @bases[group + 1] == @bases[group]
+  require edge_of(cells, @exact_tick(stop - 1)) == edge_of(cells, @exact_tick(first))
+
+  claim every knot in first..stop {
+    @offsets[knot] == 0 and edge_of(cells, @exact_tick(knot)) == edge_of(cells, @exact_tick(first))
+  } by {
+    next = first + group_size
+    prove @has_knot(first, edge_of(before, @exact_tick(first)))
+      and @has_knot(next, edge_of(before, @exact_tick(next)))
+    prove @has_knot(knot, edge_of(before, @exact_tick(knot)))
+    edge_never_falls(before, @exact_tick(first), @exact_tick(knot))
+    edge_never_falls(before, @exact_tick(knot), @exact_tick(next))
+    edge_never_falls(cells, @exact_tick(first), @exact_tick(knot))
+    edge_never_falls(cells, @exact_tick(knot), @exact_tick(stop - 1))
+  }
+}
