@@ -5,17 +5,18 @@
 
 pub module
 
-part hashing, listing, placing, refitting, proofs/listing, proofs/changes
+part hashing, listing, placing, refitting, proofs/listing, proofs/changes, proofs/knots
 
 import ./curve { Curve, home_never_falls, piece_size }
-import ./grid { Bracket, Grid }
+import ./grid { Bracket, Grid, keeps_edges_outside }
 import ./occupancy { Occupancy, TakenSlots }
 import ./recent { RecentAdds, remembered }
 import ./scale { Micros, Scale, Tick, end_of_time, moment_at }
 import ./serials { Serials }
 import ./slots {
   Cell, Entry, Slot, Slots, in_order, is_gathered, is_shifted, is_whole_words, only_gaps_differ,
-  edge_of, edge_splits, gaps_hold_nothing, has_same_departure, splits_at, taken_of, taken_splits,
+  same_outside, edge_of, edge_splits, gaps_hold_nothing, has_same_departure, splits_at, taken_of,
+  taken_splits,
 }
 
 // Names a departure in the table that returned it. Ids compare in the order of their departures.
@@ -48,14 +49,18 @@ pub type DepartureTable<T: Owned> {
   claim is_laid_out(@slots.cells(), @occupancy)
   claim serials_rise(@slots.cells()) and are_used(@slots.cells(), @scale, @serials)
   claim @size == @occupancy.number_in(0, @slots.cells().size)
+  claim every pub method except [get] {
+    if (old self).is_fitted() { @is_fitted() }
+  }
 
 pub fn DepartureTable.new() -> DepartureTable<T> {
-  claim result.listing().size == 0
+  claim result.listing().size == 0 and result.is_fitted()
 
   slots = Slots<T>.new()
   var curve = Curve.new(1)
   curve.set_knot(0, slots.tick(0))
   proof gaps_list_nothing(slots.cells(), Scale.new())
+  proof Grid.new().blank_is_true(slots.cells())
   DepartureTable {
     slots,
     scale: Scale.new(),
@@ -105,6 +110,8 @@ pub fn DepartureTable.cancel(edit self, id: DepartureId) -> T? {
   @occupancy.mark_gap(slot)
   proof emptying_removes(cells, @slots.cells(), @scale, slot, id)
   @size -= 1
+  proof same_ticks_same_edges(@slots.cells(), cells)
+  proof if (old self).is_fitted() { @grid.knots_are_ticks() }
   proof slots_follow_listing(@slots.cells(), @occupancy, @scale, @serials)
   if @is_mostly_gaps() { @refit_all() }
   train

@@ -71,6 +71,7 @@ inline fn DepartureTable.is_mostly_gaps(self) -> Bool {
 
 fn DepartureTable.refit_all(edit self) {
   claim identical(@listing(), (old self).listing())
+  claim if (old self).is_fitted() { @is_fitted() }
 
   @refit(@whole(), slots_for(@size, shrunk_load), none)
 }
@@ -80,6 +81,7 @@ fn DepartureTable.refit_all(edit self) {
 fn DepartureTable.make_room(edit self, edge: Int, tick: Tick) {
   proved require @occupancy.has(edge)
   claim identical(@listing(), (old self).listing())
+  claim if (old self).is_fitted() { @is_fitted() }
 
   hot_spot = @hot_spot(edge, tick)
   if @busy_tail(edge) is some(tail) {
@@ -177,6 +179,7 @@ fn DepartureTable.refit(edit self, region: Region, new_end: Int, hot_spot: HotSp
   }
 
   claim identical(@listing(), (old self).listing())
+  claim if (old self).is_fitted() { @is_fitted() }
 
   proof @listing_is_sound()
   resized = Region { ..region, end: new_end }
@@ -217,7 +220,11 @@ fn DepartureTable.refit(edit self, region: Region, new_end: Int, hot_spot: HotSp
     @backdate(path)
   }
 
+  prove @slots.cells().size == if new_end == region.end { slot_count } else { new_end }
+  prove same_outside(@slots.cells(), (old @slots).cells(), region.start, new_end)
+  proof refit_keeps_edges(@slots.cells(), (old @slots).cells(), region.start, new_end)
   @update_knots(region.start, new_end)
+  prove if (old self).is_fitted() { passes_through(@curve, @slots.cells()) }
   if resized.width() == @slots.size() or @grid.is_stale(@slots) {
     @fit_grid()
   } else {
@@ -288,6 +295,8 @@ fn DepartureTable.backdate(edit self, spare: Region) {
   proved require 0 <= spare.start <= spare.end <= before.size
   proved require every slot in spare.start..spare.end { not before[slot].is_taken() }
   claim identical(@listing(), (old self).listing())
+  claim @slots.cells().size == before.size
+    and same_outside(@slots.cells(), before, spare.start, spare.end)
 
   proof @listing_is_sound()
   tick = if spare.start > 0 {
@@ -320,6 +329,7 @@ fn DepartureTable.first_tick(self) -> Tick { @slots.nearest_tick(@scale.first_ti
 // Moves to a finer scale that has a tick at `time`, and returns that tick.
 fn DepartureTable.rescale_for(edit self, time: Micros) -> Tick {
   claim identical(@listing(), (old self).listing()) and @scale.exact_time(result) == time
+  claim if (old self).is_fitted() { @is_fitted() }
 
   proof @listing_is_sound()
   (coarse, fine) = (@scale, @scale.refined(time))

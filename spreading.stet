@@ -57,6 +57,12 @@ pub spec fn marks_around<K, S, T: Owned>(
   }
 }
 
+pub spec fn same_outside<Item: Exact>(after: [Item], before: [Item], start: Int, end: Int) -> Bool {
+  every i in 0..after.size {
+    start <= i < end or (i < before.size and identical(after[i], before[i]))
+  }
+}
+
 // Whether start..end is whole words of the bitmap, of which the array's last may be short.
 pub spec fn is_whole_words(start: Int, end: Int, slot_count: Int) -> Bool {
   0 <= start <= end <= slot_count and start % 64 == 0 and (end % 64 == 0 or end == slot_count)
@@ -70,6 +76,7 @@ pub fn Slots.gather(edit self, edit occupancy: Occupancy, start: Size, end: Size
   proved require is_whole_words(start, end, before.size), is_gathered(before, occupancy, 0, 0, 0)
   claim @cells().size == before.size and identical(taken_of(@cells()), taken_of(before))
   claim is_gathered(@cells(), occupancy, start, start + (old occupancy).number_in(start, end), end)
+  claim same_outside(@cells(), before, start, end)
 
   proof cells_follow_items(self)
   if @is_narrow() {
@@ -89,6 +96,7 @@ simd fn gather_items<K: Ordered, S, T: Owned>(
 ) {
   proved require is_whole_words(start, end, items.size), is_gathered(items, occupancy, 0, 0, 0)
   claim identical(taken_of(items), taken_of(old items))
+    and same_outside(items, old items, start, end)
   claim is_gathered(items, occupancy, start, start + (old occupancy).number_in(start, end), end)
 
   var packed = start
@@ -96,6 +104,7 @@ simd fn gather_items<K: Ordered, S, T: Owned>(
     spec base = word * 64
 
     invariant identical(taken_of(items), taken_of(old items))
+    invariant same_outside(items, old items, start, end)
     invariant is_gathered(items, occupancy, start, packed, min(base, end))
     invariant packed == start + (old occupancy).number_in(start, min(base, end))
     invariant every slot in base..end { occupancy.has(slot) == (old occupancy).has(slot) }
@@ -108,6 +117,7 @@ simd fn gather_items<K: Ordered, S, T: Owned>(
     while taken != 0 {
       invariant base <= seen <= stop and is_packed(items, start, packed, seen)
       invariant identical(taken_of(items), taken_of(old items))
+      invariant same_outside(items, old items, start, end)
       invariant in_order_around(items, start, stop) and marks_around(items, occupancy, start, stop)
       invariant packed == start + (old occupancy).number_in(start, seen)
       invariant every slot in seen..stop { items[slot].is_taken() == (old occupancy).has(slot) }
@@ -159,7 +169,7 @@ pub fn Slots.spread(
   proved require start == end or end < before.size or count > 0 or source == 0
   claim @cells().size == before.size and identical(taken_of(@cells()), taken_of(before))
   claim is_gathered(@cells(), occupancy, first, source, start)
-  claim every slot in end..before.size { occupancy.has(slot) == (old occupancy).has(slot) }
+  claim same_outside(@cells(), before, source, end)
   claim if count == 0 {
     every slot in start..end { not @cells()[slot].is_taken() }
   }
@@ -193,7 +203,7 @@ simd fn move_apart<K: Plain + Ordered, S, T: Owned>(
   claim identical(taken_of(items), taken_of(old items))
   claim is_packed(items, first, source, start) and in_order_around(items, first, end)
   claim marks_around(items, occupancy, first, start)
-  claim every slot in end..items.size { occupancy.has(slot) == (old occupancy).has(slot) }
+  claim same_outside(items, old items, source, end)
   claim if count > 0 { items[end - 1].is_taken() } else { identical(items, old items) }
 
   if count == 0 { return }
@@ -223,7 +233,7 @@ simd fn move_apart<K: Plain + Ordered, S, T: Owned>(
     invariant identical(taken_of(items), taken_of(old items))
     invariant is_packed(items, first, source + rank, placed) and in_order_around(items, first, end)
     invariant marks_around(items, occupancy, first, min(word * 64 + 64, end))
-    invariant every slot in end..items.size { occupancy.has(slot) == (old occupancy).has(slot) }
+    invariant same_outside(items, old items, source, end)
     invariant every k in 0..64 {
       has_bit(taken, k) == (placed <= word * 64 + k < end and items[word * 64 + k].is_taken())
     }
@@ -264,10 +274,11 @@ simd fn time_gaps<K: Plain + Ordered, S, T: Owned>(
   proved require in_order_around(items, first, min(end, items.size - 1)),
     marks_around(items, occupancy, first, start)
   claim only_gaps_differ(items, old items) and identical(taken_of(items), taken_of(old items))
-  claim in_order_around(items, first, start)
+  claim in_order_around(items, first, start) and same_outside(items, old items, start, end)
 
   last = min(end, items.size - 1)
   for word in reverse start / 64..last.ceil_div(64) {
+    invariant same_outside(items, old items, start, end)
     invariant only_gaps_differ(items, old items)
       and in_order_around(items, first, min(word * 64, last))
 
@@ -276,6 +287,7 @@ simd fn time_gaps<K: Plain + Ordered, S, T: Owned>(
     var gaps = ~occupancy.word(word) & (u64.max_value() >> max(word * 64 + 64 - last, 0))
     spec var timed = min(word * 64 + 64, last)
     while gaps != 0 {
+      invariant same_outside(items, old items, start, end)
       invariant word * 64 <= timed <= min(word * 64 + 64, last)
       invariant only_gaps_differ(items, old items) and in_order_around(items, first, timed)
       invariant every k in 0..64 {

@@ -252,7 +252,7 @@ pub proof fn Grid.appended_is_true<T: Owned>(
   @moved_is_true(before, old_cells, cells, before.first_after(new.tick), @offsets.size, 1)
 }
 
-proof fn Grid.knots_are_ticks(self) {
+pub proof fn Grid.knots_are_ticks(self) {
   require @is_well_formed()
   claim every knot in 0..@offsets.size { @origin <= @exact_tick(knot) <= end_of_time }
 
