@@ -15,8 +15,8 @@ import ./scale { Micros, Scale, Tick, end_of_time, moment_at }
 import ./serials { Serials }
 import ./slots {
   Cell, Entry, Slot, Slots, in_order, is_gathered, is_shifted, is_whole_words, only_gaps_differ,
-  same_outside, edge_of, edge_splits, gaps_hold_nothing, has_same_departure, splits_at, taken_of,
-  taken_splits,
+  same_outside, serial_of, edge_of, edge_splits, gaps_hold_nothing, has_same_departure, splits_at,
+  taken_of, taken_splits,
 }
 
 // Names a departure in the table that returned it. Ids compare in the order of their departures.

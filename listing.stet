@@ -127,7 +127,3 @@ spec fn listed<T: Owned>(cell: Cell<T>, scale: Scale) -> Listed<T> {
   :taken(serial, train) = cell.content else never
   Listed { micros: scale.exact_time(cell.tick), serial, train }
 }
-
-spec fn serial_of<T: Owned>(cell: Cell<T>) -> Int {
-  if cell.content is :taken(serial, _) { serial } else { 0 }
-}

@@ -48,6 +48,16 @@ pub spec fn Slots.cells(self) -> [Cell<T>] {
   opaque
 
   claim result.size == @narrow.size + @wide.size
+  claim every i in 0..result.size {
+    if i < @narrow.size {
+      result[i].tick == @narrow[i].tick
+        and result[i].is_taken() == @narrow[i].is_taken()
+        and serial_of(result[i])
+          == if @narrow[i].content is :taken(serial, _) { lengthened(serial) } else { 0 }
+    } else {
+      identical(result[i], @wide[i - @narrow.size])
+    }
+  }
 
   @narrow.map(slot => widened(slot)) + @wide
 }
@@ -67,6 +77,10 @@ pub spec fn Slot.emptied(self) -> Slot<K, S, T> { Slot { tick: @tick, content: :
 pub spec fn taken_of<K, S, T: Owned>(items: [Slot<K, S, T>]) -> [Slot<K, S, T>] {
   opaque
   items.filter(slot => slot.is_taken())
+}
+
+pub spec fn serial_of<T: Owned>(cell: Cell<T>) -> Int {
+  if cell.content is :taken(serial, _) { serial } else { 0 }
 }
 
 pub spec fn in_order<T: Owned>(cells: [Cell<T>]) -> Bool {
