@@ -49,6 +49,7 @@ pub type DepartureTable<T: Owned> {
   claim is_laid_out(@slots.cells(), @occupancy)
   claim serials_rise(@slots.cells()) and are_used(@slots.cells(), @scale, @serials)
   claim @size == @occupancy.number_in(0, @slots.cells().size)
+  claim @curve.knots.size == @slots.cells().size.ceil_div(piece_size) + 1
   claim every pub method except [get] {
     if (old self).is_fitted() { @is_fitted() }
   }
@@ -132,6 +133,10 @@ pub inline fn DepartureTable.next_after(self, moment: Moment) -> Departure<T>? {
   claim every row in @listing() {
     row.micros <= moment.micros() or (result is some(next) and next.time.micros() <= row.micros)
   }
+
+  // It always answers, whatever the knots are.
+  claim never panics
+  claim terminates
 
   edge = @edge_before(@scale.tick_after(moment.micros()))
   found = @occupancy.next_taken(edge)

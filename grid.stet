@@ -38,6 +38,7 @@ pub type Grid {
   offsets: List<u16>,
   slots_when_fitted: Int,
 }
+  claim @offsets.size >= 1 and @bases.size == @offsets.size.ceil_div(group_size)
 
 // Whether each knot says how many of these slots are earlier than its tick.
 pub spec fn Grid.is_true<T: Owned>(self, cells: [Cell<T>]) -> Bool {
@@ -93,11 +94,7 @@ spec fn Grid.first_after(self, tick: Int) -> Int {
   max(0, min(((tick - @origin) >> @shift) + 1, @offsets.size))
 }
 
-spec fn Grid.is_well_formed(self) -> Bool {
-  @offsets.size >= 1
-    and @bases.size == @offsets.size.ceil_div(group_size)
-    and @exact_tick(@offsets.size - 1) <= end_of_time
-}
+spec fn Grid.is_well_formed(self) -> Bool { @exact_tick(@offsets.size - 1) <= end_of_time }
 
 spec fn Grid.exact_tick(self, knot: Int) -> Int { tick_at_knot(@origin, @shift, knot) }
 
@@ -138,13 +135,14 @@ pub fn Grid.fit<T: Owned>(edit self, slots: Slots<T>, first: Int = 0) {
   margin = (late - early) / 8
   @origin = max(slots.tick(first), early - margin)
   span = min(slots.tick(count - 1), late + margin) - @origin
+  if span < 0 { panic("the slots are in order") }
   @shift = if span < max_knots(count) { 0 } else { u64(span / (count / 4 + 1)).bit_width() }
   @slots_when_fitted = count
   knot_count = (span >> @shift) + 1
   @bases = List.filled(knot_count.ceil_div(group_size), 0)
   @offsets = List.filled(knot_count, 0)
   prove @exact_tick(span >> @shift) <= @origin + span
-  proof if span >= 0 { @zeros_are_true(slots.cells()[..0]) }
+  proof @zeros_are_true(slots.cells()[..0])
   @refit(slots, 0, count, proof_only(slots.cells()[..0]))
 }
 
