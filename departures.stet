@@ -14,9 +14,8 @@ import ./recent { RecentAdds, remembered }
 import ./scale { Micros, Scale, Tick, end_of_time, moment_at }
 import ./serials { Serials }
 import ./slots {
-  Cell, Entry, Slot, Slots, in_order, is_gathered, is_shifted, is_whole_words, only_gaps_differ,
-  same_outside, serial_of, edge_of, edge_splits, gaps_hold_nothing, has_same_departure, splits_at,
-  taken_of, taken_splits,
+  Cell, Entry, Slot, Slots, edge_of, edge_splits, gaps_hold_nothing, has_same_departure, in_order,
+  is_gathered, is_shifted, is_whole_words, same_outside, serial_of, splits_at, taken_of,
 }
 
 // Names a departure in the table that returned it. Ids compare in the order of their departures.
@@ -35,7 +34,8 @@ const max_prefetch = 512
 // Holds a train of any type T for each departure.
 //
 // The grid and the curve have the knots of the hash, and follow every change to the slots. That
-// keeps searches short, but no answer depends on it.
+// keeps searches short, but no answer depends on it. So `is_fitted` is claimed of each method, and
+// not of the type, where the proofs of the answers could come to rely on it.
 pub type DepartureTable<T: Owned> {
   slots: Slots<T>,
   scale: Scale,
@@ -61,7 +61,6 @@ pub fn DepartureTable.new() -> DepartureTable<T> {
   var curve = Curve.new(1)
   curve.set_knot(0, slots.tick(0))
   proof gaps_list_nothing(slots.cells(), Scale.new())
-  proof Grid.new().blank_is_true(slots.cells())
   DepartureTable {
     slots,
     scale: Scale.new(),

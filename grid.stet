@@ -46,11 +46,6 @@ pub spec fn Grid.is_true<T: Owned>(self, cells: [Cell<T>]) -> Bool {
     and every knot in 0..@offsets.size { @has_knot(knot, edge_of(cells, @exact_tick(knot))) }
 }
 
-// Whether it's true of any slots.
-pub spec fn Grid.is_blank(self) -> Bool {
-  @origin == -end_of_time and @bases == [0] and @offsets == [0]
-}
-
 // Whether the knots in start..end have moved by `step` slots, and the rest haven't.
 spec fn Grid.has_moved(self, before: Grid, start: Int, end: Int, step: Int) -> Bool {
   @origin == before.origin
@@ -119,8 +114,6 @@ pub data Bracket { low: Int, home: Int, high: Int }
 fn max_knots(slot_count: Int) -> Int { 2 * slot_count + group_size }
 
 pub fn Grid.new() -> Grid {
-  claim result.is_blank()
-
   Grid { origin: -end_of_time, shift: 0, bases: [0], offsets: [0], slots_when_fitted: 0 }
 }
 
@@ -141,8 +134,6 @@ pub fn Grid.fit<T: Owned>(edit self, slots: Slots<T>, first: Int = 0) {
   knot_count = (span >> @shift) + 1
   @bases = List.filled(knot_count.ceil_div(group_size), 0)
   @offsets = List.filled(knot_count, 0)
-  prove @exact_tick(span >> @shift) <= @origin + span
-  proof @zeros_are_true(slots.cells()[..0])
   @refit(slots, 0, count, proof_only(slots.cells()[..0]))
 }
 
@@ -231,7 +222,6 @@ pub inline fn Grid.replace(edit self, old_tick: Tick, new_tick: Tick) {
     edit row = @offsets[first..first + lanes]
     steps = steps_by_distance[distance + lanes]
     proof rows_have_steps(distance)
-    prove every lane in 0..lanes { steps[lane] == step_in_lane(distance, lane) }
     for lane in 0..lanes {
       invariant has_added(
         @offsets,
@@ -284,11 +274,7 @@ fn Grid.move_knots(edit self, start: Int, end: Int, step: Int) {
 inline fn Grid.move_offsets(edit self, start: Int, end: Int, step: Int) {
   claim has_added(@offsets, old @offsets, start, end, step)
 
-  for done, edit offset in @offsets[start..end] {
-    invariant has_added(@offsets, old @offsets, start, start + done, step)
-
-    offset +%= u16.wrap(step)
-  }
+  for edit offset in @offsets[start..end] { offset +%= u16.wrap(step) }
 }
 
 spec fn has_added(offsets: [u16], before: [u16], start: Int, end: Int, step: Int) -> Bool {
@@ -342,7 +328,6 @@ fn Grid.push_knots<T: Owned>(edit self, slots: Slots<T>, start: Int, knot_count:
       @is_true(cells) and 0 <= edge <= edge_of(cells, @exact_tick(knot))
     }
 
-    proof edge_never_falls(cells, @exact_tick(knot), @exact_tick(knot + 1))
     edge = slots.edge_from(edge, @tick_of(knot))
     if knot % group_size == 0 { @bases.push(edge) }
     @offsets.push(u16.wrap(edge - @bases[knot >> group_bits]))
@@ -373,7 +358,6 @@ pub fn Grid.refit<T: Owned>(
   // What's left here from an earlier group is too small to matter.
   var cell_ends = [0; group_size]
   while knot < end_knot {
-    invariant 0 <= knot and @offsets.size == old @offsets.size
     invariant if was_true { @is_true_up_to(knot, cells, before) }
     invariant if was_true and knot < end_knot { 0 <= edge <= edge_of(cells, @exact_tick(knot)) }
     invariant if was_true {
@@ -393,7 +377,6 @@ pub fn Grid.refit<T: Owned>(
         cell_ends[..stop - knot - 1],
         noted[..stop - knot - 1],
       )
-      edge_never_falls(cells, @exact_tick(knot), @exact_tick(stop - 1))
       edge_never_falls(cells, @exact_tick(stop - 1), @exact_tick(stop))
     }
 
@@ -430,7 +413,6 @@ inline fn Grid.refit_group<T: Owned>(
     @move_offsets(stop, group_end, replace(edit @bases[group], first_edge) - first_edge)
   }
 
-  spec offsets = @offsets
   if was_empty and last_edge == first_edge {
     proof if was_true {
       (old self).empty_group_has_no_offsets(cells, before, knot, stop)
@@ -443,10 +425,6 @@ inline fn Grid.refit_group<T: Owned>(
         knot_slot == edge_of(cells, @exact_tick(knot + index))
       }
 
-      invariant every other in 0..@offsets.size {
-        knot <= other < knot + index or @offsets[other] == offsets[other]
-      }
-
       invariant if was_true {
         every other in knot..knot + index {
           (base + @offsets[other] - edge_of(cells, @exact_tick(other))) % (1 << 16) == 0
@@ -456,18 +434,6 @@ inline fn Grid.refit_group<T: Owned>(
       offset = u16.wrap(knot_slot - base)
       knot_slot = max(knot_slot, cell_ends[index])
     }
-  }
-
-  prove if was_true {
-    every other in 0..knot { @has_knot(other, edge_of(cells, @exact_tick(other))) }
-  }
-
-  prove if was_true {
-    every other in knot..stop { @has_knot(other, edge_of(cells, @exact_tick(other))) }
-  }
-
-  prove if was_true {
-    every other in stop..@offsets.size { @has_knot(other, edge_of(before, @exact_tick(other))) }
   }
 }
 

@@ -28,7 +28,6 @@ internal proof fn DepartureTable.hash_never_falls(self, earlier: Tick, later: Ti
 
   size = @slots.size()
   @grid.brackets_never_fall(@slots.cells(), size, earlier, later)
-  prove @curve.knots.is_sorted()
   if @grid.bracket(earlier, size) returns first and @grid.bracket(later, size) returns second {
     if @curve.guess_between(earlier, first.low, first.high) returns guess
         and @curve.guess_between(later, second.low, second.high) returns later_guess {
@@ -47,5 +46,4 @@ internal proof fn DepartureTable.home_is_near(self, tick: Tick) {
 
   @grid.bracket_has_edge(@slots.cells(), @slots.size(), tick)
   edge_splits(@slots.cells(), tick)
-  prove @curve.knots.is_sorted()
 }

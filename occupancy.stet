@@ -49,7 +49,6 @@ inline fn grow_words(edit words: List<u64>, count: Int) {
   claim every i in 0..words.size { words[i] == ((old words).get(i) else 0) }
 
   words.grow_to(count, 0)
-  proof zero_has_no_bits()
 }
 
 // Returns the bits of the 64 slots that start at `64 * index`.
@@ -84,14 +83,12 @@ fn flip_summary(edit middle: List<u64>, edit top: List<u64>, index: Int) {
 pub inline fn Occupancy.mark_taken(edit self, slot: Int) {
   claim every other: Int { @has(other) == (other == slot or (old self).has(other)) }
 
-  proof changes_one_bit(@slots.get(slot >> 6) else 0, slot & 63)
   @set_word(slot >> 6, @slots[slot >> 6] | bit(slot))
 }
 
 pub inline fn Occupancy.mark_gap(edit self, slot: Int) {
   claim every other: Int { @has(other) == (other != slot and (old self).has(other)) }
 
-  proof changes_one_bit(@slots.get(slot >> 6) else 0, slot & 63)
   @set_word(slot >> 6, @slots[slot >> 6] & ~bit(slot))
 }
 
@@ -111,11 +108,7 @@ fn Occupancy.first_taken_from_word(self, start: Int) -> Int? {
   claim is_first_from(@slots, start * 64, result)
 
   spec groups = next_in_word(@top, (start >> 6) + 1) else first_bit_from(@top, (start >> 12) + 1)
-  prove is_first_from(@top, (start >> 6) + 1, groups)
   proof summary_finds_first(@top, @middle, (start >> 6) + 1, groups)
-  proof if next_in_word(@middle, start) is none and groups is none {
-    summary_finds_first(@middle, @slots, start, none)
-  }
 
   index = next_in_word(@middle, start) else {
     group = next_in_word(@top, (start >> 6) + 1) else try first_bit_from(@top, (start >> 12) + 1)
@@ -170,9 +163,6 @@ pub inline fn Occupancy.taken_in(self, start: Int, end: Int) -> TakenSlots {
   claim result.follows(self) and result.start == start and result.end == end
 
   base = start & ~63
-  prove base == start - start % 64
-  proof if start < end { masks_low_bits(@word_before(base, end), start & 63) }
-  proof zero_has_no_bits()
   rest = if start < end { @word_before(base, end) & ~bits_below(start) } else { 0 }
   TakenSlots { base, rest, start: proof_only(start), end }
 }
@@ -188,7 +178,6 @@ pub inline fn TakenSlots.next(edit self, occupancy: Occupancy) -> Int? {
 
   claim every slot in old @start..(result else @end) { not occupancy.has(slot) }
 
-  proof zero_has_no_bits()
   while @rest == 0 {
     invariant @follows(occupancy) and @end == old @end and @start == old @start
 
@@ -214,7 +203,6 @@ inline fn Occupancy.word_before(self, base: Int, end: Int) -> u64 {
   proved require 0 <= base < end, base % 64 == 0
   claim every k in 0..64 { has_bit(result, k) == (base + k < end and @has(base + k)) }
 
-  proof masks_high_bits(@slots.get(base >> 6) else 0, max(base + 64 - end, 0))
   @slots[base >> 6] & (u64.max_value() >> max(base + 64 - end, 0))
 }
 
@@ -234,7 +222,6 @@ pub inline fn Occupancy.nearest_gap(self, edge: Int) -> Int? {
   word = @slots[index]
   after = window(word, @slots.get(index + 1) else 0, offset)
   before = window(@slots.get(index - 1) else u64.max_value(), word, offset)
-  proof zero_has_no_bits()
   proof runs_of_ones(after, before)
   prove every slot in edge..edge + 64 { has_bit(after, slot - edge) == @has(slot) }
   prove every slot in edge - 64..edge {
@@ -275,7 +262,6 @@ fn flip_bit(edit words: [u64], position: Int) -> Bool {
     (words[i] == 0) == (((old words)[i] == 0) != (result and i == position >> 6))
   }
 
-  proof changes_one_bit(words.get(position >> 6) else 0, position & 63)
   flipped = words[position >> 6] ^ bit(position)
   replace_word(edit words[position >> 6], flipped)
 }
@@ -287,10 +273,6 @@ fn next_in_word(words: [u64], start: Int) -> Int? {
 
   rest = (try words.get(start >> 6)) >> (start & 63)
   proof shifts_bits(words[start >> 6], start & 63)
-  proof lowest_bit_is_first(rest)
-  prove every position in start..start / 64 * 64 + 64 {
-    is_set(words, position) == has_bit(rest, position - start)
-  }
 
   if rest != 0 { start + rest.trailing_zeros() } else { none }
 }
@@ -299,10 +281,7 @@ fn first_bit_from(words: [u64], first_word: Int) -> Int? {
   proved require first_word >= 0
   claim is_first_from(words, first_word * 64, result)
 
-  proof zero_has_no_bits()
   for index in first_word..words.size {
-    invariant every position in first_word * 64..index * 64 { not is_set(words, position) }
-
     if words[index] != 0 { return lowest_bit(words, index) }
   }
 

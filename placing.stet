@@ -108,7 +108,6 @@ fn DepartureTable.open_gap(edit self, crowded_edge: Int, tick: Tick) -> (Int, In
     proof if (old self).is_fitted() { @grid.appended_is_true(grid, cells, @slots.cells()) }
     if gap % piece_size == 0 {
       grow_indexes(edit @occupancy, edit @curve, gap + 1)
-      proof slots_follow_listing(@slots.cells(), @occupancy, @scale, @serials)
       @fit_last_piece()
     }
   }
@@ -155,8 +154,6 @@ inline fn DepartureTable.update_knots(edit self, start: Size, end: Size) {
   claim has_new_knots(@curve, old @curve, cells, start, end)
 
   for piece in start.ceil_div(piece_size)..end.ceil_div(piece_size) {
-    invariant has_new_knots(@curve, old @curve, cells, start, min(piece * piece_size, end))
-
     @curve.set_knot(piece, @slots.tick(piece * piece_size))
   }
 }

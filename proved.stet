@@ -77,5 +77,7 @@ pub fn later_add_gets_greater_id(
 // A user who changes a train in place has to prove that the table keeps its claims. This shows that
 // it takes no steps.
 pub fn edit_in_place(edit board: DepartureTable<Text>, id: DepartureId) {
+  claim if (old board).is_fitted() { board.is_fitted() }
+
   if edit board.get(id) is some(train) { train.add(", platform 4") }
 }

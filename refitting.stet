@@ -90,6 +90,7 @@ fn DepartureTable.make_room(edit self, edge: Int, tick: Tick) {
 
   var region = if @is_overloaded() { @whole() } else { @piece_at(max(edge - 1, 0)) }
   while region.end < @slots.size() and region.count > @capacity_of(region) {
+    // Its count stays right, which is what keeps a refit from leaving a departure behind.
     invariant @has_region(region) and region.start <= edge <= region.end
 
     region = @widened(region)
@@ -318,8 +319,6 @@ fn DepartureTable.backdate(edit self, spare: Region) {
   }
 
   proof gaps_hold_nothing(@slots.cells(), before)
-  proof same_taken_same_listing(before, @slots.cells(), @scale)
-  proof slots_follow_listing(@slots.cells(), @occupancy, @scale, @serials)
 }
 
 fn DepartureTable.fit_grid(edit self) { @grid.fit(@slots, @occupancy.next_taken(0) else 0) }
@@ -331,12 +330,10 @@ fn DepartureTable.rescale_for(edit self, time: Micros) -> Tick {
   claim identical(@listing(), (old self).listing()) and @scale.exact_time(result) == time
   claim if (old self).is_fitted() { @is_fitted() }
 
-  proof @listing_is_sound()
   (coarse, fine) = (@scale, @scale.refined(time))
   @slots.rescale(coarse, fine)
   @scale = fine
   proof rescaling_keeps_listing((old @slots).cells(), @slots.cells(), coarse, fine)
-  proof slots_follow_listing(@slots.cells(), @occupancy, @scale, @serials)
   @recent = RecentAdds.new()
   @update_knots(0, @slots.size())
   @fit_grid()

@@ -51,8 +51,6 @@ fn Scale.of(origin: Origin, unit: Unit) -> Scale {
 
   shift = (unit - 1).bit_width()
   reciprocal = u64((i128(1) << (61 + shift)) / unit + 1)
-  proof rounded_up_is_reciprocal(unit, shift)
-  proof divides_whole_minutes(unit, origin + bias)
   Scale { origin, unit, reciprocal, shift, biased_origin: (origin + bias) / unit }
 }
 
@@ -62,7 +60,6 @@ inline fn Scale.tick_until(self, time: Int) -> Int {
   claim @exact_time(result) <= time < @exact_time(result + 1)
 
   biased_tick = @divided(time + bias)
-  prove biased_tick * @unit <= time + bias < biased_tick * @unit + @unit
   biased_tick - @biased_origin
 }
 
@@ -71,7 +68,6 @@ inline fn Scale.divided(self, n: Int) -> Int {
   claim result == n / @unit
 
   proof reciprocal_divides(@reciprocal, @unit, @shift, n)
-  prove u64(n) << 3 == n * 8
   Int((i128(u64(n) << 3) * @reciprocal) >> 64) >> @shift
 }
 
@@ -127,6 +123,5 @@ pub fn Scale.refined(self, time: Micros) -> Scale {
   claim result.has_tick_at(time)
   claim result.refines(self)
 
-  proof divides_whole_minutes(@unit.gcd(time), minute)
   Scale.of(time.clamp(-(1 << 58), 1 << 58).round_down(minute), @unit.gcd(time))
 }

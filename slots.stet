@@ -5,10 +5,7 @@
 
 part spreading, proofs/slots
 
-import ./occupancy {
-  Occupancy, bit, changes_one_bit, flips_bits, highest_bit_is_last, lowest_bit_is_first,
-  masks_high_bits,
-}
+import ./occupancy { Occupancy, bit, highest_bit_is_last, lowest_bit_is_first }
 import ./scale { Scale, Tick, end_of_time, moment_at }
 import ./search { boundary_near }
 
@@ -223,11 +220,7 @@ pub inline fn Slots.edge_from(self, start: Int, tick: Int) -> Int {
     edge += 1
   }
 
-  while edge < @wide.size and @wide[edge].tick < tick {
-    invariant edge == start or (0 < edge <= @cells().size and @cells()[edge - 1].tick < tick)
-
-    edge += 1
-  }
+  while edge < @wide.size and @wide[edge].tick < tick { edge += 1 }
 
   edge
 }
@@ -244,16 +237,12 @@ pub fn Slots.note_cell_ends(self, start: Int, origin: Int, shift: Int, edit ends
 
   var edge = start
   while edge < @narrow.size {
-    invariant has_cell_ends(cells, start, edge, origin, shift, ends, old ends)
-
     edit end = ends.get((@narrow[edge].tick - origin) >> shift) else break
     edge += 1
     end = edge
   }
 
   while edge < @wide.size {
-    invariant has_cell_ends(cells, start, edge, origin, shift, ends, old ends)
-
     edit end = ends.get((@wide[edge].tick - origin) >> shift) else break
     edge += 1
     end = edge
@@ -341,27 +330,13 @@ inline fn shift<Item>(edit items: [Item], edge: Int, gap: Int, take new: Item) {
 
   var carried = new
   if gap >= edge {
-    for done, edit item in items[edge..gap + 1] {
-      invariant identical(carried, if done == 0 { old new } else { (old items)[edge + done - 1] })
-      invariant if done == 0 {
-        identical(items, old items)
-      } else {
-        is_shifted(items, old items, edge, edge + done - 1, old new)
-      }
-
-      swap(edit item, edit carried)
-    }
+    for edit item in items[edge..gap + 1] { swap(edit item, edit carried) }
   } else {
     for left, edit item in reverse items[gap..edge] {
       invariant identical(
         carried,
         if gap + left == edge { old new } else { (old items)[gap + left] },
       )
-      invariant if gap + left == edge {
-        identical(items, old items)
-      } else {
-        is_shifted(items, old items, edge, gap + left, old new)
-      }
 
       swap(edit item, edit carried)
     }
@@ -427,9 +402,6 @@ fn resize_list<K: Plain, S, T: Owned>(edit items: List<Slot<K, S, T>>, size: Int
   tick = items[items.size - 1].tick
   for slot in items.size..size {
     invariant items.size == slot
-    invariant every i in 0..slot {
-      identical(items[i], before.get(i) else before[before.size - 1].emptied())
-    }
 
     items.push(Slot { tick, content: :gap })
   }
@@ -456,16 +428,10 @@ pub fn Slots.rescale(edit self, coarse: Scale, fine: Scale) {
   spec high = if is_narrow { Int(i32.max_value()) } else { end_of_time }
   spec earliest = fine.exact_time(low)
   spec latest = fine.exact_time(high)
-  prove every i in 0..before.size {
-    if is_narrow and before[i].is_taken() {
-      earliest <= coarse.exact_time(before[i].tick) <= latest
-    }
-  }
 
   for slot in 0..@size() {
     invariant @cells().size == before.size and @is_narrow() == is_narrow
     invariant every i in slot..before.size { identical(@cells()[i], before[i]) }
-    invariant every i in 0..slot { has_same_departure(@cells()[i], fine, before[i], coarse) }
     invariant every i in 0..slot {
       fine.exact_time(@cells()[i].tick)
         == max(earliest, min(coarse.exact_time(before[i].tick), latest))

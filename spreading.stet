@@ -104,7 +104,6 @@ simd fn gather_items<K: Ordered, S, T: Owned>(
     spec base = word * 64
 
     invariant identical(taken_of(items), taken_of(old items))
-    invariant same_outside(items, old items, start, end)
     invariant is_gathered(items, occupancy, start, packed, min(base, end))
     invariant packed == start + (old occupancy).number_in(start, min(base, end))
     invariant every slot in base..end { occupancy.has(slot) == (old occupancy).has(slot) }
@@ -113,11 +112,8 @@ simd fn gather_items<K: Ordered, S, T: Owned>(
     occupancy.set_word(word, 0)
     spec stop = min(base + 64, end)
     spec var seen = base
-    proof zero_has_no_bits()
     while taken != 0 {
       invariant base <= seen <= stop and is_packed(items, start, packed, seen)
-      invariant identical(taken_of(items), taken_of(old items))
-      invariant same_outside(items, old items, start, end)
       invariant in_order_around(items, start, stop) and marks_around(items, occupancy, start, stop)
       invariant packed == start + (old occupancy).number_in(start, seen)
       invariant every slot in seen..stop { items[slot].is_taken() == (old occupancy).has(slot) }
@@ -127,9 +123,6 @@ simd fn gather_items<K: Ordered, S, T: Owned>(
 
       slot = word * 64 + taken.trailing_zeros()
       proof lowest_bit_is_first(taken)
-      prove every other in seen..slot {
-        not has_bit(taken, other - base) and not (old occupancy).has(other)
-      }
 
       proof gaps_add_nothing(old occupancy, start, seen, slot)
       spec before = items
@@ -138,10 +131,6 @@ simd fn gather_items<K: Ordered, S, T: Owned>(
       packed += 1
       taken &= taken - 1
       spec seen = slot + 1
-    }
-
-    prove every other in seen..stop {
-      not has_bit(taken, other - base) and not (old occupancy).has(other)
     }
 
     proof gaps_add_nothing(old occupancy, start, seen, stop)
@@ -176,7 +165,6 @@ pub fn Slots.spread(
 
   // An empty part at the end of the array may start inside a word that still has packed departures.
   if start == end { return }
-  proof cells_follow_items(self)
   if @is_narrow() {
     move_apart(edit @narrow, edit occupancy, first, source, count, start, end)
     time_gaps(edit @narrow, occupancy, first, start, end)
@@ -215,7 +203,6 @@ simd fn move_apart<K: Plain + Ordered, S, T: Owned>(
   var even_gaps = gaps << point, later = items[source + count - 1].tick
   step = even_gaps / count
   var word = (end - 1) >> 6, taken = u64(0)
-  proof zero_has_no_bits()
   for rank in reverse 0..count {
     // This is the slot that the last departure to be moved went to.
     spec placed = start + rank + gaps
@@ -230,10 +217,10 @@ simd fn move_apart<K: Plain + Ordered, S, T: Owned>(
       placed < end and items[end - 1].is_taken()
     }
 
+    // A departure only moves over gaps, so the list of them never changes.
     invariant identical(taken_of(items), taken_of(old items))
     invariant is_packed(items, first, source + rank, placed) and in_order_around(items, first, end)
     invariant marks_around(items, occupancy, first, min(word * 64 + 64, end))
-    invariant same_outside(items, old items, source, end)
     invariant every k in 0..64 {
       has_bit(taken, k) == (placed <= word * 64 + k < end and items[word * 64 + k].is_taken())
     }
@@ -252,7 +239,6 @@ simd fn move_apart<K: Plain + Ordered, S, T: Owned>(
       (word, taken) = (slot >> 6, 0)
     }
 
-    proof changes_one_bit(taken, slot & 63)
     taken |= bit(slot)
     later = tick
     even_gaps -= step
@@ -282,8 +268,6 @@ simd fn time_gaps<K: Plain + Ordered, S, T: Owned>(
     invariant only_gaps_differ(items, old items)
       and in_order_around(items, first, min(word * 64, last))
 
-    proof flips_bits(occupancy.word(word))
-    proof masks_high_bits(~occupancy.word(word), max(word * 64 + 64 - last, 0))
     var gaps = ~occupancy.word(word) & (u64.max_value() >> max(word * 64 + 64 - last, 0))
     spec var timed = min(word * 64 + 64, last)
     while gaps != 0 {
@@ -296,21 +280,10 @@ simd fn time_gaps<K: Plain + Ordered, S, T: Owned>(
 
       gap = word * 64 + gaps.bit_width() - 1
       proof highest_bit_is_last(gaps)
-      proof changes_one_bit(gaps, gap & 63)
-      prove every slot in gap + 1..timed {
-        not has_bit(gaps, slot - word * 64) and items[slot].is_taken()
-      }
 
       items[gap].tick = items[gap + 1].tick
       gaps ^= bit(gap)
       spec timed = gap
     }
-
-    proof zero_has_no_bits()
-    prove every slot in word * 64..timed {
-      not has_bit(gaps, slot - word * 64) and items[slot].is_taken()
-    }
   }
-
-  proof gaps_hold_nothing(items, old items)
 }

@@ -45,8 +45,6 @@ proof fn appending_adds<T: Owned>(before: [Cell<T>], after: [Cell<T>], scale: Sc
 
   edge_divides_listing(before, scale, before.size, new)
   listing_splits_around(after, scale, before.size)
-  gaps_list_nothing(after[after.size..], scale)
-  gaps_list_nothing(before[before.size..], scale)
 }
 
 proof fn shifting_adds<T: Owned>(
@@ -67,11 +65,9 @@ proof fn shifting_adds<T: Owned>(
   edge_divides_listing(before, scale, edge, new)
   if gap >= edge {
     listing_splits_around(after, scale, edge)
-    prove identical(after[..edge], before[..edge])
     dropping_gap_keeps_listing(before[edge..], after[edge + 1..], scale, gap - edge)
   } else {
     listing_splits_around(after, scale, edge - 1)
-    prove identical(after[edge..], before[edge..])
     dropping_gap_keeps_listing(before[..edge], after[..edge - 1], scale, gap)
   }
 }
@@ -91,7 +87,6 @@ proof fn dropping_gap_keeps_listing<T: Owned>(
 
   listing_splits_around(before, scale, gap)
   listing_splits(after, scale, gap)
-  prove identical(after[..gap], before[..gap]) and identical(after[gap..], before[gap + 1..])
 }
 
 proof fn shifting_keeps_layout<T: Owned>(
@@ -134,7 +129,6 @@ proof fn emptying_removes<T: Owned>(
     and identical(after[slot + 1..], before[slot + 1..])
   (earlier, later) = (listing_of(before[..slot], scale), listing_of(before[slot + 1..], scale))
   prove identical(rows[earlier.size], listed(before[slot], scale))
-  prove every i in 0..earlier.size { identical(earlier[i], rows[i]) and not id.names(earlier[i]) }
   prove every i in 0..later.size {
     identical(later[i], rows[earlier.size + 1 + i]) and not id.names(later[i])
   }
@@ -154,10 +148,6 @@ proof fn departure_is_still_there<T: Owned>(
   claim any moved in 0..after.size { after[moved].tick == before[slot].tick }
 
   listing_splits_around(before, scale, slot)
-  prove identical(
-    listing_of(after, scale)[listing_of(before[..slot], scale).size],
-    listed(before[slot], scale),
-  )
   rows_are_in_slots(after, scale)
 }
 
@@ -171,11 +161,9 @@ proof fn resizing_keeps_listing<T: Owned>(before: [Cell<T>], after: [Cell<T>], s
 
   claim identical(listing_of(after, scale), listing_of(before, scale))
 
-  listing_splits(before, scale, kept)
   listing_splits(after, scale, kept)
   gaps_list_nothing(before[kept..], scale)
   gaps_list_nothing(after[kept..], scale)
-  prove identical(after[..kept], before[..kept])
 }
 
 proof fn rescaling_keeps_listing<T: Owned>(
@@ -193,7 +181,5 @@ proof fn rescaling_keeps_listing<T: Owned>(
     rescaling_keeps_listing(before[..last], after[..last], coarse, fine)
     listing_splits_around(before, coarse, last)
     listing_splits_around(after, fine, last)
-    gaps_list_nothing(before[last + 1..], coarse)
-    gaps_list_nothing(after[last + 1..], fine)
   }
 }

@@ -24,8 +24,6 @@ spec fn Grid.slot_at<T: Owned>(self, cells: [Cell<T>], knot: Int) -> Int {
 proof fn Grid.slots_rise<T: Owned>(self, cells: [Cell<T>], first: Int, second: Int) {
   require first <= second
   claim @slot_at(cells, first) <= @slot_at(cells, second)
-
-  edge_never_falls(cells, @exact_tick(first), @exact_tick(second))
 }
 
 spec fn Grid.is_overfull<T: Owned>(self, cells: [Cell<T>], group: Int) -> Bool {
@@ -50,12 +48,6 @@ proof fn Grid.knot_is_exact<T: Owned>(self, cells: [Cell<T>], knot: Int) {
   claim if knot % group_size == 0 or not @is_overfull(cells, knot / group_size) {
     @bases[knot / group_size] + @offsets[knot] == @slot_at(cells, knot)
   }
-
-  group = knot / group_size
-  prove @has_knot(group * group_size, @slot_at(cells, group * group_size))
-  prove @has_knot(knot, @slot_at(cells, knot))
-  @slots_rise(cells, group * group_size, knot)
-  @slots_rise(cells, knot, (group + 1) * group_size)
 }
 
 proof fn Grid.bracket_is_at_knots<T: Owned>(self, cells: [Cell<T>], size: Size, tick: Tick) {
@@ -86,7 +78,6 @@ pub proof fn Grid.bracket_has_edge<T: Owned>(self, cells: [Cell<T>], size: Size,
   @bracket_is_at_knots(cells, size, tick)
   (low, high) = @ends_of(cells, @cell_of(tick))
   if low >= 0 { edge_never_falls(cells, @exact_tick(low), tick) }
-  if high < @offsets.size { edge_never_falls(cells, tick, @exact_tick(high)) }
 }
 
 // A later tick has a later bracket, or else the same one and a home that's no earlier. The home in
@@ -144,16 +135,7 @@ pub proof fn Grid.quick_home_is_exact<T: Owned>(self, cells: [Cell<T>], tick: Ti
 
   if @shift == 0 and 0 <= tick - @origin < @offsets.size {
     prove @exact_tick(tick - @origin) == tick
-    @knot_is_exact(cells, tick - @origin)
   }
-}
-
-pub proof fn Grid.blank_is_true<T: Owned>(self, cells: [Cell<T>]) {
-  require @is_blank()
-  claim @is_true(cells)
-
-  prove @exact_tick(0) == -end_of_time
-  prove edge_of(cells, -end_of_time) == 0
 }
 
 spec fn step_in_lane(distance: Int, lane: Int) -> Int {
@@ -165,15 +147,6 @@ proof fn rows_have_steps(distance: Int) {
   claim every lane in 0..lanes {
     steps_by_distance[distance + lanes][lane] == step_in_lane(distance, lane)
   }
-}
-
-proof fn Grid.first_after_is_first(self, tick: Tick) {
-  claim every knot in 0..@offsets.size {
-    (knot >= @first_after(tick)) == (@exact_tick(knot) > tick)
-  }
-
-  cell = (tick - @origin) >> @shift
-  prove @exact_tick(cell) <= tick < @exact_tick(cell + 1)
 }
 
 proof fn Grid.moved_is_true<T: Owned>(
@@ -196,8 +169,6 @@ proof fn Grid.moved_is_true<T: Owned>(
   prove every knot in 0..@offsets.size { @has_knot(knot, edge_of(cells, @exact_tick(knot))) } by {
     head = knot / group_size * group_size
     prove before.has_knot(head, edge_of(old_cells, @exact_tick(head)))
-    prove before.has_knot(knot, edge_of(old_cells, @exact_tick(knot)))
-    prove edge_of(cells, @exact_tick(head)) >= 0
   }
 }
 
@@ -217,9 +188,6 @@ pub proof fn Grid.replaced_is_true<T: Owned>(
   claim @is_true(cells)
 
   (low, high) = (min(old_tick, new_tick), max(old_tick, new_tick))
-  before.first_after_is_first(low)
-  before.first_after_is_first(high)
-  before.knots_are_ticks()
   @moved_is_true(
     before,
     old_cells,
@@ -243,26 +211,12 @@ pub proof fn Grid.appended_is_true<T: Owned>(
 
   claim @is_true(cells)
 
-  prove every tick: Tick {
-    edge_of(cells, tick) == edge_of(old_cells, tick) + Int(new.tick < tick)
-  }
-
-  before.first_after_is_first(new.tick)
-  before.knots_are_ticks()
   @moved_is_true(before, old_cells, cells, before.first_after(new.tick), @offsets.size, 1)
 }
 
 pub proof fn Grid.knots_are_ticks(self) {
   require @is_well_formed()
   claim every knot in 0..@offsets.size { @origin <= @exact_tick(knot) <= end_of_time }
-
-  prove @exact_tick(0) == @origin
-}
-
-proof fn Grid.zeros_are_true<T: Owned>(self, cells: [Cell<T>]) {
-  require cells.size == 0, @is_well_formed()
-  require (every base in @bases { base == 0 }), every offset in @offsets { offset == 0 }
-  claim @is_true(cells)
 }
 
 // The state in the middle of a refit, where the knots from `next` on are still as they were.
@@ -297,10 +251,7 @@ proof fn Grid.refit_covers_changes<T: Owned>(
 
   claim first >= @offsets.size or start <= edge_of(cells, @exact_tick(first))
 
-  @knots_are_ticks()
   edge_splits(cells, @exact_tick(first))
-  if start > 0 { @first_after_is_first(cells[start - 1].tick) }
-  @first_after_is_first(if end < cells.size { cells[end].tick } else { end_of_time })
 }
 
 // Whether `ends` says how to get from each knot's slot to the next one's.
@@ -330,8 +281,6 @@ proof fn Grid.cell_ends_are_edges<T: Owned>(
 
   @edge_splits_cells(cells, first, 0)
   @edge_splits_cells(cells, first, ends.size)
-  prove if end > start { (cells[end - 1].tick - origin) >> @shift < ends.size }
-  prove end == edge_of(cells, @exact_tick(first + ends.size))
   prove every cell in 0..ends.size {
     max(edge_of(cells, @exact_tick(first + cell)), ends[cell])
       == edge_of(cells, @exact_tick(first + cell + 1))
@@ -340,10 +289,6 @@ proof fn Grid.cell_ends_are_edges<T: Owned>(
       (edge_of(cells, @exact_tick(first + cell)), edge_of(cells, @exact_tick(first + cell + 1)))
     @edge_splits_cells(cells, first, cell)
     @edge_splits_cells(cells, first, cell + 1)
-    edge_never_falls(cells, origin, @exact_tick(first + cell))
-    edge_never_falls(cells, @exact_tick(first + cell), @exact_tick(first + cell + 1))
-    edge_never_falls(cells, @exact_tick(first + cell + 1), @exact_tick(first + ends.size))
-    prove ends[cell] <= high
     prove if low < high {
       (cells[high - 1].tick - origin) >> @shift == cell and ends[cell] >= high
     }
@@ -355,9 +300,6 @@ proof fn Grid.edge_splits_cells<T: Owned>(self, cells: [Cell<T>], first: Int, ce
   claim every slot in 0..cells.size {
     (slot < edge_of(cells, @exact_tick(first + cell)))
       == ((cells[slot].tick - @exact_tick(first)) >> @shift < cell)
-  } by {
-    edge_splits(cells, @exact_tick(first + cell))
-    prove @exact_tick(first + cell) == @exact_tick(first) + cell * (1 << @shift)
   }
 }
 
@@ -384,9 +326,5 @@ proof fn Grid.empty_group_has_no_offsets<T: Owned>(
     prove @has_knot(first, edge_of(before, @exact_tick(first)))
       and @has_knot(next, edge_of(before, @exact_tick(next)))
     prove @has_knot(knot, edge_of(before, @exact_tick(knot)))
-    edge_never_falls(before, @exact_tick(first), @exact_tick(knot))
-    edge_never_falls(before, @exact_tick(knot), @exact_tick(next))
-    edge_never_falls(cells, @exact_tick(first), @exact_tick(knot))
-    edge_never_falls(cells, @exact_tick(knot), @exact_tick(stop - 1))
   }
 }

@@ -24,10 +24,7 @@ proof fn same_ticks_same_edges<T: Owned>(after: [Cell<T>], before: [Cell<T>]) {
   require in_order(before),
     after.size == before.size,
     every i in 0..after.size { after[i].tick == before[i].tick }
-  claim every tick: Tick { edge_of(after, tick) == edge_of(before, tick) } by {
-    edge_splits(after, tick)
-    edge_splits(before, tick)
-  }
+  claim every tick: Tick { edge_of(after, tick) == edge_of(before, tick) }
 }
 
 proof fn shifting_moves_edges<T: Owned>(
@@ -45,7 +42,6 @@ proof fn shifting_moves_edges<T: Owned>(
     slot = edge - Int(gap < edge)
     prove identical(after.without(slot), before.without(gap))
     prove edge_of(after, tick) == edge_of(after.without(slot), tick) + Int(new.tick < tick)
-    prove edge_of(before, tick) == edge_of(before.without(gap), tick) + Int(before[gap].tick < tick)
   }
 }
 
@@ -61,9 +57,5 @@ proof fn refit_keeps_edges<T: Owned>(after: [Cell<T>], before: [Cell<T>], start:
     }
   } by {
     edge_splits(after, tick)
-    edge_splits(before, tick)
-    slot = min(edge_of(after, tick), edge_of(before, tick))
-    prove slot >= min(after.size, before.size)
-      or (after[slot].tick < tick) == (slot < edge_of(after, tick))
   }
 }

@@ -8,8 +8,6 @@ proof fn listing_splits<T: Owned>(cells: [Cell<T>], scale: Scale, at: Int) {
     listing_of(cells, scale),
     listing_of(cells[..at], scale) + listing_of(cells[at..], scale),
   )
-
-  taken_splits(cells, at)
 }
 
 proof fn listing_splits_around<T: Owned>(cells: [Cell<T>], scale: Scale, slot: Int) {
@@ -24,10 +22,7 @@ proof fn listing_splits_around<T: Owned>(cells: [Cell<T>], scale: Scale, slot: I
     identical(listing_of(cells, scale), before + after)
   }
 
-  listing_splits(cells, scale, slot)
   listing_splits(cells[slot..], scale, 1)
-  prove identical(cells[slot..][..1], [cells[slot]])
-    and identical(cells[slot..][1..], cells[slot + 1..])
 }
 
 proof fn rows_are_in_slots<T: Owned>(cells: [Cell<T>], scale: Scale) {
@@ -63,11 +58,8 @@ proof fn listing_starts_at<T: Owned>(
     rows.size == 0
   }
 
-  gaps_list_nothing(cells[start..(first else end)], scale)
   if first is some(slot) {
     listing_splits_around(cells[start..end], scale, slot - start)
-    prove identical(cells[start..end][..slot - start], cells[start..slot])
-    prove identical(cells[start..end][slot - start + 1..], cells[slot + 1..end])
   }
 }
 
@@ -86,13 +78,8 @@ proof fn slots_list_matches<T: Owned>(
 
   claim identical(listing_of(cells[start..end], scale), listing_of(cells, scale).filter(matches))
 
-  listing_splits(cells, scale, end)
   listing_splits(cells[..end], scale, start)
-  prove identical(cells[..end][..start], cells[..start])
-    and identical(cells[..end][start..], cells[start..end])
   rows_are_in_slots(cells[..start], scale)
-  rows_are_in_slots(cells[start..end], scale)
-  rows_are_in_slots(cells[end..], scale)
   filter_none(listing_of(cells[..start], scale), matches)
   filter_all(listing_of(cells[start..end], scale), matches)
   filter_none(listing_of(cells[end..], scale), matches)
@@ -107,17 +94,11 @@ proof fn listing_follows_slots<T: Owned>(cells: [Cell<T>], scale: Scale) {
   require in_order(cells), serials_rise(cells)
   claim is_in_id_order(listing_of(cells, scale))
 
-  if cells.size == 0 {
-    gaps_list_nothing(cells, scale)
-  } else {
+  if cells.size > 0 {
     last = cells.size - 1
     listing_follows_slots(cells[..last], scale)
     listing_splits_around(cells, scale, last)
-    gaps_list_nothing(cells[last + 1..], scale)
     rows_are_in_slots(cells[..last], scale)
-    prove if cells[last].is_taken() {
-      every row in listing_of(cells[..last], scale) { row.is_before(listed(cells[last], scale)) }
-    }
   }
 }
 
@@ -154,10 +135,7 @@ proof fn slots_follow_listing<T: Owned>(
     }
   } by {
     listing_splits_around(cells, scale, i)
-    prove identical(rows[listing_of(cells[..i], scale).size], listed(cells[i], scale))
   }
-
-  bitmap_counts_rows(cells, occupancy, scale, cells.size)
 }
 
 proof fn slots_are_in_id_order<T: Owned>(cells: [Cell<T>], scale: Scale, slot: Int) {
@@ -169,11 +147,6 @@ proof fn slots_are_in_id_order<T: Owned>(cells: [Cell<T>], scale: Scale, slot: I
   } by {
     listing_splits_around(cells, scale, slot)
     listing_splits_around(cells[..slot], scale, i)
-    rows = listing_of(cells, scale)
-    earlier = listing_of(cells[..slot][..i], scale).size
-    later = listing_of(cells[..slot], scale).size
-    prove identical(rows[earlier], listed(cells[i], scale))
-      and identical(rows[later], listed(cells[slot], scale))
   }
 }
 
@@ -189,7 +162,6 @@ proof fn bitmap_counts_rows<T: Owned>(
   if end > 0 {
     bitmap_counts_rows(cells, occupancy, scale, end - 1)
     listing_splits_around(cells[..end], scale, end - 1)
-    prove identical(cells[..end][..end - 1], cells[..end - 1])
     gaps_list_nothing(cells[..end][end..], scale)
   }
 }

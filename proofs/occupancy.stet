@@ -20,32 +20,6 @@ proof fn summary_finds_first(summary: [u64], words: [u64], start: Int, first: In
       first is some(index) and index * 64 <= position
     }
   }
-
-  zero_has_no_bits()
-  prove every position: Int {
-    if is_set(words, position) { is_set(summary, position / 64) }
-  }
-}
-
-pub proof fn changes_one_bit(word: u64, k: Int) {
-  require 0 <= k < 64
-  claim every j in 0..64 { has_bit(word | bit(k), j) == (has_bit(word, j) or j == k) }
-  claim every j in 0..64 { has_bit(word & ~bit(k), j) == (has_bit(word, j) and j != k) }
-  claim every j in 0..64 { has_bit(word ^ bit(k), j) == (has_bit(word, j) != (j == k)) }
-}
-
-proof fn masks_low_bits(word: u64, count: Int) {
-  require 0 <= count < 64
-  claim every k in 0..64 {
-    has_bit(word & ~bits_below(count), k) == (has_bit(word, k) and k >= count)
-  }
-}
-
-pub proof fn masks_high_bits(word: u64, count: Int) {
-  require 0 <= count < 64
-  claim every k in 0..64 {
-    has_bit(word & (u64.max_value() >> count), k) == (has_bit(word, k) and k < 64 - count)
-  }
 }
 
 proof fn shifts_bits(word: u64, count: Int) {
@@ -77,10 +51,6 @@ pub proof fn highest_bit_is_last(word: u64) {
   }
 }
 
-pub proof fn flips_bits(word: u64) {
-  claim every k in 0..64 { has_bit(~word, k) != has_bit(word, k) }
-}
-
 proof fn runs_of_ones(after: u64, before: u64) {
   spec rising = (~after).trailing_zeros()
   spec falling = (~before).leading_zeros()
@@ -106,10 +76,7 @@ proof fn ones_are_counted(occupancy: Occupancy, word: u64, base: Int, end: Int) 
   decreases end - base
   claim word.count_ones() == occupancy.number_in(base, end)
 
-  if base == end {
-    lowest_bit_is_first(word)
-  } else {
-    shifts_bits(word, 1)
+  if base < end {
     prove word.count_ones() == (word >> 1).count_ones() + Int(has_bit(word, 0)) by bits
     ones_are_counted(occupancy, word >> 1, base + 1, end)
   }

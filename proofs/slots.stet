@@ -18,14 +18,7 @@ pub proof fn gaps_hold_nothing<K, S, T: Owned>(after: [Slot<K, S, T>], before: [
   if after.size > 0 {
     last = after.size - 1
     gaps_hold_nothing(after[..last], before[..last])
-    taken_splits(after, last)
-    taken_splits(before, last)
   }
-}
-
-pub proof fn taken_splits<K, S, T: Owned>(items: [Slot<K, S, T>], at: Int) {
-  require 0 <= at <= items.size
-  claim identical(taken_of(items), taken_of(items[..at]) + taken_of(items[at..]))
 }
 
 // A departure is the only one in a stretch of slots.
@@ -33,11 +26,6 @@ proof fn is_alone<K, S, T: Owned>(items: [Slot<K, S, T>], start: Int, at: Int, e
   require 0 <= start <= at < end <= items.size
   require every i in start..end { items[i].is_taken() == (i == at) }
   claim identical(taken_of(items), taken_of(items[..start]) + [items[at]] + taken_of(items[end..]))
-
-  prove identical(
-    items,
-    items[..start] + items[start..at] + [items[at]] + items[at + 1..end] + items[end..],
-  )
 
   filter_none(items[start..at], slot => slot.is_taken())
   filter_none(items[at + 1..end], slot => slot.is_taken())
@@ -66,7 +54,6 @@ proof fn slides_over_gaps<K: Ordered, S, T: Owned>(
 
   is_alone(before, low, source, high)
   is_alone(after, low, target, high)
-  prove identical(after[..low], before[..low]) and identical(after[high..], before[high..])
 }
 
 proof fn gaps_add_nothing(occupancy: Occupancy, start: Int, middle: Int, end: Int) {
@@ -112,6 +99,5 @@ pub proof fn edge_splits<T: Owned>(cells: [Cell<T>], tick: Int) {
   if cells.size > 0 {
     last = cells.size - 1
     edge_splits(cells[..last], tick)
-    prove edge_of(cells, tick) == edge_of(cells[..last], tick) + Int(cells[last].tick < tick)
   }
 }
