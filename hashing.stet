@@ -36,13 +36,13 @@ internal proof fn DepartureTable.hash_never_falls(self, earlier: Tick, later: Ti
   }
 }
 
-// However departures crowd, a search starts within one piece of where it ends.
+// However departures crowd, a search starts within 64 slots of where it ends.
 internal proof fn DepartureTable.home_is_near(self, tick: Tick) {
   spec edge = edge_of(@slots.cells(), tick)
 
   require @is_fitted()
 
-  claim if @home(tick) returns home { edge - piece_size <= home <= edge + piece_size }
+  claim if @home(tick) returns home { edge - 64 <= home <= edge + 64 }
 
   @grid.bracket_has_edge(@slots.cells(), @slots.size(), tick)
   edge_splits(@slots.cells(), tick)
