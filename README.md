@@ -65,15 +65,24 @@ Its peak memory is 143 MB, of which 47 MB is the caller's list of ids.
 SortedMap is faster at loading times that are already in order, and much faster if they're in reverse.
 
 ## What's proved and what's tested
-These are proved, for calls that return:
-- Wherever an outward search starts, it stops just after an item that's too early and just before one that isn't, or at the matching end of the array.
-- A home that's estimated from the knots at every 64th slot lies in one of their pieces. While those knots are in order, a later time never has an earlier estimate. Homes from the evenly timed knots, which most queries use, are only tested.
+The claims compare the table with a plain list of its departures (listing.stet). They're checked here for trains of `Int`, `u32` and `Text`. Your own `stet prove` checks the table's order again for your type of train, which takes about ten seconds.
 
-The rest is only tested, mostly against a plain list, with times that arrive in 16 patterns. The scripts in test/ also run the planner's full year, and compare 200,000 departures with a SortedMap.
-- The array and the knots stay in time order, with equal times in the order they were added.
-- Next-departure, exact and range answers are right, even with a function fitted to another timetable.
-- Shifts, refits and widening lose and duplicate no train, a cancel removes only its own, and no id is given twice.
-- Times convert to ticks and back exactly.
-- The whole function rises, and a search starts within 64 slots of where its time begins.
+These are proved for calls that return, however poor the fitted function is:
+- **Order.** Departures are listed by time, and equal times in the order they were added. `add` puts its train after all those that aren't later, at exactly the time it was given, under an id that's never given again.
+- **Exact answers.** `next_after` returns the first departure that's strictly later, and none only if there isn't one. That includes the shortcut that most queries take. `at`, `between`, `starting_at` and `iter` scan exactly the departures that they describe, in order. `get` finds the train with that id, and `size` is how many there are.
+- **No train is lost, duplicated or given another time** by a shift, a refit, a finer step or wider slots. A train stays through any adds and cancels until it's canceled itself (proved.stet).
+- **A cancel** removes and returns the train that it names and no other, and that id never finds a train again.
+- **Times convert to ticks and back exactly,** on every scale and out to the ends of time.
 
-Indexes and arithmetic that aren't proved safe are checked at run time.
+`next_after` is also proved to always return, with no panic or endless loop, whatever the function's knots are.
+
+These are proved of the function that the table calls, with both kinds of knots (hashing.stet):
+- Every add, cancel and edit of a train keeps the knots true to the slots.
+- So a later time never has an earlier home, and a home is within 64 slots of where its time begins.
+- Where there's a knot at every tick, a query first tries that knot. It's exactly where the time begins, unless its group of 256 ticks has over 65,535 slots.
+
+These are only tested:
+- **That the other calls return.** Their indexes, arithmetic and conversions that aren't proved safe are checked at run time, and so is that a refit leaves a gap for the add that needed one. The tests compare every call with a plain list, with times that arrive in 16 patterns, and add, cancel and ask with a function fitted to another timetable. The scripts in test/ run the planner's full year, and compare 200,000 departures with a SortedMap.
+- **That scans stay short.** No limit on time is proved. test/short_scans.py counts the work of `next_after`, starting a scan and `cancel` at a rush hour, a crowded time or a canceled stretch. It may at most triple when the table and the disturbance are 1,000 times as large.
+- That an edit through `get` changes only that train. It's proved to leave the table in order.
+- Where a refit leaves its room, when the array grows and shrinks, and that slots only widen when they have to.
