@@ -196,6 +196,21 @@ test "it agrees with a plain list through any mix of changes" (seed: u32) {
   }
 }
 
+test "changing a train in place changes no other" {
+  pattern = each(Pattern.all)
+  var rng = random.new(1), board = DepartureTable<Int>.new(), rows = List<Row>()
+  for train in 0..300 {
+    add_row(edit board, edit rows, pattern.time(train, edit rng), train)
+  }
+
+  for index in 0..rows.size by 3 {
+    if edit board.get(rows[index].id) is some(train) { train += 1000 }
+    rows[index].train += 1000
+  }
+
+  expect_same_answers(board, rows, moments_to_ask(rows, edit rng))
+}
+
 test "an id is never given twice, and later ones at a time are greater" (
   pattern: Pattern,
   seed: u32,
