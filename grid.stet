@@ -5,6 +5,7 @@
 
 part proofs/grid
 
+import ./bases { Bases }
 import ./scale { Tick, end_of_time }
 import ./slots { Cell, Slots, edge_never_falls, edge_of, edge_splits, has_cell_ends, in_order }
 
@@ -34,11 +35,11 @@ fn rows_of_steps() -> [[u16; lanes]; 2 * lanes + 1] {
 pub type Grid {
   origin: Tick,
   shift: Int where 0 <= it <= 62,
-  bases: List<Size>,
+  bases: Bases,
   offsets: List<u16>,
   slots_when_fitted: Int,
 }
-  claim @offsets.size >= 1 and @bases.size == @offsets.size.ceil_div(group_size)
+  claim @offsets.size >= 1 and @bases.slots().size == @offsets.size.ceil_div(group_size)
 
 // Whether each knot says how many of these slots are earlier than its tick.
 pub spec fn Grid.is_true<T: Owned>(self, cells: [Cell<T>]) -> Bool {
@@ -53,9 +54,8 @@ spec fn Grid.has_moved(self, before: Grid, start: Int, end: Int, step: Int) -> B
     and @offsets.size == before.offsets.size
     and @is_well_formed()
     and before.is_well_formed()
-    and (every group in 0..@bases.size {
-      @bases[group]
-        == max(before.bases[group] + if start <= group * group_size < end { step } else { 0 }, 0)
+    and (every group, base in @bases.slots() {
+      base == before.bases.slots()[group] + if start <= group * group_size < end { step } else { 0 }
     })
     and every knot in 0..@offsets.size {
       moved = (if start <= knot < end { step } else { 0 })
@@ -102,9 +102,9 @@ spec fn tick_at_knot(origin: Int, shift: Int, knot: Int) -> Int {
 }
 
 spec fn Grid.has_knot(self, knot: Int, slot: Int) -> Bool {
-  require 0 <= knot < @offsets.size, knot / group_size < @bases.size
+  require 0 <= knot < @offsets.size, knot / group_size < @bases.slots().size
 
-  base = @bases[knot / group_size]
+  base = @bases.slots()[knot / group_size]
   (base + @offsets[knot] - slot) % (1 << 16) == 0 and (knot % group_size != 0 or base == slot)
 }
 
@@ -114,7 +114,7 @@ pub data Bracket { low: Int, home: Int, high: Int }
 fn max_knots(slot_count: Int) -> Int { 2 * slot_count + group_size }
 
 pub fn Grid.new() -> Grid {
-  Grid { origin: -end_of_time, shift: 0, bases: [0], offsets: [0], slots_when_fitted: 0 }
+  Grid { origin: -end_of_time, shift: 0, bases: Bases.new(1), offsets: [0], slots_when_fitted: 0 }
 }
 
 // Chooses the knots' ticks again, to suit the slots from `first` on.
@@ -132,7 +132,7 @@ pub fn Grid.fit<T: Owned>(edit self, slots: Slots<T>, first: Int = 0) {
   @shift = if span < max_knots(count) { 0 } else { u64(span / (count / 4 + 1)).bit_width() }
   @slots_when_fitted = count
   knot_count = (span >> @shift) + 1
-  @bases = List.filled(knot_count.ceil_div(group_size), 0)
+  @bases = Bases.new(knot_count.ceil_div(group_size))
   @offsets = List.filled(knot_count, 0)
   @refit(slots, 0, count, proof_only(slots.cells()[..0]))
 }
@@ -142,7 +142,7 @@ pub fn Grid.is_stale<T: Owned>(self, slots: Slots<T>) -> Bool {
   count = slots.size()
   count > 2 * @slots_when_fitted
     and not (@shift == 0
-      and @bases[0] <= count / 64
+      and @bases.at(0) <= count / 64
       and @cell_of(slots.tick(count - 1)) < @offsets.size)
 }
 
@@ -158,7 +158,7 @@ inline fn Grid.tick_of(self, knot: Int) -> Int {
   @origin + (knot << @shift)
 }
 
-inline fn Grid.slot_of(self, knot: Int) -> Int { @bases[knot >> group_bits] + @offsets[knot] }
+inline fn Grid.slot_of(self, knot: Int) -> Int { @bases.at(knot >> group_bits) + @offsets[knot] }
 
 // Returns the first knot that's later than `tick`, or the number of knots.
 inline fn Grid.knot_after(self, tick: Tick) -> Int {
@@ -187,17 +187,17 @@ pub inline fn Grid.bracket(self, tick: Tick, slot_count: Size) -> Bracket {
 
   cell = @cell_of(tick)
   if cell < 0 {
-    return Bracket { low: 0, home: 0, high: min(@bases[0], slot_count) }
+    return Bracket { low: 0, home: 0, high: @bases.at(0).clamp(0, slot_count) }
   }
 
   knot = min(cell, @offsets.size - 1)
   (base, next_base) =
-    (@bases[knot >> group_bits], @bases.get((knot >> group_bits) + 1) else slot_count)
+    (@bases.at(knot >> group_bits), @bases.get((knot >> group_bits) + 1) else slot_count)
   if next_base - base > u16.max_value() {
-    return @interpolate(tick, min(base, slot_count), min(next_base, slot_count), group_bits)
+    return @interpolate(tick, base.clamp(0, slot_count), next_base.clamp(0, slot_count), group_bits)
   }
 
-  low = min(@slot_of(knot), slot_count)
+  low = @slot_of(knot).clamp(0, slot_count)
   if cell > knot { return Bracket { low, home: slot_count, high: slot_count } }
   high = if knot + 1 < @offsets.size { @slot_of(knot + 1) } else { slot_count }
   @interpolate(tick, low, high.clamp(low, slot_count), 0)
@@ -255,19 +255,7 @@ fn Grid.move_knots(edit self, start: Int, end: Int, step: Int) {
   (first_group, end_group) = (start.ceil_div(group_size), end.ceil_div(group_size))
   if first_group == end_group { return @move_offsets(start, end, step) }
   @move_offsets(start, first_group * group_size, step)
-
-  // Only a knot that was already wrong could move to before the first slot.
-  for done, edit base in @bases[first_group..end_group] {
-    invariant every group in 0..@bases.size {
-      @bases[group] == max(
-        (old @bases)[group] + if first_group <= group < first_group + done { step } else { 0 },
-        0,
-      )
-    }
-
-    base = max(base + step, 0)
-  }
-
+  @bases.move(first_group, end_group, step)
   @move_offsets(end, min(end_group * group_size, @offsets.size), -step)
 }
 
@@ -330,7 +318,7 @@ fn Grid.push_knots<T: Owned>(edit self, slots: Slots<T>, start: Int, knot_count:
 
     edge = slots.edge_from(edge, @tick_of(knot))
     if knot % group_size == 0 { @bases.push(edge) }
-    @offsets.push(u16.wrap(edge - @bases[knot >> group_bits]))
+    @offsets.push(u16.wrap(edge - @bases.at(knot >> group_bits)))
   }
 }
 
@@ -408,9 +396,11 @@ inline fn Grid.refit_group<T: Owned>(
   group = knot >> group_bits
   var was_empty = false
   if knot % group_size == 0 {
-    was_empty = @bases.get(group + 1) == @bases[group]
+    was_empty = @bases.get(group + 1) == @bases.at(group)
     group_end = min((group + 1) * group_size, @offsets.size)
-    @move_offsets(stop, group_end, replace(edit @bases[group], first_edge) - first_edge)
+    step = first_edge - @bases.at(group)
+    @bases.move(group, group + 1, step)
+    @move_offsets(stop, group_end, -step)
   }
 
   if was_empty and last_edge == first_edge {
@@ -418,7 +408,7 @@ inline fn Grid.refit_group<T: Owned>(
       (old self).empty_group_has_no_offsets(cells, before, knot, stop)
     }
   } else {
-    base = @bases[group]
+    base = @bases.at(group)
     var knot_slot = first_edge
     for index, edit offset in @offsets[knot..stop] {
       invariant if was_true and knot + index < stop {

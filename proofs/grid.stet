@@ -46,7 +46,7 @@ spec fn Grid.ends_of<T: Owned>(self, cells: [Cell<T>], cell: Int) -> (Int, Int) 
 proof fn Grid.knot_is_exact<T: Owned>(self, cells: [Cell<T>], knot: Int) {
   require @is_true(cells), 0 <= knot < @offsets.size
   claim if knot % group_size == 0 or not @is_overfull(cells, knot / group_size) {
-    @bases[knot / group_size] + @offsets[knot] == @slot_at(cells, knot)
+    @bases.slots()[knot / group_size] + @offsets[knot] == @slot_at(cells, knot)
   }
 }
 
@@ -62,7 +62,7 @@ proof fn Grid.bracket_is_at_knots<T: Owned>(self, cells: [Cell<T>], size: Size, 
   knot = max(min(@cell_of(tick), @offsets.size - 1), 0)
   group = knot / group_size
   prove @has_knot(group * group_size, @slot_at(cells, group * group_size))
-  if group + 1 < @bases.size {
+  if group + 1 < @bases.slots().size {
     prove @has_knot((group + 1) * group_size, @slot_at(cells, (group + 1) * group_size))
   }
 
@@ -316,7 +316,7 @@ proof fn Grid.empty_group_has_no_offsets<T: Owned>(
   require @is_true_up_to(first, cells, before),
     first % group_size == 0,
     0 <= first < stop <= first + group_size
-  require group + 1 < @bases.size, @bases[group + 1] == @bases[group]
+  require group + 1 < @bases.slots().size, @bases.slots()[group + 1] == @bases.slots()[group]
   require edge_of(cells, @exact_tick(stop - 1)) == edge_of(cells, @exact_tick(first))
 
   claim every knot in first..stop {
