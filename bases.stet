@@ -37,6 +37,25 @@ pub inline fn Bases.at(self, group: Int) -> Int {
   @own[group] + @shared[group >> block_bits]
 }
 
+// Returns the last group up to `limit` that starts at the same slot as `first`, or else `first`. If
+// the bases are out of order, it may be an earlier one.
+pub fn Bases.last_equal(self, first: Int, limit: Int) -> Int {
+  proved require 0 <= first < @slots().size, limit < @slots().size
+  claim first <= result <= max(first, limit) and @slots()[result] == @slots()[first]
+
+  var low = first, high = limit
+  while low < high {
+    invariant first <= low <= max(first, limit)
+      and high <= limit
+      and @slots()[low] == @slots()[first]
+
+    middle = (low + high + 1) / 2
+    if @at(middle) == @at(first) { low = middle } else { high = middle - 1 }
+  }
+
+  low
+}
+
 pub fn Bases.push(edit self, slot: Int) {
   claim @slots() == (old self).slots() + [slot]
 

@@ -17,3 +17,10 @@ test "they agree with a plain list through any moves and pushes" (seed: u32) {
   expect List.filled_by(slots.size, group => bases.at(group)) == slots
   expect bases.get(-1) is none and bases.get(slots.size) is none
 }
+
+test "the end of a run of equal bases is found, up to a limit" {
+  var bases = Bases.new(300)
+  bases.move(200, 300, 5)
+  expect [-1, 10, 11, 199, 200, 299].map(limit => bases.last_equal(10, limit))
+    == [10, 10, 11, 199, 199, 199]
+}

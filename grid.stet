@@ -352,8 +352,19 @@ pub fn Grid.refit<T: Owned>(
       every noted in cell_ends { noted <= edge }
     }
 
-    stop = min(((knot >> group_bits) + 1) * group_size, end_knot)
     first_edge = slots.edge_from(edge, @tick_of(knot))
+    if @empty_stretch_end(slots, knot, first_edge, end_knot) is some(stretch_end) {
+      spec unmoved = self
+      @move_knots(knot, stretch_end, first_edge - @bases.at(knot >> group_bits))
+      proof if was_true {
+        @empty_stretch_is_true(unmoved, cells, before, knot, stretch_end)
+      }
+
+      (knot, edge) = (stretch_end, first_edge)
+      continue
+    }
+
+    stop = min(((knot >> group_bits) + 1) * group_size, end_knot)
     spec noted = cell_ends
     edge =
       slots.note_cell_ends(first_edge, @tick_of(knot), @shift, edit cell_ends[..stop - knot - 1])
@@ -368,62 +379,84 @@ pub fn Grid.refit<T: Owned>(
       edge_never_falls(cells, @exact_tick(stop - 1), @exact_tick(stop))
     }
 
-    @refit_group(knot, stop, first_edge, edge, cell_ends, proof_only(cells), before)
+    @refit_group(knot, stop, first_edge, cell_ends, proof_only(cells), before)
     knot = stop
   }
 }
 
-// Moves the knots in knot..stop, which are in one group, to the slots from `first_edge` to
-// `last_edge`.
+// If groups that had no slots and have none now start at `knot`, returns the knot where they end.
+// They can all move as one. `edge` is the knot's new slot.
+inline fn Grid.empty_stretch_end<T: Owned>(
+  self,
+  slots: Slots<T>,
+  knot: Int,
+  edge: Int,
+  end_knot: Int,
+) -> Int? {
+  spec cells = slots.cells()
+
+  proved require 0 <= knot < end_knot <= @offsets.size
+  claim if result is some(end) {
+    @spans_empty_groups(knot, end)
+      and end < end_knot
+      and (edge >= cells.size or @exact_tick(end) <= cells[edge].tick)
+  }
+
+  if knot % group_size != 0 { return none }
+  next_cell = if edge < slots.size() { @cell_of(slots.tick(edge)) } else { end_knot }
+  group = knot >> group_bits
+  end_group = @bases.last_equal(group, min(next_cell, end_knot - 1) >> group_bits)
+  if end_group > group { end_group * group_size } else { none }
+}
+
+// Whether the knots in start..end are whole groups that start at the same slot as the next one.
+spec fn Grid.spans_empty_groups(self, start: Int, end: Int) -> Bool {
+  0 <= start < end < @offsets.size
+    and start % group_size == 0
+    and end % group_size == 0
+    and @bases.slots()[start / group_size] == @bases.slots()[end / group_size]
+}
+
+// Moves the knots in knot..stop, which are in one group, to the slots from `first_edge` on.
 inline fn Grid.refit_group<T: Owned>(
   edit self,
   knot: Int,
   stop: Int,
   first_edge: Int,
-  last_edge: Int,
   cell_ends: [Int; group_size],
   cells: ProofOnly<List<Cell<T>>>,
   before: ProofOnly<List<Cell<T>>>,
 ) {
   spec was_true = (old self).is_true_up_to(knot, cells, before)
     and first_edge == edge_of(cells, (old self).exact_tick(knot))
-    and last_edge == edge_of(cells, (old self).exact_tick(stop - 1))
     and (old self).has_edges(cells, knot, cell_ends[..stop - knot - 1])
 
   proved require 0 <= knot < stop <= min((knot / group_size + 1) * group_size, @offsets.size)
   claim if was_true { @is_true_up_to(stop, cells, before) }
 
   group = knot >> group_bits
-  var was_empty = false
   if knot % group_size == 0 {
-    was_empty = @bases.get(group + 1) == @bases.at(group)
     group_end = min((group + 1) * group_size, @offsets.size)
     step = first_edge - @bases.at(group)
     @bases.move(group, group + 1, step)
     @move_offsets(stop, group_end, -step)
   }
 
-  if was_empty and last_edge == first_edge {
-    proof if was_true {
-      (old self).empty_group_has_no_offsets(cells, before, knot, stop)
+  base = @bases.at(group)
+  var knot_slot = first_edge
+  for index, edit offset in @offsets[knot..stop] {
+    invariant if was_true and knot + index < stop {
+      knot_slot == edge_of(cells, @exact_tick(knot + index))
     }
-  } else {
-    base = @bases.at(group)
-    var knot_slot = first_edge
-    for index, edit offset in @offsets[knot..stop] {
-      invariant if was_true and knot + index < stop {
-        knot_slot == edge_of(cells, @exact_tick(knot + index))
-      }
 
-      invariant if was_true {
-        every other in knot..knot + index {
-          (base + @offsets[other] - edge_of(cells, @exact_tick(other))) % (1 << 16) == 0
-        }
+    invariant if was_true {
+      every other in knot..knot + index {
+        (base + @offsets[other] - edge_of(cells, @exact_tick(other))) % (1 << 16) == 0
       }
-
-      offset = u16.wrap(knot_slot - base)
-      knot_slot = max(knot_slot, cell_ends[index])
     }
+
+    offset = u16.wrap(knot_slot - base)
+    knot_slot = max(knot_slot, cell_ends[index])
   }
 }
 

@@ -303,28 +303,33 @@ proof fn Grid.edge_splits_cells<T: Owned>(self, cells: [Cell<T>], first: Int, ce
   }
 }
 
-// A group that had no slots, and has none now, keeps its offsets of 0.
-proof fn Grid.empty_group_has_no_offsets<T: Owned>(
+// The knots of groups that had no slots, and have none now, all move by the same step.
+proof fn Grid.empty_stretch_is_true<T: Owned>(
   self,
+  unmoved: Grid,
   cells: [Cell<T>],
   before: [Cell<T>],
-  first: Int,
-  stop: Int,
+  start: Int,
+  end: Int,
 ) {
-  spec group = first / group_size
+  spec edge = edge_of(cells, unmoved.exact_tick(start))
 
-  require @is_true_up_to(first, cells, before),
-    first % group_size == 0,
-    0 <= first < stop <= first + group_size
-  require group + 1 < @bases.slots().size, @bases.slots()[group + 1] == @bases.slots()[group]
-  require edge_of(cells, @exact_tick(stop - 1)) == edge_of(cells, @exact_tick(first))
+  require in_order(cells), unmoved.is_true_up_to(start, cells, before)
+  require unmoved.spans_empty_groups(start, end)
+  require edge >= cells.size or unmoved.exact_tick(end) <= cells[edge].tick
+  require @has_moved(unmoved, start, end, edge - unmoved.bases.slots()[start / group_size])
 
-  claim every knot in first..stop {
-    @offsets[knot] == 0 and edge_of(cells, @exact_tick(knot)) == edge_of(cells, @exact_tick(first))
+  claim @is_true_up_to(end, cells, before) and edge_of(cells, @exact_tick(end)) == edge
+
+  spec old_edge = edge_of(before, @exact_tick(start))
+  prove unmoved.has_knot(start, old_edge)
+    and unmoved.has_knot(end, edge_of(before, @exact_tick(end)))
+  prove every knot in start..=end {
+    edge_of(before, @exact_tick(knot)) == old_edge and edge_of(cells, @exact_tick(knot)) == edge
   } by {
-    next = first + group_size
-    prove @has_knot(first, edge_of(before, @exact_tick(first)))
-      and @has_knot(next, edge_of(before, @exact_tick(next)))
-    prove @has_knot(knot, edge_of(before, @exact_tick(knot)))
+    edge_never_falls(before, @exact_tick(start), @exact_tick(knot))
+    edge_never_falls(before, @exact_tick(knot), @exact_tick(end))
+    edge_never_falls(cells, @exact_tick(start), @exact_tick(knot))
+    edge_splits(cells, @exact_tick(knot))
   }
 }
