@@ -311,6 +311,11 @@ inline fn DepartureTable.slot_among(self, first: Int, last: Int, serial: Int) ->
 inline fn DepartureTable.edge_before(self, tick: Tick) -> Int {
   claim splits_at(@slots.cells(), result, tick)
 
+  // However departures crowd, a search starts within 64 slots of where it ends.
+  claim before Slots.edge_near(_, start, _) {
+    if @is_fitted() { (start - edge_of(@slots.cells(), tick)).abs() <= 64 }
+  }
+
   if @grid.quick_home(tick) is some(home) and @slots.is_edge(home, tick) { return home }
   @search_from_home(tick)
 }
@@ -318,6 +323,7 @@ inline fn DepartureTable.edge_before(self, tick: Tick) -> Int {
 fn DepartureTable.search_from_home(self, tick: Tick) -> Int {
   claim splits_at(@slots.cells(), result, tick)
 
+  proof if @is_fitted() { @home_is_near(tick) }
   @slots.edge_near(@home(tick), tick)
 }
 

@@ -47,6 +47,11 @@ pub spec fn with_added<T: Owned>(rows: [Listed<T>], new: Listed<T>) -> [Listed<T
   rows.filter(row => row.micros <= new.micros) + [new] + rows.filter(row => row.micros > new.micros)
 }
 
+// The same list, with another train in the departure that `id` names.
+pub spec fn with_train<T: Owned>(rows: [Listed<T>], id: DepartureId, train: T) -> [Listed<T>] {
+  rows.map(row => if id.names(row) { id.listed(train) } else { row })
+}
+
 pub spec fn is_in_id_order<T: Owned>(rows: [Listed<T>]) -> Bool {
   opaque
   every j in 0..rows.size {

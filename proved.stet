@@ -1,7 +1,7 @@
 // Laws about any sequence of calls, proved as a user of the package would, from its public claims.
 // This file is only here for its proofs.
 
-import ./departures { DepartureId, DepartureTable }
+import ./departures { DepartureId, DepartureTable, with_train }
 
 pub type Change = add(Moment, Text) | cancel(DepartureId)
 
@@ -80,4 +80,12 @@ pub fn edit_in_place(edit board: DepartureTable<Text>, id: DepartureId) {
   claim if (old board).is_fitted() { board.is_fitted() }
 
   if edit board.get(id) is some(train) { train.add(", platform 4") }
+}
+
+// An edit through `get` changes the train that it names, and nothing else.
+pub fn edit_changes_one_train(edit board: DepartureTable<Text>, id: DepartureId, new: Text) {
+  claim identical(board.listing(), with_train((old board).listing(), id, new))
+
+  if edit board.get(id) is some(train) { train = new }
+  proof board.edit_is_listed(old board, id, new)
 }

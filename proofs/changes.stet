@@ -183,3 +183,51 @@ proof fn rescaling_keeps_listing<T: Owned>(
     listing_splits_around(after, fine, last)
   }
 }
+
+// Whether the slots are as they were, but for a new train in the one that `id` names.
+spec fn has_new_train<T: Owned>(
+  after: [Cell<T>],
+  before: [Cell<T>],
+  scale: Scale,
+  id: DepartureId,
+  train: T,
+) -> Bool {
+  after.size == before.size and every slot, cell in before {
+    if cell.is_taken() and id.names(listed(cell, scale)) {
+      identical(after[slot], Slot { ..cell, content: :taken(id.serial, train) })
+    } else {
+      identical(after[slot], cell)
+    }
+  }
+}
+
+proof fn new_train_is_listed<T: Owned>(
+  after: [Cell<T>],
+  before: [Cell<T>],
+  scale: Scale,
+  id: DepartureId,
+  train: T,
+) {
+  require has_new_train(after, before, scale, id, train)
+  claim identical(listing_of(after, scale), with_train(listing_of(before, scale), id, train))
+
+  if before.size > 0 {
+    last = before.size - 1
+    new_train_is_listed(after[..last], before[..last], scale, id, train)
+    listing_splits_around(before, scale, last)
+    listing_splits_around(after, scale, last)
+  }
+}
+
+internal proof fn DepartureTable.edit_is_listed(
+  self,
+  before: DepartureTable<T>,
+  id: DepartureId,
+  train: T,
+) {
+  require identical(@scale, before.scale)
+  require has_new_train(@slots.cells(), before.slots.cells(), @scale, id, train)
+  claim identical(@listing(), with_train(before.listing(), id, train))
+
+  new_train_is_listed(@slots.cells(), before.slots.cells(), @scale, id, train)
+}
