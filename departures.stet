@@ -49,6 +49,7 @@ pub type DepartureTable<T: Owned> {
   claim is_laid_out(@slots.cells(), @occupancy)
   claim serials_rise(@slots.cells()) and are_used(@slots.cells(), @scale, @serials)
   claim @size == @occupancy.number_in(0, @slots.cells().size)
+  claim @slots.cells().size <= @occupancy.slot_count()
   claim @curve.knots.size == @slots.cells().size.ceil_div(piece_size) + 1
   claim every pub method except [get] {
     if (old self).is_fitted() { @is_fitted() }
@@ -152,6 +153,8 @@ pub inline fn DepartureTable.next_after(self, moment: Moment) -> Departure<T>? {
 // Scans the departures at exactly `time`.
 pub inline fn DepartureTable.at(self, time: Moment) -> Scan<T> {
   claim identical(result.remaining(), @listing().filter(row => row.micros == time.micros()))
+  claim never panics
+  claim terminates
 
   proof rows_are_in_slots(@slots.cells(), @scale)
   @scan(@scale.tick_from(time.micros()), @scale.tick_after(time.micros()))
@@ -163,6 +166,8 @@ pub inline fn DepartureTable.between(self, start: Moment, end: Moment) -> Scan<T
     result.remaining(),
     @listing().filter(row => start.micros() <= row.micros < end.micros()),
   )
+  claim never panics
+  claim terminates
 
   proof rows_are_in_slots(@slots.cells(), @scale)
   @scan(@scale.tick_from(start.micros()), @scale.tick_from(end.micros()))
@@ -171,6 +176,8 @@ pub inline fn DepartureTable.between(self, start: Moment, end: Moment) -> Scan<T
 // Scans the departures at or after `start`.
 pub fn DepartureTable.starting_at(self, start: Moment) -> Scan<T> {
   claim identical(result.remaining(), @listing().filter(row => row.micros >= start.micros()))
+  claim never panics
+  claim terminates
 
   edge = @edge_before(@scale.tick_from(start.micros()))
   proof slots_list_matches(
@@ -186,6 +193,8 @@ pub fn DepartureTable.starting_at(self, start: Moment) -> Scan<T> {
 // Scans every departure.
 pub fn DepartureTable.iter(self) -> Scan<T> {
   claim identical(result.remaining(), @listing())
+  claim never panics
+  claim terminates
 
   @scan_slots(0, @slots.size())
 }
@@ -206,6 +215,9 @@ pub Scan<T: Owned> is Iterator {
     } else {
       before.size == 0 and @remaining().size == 0
     }
+
+    claim never panics
+    claim terminates
 
     spec start = min(@taken.start, @taken.end)
     found = @taken.next(@source.occupancy)
@@ -249,6 +261,9 @@ inline fn DepartureTable.slot_of(self, id: DepartureId) -> Int? {
   } else {
     every row in @listing() { not id.names(row) }
   }
+
+  claim never panics
+  claim terminates
 
   proof rows_are_in_slots(cells, @scale)
   tick = try @scale.tick_at(id.micros)

@@ -11,6 +11,9 @@ pub type Occupancy { slots: List<u64>, middle: List<u64>, top: List<u64> }
 // Whether a slot is marked as taken.
 pub spec fn Occupancy.has(self, slot: Int) -> Bool { is_set(@slots, slot) }
 
+// How many slots it has room for.
+pub spec fn Occupancy.slot_count(self) -> Int { @slots.size * 64 }
+
 pub spec fn Occupancy.number_in(self, start: Int, end: Int) -> Int {
   range_list(start, max(start, end)).count(slot => @has(slot))
 }
@@ -29,6 +32,7 @@ spec fn summarizes(summary: [u64], words: [u64]) -> Bool {
 // Makes room for 64 slots in each word. They all start as gaps.
 pub fn Occupancy.new(word_count: Int) -> Occupancy {
   claim every slot: Int { not result.has(slot) }
+  claim result.slot_count() >= word_count * 64
 
   var occupancy = Occupancy { slots: [], middle: [], top: [] }
   occupancy.grow_to(word_count)
@@ -37,6 +41,7 @@ pub fn Occupancy.new(word_count: Int) -> Occupancy {
 
 pub fn Occupancy.grow_to(edit self, word_count: Int) {
   claim every slot: Int { @has(slot) == (old self).has(slot) }
+  claim @slot_count() == max((old self).slot_count(), word_count * 64)
 
   grow_words(edit @slots, word_count)
   grow_words(edit @middle, @slots.size.ceil_div(64))
@@ -45,7 +50,7 @@ pub fn Occupancy.grow_to(edit self, word_count: Int) {
 
 inline fn grow_words(edit words: List<u64>, count: Int) {
   claim every position: Int { is_set(words, position) == is_set(old words, position) }
-  claim words.size >= old words.size
+  claim words.size == max(old words.size, count)
   claim every i in 0..words.size { words[i] == ((old words).get(i) else 0) }
 
   words.grow_to(count, 0)

@@ -139,6 +139,7 @@ fn DepartureTable.fit_last_piece(edit self) {
 
 fn grow_indexes(edit occupancy: Occupancy, edit curve: Curve, slot_count: Int) {
   claim every slot: Int { occupancy.has(slot) == (old occupancy).has(slot) }
+  claim occupancy.slot_count() >= max((old occupancy).slot_count(), slot_count)
   claim curve.knots.size == max((old curve).knots.size, slot_count.ceil_div(piece_size) + 1)
   claim every piece, knot in curve.knots { knot == ((old curve).knots.get(piece) else end_of_time) }
 

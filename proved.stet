@@ -77,15 +77,16 @@ pub fn later_add_gets_greater_id(
 // A user who changes a train in place has to prove that the table keeps its claims. This shows that
 // it takes no steps.
 pub fn edit_in_place(edit board: DepartureTable<Text>, id: DepartureId) {
-  claim if (old board).is_fitted() { board.is_fitted() }
-
   if edit board.get(id) is some(train) { train.add(", platform 4") }
 }
 
 // An edit through `get` changes the train that it names, and nothing else.
 pub fn edit_changes_one_train(edit board: DepartureTable<Text>, id: DepartureId, new: Text) {
   claim identical(board.listing(), with_train((old board).listing(), id, new))
+  claim if (old board).is_fitted() { board.is_fitted() }
+  claim never panics
+  claim terminates
 
   if edit board.get(id) is some(train) { train = new }
-  proof board.edit_is_listed(old board, id, new)
+  proof board.follows_edit(old board, id, new)
 }

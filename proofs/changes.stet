@@ -219,15 +219,18 @@ proof fn new_train_is_listed<T: Owned>(
   }
 }
 
-internal proof fn DepartureTable.edit_is_listed(
+internal proof fn DepartureTable.follows_edit(
   self,
   before: DepartureTable<T>,
   id: DepartureId,
   train: T,
 ) {
-  require identical(@scale, before.scale)
+  require identical(self, DepartureTable { ..before, slots: @slots })
   require has_new_train(@slots.cells(), before.slots.cells(), @scale, id, train)
   claim identical(@listing(), with_train(before.listing(), id, train))
+  claim if before.is_fitted() { @is_fitted() }
 
   new_train_is_listed(@slots.cells(), before.slots.cells(), @scale, id, train)
+  same_ticks_same_edges(@slots.cells(), before.slots.cells())
+  if before.is_fitted() { @grid.knots_are_ticks() }
 }
