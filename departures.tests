@@ -430,3 +430,47 @@ test "a time with more departures than the grid's offsets can count is still exa
   expect trains(board.iter()) == List.filled_by(2000, n => n)
   expect_sound(board)
 }
+
+test "the array is never much under two thirds full, as departures come and go" {
+  pattern = each(Pattern.all)
+  var rng = random.new(1), board = DepartureTable<Int>.new(), ids = List<DepartureId>()
+  for train in 0..4000 {
+    ids.push(board.add(pattern.time(train, edit rng), train))
+    expect (board.size + 64) * 100 >= board.slots.size() * 66
+  }
+
+  rng.shuffle(edit ids)
+  for id in ids {
+    _ = board.cancel(id)
+    expect (board.size + 64) * 100 >= board.slots.size() * 66
+  }
+}
+
+test "an add that finds no gap grows the array if it's over 88% full, and not otherwise" {
+  load = each(87, 89)
+  var board = DepartureTable<Int>.new()
+  ids = List.filled_by(10_000, n => board.add(minute(n), n))
+  for id in ids[1000..1000 + (100 - load) * 100] { _ = board.cancel(id) }
+  before = board.slots.size()
+  board.add(minute(900), -1)
+  expect (board.slots.size() > before) == (load > 88)
+  expect_sound(board)
+}
+
+test "slots stay narrow until times are about 2 billion ticks apart" {
+  tick = each(1m, 1s, 1ms, 1us)
+  var board = DepartureTable<Int>.new()
+  start = minute(30_000_000) + tick
+  for train, ticks in [0, 2_000_000_000, -2_000_000_000] { board.add(start + tick * ticks, train) }
+  expect board.slots.is_narrow()
+  board.add(start + tick * 2_200_000_000, 3)
+  expect not board.slots.is_narrow() and trains(board.iter()) == [2, 0, 1, 3]
+}
+
+test "a busy timetable has a knot at each of its minutes, even if it's only appended to" {
+  pattern = each(Pattern.sorted_minutes, Pattern.daily_services)
+  var rng = random.new(1), board = DepartureTable<Int>.new()
+  times = List.filled_by(5000, n => pattern.time(n, edit rng))
+  for train, time in times { board.add(time, train) }
+  expect times.all(time => board.grid.quick_home(board.tick(time)) is not none)
+}
