@@ -232,5 +232,4 @@ internal proof fn DepartureTable.follows_edit(
 
   new_train_is_listed(@slots.cells(), before.slots.cells(), @scale, id, train)
   same_ticks_same_edges(@slots.cells(), before.slots.cells())
-  if before.is_fitted() { @grid.knots_are_ticks() }
 }

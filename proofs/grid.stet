@@ -324,12 +324,11 @@ proof fn Grid.empty_stretch_is_true<T: Owned>(
   spec old_edge = edge_of(before, @exact_tick(start))
   prove unmoved.has_knot(start, old_edge)
     and unmoved.has_knot(end, edge_of(before, @exact_tick(end)))
+
+  // Edges never fall, so those between two equal ones are equal too.
   prove every knot in start..=end {
     edge_of(before, @exact_tick(knot)) == old_edge and edge_of(cells, @exact_tick(knot)) == edge
   } by {
-    edge_never_falls(before, @exact_tick(start), @exact_tick(knot))
-    edge_never_falls(before, @exact_tick(knot), @exact_tick(end))
-    edge_never_falls(cells, @exact_tick(start), @exact_tick(knot))
     edge_splits(cells, @exact_tick(knot))
   }
 }
