@@ -32,13 +32,13 @@ A time is any `Moment`, and a train is a value of your own type. demo/main.stet 
 
 ## How it works
 - Times are stored as ticks, of the longest step up to a minute that they're all whole multiples of. A time between two ticks makes the step finer, so nothing is rounded (scale.stet).
-- The function has knots that are evenly spaced in time, and a busy timetable gets one at every tick (grid.stet). Where those are over 64 slots apart, it also uses a knot at every 64th slot (curve.stet).
+- The function has knots that are evenly spaced in time, and a busy timetable gets one at every tick (grid.stet). Where those are over 64 slots apart, it also uses a knot at every 64th slot (curve.stet). An add beside a long stretch with no trains moves that stretch's knots 32,768 at a time (bases.stet).
 - A query checks its time's home slot, searches outward if that's wrong (search.stet), and skips gaps by a bitmap (occupancy.stet).
 - An add shifts its neighbors toward the nearest gap (placing.stet). If there's none within 64 slots, a region around it is refitted first (refitting.stet). An add that's later than all the rest is just appended.
-- The array grows when it's over 88% full and an add finds no gap, and shrinks when it's under about 66% full. So an occasional add or cancel takes time in proportion to the whole table. So does an add that makes the step finer, which can happen 16 times, or one that widens the slots.
+- The array grows when an add finds no gap, if it's over 88% full or the refit reaches its end. It shrinks when it's under about 66% full. So an occasional add or cancel takes time in proportion to the whole table. So does an add that makes the step finer, which can happen 16 times, or one that widens the slots.
 
 ## Memory
-With a `u32` train, a slot takes 12 bytes (slots.stet). The slots widen to 24 bytes for good when a number no longer fits, and the answers stay the same. That takes times about 2 billion ticks apart, which is 4,000 years of whole minutes, 68 years of seconds or half an hour of microseconds. It also happens after about a billion adds, or 16 million at one time.
+With a `u32` train, a slot takes 12 bytes (slots.stet). The slots widen to 24 bytes for good when a number no longer fits, and the answers stay the same. That takes a time about 2 billion ticks from the last one that made the step finer, even if that one's been canceled, or else from 1970. It's 4,000 years of whole minutes, 68 years of seconds or half an hour of microseconds. It also happens after about a billion adds, or 16 million at one time.
 
 ## Speed
 `stet build bench/year.stet -o tmp/year && tmp/year` times a planner's year of 8,000 daily services, which is 2.92 million departures. These are medians on a shared machine, where the rounds vary by a tenth.
@@ -64,25 +64,28 @@ Its peak memory is 143 MB, of which 47 MB is the caller's list of ids.
 
 SortedMap is faster at loading times that are already in order, and much faster if they're in reverse.
 
+Adds that keep crowding at many different times cause wider refits as the table grows. With 40 times taking turns, an add takes about 350 ns at 60,000 departures and up to 2,200 at 4 million.
+
 ## What's proved and what's tested
-The claims compare the table with a plain list of its departures (listing.stet). They're checked here for trains of `Int`, `u32` and `Text`. Your own `stet prove` checks the table's order again for your type of train, which takes about ten seconds.
+The claims compare the table with a plain list of its departures (listing.stet). Each is checked here for trains of `Int`, `u32` or `Text`. Your own `stet prove` checks the table's order again for your type of train, which takes about ten seconds.
 
 These are proved for calls that return, however poor the fitted function is:
 - **Order.** Departures are listed by time, and equal times in the order they were added. `add` puts its train after all those that aren't later, at exactly the time it was given, under an id that's never given again.
 - **Exact answers.** `next_after` returns the first departure that's strictly later, and none only if there isn't one. That includes the shortcut that most queries take. `at`, `between`, `starting_at` and `iter` scan exactly the departures that they describe, in order. `get` finds the train with that id, and `size` is how many there are.
 - **No train is lost, duplicated or given another time** by a shift, a refit, a finer step or wider slots. A train stays through any adds and cancels until it's canceled itself (proved.stet).
 - **A cancel** removes and returns the train that it names and no other, and that id never finds a train again.
+- **An edit through `get`** changes that train and nothing else (proved.stet).
 - **Times convert to ticks and back exactly,** on every scale and out to the ends of time.
 
-`next_after` is also proved to always return, with no panic or endless loop, whatever the function's knots are.
+`next_after`, `get`, and starting and stepping through any scan are also proved to always return, with no panic or endless loop, whatever the function's knots are.
 
 These are proved of the function that the table calls, with both kinds of knots (hashing.stet):
 - Every add, cancel and edit of a train keeps the knots true to the slots.
-- So a later time never has an earlier home, and a home is within 64 slots of where its time begins.
+- So a later time never has an earlier home, and a search starts within 64 slots of where its time begins.
 - Where there's a knot at every tick, a query first tries that knot. It's exactly where the time begins, unless its group of 256 ticks has over 65,535 slots.
 
 These are only tested:
-- **That the other calls return.** Their indexes, arithmetic and conversions that aren't proved safe are checked at run time, and so is that a refit leaves a gap for the add that needed one. The tests compare every call with a plain list, with times that arrive in 16 patterns, and add, cancel and ask with a function fitted to another timetable. The scripts in test/ run the planner's full year, and compare 200,000 departures with a SortedMap.
+- **That `new`, `add` and `cancel` return.** Their indexes, arithmetic and conversions that aren't proved safe are checked at run time, and so is that a refit leaves a gap for the add that needed one. The tests compare every call with a plain list, with times that arrive in 16 patterns, and add, cancel and ask with a function fitted to another timetable. The scripts in test/ run the planner's full year, and compare 200,000 departures with a SortedMap.
 - **That scans stay short.** No limit on time is proved. test/short_scans.py counts the work of `next_after`, starting a scan and `cancel` at a rush hour, a crowded time or a canceled stretch. It may at most triple when the table and the disturbance are 1,000 times as large.
-- That an edit through `get` changes only that train. It's proved to leave the table in order.
-- Where a refit leaves its room, when the array grows and shrinks, and that slots only widen when they have to.
+- **That adds and cancels stay cheap.** test/cheap_changes.py counts the work of 4,000 adds, with and without cancels, at a timetable's ends, in mid-season and on each side of a closure. It may at most triple when the timetable and the closure are 100 times as long.
+- Where a refit leaves its room, when the array grows and shrinks, when slots widen, and that a busy timetable gets a knot at every tick.

@@ -80,7 +80,8 @@ pub fn edit_in_place(edit board: DepartureTable<Text>, id: DepartureId) {
   if edit board.get(id) is some(train) { train.add(", platform 4") }
 }
 
-// An edit through `get` changes the train that it names, and nothing else.
+// An edit through `get` changes the train that it names, and nothing else. A function that lends a
+// place has no claims, so this one needs a lemma from inside the package.
 pub fn edit_changes_one_train(edit board: DepartureTable<Text>, id: DepartureId, new: Text) {
   claim identical(board.listing(), with_train((old board).listing(), id, new))
   claim if (old board).is_fitted() { board.is_fitted() }
