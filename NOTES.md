@@ -1,9 +1,7 @@
 # Notes
 
 ## Open questions
-- Does a train that leaves at exactly the given moment count as leaving "after" it? Here it doesn't: `next_after` is strict, and `starting_at` includes it.
-- How is a departure named when it's canceled? Here it's by the id that `add` returned, since several trains can share a time, and the same train can be added twice.
-- Should a table refuse another table's id? Here it can't tell, so canceling with one may remove a different train at the same time. Refusing it would take a tag that the caller gives each table, and that every id carries.
+None.
 
 ## Rules that must always hold
 1. Departures are listed in time order, and those with equal times in the order they were added.
@@ -12,9 +10,13 @@
 4. Canceling removes the departure that I named and no other, and it never comes back.
 5. A rush hour or a stretch of cancellations doesn't make the next train a long scan away.
 6. A long stretch with no trains doesn't make the adds beside it slow.
+7. An id never finds, changes or cancels a train in a table that has a different tag.
+8. An id always works in its own table until its train is canceled, whatever the tag is.
+9. A table that's been mostly canceled doesn't keep the memory of its busiest day, whether its slots are narrow or wide.
 
 ## Other rules
 - A range whose end isn't after its start is empty, and isn't an error.
 - Times are equal only if they match to the microsecond.
-- An id is for the table that returned it.
+- A table's tag is any `Int`, and is 0 if none was given. It never changes, and the table's ids and copies all have it.
+- Ids with different tags are never equal. Ids compare by time, then by tag with the lower first, and then in the order of adding.
 - To reschedule a train, cancel it and add it again. It gets a new id, and goes after the others at its new time.
