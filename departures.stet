@@ -18,8 +18,9 @@ import ./slots {
   is_gathered, is_shifted, is_whole_words, same_outside, serial_of, splits_at, taken_of,
 }
 
-// Names a departure in the table that returned it. Ids compare in the order of their departures.
-pub type DepartureId { micros: Micros, serial: Int }
+// Names a departure in the table that returned it, and has that table's tag. Ids compare by time,
+// then by tag, and then in the order that they were added.
+pub type DepartureId { micros: Micros, pub readonly tag: Int, serial: Int }
 
 DepartureId is Ordered
 
@@ -45,6 +46,7 @@ pub type DepartureTable<T: Owned> {
   recent: RecentAdds,
   serials: Serials,
   pub readonly size: Size,
+  pub readonly tag: Int,
 }
   claim is_laid_out(@slots.cells(), @occupancy)
   claim serials_rise(@slots.cells()) and are_used(@slots.cells(), @scale, @serials)
@@ -55,7 +57,8 @@ pub type DepartureTable<T: Owned> {
     if (old self).is_fitted() { @is_fitted() }
   }
 
-pub fn DepartureTable.new() -> DepartureTable<T> {
+// Each of the table's ids carries `tag`, which can be any number, such as a station's code.
+pub fn DepartureTable.new(tag: Int = 0) -> DepartureTable<T> {
   claim result.listing().size == 0 and result.is_fitted()
 
   slots = Slots<T>.new()
@@ -71,6 +74,7 @@ pub fn DepartureTable.new() -> DepartureTable<T> {
     recent: RecentAdds.new(),
     serials: Serials.new(),
     size: 0,
+    tag,
   }
 }
 
@@ -87,7 +91,7 @@ pub fn DepartureTable.add(edit self, time: Moment, take train: T) -> ignorable D
   }
 
   proof @listing_is_sound()
-  id = DepartureId { micros: time.micros(), serial: @serials.next(time.micros()) }
+  id = DepartureId { micros: time.micros(), tag: @tag, serial: @serials.next(time.micros()) }
   @insert(@scale.tick_at(id.micros) else @rescale_for(id.micros), id.serial, train)
   id
 }
@@ -350,5 +354,5 @@ inline fn DepartureTable.departure_in(self, taken_slot: Int) -> Departure<T> {
     and result.shows(listed(cells[taken_slot], @scale))
 
   Entry { time, serial, train } = @slots.entry(taken_slot, @scale)
-  Departure { id: DepartureId { micros: time.micros(), serial }, time, train }
+  Departure { id: DepartureId { micros: time.micros(), tag: @tag, serial }, time, train }
 }

@@ -474,3 +474,62 @@ test "a busy timetable has a knot at each of its minutes, even if it's only appe
   for train, time in times { board.add(time, train) }
   expect times.all(time => board.grid.quick_home(board.tick(time)) is not none)
 }
+
+const zurich_tag = 8_503_000
+const bern_tag = 8_507_000
+
+fn clock(hours: Int, minutes: Int) -> Moment { minute(30_000_960 + hours * 60 + minutes) }
+
+test "a table that's given no tag has tag 0, and so do its ids" {
+  var board = DepartureTable<Text>.new()
+  id = board.add(clock(8, 7), "Chur")
+  expect board.tag == 0 and id.tag == 0
+}
+
+test "every query gives the id that add returned, with its table's tag" {
+  var zurich = DepartureTable<Text>.new(tag: zurich_tag)
+  chur = zurich.add(clock(8, 7), "Chur")
+  found = [
+    zurich.next_after(clock(8, 0))?.id,
+    zurich.at(clock(8, 7)).first()?.id,
+    zurich.between(clock(8, 0), clock(9, 0)).first()?.id,
+    zurich.starting_at(clock(8, 7)).first()?.id,
+    zurich.iter().first()?.id,
+  ]
+
+  for id in found { expect id == chur and id?.tag == zurich_tag }
+}
+
+test "a tag lasts through growing, a finer step, wider slots and shrinking" {
+  var zurich = DepartureTable<Text>.new(tag: zurich_tag)
+  chur = zurich.add(clock(8, 7), "Chur")
+  var others = List.filled_by(10_000, n => zurich.add(clock(9, n), "Basel"))
+  others.push(zurich.add(clock(8, 7) + 1us, "Basel"))
+  expect not zurich.slots.is_narrow()
+  for id in others { expect zurich.cancel(id) == "Basel" }
+  expect zurich.get(chur) == "Chur"
+  expect zurich.cancel(chur) == "Chur"
+  expect zurich.is_empty() and zurich.tag == zurich_tag
+  expect zurich.add(clock(8, 7), "Chur").tag == zurich_tag
+}
+
+test "ids compare by time, then by tag, and then in the order of adding" {
+  var zurich = DepartureTable<Text>.new(tag: zurich_tag)
+  var bern = DepartureTable<Text>.new(tag: bern_tag)
+  geneva = bern.add(clock(8, 7), "Geneva")
+  thun = bern.add(clock(8, 2), "Thun")
+  chur = zurich.add(clock(8, 7), "Chur")
+  basel = zurich.add(clock(8, 7), "Basel")
+  ids = [geneva, thun, chur, basel]
+  expect ids.all(id => ids.count(other => other == id) == 1)
+  expect ids.sorted() == [thun, chur, basel, geneva]
+}
+
+test "a copy of a table has its tag, and takes its ids" {
+  var zurich = DepartureTable<Text>.new(tag: zurich_tag)
+  chur = zurich.add(clock(8, 7), "Chur")
+  var draft = copy zurich
+  expect draft.tag == zurich_tag
+  expect draft.cancel(chur) == "Chur"
+  expect zurich.get(chur) == "Chur"
+}
