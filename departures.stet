@@ -57,7 +57,8 @@ pub type DepartureTable<T: Owned> {
     if (old self).is_fitted() { @is_fitted() }
   }
 
-// Each of the table's ids carries `tag`, which can be any number, such as a station's code.
+// `tag` can be any number, such as a station's code. The table's ids carry it, and an id with a
+// different one is refused. Tables that share a tag can't tell their ids apart.
 pub fn DepartureTable.new(tag: Int = 0) -> DepartureTable<T> {
   claim result.listing().size == 0 and result.is_fitted()
 
@@ -96,7 +97,8 @@ pub fn DepartureTable.add(edit self, time: Moment, take train: T) -> ignorable D
   id
 }
 
-// Removes a departure and returns its train, or returns none if it had already been canceled.
+// Removes a departure and returns its train. Returns none if it had already been canceled, or if
+// the id has a different tag.
 pub fn DepartureTable.cancel(edit self, id: DepartureId) -> T? {
   spec before = (old self).listing()
 
@@ -122,8 +124,8 @@ pub fn DepartureTable.cancel(edit self, id: DepartureId) -> T? {
   train
 }
 
-// Returns a departure's train, or none if it's been canceled. To change the train in place, write
-// `if edit board.get(id) is some(train)`.
+// Returns a departure's train, or none if it's been canceled or the id has a different tag. To
+// change the train in place, write `if edit board.get(id) is some(train)`.
 pub fn DepartureTable.get(self, id: DepartureId) -> edit T? { @slots.train(try @slot_of(id)) }
 
 // Returns the first departure that's strictly later than `moment`.
@@ -269,6 +271,7 @@ inline fn DepartureTable.slot_of(self, id: DepartureId) -> Int? {
   claim never panics
   claim terminates
 
+  if id.tag != @tag { return none }
   proof rows_are_in_slots(cells, @scale)
   tick = try @scale.tick_at(id.micros)
   first = try @occupancy.next_taken(@edge_before(tick))

@@ -134,7 +134,7 @@ fn rows_of(scan: Scan<Int>) -> List<Row> { (copy scan).map(found => row_of(found
 fn expect_same_answers(board: DepartureTable<Int>, added: [Row], moments: [Moment]) {
   rows = added.sorted_by(row => row.time)
   expect board.size == rows.size and rows_of(board.iter()) == rows
-  expect rows.all(row => board.get(row.id) == row.train)
+  expect rows.all(row => board.get(row.id) == row.train and row.id.tag == board.tag)
   for index, moment in moments {
     end = moments[(index + 4) % moments.size]
     expect board.next_after(moment).map(found => row_of(found))
@@ -166,8 +166,8 @@ fn expect_cancel(edit board: DepartureTable<Int>, row: Row) {
 }
 
 // The steps come from a seed, since generated lists are too short to fill many pieces.
-test "it agrees with a plain list through any mix of changes" (seed: u32) {
-  var rng = random.new(seed), board = DepartureTable<Int>.new(), rows = List<Row>(), train = 0
+test "it agrees with a plain list through any mix of changes" (seed: u32, tag: Int) {
+  var rng = random.new(seed), board = DepartureTable<Int>.new(tag), rows = List<Row>(), train = 0
   for _ in 0..10 {
     pattern = try rng.choice(Pattern.all)
     step = try rng.choice([Step.add, :add, :add_and_cancel, :cancel_some, :cancel_span, :refit])
@@ -532,4 +532,67 @@ test "a copy of a table has its tag, and takes its ids" {
   expect draft.tag == zurich_tag
   expect draft.cancel(chur) == "Chur"
   expect zurich.get(chur) == "Chur"
+}
+
+fn expect_refused<T: Owned>(edit board: DepartureTable<T>, id: DepartureId) {
+  expect board.get(id) is none
+  expect not (edit board.get(id) is some(_))
+  expect board.cancel(id) is none
+}
+
+test "another station's id doesn't find, change or cancel a train" {
+  var zurich = DepartureTable<Text>.new(tag: zurich_tag)
+  var bern = DepartureTable<Text>.new(tag: bern_tag)
+  chur = zurich.add(clock(8, 7), "Chur")
+  bern.add(clock(8, 7), "Geneva")
+  expect_refused(edit bern, chur)
+  expect trains(zurich.iter()) == ["Chur"] and trains(bern.iter()) == ["Geneva"]
+  expect zurich.size == 1 and bern.size == 1
+  expect zurich.cancel(chur) == "Chur"
+}
+
+fn tagged(tag: Int) -> DepartureTable<Text> { DepartureTable.new(tag) }
+
+test "tags that differ in any way keep two tables' ids apart" {
+  tables = each(
+    (DepartureTable<Text>.new(), tagged(1)),
+    (tagged(1), tagged(-1)),
+    (tagged(1), tagged(4_294_967_297)),
+    (tagged(Int.min_value()), tagged(Int.max_value())),
+  )
+  var first = tables.0, second = tables.1
+  (chur, geneva) = (first.add(clock(8, 7), "Chur"), second.add(clock(8, 7), "Geneva"))
+  expect chur != geneva and (chur < geneva) == (first.tag < second.tag)
+  expect_refused(edit first, geneva)
+  expect_refused(edit second, chur)
+  expect first.get(chur) == "Chur" and second.get(geneva) == "Geneva"
+  expect first.cancel(chur) == "Chur"
+  expect second.cancel(geneva) == "Geneva"
+}
+
+// Both get the same adds, so each id matches one of the other table's in all but its tag.
+test "a reissued timetable takes the old one's ids only if it has the same tag" (
+  pattern: Pattern,
+  tag: Int,
+  other_tag: Int,
+  seed: u32,
+) {
+  var rng = random.new(seed), rows = List<Row>(), new_rows = List<Row>()
+  var board = DepartureTable<Int>.new(tag)
+  var reissued = DepartureTable<Int>.new(if rng.chance(0.2) { tag } else { other_tag })
+  for train in 0..300 {
+    time = pattern.time(train, edit rng)
+    add_row(edit board, edit rows, time, train)
+    add_row(edit reissued, edit new_rows, time, train)
+  }
+
+  if reissued.tag == tag {
+    for row in rows { expect_cancel(edit reissued, row) }
+    new_rows.clear()
+  } else {
+    for row in rows { expect_refused(edit reissued, row.id) }
+  }
+
+  expect_same_answers(board, rows, moments_to_ask(rows, edit rng))
+  expect_same_answers(reissued, new_rows, moments_to_ask(rows, edit rng))
 }
