@@ -56,11 +56,12 @@ pub type DepartureTable<T: Owned> {
   claim every pub method except [get] {
     if (old self).is_fitted() { @is_fitted() }
   }
+  claim every pub method except [get] { @tag == old @tag }
 
 // `tag` can be any number, such as a station's code. The table's ids carry it, and an id with a
 // different one is refused. Tables that share a tag can't tell their ids apart.
 pub fn DepartureTable.new(tag: Int = 0) -> DepartureTable<T> {
-  claim result.listing().size == 0 and result.is_fitted()
+  claim result.listing().size == 0 and result.is_fitted() and result.tag == tag
 
   slots = Slots<T>.new()
   var curve = Curve.new(1)
@@ -84,7 +85,7 @@ pub fn DepartureTable.is_empty(self) -> Bool { @size == 0 }
 // Adds a departure after any others at the same time. Its id is one that this table has never
 // returned before.
 pub fn DepartureTable.add(edit self, time: Moment, take train: T) -> ignorable DepartureId {
-  claim result.time() == time
+  claim result.time() == time and result.tag == @tag
   claim identical(@listing(), with_added((old self).listing(), result.listed(train)))
   claim @has_issued(result) and not (old self).has_issued(result)
   claim every id: DepartureId {
@@ -102,10 +103,16 @@ pub fn DepartureTable.add(edit self, time: Moment, take train: T) -> ignorable D
 pub fn DepartureTable.cancel(edit self, id: DepartureId) -> T? {
   spec before = (old self).listing()
 
-  claim identical(@listing(), before.filter(row => not id.names(row)))
-  claim (result is none) == before.all(row => not id.names(row))
+  // Another table's id never cancels somebody else's train.
+  claim if id.tag != @tag { result is none and identical(self, old self) }
+
+  claim if id.tag == @tag {
+    identical(@listing(), before.filter(row => not id.names(row)))
+  }
+
+  claim if id.tag == @tag { (result is none) == before.all(row => not id.names(row)) }
   claim every row in before {
-    if id.names(row) { identical(result, some(row.train)) }
+    if id.tag == @tag and id.names(row) { identical(result, some(row.train)) }
   }
 
   claim every other: DepartureId { @has_issued(other) == (old self).has_issued(other) }
@@ -133,6 +140,7 @@ pub inline fn DepartureTable.next_after(self, moment: Moment) -> Departure<T>? {
   spec later = @listing().filter(row => row.micros > moment.micros())
 
   claim if result is some(next) { later.size > 0 and next.shows(later[0]) } else { later.size == 0 }
+  claim if result is some(next) { next.id.tag == @tag }
 
   // Nobody is sent to a train that has left, or kept waiting while another one leaves.
   claim if result is some(next) { next.time > moment }
@@ -159,6 +167,7 @@ pub inline fn DepartureTable.next_after(self, moment: Moment) -> Departure<T>? {
 // Scans the departures at exactly `time`.
 pub inline fn DepartureTable.at(self, time: Moment) -> Scan<T> {
   claim identical(result.remaining(), @listing().filter(row => row.micros == time.micros()))
+  claim result.tag() == @tag
   claim never panics
   claim terminates
 
@@ -172,6 +181,7 @@ pub inline fn DepartureTable.between(self, start: Moment, end: Moment) -> Scan<T
     result.remaining(),
     @listing().filter(row => start.micros() <= row.micros < end.micros()),
   )
+  claim result.tag() == @tag
   claim never panics
   claim terminates
 
@@ -182,6 +192,7 @@ pub inline fn DepartureTable.between(self, start: Moment, end: Moment) -> Scan<T
 // Scans the departures at or after `start`.
 pub fn DepartureTable.starting_at(self, start: Moment) -> Scan<T> {
   claim identical(result.remaining(), @listing().filter(row => row.micros >= start.micros()))
+  claim result.tag() == @tag
   claim never panics
   claim terminates
 
@@ -199,6 +210,7 @@ pub fn DepartureTable.starting_at(self, start: Moment) -> Scan<T> {
 // Scans every departure.
 pub fn DepartureTable.iter(self) -> Scan<T> {
   claim identical(result.remaining(), @listing())
+  claim result.tag() == @tag
   claim never panics
   claim terminates
 
@@ -222,6 +234,8 @@ pub Scan<T: Owned> is Iterator {
       before.size == 0 and @remaining().size == 0
     }
 
+    claim @tag() == (old self).tag()
+    claim if result is some(next) { next.id.tag == @tag() }
     claim never panics
     claim terminates
 
@@ -263,9 +277,12 @@ inline fn DepartureTable.slot_of(self, id: DepartureId) -> Int? {
   spec cells = @slots.cells()
 
   claim if result is some(slot) {
-    0 <= slot < cells.size and cells[slot].is_taken() and id.names(listed(cells[slot], @scale))
+    id.tag == @tag
+      and 0 <= slot < cells.size
+      and cells[slot].is_taken()
+      and id.names(listed(cells[slot], @scale))
   } else {
-    every row in @listing() { not id.names(row) }
+    id.tag != @tag or every row in @listing() { not id.names(row) }
   }
 
   claim never panics

@@ -22,7 +22,8 @@ pub proof fn DepartureTable.listing_is_sound(self) {
 
 // This is `get`'s claim, since a function that lends a place can't have one of its own.
 pub proof fn DepartureTable.get_finds_train(self, id: DepartureId) {
-  claim if @get(id) returns train {
+  claim if id.tag != @tag and @get(id) returns train { train is none }
+  claim if id.tag == @tag and @get(id) returns train {
     (train is none) == @listing().all(row => not id.names(row)) and every row in @listing() {
       if id.names(row) { identical(train, some(row.train)) }
     }
@@ -63,6 +64,7 @@ pub spec fn Listed.is_before(self, other: Listed<T>) -> Bool {
   @micros < other.micros or (@micros == other.micros and @serial < other.serial)
 }
 
+// A row has no tag, so this is only meant for an id with the tag of the row's table.
 pub spec fn DepartureId.names<T: Owned>(self, row: Listed<T>) -> Bool {
   row.micros == @micros and row.serial == @serial
 }
@@ -79,6 +81,9 @@ pub spec fn Departure.shows(self, row: Listed<T>) -> Bool {
 pub spec fn Scan.remaining(self) -> [Listed<T>] {
   listing_of(@source.slots.cells()[min(@taken.start, @taken.end)..@taken.end], @source.scale)
 }
+
+// The tag of the ids that a scan returns.
+pub spec fn Scan.tag(self) -> Int { @source.tag }
 
 // Whether `add` will never return this id from now on.
 pub spec fn DepartureTable.has_issued(self, id: DepartureId) -> Bool {

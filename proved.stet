@@ -13,7 +13,7 @@ inline fn Change.apply(self, edit board: DepartureTable<Text>) {
 }
 
 spec fn lists(board: DepartureTable<Text>, id: DepartureId, train: Text) -> Bool {
-  any row in board.listing() { id.names(row) and row.train == train }
+  id.tag == board.tag and any row in board.listing() { id.names(row) and row.train == train }
 }
 
 // A train stays at its time until it's canceled itself, whatever refits that takes.
@@ -35,6 +35,47 @@ pub fn train_is_never_lost(
   }
 
   added
+}
+
+// Whatever the tag is, an id gets and cancels its train until that train is canceled.
+pub fn id_works_in_its_table(
+  edit board: DepartureTable<Text>,
+  time: Moment,
+  train: Text,
+  changes: [Change],
+) -> Bool {
+  claim result
+
+  added = train_is_never_lost(edit board, time, train, changes)
+  if changes.any(change => change is :cancel(id) and id == added) { return true }
+  proof board.get_finds_train(added)
+  board.get(added) == train and board.cancel(added) == train
+}
+
+// No id from one table finds or cancels a train in a table with a different tag.
+pub fn id_is_refused_elsewhere(
+  edit board: DepartureTable<Text>,
+  edit other: DepartureTable<Text>,
+  time: Moment,
+  changes: [Change],
+) -> Bool {
+  require board.tag != other.tag
+  claim result
+
+  added = board.add(time, "Chur")
+  for change in changes { change.apply(edit other) }
+  proof other.get_finds_train(added)
+  other.get(added) is none and other.cancel(added) is none
+}
+
+// Ids compare by time, and then by tag. `later_add_gets_greater_id` settles the ties.
+pub fn ids_compare_by_time_then_tag(first: DepartureId, second: DepartureId) -> Bool {
+  claim if first.time() != second.time() { result == (first.time() < second.time()) }
+  claim if first.time() == second.time() and first.tag != second.tag {
+    result == (first.tag < second.tag)
+  }
+
+  first < second
 }
 
 pub fn canceled_train_never_returns(
@@ -66,7 +107,7 @@ pub fn later_add_gets_greater_id(
 
   first = board.add(time, "first")
   for change in changes {
-    invariant board.has_issued(first)
+    invariant board.has_issued(first) and first.tag == board.tag
 
     change.apply(edit board)
   }
@@ -83,11 +124,17 @@ pub fn edit_in_place(edit board: DepartureTable<Text>, id: DepartureId) {
 // An edit through `get` changes the train that it names, and nothing else. A function that lends a
 // place has no claims, so this one needs a lemma from inside the package.
 pub fn edit_changes_one_train(edit board: DepartureTable<Text>, id: DepartureId, new: Text) {
-  claim identical(board.listing(), with_train((old board).listing(), id, new))
+  claim if id.tag == old board.tag {
+    identical(board.listing(), with_train((old board).listing(), id, new))
+  } else {
+    identical(board, old board)
+  }
+
+  claim board.tag == old board.tag
   claim if (old board).is_fitted() { board.is_fitted() }
   claim never panics
   claim terminates
 
   if edit board.get(id) is some(train) { train = new }
-  proof board.follows_edit(old board, id, new)
+  proof if id.tag == board.tag { board.follows_edit(old board, id, new) }
 }
