@@ -17,6 +17,5 @@ None.
 ## Other rules
 - A range whose end isn't after its start is empty, and isn't an error.
 - Times are equal only if they match to the microsecond.
-- A table's tag is any `Int`, and is 0 if none was given. It never changes, and the table's ids and copies all have it.
-- Ids with different tags are never equal. Ids compare by time, then by tag with the lower first, and then in the order of adding.
+- Ids with different tags are never equal.
 - To reschedule a train, cancel it and add it again. It gets a new id, and goes after the others at its new time.

@@ -19,6 +19,7 @@ fn main() {
 
 | Call | What it does |
 |-|-|
+| `new()`, `new(tag)` | Make an empty table. Its tag is 0 unless you give one. |
 | `add(time, train)` | Adds a departure after any others at that time, and returns its id. |
 | `cancel(id)` | Removes it and returns its train, or none if it's already gone. |
 | `get(id)` | Returns its train, which you can change in place. |
@@ -27,8 +28,22 @@ fn main() {
 | `between(start, end)` | Scans those at or after `start` and before `end`. |
 | `starting_at(start)`, `iter()` | Scan from `start` on, or all of them. |
 | `size`, `is_empty()` | Say how many there are. |
+| `tag`, `id.tag` | Give the tag of a table, or of the table that an id came from. |
 
 A time is any `Moment`, and a train is a value of your own type. demo/main.stet is a longer example, which `stet build demo/main.stet -o tmp/demo` builds.
+
+## Several tables
+Give each table its own tag, which can be any `Int`, such as a station's code. Every id carries its table's tag. Given an id with a different tag, `get` and `cancel` return none and change nothing.
+
+```stet
+var zurich = DepartureTable<Text>.new(tag: 8503000)
+var bern = DepartureTable<Text>.new(tag: 8507000)
+to_chur = zurich.add(now + 7m, "Chur")
+bern.add(now + 7m, "Geneva")
+_ = bern.cancel(to_chur)  // This is none, and the Geneva train stays.
+```
+
+**Tables that share a tag can't tell their ids apart,** so an id from one may find, change or cancel a different train in the other. That covers a table and its copies, and all the tables that were made without a tag. So when a station's timetable is reissued, give the new table a new tag.
 
 ## How it works
 - Times are stored as ticks, of the longest step up to a minute that they're all whole multiples of. A time between two ticks makes the step finer, so nothing is rounded (scale.stet).
@@ -39,6 +54,10 @@ A time is any `Moment`, and a train is a value of your own type. demo/main.stet 
 
 ## Memory
 With a `u32` train, a slot takes 12 bytes (slots.stet). The slots widen to 24 bytes for good when a number no longer fits, and the answers stay the same. That takes a time about 2 billion ticks from the last one that made the step finer, even if that one's been canceled, or else from 1970. It's 4,000 years of whole minutes, 68 years of seconds or half an hour of microseconds. It also happens after about a billion adds, or 16 million at one time.
+
+An id takes 24 bytes, of which 8 are its tag. The table stores its tag once, and not in each slot.
+
+A table gives memory back as its departures are canceled, each time its array has shrunk to under half of its largest size since the last time.
 
 ## Speed
 `stet build bench/year.stet -o tmp/year && tmp/year` times a planner's year of 8,000 daily services, which is 2.92 million departures. These are medians on a shared machine, where the rounds vary by a tenth.
@@ -51,7 +70,7 @@ With a `u32` train, a slot takes 12 bytes (slots.stet). The slots widen to 24 by
 | Rolling forward a day at a time for a year | 280 |
 | Scanning both tables | 8 |
 
-Its peak memory is 143 MB, of which 47 MB is the caller's list of ids.
+Its peak memory is 167 MB, of which 70 MB is the caller's list of ids.
 
 `stet build bench/main.stet -o tmp/bench && tmp/bench 1000000` times nine workloads against the library's SortedMap. These are from one run, in nanoseconds a call, as this table / SortedMap.
 
@@ -61,6 +80,8 @@ Its peak memory is 143 MB, of which 47 MB is the caller's list of ids.
 | Rush hours, on whole minutes | 96 / 338 | 24 / 455 | 417 / 1256 | 81 / 381 |
 | Added in time order | 15 / 8 | 35 / 435 | 380 / 1377 | 64 / 324 |
 | Added in reverse order | 110 / 17 | 45 / 413 | 382 / 1295 | 59 / 264 |
+
+Both tables of times were measured when an id took 16 bytes. The calls take about as long with 24, but the `add` column includes pushing each id onto a growing list, which now takes up to 10 ns more.
 
 SortedMap is faster at loading times that are already in order, and much faster if they're in reverse.
 
@@ -75,6 +96,8 @@ These are proved for calls that return, however poor the fitted function is:
 - **No train is lost, duplicated or given another time** by a shift, a refit, a finer step or wider slots. A train stays through any adds and cancels until it's canceled itself (proved.stet).
 - **A cancel** removes and returns the train that it names and no other, and that id never finds a train again.
 - **An edit through `get`** changes that train and nothing else (proved.stet).
+- **Tags.** A table keeps the tag that it was made with, and every id from `add`, `next_after` or a scan has it. An id with a different tag finds no train, and canceling or editing with it changes nothing. Whatever the tag is, an id gets and cancels its own train until that train is canceled (proved.stet).
+- **Ids compare** by time, then by tag with the lower first, and within one table in the order of adding (proved.stet).
 - **Times convert to ticks and back exactly,** on every scale and out to the ends of time.
 
 `next_after`, `get`, and starting and stepping through any scan are also proved to always return, with no panic or endless loop, whatever the function's knots are.
@@ -88,4 +111,6 @@ These are only tested:
 - **That `new`, `add` and `cancel` return.** Their indexes, arithmetic and conversions that aren't proved safe are checked at run time, and so is that a refit leaves a gap for the add that needed one. The tests compare every call with a plain list, with times that arrive in 16 patterns, and add, cancel and ask with a function fitted to another timetable. The scripts in test/ run the planner's full year, and compare 200,000 departures with a SortedMap.
 - **That scans stay short.** No limit on time is proved. test/short_scans.py counts the work of `next_after`, starting a scan and `cancel` at a rush hour, a crowded time or a canceled stretch. It may at most triple when the table and the disturbance are 1,000 times as large.
 - **That adds and cancels stay cheap.** test/cheap_changes.py counts the work of 4,000 adds, with and without cancels, at a timetable's ends, in mid-season and on each side of a closure. It may at most triple when the timetable and the closure are 100 times as long.
+- **That memory comes back.** test/memory_returns.py cancels all but 1,000 of a million departures, in narrow slots and in wide ones. Keeping 20 such tables has to peak at under twice the memory of one, and each may hold at most four times what a new table of 1,000 does.
+- That a table made without a tag has tag 0, and that a copy has its original's tag and takes its ids.
 - Where a refit leaves its room, when the array grows and shrinks, when slots widen, and that a busy timetable gets a knot at every tick.

@@ -1,8 +1,7 @@
 // Keeps tables after most of their departures are canceled, so that test/memory_returns.py can
 // measure what they hold on to.
 //
-// Its arguments are `narrow` or `wide`, the number of tables, and how many departures each is
-// given.
+// Its arguments are `narrow` or `wide`, the number of tables, and the departures for each.
 
 import departures { DepartureTable }
 
