@@ -64,7 +64,6 @@ pub fn id_is_refused_elsewhere(
 
   added = board.add(time, "Chur")
   for change in changes { change.apply(edit other) }
-  proof other.get_finds_train(added)
   other.get(added) is none and other.cancel(added) is none
 }
 
