@@ -5,7 +5,7 @@
 
 pub module
 
-part hashing, listing, placing, refitting, proofs/listing, proofs/changes, proofs/knots
+part backward, hashing, listing, placing, refitting, proofs/listing, proofs/changes, proofs/knots
 
 import ./curve { Curve, home_never_falls, piece_size }
 import ./grid { Bracket, Grid, keeps_edges_outside }

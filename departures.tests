@@ -139,6 +139,8 @@ fn expect_same_answers(board: DepartureTable<Int>, added: [Row], moments: [Momen
     end = moments[(index + 4) % moments.size]
     expect board.next_after(moment).map(found => row_of(found))
       == rows.first_where(row => row.time > moment)
+    expect board.last_before(moment).map(found => row_of(found))
+      == rows.last_where(row => row.time < moment)
     expect rows_of(board.at(moment)) == rows.filter(row => row.time == moment)
     expect rows_of(board.starting_at(moment)) == rows.filter(row => row.time >= moment)
     expect rows_of(board.between(moment, end)) == rows.filter(row => moment <= row.time < end)
@@ -422,6 +424,8 @@ test "a time with more departures than the grid's offsets can count is still exa
   for n in 0..2000 { board.add(minute(n), n) }
   crowd = List.filled_by(70_000, n => board.add(minute(1000), n))
   for n in 700..1300 { expect board.next_after(minute(n))?.train == n + 1 }
+  for n in 1002..1300 { expect board.last_before(minute(n))?.train == n - 1 }
+  expect board.last_before(minute(1001))?.id == crowd.last()
   expect board.at(minute(1000)).count() == 70_001
   for n in 0..70_000 {
     expect board.cancel(crowd[n * 11 % 70_000]) == n * 11 % 70_000
@@ -595,4 +599,43 @@ test "a reissued timetable takes the old one's ids only if it has the same tag" 
 
   expect_same_answers(board, rows, moments_to_ask(rows, edit rng))
   expect_same_answers(reissued, new_rows, moments_to_ask(rows, edit rng))
+}
+
+// Returns Zurich's morning board, and the id that each of its trains got.
+fn morning_board() -> (DepartureTable<Text>, Map<Text, DepartureId>) {
+  var board = tagged(zurich_tag), ids = Map<Text, DepartureId>()
+  for (town, minutes) in [("Chur", 7), ("Basel", 7), ("Thun", 2), ("Lugano", 7), ("Zug", 30)] {
+    ids[town] = board.add(clock(8, minutes), town)
+  }
+
+  (board, ids)
+}
+
+test "the previous train is strictly earlier, and the last that was added at its time" {
+  (board, ids) = morning_board()
+  expect board.last_before(clock(8, 2)) is none
+  for moment in [clock(8, 2) + 1us, clock(8, 7)] {
+    expect board.last_before(moment)?.train == "Thun"
+  }
+
+  for moment in [clock(8, 7) + 1us, clock(8, 7) + 30s, clock(8, 30)] {
+    found = try board.last_before(moment)
+    expect found.train == "Lugano" and found.time == clock(8, 7) and found.id == ids["Lugano"]
+  }
+
+  expect board.last_before(clock(23, 0))?.train == "Zug"
+}
+
+test "an empty table has nothing to look back at" {
+  board = tagged(zurich_tag)
+  for moment in [earliest, clock(8, 7), latest] { expect board.last_before(moment) is none }
+}
+
+test "the first and last moments can be looked back from" {
+  var board = morning_board().0
+  board.add(earliest, "First")
+  board.add(latest, "Last")
+  expect board.last_before(earliest) is none
+  expect board.last_before(earliest + 1us)?.train == "First"
+  expect board.last_before(latest)?.train == "Zug"
 }

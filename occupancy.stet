@@ -124,6 +124,20 @@ fn Occupancy.first_taken_from_word(self, start: Int) -> Int? {
   lowest_bit(@slots, index)
 }
 
+// Returns the last taken slot before `end`.
+pub inline fn Occupancy.previous_taken(self, end: Size) -> Int? {
+  previous_in_word(@slots, end - 1) else @last_taken_until_word(((end - 1) >> 6) - 1)
+}
+
+fn Occupancy.last_taken_until_word(self, last: Int) -> Int? {
+  index = previous_in_word(@middle, last) else {
+    group = previous_in_word(@top, (last >> 6) - 1) else try last_bit_until(@top, (last >> 12) - 1)
+    highest_bit(@middle, group)
+  }
+
+  highest_bit(@slots, index)
+}
+
 // Returns how many slots are taken in start..end. `start` has to be the first slot of a word.
 pub fn Occupancy.count(self, start: Int, end: Int) -> Int {
   require start >= 0, start % 64 == 0
@@ -299,3 +313,19 @@ fn lowest_bit(words: [u64], index: Int) -> Int {
   proof lowest_bit_is_first(words.get(index) else 0)
   index * 64 + words[index].trailing_zeros()
 }
+
+fn previous_in_word(words: [u64], last: Int) -> Int? {
+  rest = (try words.get(last >> 6)) <<% (63 - (last & 63))
+  if rest != 0 { last - rest.leading_zeros() } else { none }
+}
+
+// `last_word` may be outside the list, at either end.
+fn last_bit_until(words: [u64], last_word: Int) -> Int? {
+  for index in reverse 0..min(last_word + 1, words.size) {
+    if words[index] != 0 { return highest_bit(words, index) }
+  }
+
+  none
+}
+
+fn highest_bit(words: [u64], index: Int) -> Int { index * 64 + words[index].bit_width() - 1 }

@@ -27,6 +27,23 @@ test "the next taken slot is found across any stretch of gaps" {
   }
 }
 
+test "the previous taken slot is found across any stretch of gaps" {
+  var occupancy = Occupancy.new(600_000 / 64)
+  ends = edge_slots.flat_map(slot => [slot, slot + 1])
+  for end in ends { expect occupancy.previous_taken(end) is none }
+  for first in edge_slots {
+    for second in edge_slots.filter(slot => slot > first) {
+      taken = [first, second]
+      for slot in taken { occupancy.mark_taken(slot) }
+      for end in ends {
+        expect occupancy.previous_taken(end) == taken.last_where(slot => slot < end)
+      }
+
+      for slot in taken { occupancy.mark_gap(slot) }
+    }
+  }
+}
+
 fn slots_between(edge: Int, gap: Int) -> Int {
   if gap < edge { edge - 1 - gap } else { gap - edge }
 }
@@ -43,6 +60,7 @@ test "it agrees with a list of flags" (seed: u32) {
 
   for edge in 0..=256 {
     expect occupancy.next_taken(edge) == taken.first_where(slot => slot >= edge)
+    expect occupancy.previous_taken(edge) == taken.last_where(slot => slot < edge)
     end = rng.below(257)
     expect occupancy.list_taken(edge, end) == taken.filter(slot => edge <= slot < end)
     expect occupancy.count(64, edge) == taken.count(slot => 64 <= slot < edge)
