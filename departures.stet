@@ -9,7 +9,7 @@ part backward, hashing, listing, placing, refitting, proofs/listing, proofs/chan
 
 import ./curve { Curve, home_never_falls, piece_size }
 import ./grid { Bracket, Grid, keeps_edges_outside }
-import ./occupancy { Occupancy, TakenSlots }
+import ./occupancy { Occupancy, TakenSlots, TakenSlotsBackward }
 import ./recent { RecentAdds, remembered }
 import ./scale { Micros, Scale, Tick, end_of_time, moment_at }
 import ./serials { Serials }

@@ -9,6 +9,10 @@ const latest = micro(1 << 59)
 
 fn trains<T: Owned + Copy>(scan: Scan<T>) -> List<T> { (copy scan).map(found => copy found.train) }
 
+fn trains_back<T: Owned + Copy>(scan: BackwardScan<T>) -> List<T> {
+  (copy scan).map(found => copy found.train)
+}
+
 fn DepartureTable.tick(self, time: Moment) -> Tick { @scale.tick_from(time.micros()) }
 
 // Checks all that the table's code takes for granted.
@@ -131,9 +135,13 @@ fn row_of(found: Departure<Int>) -> Row {
 
 fn rows_of(scan: Scan<Int>) -> List<Row> { (copy scan).map(found => row_of(found)) }
 
+fn rows_back(scan: BackwardScan<Int>) -> List<Row> { (copy scan).map(found => row_of(found)) }
+
 fn expect_same_answers(board: DepartureTable<Int>, added: [Row], moments: [Moment]) {
   rows = added.sorted_by(row => row.time)
   expect board.size == rows.size and rows_of(board.iter()) == rows
+  backward = rows.reversed()
+  expect rows_back(board.backward()) == backward
   expect rows.all(row => board.get(row.id) == row.train and row.id.tag == board.tag)
   for index, moment in moments {
     end = moments[(index + 4) % moments.size]
@@ -144,6 +152,10 @@ fn expect_same_answers(board: DepartureTable<Int>, added: [Row], moments: [Momen
     expect rows_of(board.at(moment)) == rows.filter(row => row.time == moment)
     expect rows_of(board.starting_at(moment)) == rows.filter(row => row.time >= moment)
     expect rows_of(board.between(moment, end)) == rows.filter(row => moment <= row.time < end)
+    expect rows_back(board.backward_at(moment)) == backward.filter(row => row.time == moment)
+    expect rows_back(board.backward_before(moment)) == backward.filter(row => row.time < moment)
+    expect rows_back(board.backward_between(moment, end))
+      == backward.filter(row => moment <= row.time < end)
   }
 }
 
@@ -628,7 +640,11 @@ test "the previous train is strictly earlier, and the last that was added at its
 
 test "an empty table has nothing to look back at" {
   board = tagged(zurich_tag)
-  for moment in [earliest, clock(8, 7), latest] { expect board.last_before(moment) is none }
+  expect board.backward().count() == 0 and board.backward_between(earliest, latest).count() == 0
+  for moment in [earliest, clock(8, 7), latest] {
+    expect board.last_before(moment) is none
+    expect board.backward_at(moment).count() == 0 and board.backward_before(moment).count() == 0
+  }
 }
 
 test "the first and last moments can be looked back from" {
@@ -638,4 +654,23 @@ test "the first and last moments can be looked back from" {
   expect board.last_before(earliest) is none
   expect board.last_before(earliest + 1us)?.train == "First"
   expect board.last_before(latest)?.train == "Zug"
+  expect trains_back(board.backward())
+    == ["Last", "Zug", "Lugano", "Basel", "Chur", "Thun", "First"]
+}
+
+test "a backward scan gives the last added first among equal times, with the ids from adding" {
+  (board, ids) = morning_board()
+  scans = [
+    (board.backward(), "Zug Lugano Basel Chur Thun"),
+    (board.backward_at(clock(8, 7)), "Lugano Basel Chur"),
+    (board.backward_between(clock(8, 7), clock(8, 30)), "Lugano Basel Chur"),
+    (board.backward_between(clock(8, 30), clock(8, 7)), ""),
+    (board.backward_between(clock(8, 7), clock(8, 7)), ""),
+    (board.backward_before(clock(8, 30)), "Lugano Basel Chur Thun"),
+  ]
+
+  for (scan, towns) in scans {
+    expect trains_back(scan).join(" ") == towns
+    expect (copy scan).all(found => found.id == ids[found.train])
+  }
 }

@@ -225,6 +225,36 @@ inline fn Occupancy.word_before(self, base: Int, end: Int) -> u64 {
   @slots[base >> 6] & (u64.max_value() >> max(base + 64 - end, 0))
 }
 
+// Goes backward through the taken slots from `start` on. `rest` has those that are left in the word
+// that starts at slot `base`.
+pub type TakenSlotsBackward { base: Size, rest: u64, pub readonly start: Size }
+
+pub inline fn Occupancy.taken_backward_in(self, start: Size, end: Size) -> TakenSlotsBackward {
+  if start >= end { return TakenSlotsBackward { base: 0, rest: 0, start } }
+  base = (end - 1) & ~63
+  TakenSlotsBackward { base, rest: @word_before(base, end) & bits_from(base, start), start }
+}
+
+pub inline fn TakenSlotsBackward.next(edit self, occupancy: Occupancy) -> Int? {
+  while @rest == 0 {
+    if @base <= @start { return none }
+    @base -= 64
+    if occupancy.slots[@base >> 6] == 0 {
+      @base = (occupancy.last_taken_until_word(@base >> 6) else 0) & ~63
+      if @base + 64 <= @start { return none }
+    }
+
+    @rest = occupancy.slots[@base >> 6] & bits_from(@base, @start)
+  }
+
+  last = @rest.bit_width() - 1
+  @rest ^= bit(last)
+  @base + last
+}
+
+// Returns the mask for the slots from `start` on, in the word that starts at slot `base`.
+inline fn bits_from(base: Size, start: Size) -> u64 { u64.max_value() <<% max(start - base, 0) }
+
 // Returns the gap that's nearest to the edge just before slot `edge`, or none if the 64 slots on
 // each side of that edge are all taken. Slots past the last word count as gaps.
 pub inline fn Occupancy.nearest_gap(self, edge: Int) -> Int? {

@@ -10,6 +10,13 @@ fn Occupancy.list_taken(self, start: Int, end: Int) -> List<Int> {
   slots
 }
 
+fn Occupancy.list_taken_backward(self, start: Int, end: Int) -> List<Int> {
+  var taken = @taken_backward_in(start, end), slots = List<Int>()
+  while taken.next(self) is some(slot) { slots.push(slot) }
+  expect taken.next(self) is none
+  slots
+}
+
 test "the next taken slot is found across any stretch of gaps" {
   var occupancy = Occupancy.new(600_000 / 64)
   for taken in edge_slots {
@@ -37,6 +44,10 @@ test "the previous taken slot is found across any stretch of gaps" {
       for slot in taken { occupancy.mark_taken(slot) }
       for end in ends {
         expect occupancy.previous_taken(end) == taken.last_where(slot => slot < end)
+        for start in ends {
+          expect occupancy.list_taken_backward(start, end)
+            == taken.filter(slot => start <= slot < end).reversed()
+        }
       }
 
       for slot in taken { occupancy.mark_gap(slot) }
@@ -63,6 +74,8 @@ test "it agrees with a list of flags" (seed: u32) {
     expect occupancy.previous_taken(edge) == taken.last_where(slot => slot < edge)
     end = rng.below(257)
     expect occupancy.list_taken(edge, end) == taken.filter(slot => edge <= slot < end)
+    expect occupancy.list_taken_backward(edge, end)
+      == taken.filter(slot => edge <= slot < end).reversed()
     expect occupancy.count(64, edge) == taken.count(slot => 64 <= slot < edge)
     match occupancy.nearest_gap(edge) {
       some(found) => {

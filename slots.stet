@@ -176,6 +176,15 @@ pub inline fn Slots.prefetch(self, start: Int, end: Int) {
   }
 }
 
+// Asks for the same slots, with the last ones first.
+pub inline fn Slots.prefetch_backward(self, start: Int, end: Int) {
+  if @is_narrow() {
+    for back in 1..=end - start + 4 by 5 { @narrow.prefetch(end - back) }
+  } else {
+    for back in 1..=end - start by 2 { @wide.prefetch(end - back) }
+  }
+}
+
 // Asks for the slots that an add at `edge` is likely to shift.
 pub inline fn Slots.prefetch_around(self, edge: Int) {
   if @is_narrow() {
