@@ -5,7 +5,15 @@
 
 pub module
 
-part backward, hashing, listing, placing, refitting, proofs/listing, proofs/changes, proofs/knots
+part backward
+part bookmarks
+part hashing
+part listing
+part placing
+part refitting
+part proofs/listing
+part proofs/changes
+part proofs/knots
 
 import ./curve { Curve, home_never_falls, piece_size }
 import ./grid { Bracket, Grid, keeps_edges_outside }

@@ -156,7 +156,17 @@ fn expect_same_answers(board: DepartureTable<Int>, added: [Row], moments: [Momen
     expect rows_back(board.backward_before(moment)) == backward.filter(row => row.time < moment)
     expect rows_back(board.backward_between(moment, end))
       == backward.filter(row => moment <= row.time < end)
+    if rows.last_where(row => row.time <= moment) is some(row) {
+      expect_same_place(board, rows, row.id)
+    }
   }
+
+  if added.get(added.size / 2) is some(row) { expect_same_place(board, rows, row.id) }
+}
+
+fn expect_same_place(board: DepartureTable<Int>, sorted: [Row], bookmark: DepartureId) {
+  expect rows_of(board.onward_from(bookmark)) == sorted.filter(row => row.id > bookmark)
+  expect rows_back(board.back_from(bookmark)) == sorted.filter(row => row.id < bookmark).reversed()
 }
 
 fn moments_to_ask(rows: [Row], edit rng: random.Rng) -> List<Moment> {
@@ -554,6 +564,8 @@ fn expect_refused<T: Owned>(edit board: DepartureTable<T>, id: DepartureId) {
   expect board.get(id) is none
   expect not (edit board.get(id) is some(_))
   expect board.cancel(id) is none
+  expect board.onward_from(id) fails WrongTag { .. }
+  expect board.back_from(id) fails WrongTag { .. }
 }
 
 test "another station's id doesn't find, change or cancel a train" {
@@ -648,9 +660,10 @@ test "an empty table has nothing to look back at" {
 }
 
 test "the first and last moments can be looked back from" {
-  var board = morning_board().0
-  board.add(earliest, "First")
-  board.add(latest, "Last")
+  var (board, ids) = morning_board()
+  (first, last) = (board.add(earliest, "First"), board.add(latest, "Last"))
+  expect board.onward_from(last).count() == 0 and board.back_from(first).count() == 0
+  expect trains_back(board.back_from(ids["Basel"])) == ["Chur", "Thun", "First"]
   expect board.last_before(earliest) is none
   expect board.last_before(earliest + 1us)?.train == "First"
   expect board.last_before(latest)?.train == "Zug"
@@ -673,4 +686,132 @@ test "a backward scan gives the last added first among equal times, with the ids
     expect trains_back(scan).join(" ") == towns
     expect (copy scan).all(found => found.id == ids[found.train])
   }
+}
+
+type Direction = onward | back
+
+// Returns up to `size` ids from the bookmark on, or from the table's end if there's no bookmark.
+fn Direction.page<T: Owned>(
+  self,
+  board: DepartureTable<T>,
+  bookmark: DepartureId?,
+  size: Int,
+) -> List<DepartureId> {
+  var ids = List<DepartureId>()
+  match self {
+    :onward => {
+      var scan = if bookmark is some(id) { board.onward_from(id) } else { board.iter() }
+      while ids.size < size and scan.next() is some(found) { ids.push(found.id) }
+    }
+    :back => {
+      var scan = if bookmark is some(id) { board.back_from(id) } else { board.backward() }
+      while ids.size < size and scan.next() is some(found) { ids.push(found.id) }
+    }
+  }
+
+  ids
+}
+
+test "pages of two give each train once, in either direction" {
+  (board, ids) = morning_board()
+  (direction, pages) = each(
+    (Direction.onward, ["Thun Chur", "Basel Lugano", "Zug", ""]),
+    (Direction.back, ["Zug Lugano", "Basel Chur", "Thun", ""]),
+  )
+  var bookmark: DepartureId? = none
+  for towns in pages {
+    page = direction.page(board, bookmark, 2)
+    expect page == towns.words().map(town => ids[town])
+    bookmark = page.last()
+  }
+}
+
+test "a bookmark keeps its place after its train is canceled, or every train" {
+  var (board, ids) = morning_board()
+  basel = ids["Basel"]
+  expect board.cancel(basel) == "Basel"
+  board.add(clock(8, 7), "Sion")
+  board.add(clock(8, 5), "Olten")
+  expect trains(board.onward_from(basel)) == ["Lugano", "Sion", "Zug"]
+  expect trains_back(board.back_from(basel)) == ["Chur", "Olten", "Thun"]
+
+  for id in board.iter().map(found => found.id) { _ = board.cancel(id) }
+  expect board.onward_from(basel).count() == 0 and board.back_from(basel).count() == 0
+  board.add(clock(8, 7), "Biel")
+  expect trains(board.onward_from(basel)) == ["Biel"] and board.back_from(basel).count() == 0
+}
+
+test "a bookmark with a different tag is refused, which isn't the same as no more trains" {
+  (board, ids) = morning_board()
+  var bern = tagged(bern_tag)
+  geneva = bern.add(clock(8, 7), "Geneva")
+  expect board.onward_from(geneva) fails WrongTag { table_tag: 8_503_000, id_tag: 8_507_000 }
+  expect board.back_from(geneva) fails WrongTag { table_tag: 8_503_000, id_tag: 8_507_000 }
+  expect board.onward_from(ids["Zug"]).count() == 0
+}
+
+test "a bookmark from a copy has a place, even between two of the table's ticks" {
+  board = morning_board().0
+  var draft = copy board
+  arosa = draft.add(clock(8, 7) + 30s, "Arosa")
+  expect trains(board.onward_from(arosa)) == ["Zug"]
+  expect trains_back(board.back_from(arosa)) == ["Lugano", "Basel", "Chur", "Thun"]
+}
+
+test "a rescheduled train can be on two pages" {
+  var (board, ids) = morning_board()
+  board.add(clock(8, 45), try board.cancel(ids["Thun"]))
+  expect trains(board.onward_from(ids["Chur"])) == ["Basel", "Lugano", "Zug", "Thun"]
+}
+
+test "a bookmark is placed by how it compares, if it's canceled or from a table with the same tag" (
+  pattern: Pattern,
+  other: Pattern,
+  seed: u32,
+) {
+  var rng = random.new(seed), board = DepartureTable<Int>.new(), rows = List<Row>()
+  var elsewhere = DepartureTable<Int>.new(), bookmarks = List<DepartureId>()
+  if rng.chance(0.3) { elsewhere.serials = Serials.new(last: 1 << 40) }
+  for train in 0..300 {
+    add_row(edit board, edit rows, pattern.time(train, edit rng), train)
+    if train % 20 == 0 {
+      bookmarks.push(rows[train].id)
+      for time in [rows[train].time, other.time(train, edit rng)] {
+        bookmarks.push(elsewhere.add(time, train))
+      }
+    }
+  }
+
+  if rng.chance(0.5) { board.misfit(other, 300, edit rng) }
+  for _ in 0..rng.below(301) { expect_cancel(edit board, rows.remove(rng.below(rows.size))) }
+  rows.sort_by(row => row.time)
+  for bookmark in bookmarks { expect_same_place(board, rows, bookmark) }
+}
+
+test "paging repeats nothing and skips nothing that stays, whatever changes between pages" (
+  direction: Direction,
+  pattern: Pattern,
+  later: Pattern,
+  seed: u32,
+) {
+  var rng = random.new(seed), board = DepartureTable<Int>.new()
+  var ids = List.filled_by(300, n => board.add(pattern.time(n, edit rng), n))
+  at_start = copy ids
+  var seen = direction.page(board, none, 10)
+  while seen.last() is some(bookmark) {
+    if rng.chance(0.5) { _ = board.cancel(bookmark) }
+    for _ in 0..rng.below(8) { _ = board.cancel(try rng.choice(ids)) }
+    for time in [bookmark.time(), later.time(ids.size, edit rng)] {
+      if rng.chance(0.7) { ids.push(board.add(time, ids.size)) }
+    }
+
+    page = direction.page(board, bookmark, 1 + rng.below(20))
+    if page.is_empty() { break }
+    expect page.all(id => board.get(id) is not none)
+    seen.extend(page)
+  }
+
+  expect Set.of(seen).size == seen.size
+  expect (if direction is :onward { seen } else { seen.reversed() }).is_sorted()
+  expect at_start.all(id => board.get(id) is none or seen.has(id))
 }
