@@ -11,6 +11,17 @@ pub type Call =
   | next_after_crowded_time
   | first_at_crowded_time
   | cancel_at_crowded_time
+  | previous_before_cancellations
+  | scan_back_over_cancellations
+  | onward_from_canceled
+  | back_from_canceled
+  | previous_in_rush_hour
+  | onward_in_rush_hour
+  | back_in_rush_hour
+  | previous_before_crowded_time
+  | last_at_crowded_time
+  | onward_in_crowded_time
+  | back_in_crowded_time
 
 // A departure each minute, with a disturbance a third of the way through. `ids` are those of the
 // trains that it canceled or added, and trains `before` and `before + 1` are on each side of it.
@@ -42,9 +53,14 @@ fn Call.timetable(self, count: Int) -> Timetable {
   match self {
     :next_after_cancellations | :scan_over_cancellations | :cancel_again =>
       with_cancellations(count)
-    :next_in_rush_hour => with_crowd(count, 7us)
+    :previous_before_cancellations | :scan_back_over_cancellations => with_cancellations(count)
+    :onward_from_canceled | :back_from_canceled => with_cancellations(count)
+    :next_in_rush_hour | :previous_in_rush_hour | :onward_in_rush_hour | :back_in_rush_hour =>
+      with_crowd(count, 7us)
     :next_after_crowded_time | :first_at_crowded_time | :cancel_at_crowded_time =>
       with_crowd(count, 0s)
+    :previous_before_crowded_time | :last_at_crowded_time => with_crowd(count, 0s)
+    :onward_in_crowded_time | :back_in_crowded_time => with_crowd(count, 0s)
   }
 }
 
@@ -60,6 +76,16 @@ fn Call.is_right(self, edit timetable: Timetable, n: Int) -> Bool {
     :next_in_rush_hour => board.next_after(id.time() - 1us)?.train == n
     :first_at_crowded_time => board.at(id.time()).first()?.train == 0
     :cancel_at_crowded_time => board.cancel(id) == n
+    :previous_before_cancellations | :previous_before_crowded_time =>
+      board.last_before(id.time())?.train == before
+    :scan_back_over_cancellations => board.backward_before(id.time()).first()?.train == before
+    :onward_from_canceled => board.onward_from(id).first()?.train == before + 1
+    :back_from_canceled => board.back_from(id).first()?.train == before
+    :previous_in_rush_hour => board.last_before(id.time() + 1us)?.train == n
+    :last_at_crowded_time => board.backward_at(id.time()).first()?.id == timetable.ids.last()
+    :onward_in_rush_hour | :onward_in_crowded_time => board.onward_from(id).first()?.train == n + 1
+    :back_in_rush_hour | :back_in_crowded_time => board.back_from(id).first()?.train
+      == if n == 0 { before } else { n - 1 }
   }
 }
 
