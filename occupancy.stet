@@ -226,13 +226,14 @@ inline fn Occupancy.word_before(self, base: Int, end: Int) -> u64 {
 }
 
 // Goes backward through the taken slots from `start` on. `rest` has those that are left in the word
-// that starts at slot `base`.
+// that starts at slot `base`, in reverse, since a word's lowest bit is quicker to clear than its
+// highest.
 pub type TakenSlotsBackward { base: Size, rest: u64, pub readonly start: Size }
 
 pub inline fn Occupancy.taken_backward_in(self, start: Size, end: Size) -> TakenSlotsBackward {
   if start >= end { return TakenSlotsBackward { base: 0, rest: 0, start } }
   base = (end - 1) & ~63
-  TakenSlotsBackward { base, rest: @word_before(base, end) & bits_from(base, start), start }
+  TakenSlotsBackward { base, rest: mirrored_from(@word_before(base, end), base, start), start }
 }
 
 pub inline fn TakenSlotsBackward.next(edit self, occupancy: Occupancy) -> Int? {
@@ -244,16 +245,18 @@ pub inline fn TakenSlotsBackward.next(edit self, occupancy: Occupancy) -> Int? {
       if @base + 64 <= @start { return none }
     }
 
-    @rest = occupancy.slots[@base >> 6] & bits_from(@base, @start)
+    @rest = mirrored_from(occupancy.slots[@base >> 6], @base, @start)
   }
 
-  last = @rest.bit_width() - 1
-  @rest ^= bit(last)
-  @base + last
+  slot = @base + 63 - @rest.trailing_zeros()
+  @rest &= @rest - 1
+  slot
 }
 
-// Returns the mask for the slots from `start` on, in the word that starts at slot `base`.
-inline fn bits_from(base: Size, start: Size) -> u64 { u64.max_value() <<% max(start - base, 0) }
+// Returns the word that starts at slot `base` in reverse, without the slots before `start`.
+inline fn mirrored_from(word: u64, base: Size, start: Size) -> u64 {
+  word.reverse_bits() & (u64.max_value() >> max(start - base, 0))
+}
 
 // Returns the gap that's nearest to the edge just before slot `edge`, or none if the 64 slots on
 // each side of that edge are all taken. Slots past the last word count as gaps.

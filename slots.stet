@@ -179,9 +179,9 @@ pub inline fn Slots.prefetch(self, start: Int, end: Int) {
 // Asks for the same slots, with the last ones first.
 pub inline fn Slots.prefetch_backward(self, start: Int, end: Int) {
   if @is_narrow() {
-    for back in 1..=end - start + 4 by 5 { @narrow.prefetch(end - back) }
+    for back in 0..end - start + 4 by 5 { @narrow.prefetch(end - 1 - back) }
   } else {
-    for back in 1..=end - start by 2 { @wide.prefetch(end - back) }
+    for back in 0..end - start by 2 { @wide.prefetch(end - 1 - back) }
   }
 }
 
