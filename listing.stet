@@ -85,6 +85,14 @@ pub spec fn Scan.remaining(self) -> [Listed<T>] {
 // The tag of the ids that a scan returns.
 pub spec fn Scan.tag(self) -> Int { @source.tag }
 
+// What a backward scan has yet to return, in the order that it will.
+pub spec fn BackwardScan.remaining(self) -> [Listed<T>] {
+  listing_of(@source.slots.cells()[min(@taken.start, @taken.end)..@taken.end], @source.scale)
+    .reversed()
+}
+
+pub spec fn BackwardScan.tag(self) -> Int { @source.tag }
+
 // Whether `add` will never return this id from now on.
 pub spec fn DepartureTable.has_issued(self, id: DepartureId) -> Bool {
   @serials.has_used(id.micros, id.serial)

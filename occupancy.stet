@@ -126,15 +126,24 @@ fn Occupancy.first_taken_from_word(self, start: Int) -> Int? {
 
 // Returns the last taken slot before `end`.
 pub inline fn Occupancy.previous_taken(self, end: Size) -> Int? {
+  claim if result is some(found) { found < end and @has(found) }
+  claim every slot: Int {
+    if slot < end and @has(slot) { result is some(found) and slot <= found }
+  }
+
   previous_in_word(@slots, end - 1) else @last_taken_until_word(((end - 1) >> 6) - 1)
 }
 
 fn Occupancy.last_taken_until_word(self, last: Int) -> Int? {
+  claim is_last_until(@slots, last * 64 + 63, result)
+
   index = previous_in_word(@middle, last) else {
-    group = previous_in_word(@top, (last >> 6) - 1) else try last_bit_until(@top, (last >> 12) - 1)
-    highest_bit(@middle, group)
+    group = last_bit_until(@top, (last >> 6) - 1)
+    proof summary_finds_last(@top, @middle, (last >> 6) - 1, group)
+    highest_bit(@middle, try group)
   }
 
+  proof summary_finds_last(@middle, @slots, last, index)
   highest_bit(@slots, index)
 }
 
@@ -228,16 +237,47 @@ inline fn Occupancy.word_before(self, base: Int, end: Int) -> u64 {
 // Goes backward through the taken slots from `start` on. `rest` has those that are left in the word
 // that starts at slot `base`, in reverse, since a word's lowest bit is quicker to clear than its
 // highest.
-pub type TakenSlotsBackward { base: Size, rest: u64, pub readonly start: Size }
+pub type TakenSlotsBackward {
+  base: Size,
+  rest: u64,
+  pub readonly start: Size,
+  pub readonly end: ProofOnly<Int>,
+}
+
+// Whether what it has left is exactly the taken slots in start..end.
+pub spec fn TakenSlotsBackward.follows(self, occupancy: Occupancy) -> Bool {
+  opaque
+  @base % 64 == 0
+    and @base <= @end <= occupancy.slot_count()
+    and (every k in 0..64 {
+      has_bit(@rest, k) == (@start <= @base + 63 - k < @end and occupancy.has(@base + 63 - k))
+    })
+    and every slot in max(@base + 64, @start)..@end { not occupancy.has(slot) }
+}
 
 pub inline fn Occupancy.taken_backward_in(self, start: Size, end: Size) -> TakenSlotsBackward {
-  if start >= end { return TakenSlotsBackward { base: 0, rest: 0, start } }
-  base = (end - 1) & ~63
-  TakenSlotsBackward { base, rest: mirrored_from(@word_before(base, end), base, start), start }
+  proved require end <= @slot_count()
+  claim result.follows(self) and result.start == start and result.end == end
+
+  base = max(end - 1, 0) & ~63
+  rest = if start < end { mirrored_from(@word_before(base, end), base, start) } else { 0 }
+  TakenSlotsBackward { base, rest, start, end: proof_only(end) }
 }
 
 pub inline fn TakenSlotsBackward.next(edit self, occupancy: Occupancy) -> Int? {
+  proved require @follows(occupancy)
+  claim @follows(occupancy) and @start == old @start
+  claim if result is some(found) {
+    @start <= found < old @end and occupancy.has(found) and @end == found
+  } else {
+    @end == old @end
+  }
+
+  claim every slot in (result else @start - 1) + 1..old @end { not occupancy.has(slot) }
+
   while @rest == 0 {
+    invariant @follows(occupancy) and @end == old @end and @start == old @start
+
     if @base <= @start { return none }
     @base -= 64
     if occupancy.slots[@base >> 6] == 0 {
@@ -249,12 +289,19 @@ pub inline fn TakenSlotsBackward.next(edit self, occupancy: Occupancy) -> Int? {
   }
 
   slot = @base + 63 - @rest.trailing_zeros()
+  proof lowest_bit_is_first(@rest)
   @rest &= @rest - 1
+  @end = proof_only(slot)
   slot
 }
 
 // Returns the word that starts at slot `base` in reverse, without the slots before `start`.
 inline fn mirrored_from(word: u64, base: Size, start: Size) -> u64 {
+  proved require start < base + 64
+  claim every k in 0..64 {
+    has_bit(result, k) == (start <= base + 63 - k and has_bit(word, 63 - k))
+  }
+
   word.reverse_bits() & (u64.max_value() >> max(start - base, 0))
 }
 
@@ -348,17 +395,32 @@ fn lowest_bit(words: [u64], index: Int) -> Int {
 }
 
 fn previous_in_word(words: [u64], last: Int) -> Int? {
+  claim if result is some(found) { found <= last and is_set(words, found) }
+  claim every position in (result else (last >> 6) * 64 - 1) + 1..last + 1 {
+    not is_set(words, position)
+  }
+
   rest = (try words.get(last >> 6)) <<% (63 - (last & 63))
+  proof shifts_bits_up(words[last >> 6], 63 - (last & 63))
+  proof highest_bit_is_last(rest)
   if rest != 0 { last - rest.leading_zeros() } else { none }
 }
 
-// `last_word` may be outside the list, at either end.
-fn last_bit_until(words: [u64], last_word: Int) -> Int? {
-  for index in reverse 0..min(last_word + 1, words.size) {
+// `last` may be outside the words, at either end.
+fn last_bit_until(words: [u64], last: Int) -> Int? {
+  claim is_last_until(words, last, result)
+
+  if previous_in_word(words, last) is some(found) { return found }
+  for index in reverse 0..min(last >> 6, words.size) {
     if words[index] != 0 { return highest_bit(words, index) }
   }
 
   none
 }
 
-fn highest_bit(words: [u64], index: Int) -> Int { index * 64 + words[index].bit_width() - 1 }
+fn highest_bit(words: [u64], index: Int) -> Int {
+  claim if words[index] != 0 { is_last_until(words, index * 64 + 63, result) }
+
+  proof highest_bit_is_last(words.get(index) else 0)
+  index * 64 + words[index].bit_width() - 1
+}

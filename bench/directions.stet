@@ -54,6 +54,7 @@ fn main() {
   ids = moments.filter_map(moment => board.next_after(moment)?.id)
   rounds = List.filled(20, 0)
 
+  report("get, for comparison", ids, id => u64(board.get(id) else panic("each id is current")))
   report("next_after", moments, moment => value_of(board.next_after(moment)))
   report("last_before", moments, moment => value_of(board.last_before(moment)))
   report("at", ids, id => read(board.at(id.time())))

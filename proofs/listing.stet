@@ -63,6 +63,31 @@ proof fn listing_starts_at<T: Owned>(
   }
 }
 
+// What start..end lists ends with its last taken slot.
+proof fn listing_ends_at<T: Owned>(
+  cells: [Cell<T>],
+  scale: Scale,
+  start: Int,
+  last: Int?,
+  end: Int,
+) {
+  spec rows = listing_of(cells[start..end], scale)
+
+  require 0 <= start <= end <= cells.size
+  require if last is some(slot) { start <= slot < end and cells[slot].is_taken() }
+  require every slot in (last else start - 1) + 1..end { not cells[slot].is_taken() }
+
+  claim if last is some(slot) {
+    identical(rows, listing_of(cells[start..slot], scale) + [listed(cells[slot], scale)])
+  } else {
+    rows.size == 0
+  }
+
+  if last is some(slot) {
+    listing_splits_around(cells[start..end], scale, slot - start)
+  }
+}
+
 // If a test picks the departures in start..end, those slots list just what passes it.
 proof fn slots_list_matches<T: Owned>(
   cells: [Cell<T>],

@@ -22,6 +22,29 @@ proof fn summary_finds_first(summary: [u64], words: [u64], start: Int, first: In
   }
 }
 
+spec fn is_last_until(words: [u64], until: Int, last: Int?) -> Bool {
+  (if last is some(found) { found <= until and is_set(words, found) } else { true })
+    and every position: Int {
+      if position <= until and is_set(words, position) { last is some(found) and position <= found }
+    }
+}
+
+// The last word that a summary has is the one with the last bit.
+proof fn summary_finds_last(summary: [u64], words: [u64], until: Int, last: Int?) {
+  require summarizes(summary, words), is_last_until(summary, until, last)
+  claim if last is some(index) { 0 <= index < words.size and words[index] != 0 }
+  claim every position: Int {
+    if position < until * 64 + 64 and is_set(words, position) {
+      last is some(index) and position < index * 64 + 64
+    }
+  }
+}
+
+proof fn shifts_bits_up(word: u64, count: Int) {
+  require 0 <= count < 64
+  claim every k in 0..64 { has_bit(word <<% count, k) == has_bit(word, k - count) }
+}
+
 proof fn shifts_bits(word: u64, count: Int) {
   require 0 <= count < 64
   claim every k in 0..64 { has_bit(word >> count, k) == has_bit(word, k + count) }
