@@ -69,6 +69,16 @@ pub spec fn DepartureId.names<T: Owned>(self, row: Listed<T>) -> Bool {
   row.micros == @micros and row.serial == @serial
 }
 
+// Whether this id is less than the row's, if they have the same tag.
+pub spec fn DepartureId.is_before<T: Owned>(self, row: Listed<T>) -> Bool {
+  @listed(row.train).is_before(row)
+}
+
+// Whether this id is greater than the row's, if they have the same tag.
+pub spec fn DepartureId.is_after<T: Owned>(self, row: Listed<T>) -> Bool {
+  row.is_before(@listed(row.train))
+}
+
 pub spec fn DepartureId.listed<T: Owned>(self, train: T) -> Listed<T> {
   Listed { micros: @micros, serial: @serial, train }
 }
