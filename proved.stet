@@ -1,7 +1,7 @@
 // Laws about any sequence of calls, proved as a user of the package would, from its public claims.
 // This file is only here for its proofs.
 
-import ./departures { DepartureId, DepartureTable, with_train }
+import ./departures { DepartureId, DepartureTable, is_in_id_order, with_train }
 
 pub type Change = add(Moment, Text) | cancel(DepartureId)
 
@@ -136,4 +136,120 @@ pub fn edit_changes_one_train(edit board: DepartureTable<Text>, id: DepartureId,
 
   if edit board.get(id) is some(train) { train = new }
   proof if id.tag == board.tag { board.follows_edit(old board, id, new) }
+}
+
+pub type Direction = onward | back
+
+// What happens while a traveler pages through the board.
+pub type Step = change(Change) | page(Size)
+
+// Whether a traveler who goes this way comes to `first` before `second`.
+spec fn Direction.leads(self, first: DepartureId, second: DepartureId) -> Bool {
+  if self is :onward { first < second } else { second < first }
+}
+
+spec fn Direction.orders(self, ids: [DepartureId]) -> Bool {
+  every j in 0..ids.size {
+    every i in 0..j { @leads(ids[i], ids[j]) }
+  }
+}
+
+spec fn has_departure(board: DepartureTable<Text>, id: DepartureId) -> Bool {
+  id.tag == board.tag and any row in board.listing() { id.names(row) }
+}
+
+// Pages from `start`, with any changes between the pages, and then reads to the end. The result is
+// `start` and each id that was seen. None is repeated, and `watched`, which can be any departure
+// that lies ahead and is never canceled, isn't skipped.
+pub fn paging_misses_nothing(
+  edit board: DepartureTable<Text>,
+  direction: Direction,
+  start: DepartureId,
+  steps: [Step],
+  watched: DepartureId,
+) -> List<DepartureId> {
+  spec is_due = has_departure(old board, watched)
+    and direction.leads(start, watched)
+    and not steps.any(step => step is :change(:cancel(id)) and id == watched)
+
+  require start.tag == board.tag
+  claim succeeds and direction.orders(result)
+  claim if is_due { succeeds and result.has(watched) }
+
+  var seen: List<DepartureId> = [start]
+  for step in steps {
+    invariant board.tag == old board.tag and is_trail(seen, direction, board.tag)
+    invariant if is_due {
+      has_departure(board, watched) and direction.awaits(seen, watched)
+    }
+
+    match step {
+      :change(change) => change.apply(edit board)
+      :page(size) => direction.read_page(board, edit seen, size, watched)
+    }
+  }
+
+  direction.read_page(board, edit seen, Int.max_value(), watched)
+  seen
+}
+
+// Whether `seen` is in order, and ends with an id that this table takes as a bookmark.
+spec fn is_trail(seen: [DepartureId], direction: Direction, tag: Int) -> Bool {
+  seen.size > 0 and seen[seen.size - 1].tag == tag and direction.orders(seen)
+}
+
+// Whether `watched` has been seen, or still lies ahead.
+spec fn Direction.awaits(self, seen: [DepartureId], watched: DepartureId) -> Bool {
+  seen.has(watched) or (seen.size > 0 and @leads(seen[seen.size - 1], watched))
+}
+
+// Adds up to `size` ids to `seen`, going on from its last. `watched` is only here for the claims.
+fn Direction.read_page(
+  self,
+  board: DepartureTable<Text>,
+  edit seen: List<DepartureId>,
+  size: Int,
+  watched: DepartureId,
+) {
+  spec is_due = has_departure(board, watched) and @awaits(old seen, watched)
+
+  proved require is_trail(seen, self, board.tag)
+  claim succeeds and is_trail(seen, self, board.tag)
+  claim if is_due { @awaits(seen, watched) }
+  claim if is_due and seen.size - old seen.size < size { seen.has(watched) }
+
+  proof board.listing_is_sound()
+  before = seen.size
+  match self {
+    :onward => {
+      var scan = board.onward_from(seen[before - 1])
+      while seen.size - before < size and scan.next() is some(found) {
+        invariant is_trail(seen, self, board.tag)
+          and scan.tag() == board.tag
+          and seen.size >= before
+        invariant is_in_id_order(scan.remaining())
+        invariant every row in scan.remaining() { seen[seen.size - 1].is_before(row) }
+        invariant if is_due {
+          seen.has(watched) or any row in scan.remaining() { watched.names(row) }
+        }
+
+        seen.push(found.id)
+      }
+    }
+    :back => {
+      var scan = board.back_from(seen[before - 1])
+      while seen.size - before < size and scan.next() is some(found) {
+        invariant is_trail(seen, self, board.tag)
+          and scan.tag() == board.tag
+          and seen.size >= before
+        invariant is_in_id_order(scan.remaining().reversed())
+        invariant every row in scan.remaining() { seen[seen.size - 1].is_after(row) }
+        invariant if is_due {
+          seen.has(watched) or any row in scan.remaining() { watched.names(row) }
+        }
+
+        seen.push(found.id)
+      }
+    }
+  }
 }
