@@ -138,9 +138,8 @@ fn Occupancy.last_taken_until_word(self, last: Int) -> Int? {
   claim is_last_until(@slots, last * 64 + 63, result)
 
   index = previous_in_word(@middle, last) else {
-    group = last_bit_until(@top, (last >> 6) - 1)
-    proof summary_finds_last(@top, @middle, (last >> 6) - 1, group)
-    highest_bit(@middle, try group)
+    group = try last_bit_until(@top, (last >> 6) - 1)
+    highest_bit(@middle, group)
   }
 
   proof summary_finds_last(@middle, @slots, last, index)
@@ -401,7 +400,6 @@ fn previous_in_word(words: [u64], last: Int) -> Int? {
   }
 
   rest = (try words.get(last >> 6)) <<% (63 - (last & 63))
-  proof shifts_bits_up(words[last >> 6], 63 - (last & 63))
   proof highest_bit_is_last(rest)
   if rest != 0 { last - rest.leading_zeros() } else { none }
 }
@@ -421,6 +419,5 @@ fn last_bit_until(words: [u64], last: Int) -> Int? {
 fn highest_bit(words: [u64], index: Int) -> Int {
   claim if words[index] != 0 { is_last_until(words, index * 64 + 63, result) }
 
-  proof highest_bit_is_last(words.get(index) else 0)
   index * 64 + words[index].bit_width() - 1
 }

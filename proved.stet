@@ -239,6 +239,7 @@ fn Direction.read_page(
     :back => {
       var scan = board.back_from(seen[before - 1])
       while seen.size - before < size and scan.next() is some(found) {
+        // The argument is the same as going onward, with the order reversed.
         invariant is_trail(seen, self, board.tag)
           and scan.tag() == board.tag
           and seen.size >= before

@@ -40,11 +40,6 @@ proof fn summary_finds_last(summary: [u64], words: [u64], until: Int, last: Int?
   }
 }
 
-proof fn shifts_bits_up(word: u64, count: Int) {
-  require 0 <= count < 64
-  claim every k in 0..64 { has_bit(word <<% count, k) == has_bit(word, k - count) }
-}
-
 proof fn shifts_bits(word: u64, count: Int) {
   require 0 <= count < 64
   claim every k in 0..64 { has_bit(word >> count, k) == has_bit(word, k + count) }
