@@ -27,10 +27,84 @@ fn main() {
 | `at(time)` | Scans the departures at exactly that time. |
 | `between(start, end)` | Scans those at or after `start` and before `end`. |
 | `starting_at(start)`, `iter()` | Scan from `start` on, or all of them. |
+| `last_before(moment)` | Returns the last departure that's strictly earlier. Of several at that time, it's the last that was added. |
+| `backward_at(time)`, `backward_between(start, end)`, `backward()` | Scan what `at`, `between` and `iter` do, in reverse. |
+| `backward_before(moment)` | Scans all that are strictly earlier, in reverse. |
+| `onward_from(id)`, `back_from(id)` | Scan those with greater ids in order, or those with lesser ids in reverse. |
 | `size`, `is_empty()` | Say how many there are. |
 | `tag`, `id.tag` | Give the tag of a table, or of the table that an id came from. |
 
 A time is any `Moment`, and a train is a value of your own type. demo/main.stet is a longer example, which `stet build demo/main.stet -o tmp/demo` builds.
+
+## Earlier and later pages
+A page often ends partway through a minute, so go on from an id, and not from a time. "Later" goes onward from the id at the bottom of the page, and "Earlier" goes back from the one at the top. This board shows two trains at a time.
+
+```stet
+import rail/departures { BackwardScan, DepartureId, DepartureTable, Scan }
+
+const page_size = 2
+
+data Row { id: DepartureId, town: Text }
+
+fn later_page(take scan: Scan<Text>) -> List<Row> {
+  var page = List<Row>()
+  while page.size < page_size and scan.next() is some(found) {
+    page.push(Row { id: found.id, town: found.train })
+  }
+
+  page
+}
+
+// A backward scan gives the latest train first, so each one goes at the top.
+fn earlier_page(take scan: BackwardScan<Text>) -> List<Row> {
+  var page = List<Row>()
+  while page.size < page_size and scan.next() is some(found) {
+    page.insert(0, Row { id: found.id, town: found.train })
+  }
+
+  page
+}
+
+fn show(button: Str, page: [Row]) {
+  Console.print("{button}: {page.map(row => row.town).join(", ")}")
+}
+
+fn main() {
+  now = Clock.now()
+  var board = DepartureTable<Text>.new(tag: 8503000)
+  for (town, wait) in [("Chur", 7m), ("Basel", 7m), ("Thun", 2m), ("Lugano", 7m), ("Zug", 30m)] {
+    board.add(now + wait, town)
+  }
+
+  var page = later_page(board.starting_at(now))
+  show("Now", page)
+
+  if page.last() is some(bottom) { page = later_page(board.onward_from(bottom.id)) }
+  show("Later", page)
+
+  // The board can change between pages, and a canceled train's id still marks its place.
+  if page.first() is some(top) {
+    _ = board.cancel(top.id)
+    board.add(now + 5m, "Olten")
+    page = earlier_page(board.back_from(top.id))
+  }
+
+  show("Earlier", page)
+}
+```
+
+It prints:
+
+```text
+Now: Thun, Chur
+Later: Basel, Lugano
+Earlier: Olten, Chur
+```
+
+- Neither scan includes the bookmark's own departure. A bookmark never expires, and the table stores nothing for it.
+- A scan shows the table as it is now. A train that's added later at the bookmark's own time lies after the bookmark.
+- **A rescheduled train is a new departure,** so a traveler may see it at its old time, and again at its new one.
+- Given an id with a different tag, `onward_from` and `back_from` fail with `WrongTag`. An empty scan only means that there are no more trains. An id from another table with the same tag is placed by how it compares.
 
 ## Several tables
 Give each table its own tag, which can be any `Int`, such as a station's code. Every id carries its table's tag. Given an id with a different tag, `get` and `cancel` return none and change nothing.
@@ -49,6 +123,7 @@ _ = bern.cancel(to_chur)  // This is none, and the Geneva train stays.
 - Times are stored as ticks, of the longest step up to a minute that they're all whole multiples of. A time between two ticks makes the step finer, so nothing is rounded (scale.stet).
 - The function has knots that are evenly spaced in time, and a busy timetable gets one at every tick (grid.stet). Where those are over 64 slots apart, it also uses a knot at every 64th slot (curve.stet). An add beside a long stretch with no trains moves that stretch's knots 32,768 at a time (bases.stet).
 - A query checks its time's home slot, searches outward if that's wrong (search.stet), and skips gaps by a bitmap (occupancy.stet).
+- A query that looks backward finds its slot in the same way, and reads the bitmap in the other direction (backward.stet). Going on from an id is a binary search among the trains at its time (bookmarks.stet).
 - An add shifts its neighbors toward the nearest gap (placing.stet). If there's none within 64 slots, a region around it is refitted first (refitting.stet). An add that's later than all the rest is just appended.
 - The array grows when an add finds no gap, if it's over 88% full or the refit reaches its end. It shrinks when it's under about 66% full. So an occasional add or cancel takes time in proportion to the whole table. So does an add that makes the step finer, which can happen 16 times, or one that widens the slots.
 
@@ -87,20 +162,34 @@ SortedMap is faster at loading times that are already in order, and much faster 
 
 Adds that keep crowding at many different times cause wider refits as the table grows. With 40 times taking turns, an add takes about 350 ns at 60,000 departures and up to 2,200 at 4 million.
 
+`stet build bench/directions.stet -o tmp/directions && tmp/directions` times each query beside its mirror image, on a year of 8,000 trains a day. These are medians of five runs.
+
+| Nanoseconds a call | Forward | Backward |
+|-|-|-|
+| The next or previous train | 45 | 47 |
+| The trains at one time | 165 | 170 |
+| A range of 15 minutes | 400 | 400 |
+| Ten trains from a moment | 280 | 360 |
+| Ten trains from an id | 320 | 350 |
+| The whole table, for each train | 1.6 | 1.7 |
+
 ## What's proved and what's tested
 The claims compare the table with a plain list of its departures (listing.stet). Each is checked here for trains of `Int`, `u32` or `Text`. Your own `stet prove` checks the table's order again for your type of train, which takes about ten seconds.
 
 These are proved for calls that return, however poor the fitted function is:
 - **Order.** Departures are listed by time, and equal times in the order they were added. `add` puts its train after all those that aren't later, at exactly the time it was given, under an id that's never given again.
 - **Exact answers.** `next_after` returns the first departure that's strictly later, and none only if there isn't one. That includes the shortcut that most queries take. `at`, `between`, `starting_at` and `iter` scan exactly the departures that they describe, in order. `get` finds the train with that id, and `size` is how many there are.
+- **Looking backward.** `last_before` returns the last departure that's strictly earlier, and none only if there isn't one. `backward`, `backward_at`, `backward_between` and `backward_before` scan exactly the departures that they describe, in reverse.
+- **Going on from an id.** `onward_from` scans exactly the departures with greater ids, and `back_from` exactly those with lesser ids in reverse, whether or not the id names a train. Both fail if the id has a different tag, and never otherwise.
+- **Paging** from the last id seen, in either direction, never repeats a departure, and never skips one that's there throughout. That holds for any page sizes, and any adds and cancels between pages (proved.stet).
 - **No train is lost, duplicated or given another time** by a shift, a refit, a finer step or wider slots. A train stays through any adds and cancels until it's canceled itself (proved.stet).
 - **A cancel** removes and returns the train that it names and no other, and that id never finds a train again.
 - **An edit through `get`** changes that train and nothing else (proved.stet).
-- **Tags.** A table keeps the tag that it was made with, and every id from `add`, `next_after` or a scan has it. An id with a different tag finds no train, and canceling or editing with it changes nothing. Whatever the tag is, an id gets and cancels its own train until that train is canceled (proved.stet).
+- **Tags.** A table keeps the tag that it was made with, and every id from `add`, `next_after`, `last_before` or a scan has it. An id with a different tag finds no train, and canceling or editing with it changes nothing. Whatever the tag is, an id gets and cancels its own train until that train is canceled (proved.stet).
 - **Ids compare** by time, then by tag with the lower first, and within one table in the order of adding (proved.stet).
 - **Times convert to ticks and back exactly,** on every scale and out to the ends of time.
 
-`next_after`, `get`, and starting and stepping through any scan are also proved to always return, with no panic or endless loop, whatever the function's knots are.
+`next_after`, `last_before`, `get`, and starting and stepping through any scan in either direction are also proved to always return, with no panic or endless loop, whatever the function's knots are.
 
 These are proved of the function that the table calls, with both kinds of knots (hashing.stet):
 - Every add, cancel and edit of a train keeps the knots true to the slots.
@@ -109,8 +198,9 @@ These are proved of the function that the table calls, with both kinds of knots 
 
 These are only tested:
 - **That `new`, `add` and `cancel` return.** Their indexes, arithmetic and conversions that aren't proved safe are checked at run time, and so is that a refit leaves a gap for the add that needed one. The tests compare every call with a plain list, with times that arrive in 16 patterns, and add, cancel and ask with a function fitted to another timetable. The scripts in test/ run the planner's full year, and compare 200,000 departures with a SortedMap.
-- **That scans stay short.** No limit on time is proved. test/short_scans.py counts the work of `next_after`, starting a scan and `cancel` at a rush hour, a crowded time or a canceled stretch. It may at most triple when the table and the disturbance are 1,000 times as large.
+- **That scans stay short.** No limit on time is proved. test/short_scans.py counts the work of `next_after`, `last_before`, `cancel`, and starting a scan in either direction from a time or an id, at a rush hour, a crowded time or a canceled stretch. It may at most triple when the table and the disturbance are 1,000 times as large. test/crowd.sh pages both ways through a million trains at one time, cancels them and asks across where they were, in under 10 seconds.
 - **That adds and cancels stay cheap.** test/cheap_changes.py counts the work of 4,000 adds, with and without cancels, at a timetable's ends, in mid-season and on each side of a closure. It may at most triple when the timetable and the closure are 100 times as long.
 - **That memory comes back.** test/memory_returns.py cancels all but 1,000 of a million departures, in narrow slots and in wide ones. Keeping 20 such tables has to peak at under twice the memory of one, and each may hold at most four times what a new table of 1,000 does.
+- That the board with "Earlier" and "Later" pages runs as shown (test/readme_pages.py), and the tags that a `WrongTag` reports.
 - That a table made without a tag has tag 0, and that a copy has its original's tag and takes its ids.
 - Where a refit leaves its room, when the array grows and shrinks, when slots widen, and that a busy timetable gets a knot at every tick.
