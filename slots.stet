@@ -16,17 +16,21 @@ pub data Slot<K, S, T: Owned> { tick: K, content: Content<S, T> }
 // A serial number tells apart the departures at one time, and rises in the order they were added.
 pub type Content<S, T: Owned> = gap | taken(S, T)
 
-// With the case of its Content, this fills four bytes.
+// How far a serial number is above a base. With the case of its Content, this fills four bytes.
 type ShortSerial = [u8; 3]
 
-inline fn shortened(serial: Int) -> ShortSerial {
-  claim lengthened(result) == serial
+// Any ShortSerial can be added to this.
+pub type SerialBase = Int where 0 <= it <= Int.max_value() - (1 << 24)
 
-  [u8.wrap(serial), u8.wrap(serial >> 8), u8(serial >> 16)]
+inline fn shortened(serial: Int, base: SerialBase) -> ShortSerial {
+  claim lengthened(result, base) == serial
+
+  above = serial - base
+  [u8.wrap(above), u8.wrap(above >> 8), u8(above >> 16)]
 }
 
-inline fn lengthened(serial: ShortSerial) -> Int {
-  Int(serial[0]) | (Int(serial[1]) << 8) | (Int(serial[2]) << 16)
+inline fn lengthened(serial: ShortSerial, base: SerialBase) -> Int {
+  base + (Int(serial[0]) | (Int(serial[1]) << 8) | (Int(serial[2]) << 16))
 }
 
 // One of the two lists is empty, and the other never is. So the test that an index is in range also
@@ -35,6 +39,7 @@ pub type Slots<T: Owned> {
   narrow: List<Slot<i32, ShortSerial, T>>,
   wide: List<Slot<Tick, Int, T>> = [],
   room: Int = 0,
+  base: SerialBase,
 }
   claim @narrow.is_empty() != @wide.is_empty()
 
@@ -50,19 +55,22 @@ pub spec fn Slots.cells(self) -> [Cell<T>] {
       result[i].tick == @narrow[i].tick
         and result[i].is_taken() == @narrow[i].is_taken()
         and serial_of(result[i])
-          == if @narrow[i].content is :taken(serial, _) { lengthened(serial) } else { 0 }
+          == if @narrow[i].content is :taken(serial, _) { lengthened(serial, @base) } else { 0 }
     } else {
       identical(result[i], @wide[i - @narrow.size])
     }
   }
 
-  @narrow.map(slot => widened(slot)) + @wide
+  @narrow.map(slot => widened(slot, @base)) + @wide
 }
 
-spec fn widened<T: Owned>(slot: Slot<i32, ShortSerial, T>) -> Cell<T> {
+spec fn widened<T: Owned>(slot: Slot<i32, ShortSerial, T>, base: SerialBase) -> Cell<T> {
   match slot.content {
     :gap => Slot { tick: slot.tick, content: :gap }
-    :taken(serial, train) => Slot { tick: slot.tick, content: :taken(lengthened(serial), train) }
+    :taken(serial, train) => Slot {
+      tick: slot.tick,
+      content: :taken(lengthened(serial, base), train),
+    }
   }
 }
 
@@ -100,10 +108,11 @@ pub spec fn edge_of<T: Owned>(cells: [Cell<T>], tick: Int) -> Int {
   cells.count(cell => cell.tick < tick)
 }
 
-pub fn Slots.new() -> Slots<T> {
+// No serial number may be under `base`. Narrow slots have room for the 16 million from there on.
+pub fn Slots.new(base: SerialBase = 0) -> Slots<T> {
   claim result.cells().size == 1 and not result.cells()[0].is_taken()
 
-  Slots { narrow: [Slot { tick: i32.min_value(), content: :gap }] }
+  Slots { narrow: [Slot { tick: i32.min_value(), content: :gap }], base }
 }
 
 pub inline fn Slots.size(self) -> Int {
@@ -130,7 +139,11 @@ pub inline fn Slots.serial(self, slot: Int) -> Int {
     and @cells()[slot].content is :taken(serial, _)
     and result == serial
 
-  if @narrow.get(slot) is some(item) { lengthened(item.serial()) } else { @wide[slot].serial() }
+  if @narrow.get(slot) is some(item) {
+    lengthened(item.serial(), @base)
+  } else {
+    @wide[slot].serial()
+  }
 }
 
 pub data Entry<T: Owned> { time: Moment, serial: Int, train: read T }
@@ -144,7 +157,11 @@ pub inline fn Slots.entry(self, slot: Int, scale: Scale) -> Entry<T> {
 
   if @narrow.get(slot) is some(item) {
     :taken(serial, train) = item.content else panic("a gap has no entry")
-    return Entry { time: moment_at(scale.time_of(item.tick)), serial: lengthened(serial), train }
+    return Entry {
+      time: moment_at(scale.time_of(item.tick)),
+      serial: lengthened(serial, @base),
+      train,
+    }
   }
 
   :taken(serial, train) = @wide[slot].content else panic("a gap has no entry")
@@ -286,7 +303,7 @@ pub spec fn has_cell_ends<T: Owned>(
 pub inline fn Slots.widen_for(edit self, tick: Tick, serial: Int) {
   claim identical(@cells(), (old self).cells())
 
-  if (i32.of(tick) is none or serial >= 1 << 24) and @is_narrow() { @widen() }
+  if (i32.of(tick) is none or serial - @base >= 1 << 24) and @is_narrow() { @widen() }
 }
 
 fn Slots.widen(edit self) {
@@ -296,11 +313,12 @@ fn Slots.widen(edit self) {
   spec before = @narrow
   @wide.reserve_exact(@narrow.size)
   for done, slot in take @narrow.take() {
-    invariant @narrow.is_empty() and identical(@wide, before[..done].map(item => widened(item)))
+    invariant @narrow.is_empty()
+      and identical(@wide, before[..done].map(item => widened(item, @base)))
 
     content: Content<Int, T> = match take slot.content {
       :gap => :gap
-      :taken(serial, train) => :taken(lengthened(serial), train)
+      :taken(serial, train) => :taken(lengthened(serial, @base), train)
     }
 
     @wide.push(Slot { tick: slot.tick, content })
@@ -311,7 +329,7 @@ pub inline fn Slots.push(edit self, tick: Tick, serial: Int, take train: T) {
   claim identical(@cells(), (old self).cells() + [Slot { tick, content: :taken(serial, train) }])
 
   if @is_narrow() {
-    @narrow.push(Slot { tick: i32(tick), content: :taken(shortened(serial), train) })
+    @narrow.push(Slot { tick: i32(tick), content: :taken(shortened(serial, @base), train) })
   } else {
     @wide.push(Slot { tick, content: :taken(serial, train) })
   }
@@ -327,7 +345,7 @@ pub inline fn Slots.insert(edit self, edge: Int, gap: Int, tick: Tick, serial: I
   if @is_narrow() {
     shift(edit @narrow, edge, gap, Slot {
       tick: i32(tick),
-      content: :taken(shortened(serial), train),
+      content: :taken(shortened(serial, @base), train),
     })
   } else {
     shift(edit @wide, edge, gap, Slot { tick, content: :taken(serial, train) })

@@ -15,6 +15,17 @@ test "slots widen only for a number that doesn't fit, and keep what they held" {
   expect slots.tick(2) == tick and slots.serial(2) == serial and slots.take_train(2) == "Basel"
 }
 
+test "narrow slots hold as many serial numbers above any base" {
+  base = each(1, 1 << 24, 1 << 40, Int.max_value() - (1 << 24))
+  above = each(0, (1 << 24) - 1, 1 << 24)
+  var slots = Slots<Text>.new(base)
+  slots.put(0, base + 0x12_3456, "Chur")
+  slots.put(1, base + above, "Basel")
+  expect slots.is_narrow() == (above < 1 << 24)
+  expect slots.serial(1) == base + 0x12_3456 and slots.serial(2) == base + above
+  expect slots.entry(2, Scale.new()).serial == base + above
+}
+
 test "a finer scale widens the slots for a departure, but not for a gap" {
   var slots = Slots<Text>.new()
   slots.put(1000, 0, "Chur")

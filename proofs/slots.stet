@@ -68,7 +68,7 @@ proof fn cells_follow_items<T: Owned>(slots: Slots<T>) {
   spec cells = slots.cells()
 
   claim if slots.is_narrow() {
-    identical(taken_of(cells), taken_of(slots.narrow).map(slot => widened(slot)))
+    identical(taken_of(cells), taken_of(slots.narrow).map(slot => widened(slot, slots.base)))
   } else {
     identical(cells, slots.wide)
   }
@@ -77,13 +77,13 @@ proof fn cells_follow_items<T: Owned>(slots: Slots<T>) {
     cells[i].tick == slots.narrow[i].tick and cells[i].is_taken() == slots.narrow[i].is_taken()
   }
 
-  widening_keeps_taken(slots.narrow)
+  widening_keeps_taken(slots.narrow, slots.base)
 }
 
-proof fn widening_keeps_taken<T: Owned>(items: [Slot<i32, ShortSerial, T>]) {
+proof fn widening_keeps_taken<T: Owned>(items: [Slot<i32, ShortSerial, T>], base: SerialBase) {
   claim identical(
-    taken_of(items.map(slot => widened(slot))),
-    taken_of(items).map(slot => widened(slot)),
+    taken_of(items.map(slot => widened(slot, base))),
+    taken_of(items).map(slot => widened(slot, base)),
   )
 }
 
