@@ -22,8 +22,8 @@ import ./recent { RecentAdds, remembered }
 import ./scale { Micros, Scale, Tick, end_of_time, moment_at }
 import ./serials { Serials }
 import ./slots {
-  Cell, Entry, Slot, Slots, edge_of, edge_splits, gaps_hold_nothing, has_same_departure, in_order,
-  is_gathered, is_shifted, is_whole_words, same_outside, serial_of, splits_at, taken_of,
+  Cell, Entry, SerialBase, Slot, Slots, edge_of, edge_splits, gaps_hold_nothing, has_same_departure,
+  in_order, is_gathered, is_shifted, is_whole_words, same_outside, serial_of, splits_at, taken_of,
 }
 
 // Names a departure in the table that returned it, and has that table's tag. Ids compare by time,
@@ -71,7 +71,14 @@ pub type DepartureTable<T: Owned> {
 pub fn DepartureTable.new(tag: Int = 0) -> DepartureTable<T> {
   claim result.listing().size == 0 and result.is_fitted() and result.tag == tag
 
-  slots = Slots<T>.new()
+  DepartureTable.numbered_after(0, tag)
+}
+
+// Makes an empty table whose serial numbers are all above `last`.
+fn DepartureTable.numbered_after(last: SerialBase, tag: Int) -> DepartureTable<T> {
+  claim result.listing().size == 0 and result.is_fitted() and result.tag == tag
+
+  slots = Slots<T>.new(last)
   var curve = Curve.new(1)
   curve.set_knot(0, slots.tick(0))
   proof gaps_list_nothing(slots.cells(), Scale.new())
@@ -82,7 +89,7 @@ pub fn DepartureTable.new(tag: Int = 0) -> DepartureTable<T> {
     grid: Grid.new(),
     curve,
     recent: RecentAdds.new(),
-    serials: Serials.new(),
+    serials: Serials.new(last),
     size: 0,
     tag,
   }
@@ -137,6 +144,15 @@ pub fn DepartureTable.cancel(edit self, id: DepartureId) -> T? {
   proof slots_follow_listing(@slots.cells(), @occupancy, @scale, @serials)
   if @is_mostly_gaps() { @refit_all() }
   train
+}
+
+// Removes every departure, gives back their memory, and returns how many there were. The table is
+// then like a new one with the same tag, except that it never gives out an old id again. So an id
+// that a caller has kept can't name a train of the next timetable.
+pub fn DepartureTable.clear(edit self) -> ignorable Size {
+  count = @size
+  self = DepartureTable.numbered_after(@serials.highest(), @tag)
+  count
 }
 
 // Returns a departure's train, or none if it's been canceled or the id has a different tag. To

@@ -815,3 +815,122 @@ test "paging repeats nothing and skips nothing that stays, whatever changes betw
   expect (if direction is :onward { seen } else { seen.reversed() }).is_sorted()
   expect at_start.all(id => board.get(id) is none or seen.has(id))
 }
+
+test "clearing removes every departure, says how many there were, and keeps the tag" {
+  var board = morning_board().0
+  expect board.clear() == 5
+  expect board.size == 0 and board.is_empty() and board.tag == zurich_tag
+  expect board.next_after(clock(0, 0)) is none and board.last_before(clock(23, 0)) is none
+  expect board.iter().count() == 0 and board.backward().count() == 0
+  expect board.clear() == 0
+
+  var unused = tagged(zurich_tag)
+  expect unused.clear() == 0
+}
+
+test "clearing doesn't count a canceled train" {
+  var (board, ids) = morning_board()
+  expect board.cancel(ids["Basel"]) == "Basel"
+  expect board.clear() == 4
+}
+
+test "a cleared table takes a new timetable" {
+  var board = morning_board().0
+  board.clear()
+  sion = board.add(clock(9, 10), "Sion")
+  olten = board.add(clock(9, 5), "Olten")
+  biel = board.add(clock(9, 10), "Biel")
+  expect trains(board.iter()) == ["Olten", "Sion", "Biel"]
+  expect board.iter().map(found => found.id) == [olten, sion, biel]
+  expect [olten, sion, biel].all(id => id.tag == zurich_tag)
+  expect board.next_after(clock(8, 0))?.train == "Olten" and board.last_before(clock(9, 5)) is none
+  expect trains(board.onward_from(sion)) == ["Biel"]
+  expect board.cancel(sion) == "Sion"
+  expect board.clear() == 2
+}
+
+test "clearing a table leaves its copy alone, and clearing the copy leaves the original" {
+  var board = morning_board().0
+  var draft = copy board
+  board.clear()
+  expect trains(draft.iter()) == ["Thun", "Chur", "Basel", "Lugano", "Zug"]
+  board.add(clock(9, 10), "Sion")
+  expect draft.clear() == 5
+  expect trains(board.iter()) == ["Sion"]
+}
+
+test "a table of trains that can't be copied can be cleared" {
+  var board = DepartureTable<Sleeper>.new()
+  for n in 0..300 { board.add(minute(n * 37 % 50), Sleeper { berths: [n] }) }
+  expect board.clear() == 300
+  expect_sound(board)
+}
+
+test "an old timetable's id names no train of a later one, and is a bookmark before its time's" {
+  var (board, ids) = morning_board()
+  expect board.cancel(ids["Basel"]) == "Basel"
+  for _ in 0..each(1, 2) { board.clear() }
+  for (town, minutes) in [("Sion", 7), ("Biel", 7), ("Olten", 2), ("Brig", 7), ("Arosa", 30)] {
+    board.add(clock(8, minutes), town)
+  }
+
+  for _, id in ids {
+    expect board.get(id) is none
+    expect board.cancel(id) is none
+  }
+
+  expect trains(board.iter()) == ["Olten", "Sion", "Biel", "Brig", "Arosa"]
+  expect trains(board.onward_from(ids["Lugano"])) == ["Sion", "Biel", "Brig", "Arosa"]
+  expect trains_back(board.back_from(ids["Lugano"])) == ["Olten"]
+}
+
+// Where each slot's time and train lie, and how wide the slots are.
+fn layout_of(board: DepartureTable<Int>) -> (Bool, List<(Tick, Int?)>) {
+  slots = List.filled_by(board.slots.size(), slot => {
+    train = if board.slots.is_taken(slot) { some(copy board.slots.train(slot)) } else { none }
+    (board.slots.tick(slot), train)
+  })
+
+  (board.slots.is_narrow(), slots)
+}
+
+// The first timetable's serial numbers can be too large for a narrow slot, as after many reissues.
+test "each reissue agrees with a plain list, lies as in a new table, and ignores the old ids" (
+  tag: Int,
+  seed: u32,
+) {
+  var rng = random.new(seed), board = DepartureTable<Int>.new(tag), old_ids = List<DepartureId>()
+  board.serials = Serials.new(last: try rng.choice([0, (1 << 24) - 3, 1 << 40]))
+  var pattern = try rng.choice(Pattern.all)
+  for issue in 0..4 {
+    var unused = DepartureTable<Int>.new(tag), rows = List<Row>()
+    if rng.chance(0.5) { pattern = try rng.choice(Pattern.all) }
+    for train in 0..rng.below(300) {
+      time = pattern.time(train, edit rng)
+      add_row(edit board, edit rows, time, train)
+      twin = unused.add(time, train)
+      if rng.chance(0.2) {
+        expect unused.cancel(twin) == train
+        old_ids.push(rows[rows.size - 1].id)
+        expect_cancel(edit board, try rows.pop())
+      }
+    }
+
+    if issue > 0 { expect layout_of(board) == layout_of(unused) }
+    for id in old_ids {
+      expect board.get(id) is none
+      expect board.cancel(id) is none
+    }
+
+    expect_sound(board)
+    expect_same_answers(board, rows, moments_to_ask(rows, edit rng))
+    if rng.choice(old_ids) is some(id) {
+      expect_same_place(board, rows.sorted_by(row => row.time), id)
+    }
+
+    old_ids.extend(rows.map(row => row.id))
+    expect board.clear() == rows.size
+    expect board.tag == tag
+    expect_same_answers(board, [], moments_to_ask(rows, edit rng))
+  }
+}

@@ -23,6 +23,9 @@ pub inline fn Serials.next(edit self, time: Micros) -> Int {
   counter
 }
 
+// No number above this has been used, for any time.
+pub fn Serials.highest(self) -> Int { @counters.max() else panic("there are 64 counters") }
+
 pub spec fn Serials.follows(self, earlier: Serials) -> Bool {
   every time: Micros {
     every serial: Int {
