@@ -77,6 +77,7 @@ pub fn DepartureTable.new(tag: Int = 0) -> DepartureTable<T> {
 // Makes an empty table whose serial numbers are all above `last`.
 fn DepartureTable.numbered_after(last: SerialBase, tag: Int) -> DepartureTable<T> {
   claim result.listing().size == 0 and result.is_fitted() and result.tag == tag
+  claim identical(result.serials, Serials.new(last))
 
   slots = Slots<T>.new(last)
   var curve = Curve.new(1)
@@ -150,6 +151,13 @@ pub fn DepartureTable.cancel(edit self, id: DepartureId) -> T? {
 // then like a new one with the same tag, except that it never gives out an old id again. So an id
 // that a caller has kept can't name a train of the next timetable.
 pub fn DepartureTable.clear(edit self) -> ignorable Size {
+  claim result == (old self).listing().size
+  claim @listing().size == 0 and @size == 0 and @is_fitted()
+  claim every id: DepartureId {
+    if (old self).has_issued(id) { @has_issued(id) }
+  }
+
+  proof @listing_is_sound()
   count = @size
   self = DepartureTable.numbered_after(@serials.highest(), @tag)
   count

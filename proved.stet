@@ -3,20 +3,26 @@
 
 import ./departures { DepartureId, DepartureTable, is_in_id_order, with_train }
 
-pub type Change = add(Moment, Text) | cancel(DepartureId)
+pub type Change = add(Moment, Text) | cancel(DepartureId) | clear
 
 inline fn Change.apply(self, edit board: DepartureTable<Text>) {
   match self {
     :add(time, train) => board.add(time, train)
     :cancel(id) => _ = board.cancel(id)
+    :clear => board.clear()
   }
+}
+
+fn Change.removes(self, id: DepartureId) -> Bool {
+  self is :clear or (self is :cancel(canceled) and canceled == id)
 }
 
 spec fn lists(board: DepartureTable<Text>, id: DepartureId, train: Text) -> Bool {
   id.tag == board.tag and any row in board.listing() { id.names(row) and row.train == train }
 }
 
-// A train stays at its time until it's canceled itself, whatever refits that takes.
+// A train stays at its time until it's canceled itself or the table is cleared, whatever refits
+// that takes.
 pub fn train_is_never_lost(
   edit board: DepartureTable<Text>,
   time: Moment,
@@ -24,12 +30,11 @@ pub fn train_is_never_lost(
   changes: [Change],
 ) -> DepartureId {
   claim result.time() == time
-  claim changes.any(change => change is :cancel(id) and id == result) or lists(board, result, train)
+  claim changes.any(change => change.removes(result)) or lists(board, result, train)
 
   added = board.add(time, train)
   for done, change in changes {
-    invariant changes[..done].any(earlier => earlier is :cancel(id) and id == added)
-      or lists(board, added, train)
+    invariant changes[..done].any(earlier => earlier.removes(added)) or lists(board, added, train)
 
     change.apply(edit board)
   }
@@ -37,7 +42,7 @@ pub fn train_is_never_lost(
   added
 }
 
-// Whatever the tag is, an id gets and cancels its train until that train is canceled.
+// Whatever the tag is, an id gets and cancels its train until that train is removed.
 pub fn id_works_in_its_table(
   edit board: DepartureTable<Text>,
   time: Moment,
@@ -47,7 +52,7 @@ pub fn id_works_in_its_table(
   claim result
 
   added = train_is_never_lost(edit board, time, train, changes)
-  if changes.any(change => change is :cancel(id) and id == added) { return true }
+  if changes.any(change => change.removes(added)) { return true }
   proof board.get_finds_train(added)
   board.get(added) == train and board.cancel(added) == train
 }
@@ -94,6 +99,43 @@ pub fn canceled_train_never_returns(
 
   proof board.get_finds_train(id)
   board.get(id) is none
+}
+
+// An id from before a clearing never finds or cancels a train of a later timetable.
+pub fn old_id_names_no_new_train(
+  edit board: DepartureTable<Text>,
+  time: Moment,
+  before: [Change],
+  after: [Change],
+) -> Bool {
+  claim result
+
+  id = board.add(time, "Chur")
+  for change in before {
+    invariant board.has_issued(id) and id.tag == board.tag
+
+    change.apply(edit board)
+  }
+
+  board.clear()
+  for change in after {
+    invariant board.has_issued(id) and every row in board.listing() { not id.names(row) }
+
+    change.apply(edit board)
+  }
+
+  proof board.get_finds_train(id)
+  board.get(id) is none and board.cancel(id) is none
+}
+
+// Returns a copy that was made before the table was cleared.
+pub fn clearing_leaves_copy_alone(edit board: DepartureTable<Text>) -> DepartureTable<Text> {
+  claim identical(result, old board)
+  claim board.is_empty() and board.tag == old board.tag
+
+  draft = copy board
+  board.clear()
+  draft
 }
 
 // The listing is in the order of its ids, so this is also the order that they're scanned in.
@@ -160,7 +202,7 @@ spec fn has_departure(board: DepartureTable<Text>, id: DepartureId) -> Bool {
 
 // Pages from `start`, with any changes between the pages, and then reads to the end. The result is
 // `start` and each id that was seen. None is repeated, and `watched`, which can be any departure
-// that lies ahead and is never canceled, isn't skipped.
+// that lies ahead and is never removed, isn't skipped.
 pub fn paging_misses_nothing(
   edit board: DepartureTable<Text>,
   direction: Direction,
@@ -170,7 +212,7 @@ pub fn paging_misses_nothing(
 ) -> List<DepartureId> {
   spec is_due = has_departure(old board, watched)
     and direction.leads(start, watched)
-    and not steps.any(step => step is :change(:cancel(id)) and id == watched)
+    and not steps.any(step => step is :change(change) and change.removes(watched))
 
   require start.tag == board.tag
   claim succeeds and direction.orders(result)

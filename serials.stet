@@ -24,7 +24,11 @@ pub inline fn Serials.next(edit self, time: Micros) -> Int {
 }
 
 // No number above this has been used, for any time.
-pub fn Serials.highest(self) -> Int { @counters.max() else panic("there are 64 counters") }
+pub fn Serials.highest(self) -> Int {
+  claim Serials.new(result).follows(self)
+
+  @counters.max() else panic("there are 64 counters")
+}
 
 pub spec fn Serials.follows(self, earlier: Serials) -> Bool {
   every time: Micros {

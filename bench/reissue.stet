@@ -64,8 +64,10 @@ fn Past.add_to(self, edit board: DepartureTable<u32>) -> Int {
 fn Past.reissued(self, days: Int) -> DepartureTable<u32> {
   var board = DepartureTable<u32>.new(tag)
   count = @add_to(edit board)
+  old_id = board.iter().first()?.id
   if self is not :unused { check(board.clear() == count) }
   add_days(edit board, days)
+  if old_id is some(id) { check(board.get(id) is none) }
   board
 }
 
