@@ -22,6 +22,7 @@ fn main() {
 | `new()`, `new(tag)` | Make an empty table. Its tag is 0 unless you give one. |
 | `add(time, train)` | Adds a departure after any others at that time, and returns its id. |
 | `cancel(id)` | Removes it and returns its train, or none if it's already gone. |
+| `clear()` | Removes every departure, and returns how many there were. The table keeps its tag. |
 | `get(id)` | Returns its train, which you can change in place. |
 | `next_after(moment)` | Returns the first departure that's strictly later, with its `id`, `time` and `train`. |
 | `at(time)` | Scans the departures at exactly that time. |
@@ -117,7 +118,22 @@ bern.add(now + 7m, "Geneva")
 _ = bern.cancel(to_chur)  // This is none, and the Geneva train stays.
 ```
 
-**Tables that share a tag can't tell their ids apart,** so an id from one may find, change or cancel a different train in the other. That covers a table and its copies, and all the tables that were made without a tag. So when a station's timetable is reissued, give the new table a new tag.
+**Tables that share a tag can't tell their ids apart,** so an id from one may find, change or cancel a different train in the other. That covers a table and its copies, and all the tables that were made without a tag. So to reissue a timetable under the same tag, clear its table, and don't make a new one.
+
+## Reissuing a timetable
+Clear the station's table, and add the new departures.
+
+```stet
+var zurich = DepartureTable<Text>.new(tag: 8503000)
+to_chur = zurich.add(now + 7m, "Chur")
+zurich.clear()  // This returns 1, which you can ignore.
+zurich.add(now + 7m, "Sion")
+_ = zurich.cancel(to_chur)  // This is none, and the Sion train stays.
+```
+
+The old timetable's memory is given back. The next one loads as quickly as into a new table and takes no more room, whatever times the old one had. A copy of the table keeps its own departures.
+
+**A cleared table differs from a new one only in its ids,** since it never gives out an old one again. An id from before the clearing is like a canceled train's. `get` and `cancel` return none for it, and it still works as a bookmark, with any new train at its time lying after it.
 
 ## How it works
 - Times are stored as ticks, of the longest step up to a minute that they're all whole multiples of. A time between two ticks makes the step finer, so nothing is rounded (scale.stet).
@@ -125,14 +141,14 @@ _ = bern.cancel(to_chur)  // This is none, and the Geneva train stays.
 - A query checks its time's home slot, searches outward if that's wrong (search.stet), and skips gaps by a bitmap (occupancy.stet).
 - A query that looks backward finds its slot in the same way, and reads the bitmap in the other direction (backward.stet). Going on from an id is a binary search among the trains at its time (bookmarks.stet).
 - An add shifts its neighbors toward the nearest gap (placing.stet). If there's none within 64 slots, a region around it is refitted first (refitting.stet). An add that's later than all the rest is just appended.
-- The array grows when an add finds no gap, if it's over 88% full or the refit reaches its end. It shrinks when it's under about 66% full. So an occasional add or cancel takes time in proportion to the whole table. So does an add that makes the step finer, which can happen 16 times, or one that widens the slots.
+- The array grows when an add finds no gap, if it's over 88% full or the refit reaches its end. It shrinks when it's under about 66% full. So an occasional add or cancel takes time in proportion to the whole table. So does an add that makes the step finer, which can happen 16 times between clearings, or one that widens the slots.
 
 ## Memory
-With a `u32` train, a slot takes 12 bytes (slots.stet). The slots widen to 24 bytes for good when a number no longer fits, and the answers stay the same. That takes a time about 2 billion ticks from the last one that made the step finer, even if that one's been canceled, or else from 1970. It's 4,000 years of whole minutes, 68 years of seconds or half an hour of microseconds. It also happens after about a billion adds, or 16 million at one time.
+With a `u32` train, a slot takes 12 bytes (slots.stet). The slots widen to 24 bytes when a number no longer fits, and the answers stay the same. They stay wide until the table is cleared. That takes a time about 2 billion ticks from the last one that made the step finer, even if that one's been canceled, or else from 1970. It's 4,000 years of whole minutes, 68 years of seconds or half an hour of microseconds. It also happens after about a billion adds, or 16 million at one time. Nothing from before the last clearing counts toward any of those.
 
 An id takes 24 bytes, of which 8 are its tag. The table stores its tag once, and not in each slot.
 
-A table gives memory back as its departures are canceled, each time its array has shrunk to under half of its largest size since the last time.
+A table gives memory back as its departures are canceled, each time its array has shrunk to under half of its largest size since the last time. Clearing gives it all back at once.
 
 ## Speed
 `stet build bench/year.stet -o tmp/year && tmp/year` times a planner's year of 8,000 daily services, which is 2.92 million departures. These are medians on a shared machine, where the rounds vary by a tenth.
@@ -145,7 +161,7 @@ A table gives memory back as its departures are canceled, each time its array ha
 | Rolling forward a day at a time for a year | 280 |
 | Scanning both tables | 8 |
 
-Its peak memory is 167 MB, of which 70 MB is the caller's list of ids.
+Its peak memory is 167 MB, of which 70 MB is the caller's list of ids. Clearing such a year takes under a millisecond. Trains that own memory, such as `Text`, take longer, since each has to be freed.
 
 `stet build bench/main.stet -o tmp/bench && tmp/bench 1000000` times nine workloads against the library's SortedMap. These are from one run, in nanoseconds a call, as this table / SortedMap.
 
@@ -181,26 +197,28 @@ These are proved for calls that return, however poor the fitted function is:
 - **Exact answers.** `next_after` returns the first departure that's strictly later, and none only if there isn't one. That includes the shortcut that most queries take. `at`, `between`, `starting_at` and `iter` scan exactly the departures that they describe, in order. `get` finds the train with that id, and `size` is how many there are.
 - **Looking backward.** `last_before` returns the last departure that's strictly earlier, and none only if there isn't one. `backward`, `backward_at`, `backward_between` and `backward_before` scan exactly the departures that they describe, in reverse.
 - **Going on from an id.** `onward_from` scans exactly the departures with greater ids, and `back_from` exactly those with lesser ids in reverse, whether or not the id names a train. Both fail if the id has a different tag, and never otherwise.
-- **Paging** from the last id seen, in either direction, never repeats a departure, and never skips one that's there throughout. That holds for any page sizes, and any adds and cancels between pages (proved.stet).
-- **No train is lost, duplicated or given another time** by a shift, a refit, a finer step or wider slots. A train stays through any adds and cancels until it's canceled itself (proved.stet).
+- **Paging** from the last id seen, in either direction, never repeats a departure, and never skips one that's there throughout. That holds for any page sizes, and any adds, cancels and clearings between pages (proved.stet).
+- **No train is lost, duplicated or given another time** by a shift, a refit, a finer step or wider slots. A train stays through any adds and cancels until it's canceled itself or the table is cleared (proved.stet).
 - **A cancel** removes and returns the train that it names and no other, and that id never finds a train again.
+- **Clearing** returns how many departures there were, leaves none, keeps the tag and doesn't change a copy. An id from before it never finds or cancels a train again, through any adds, cancels and clearings (proved.stet).
 - **An edit through `get`** changes that train and nothing else (proved.stet).
-- **Tags.** A table keeps the tag that it was made with, and every id from `add`, `next_after`, `last_before` or a scan has it. An id with a different tag finds no train, and canceling or editing with it changes nothing. Whatever the tag is, an id gets and cancels its own train until that train is canceled (proved.stet).
+- **Tags.** A table keeps the tag that it was made with, and every id from `add`, `next_after`, `last_before` or a scan has it. An id with a different tag finds no train, and canceling or editing with it changes nothing. Whatever the tag is, an id gets and cancels its own train until that train is canceled or the table is cleared (proved.stet).
 - **Ids compare** by time, then by tag with the lower first, and within one table in the order of adding (proved.stet).
 - **Times convert to ticks and back exactly,** on every scale and out to the ends of time.
 
 `next_after`, `last_before`, `get`, and starting and stepping through any scan in either direction are also proved to always return, with no panic or endless loop, whatever the function's knots are.
 
 These are proved of the function that the table calls, with both kinds of knots (hashing.stet):
-- Every add, cancel and edit of a train keeps the knots true to the slots.
+- Every add, cancel, clearing and edit of a train keeps the knots true to the slots.
 - So a later time never has an earlier home, and a search starts within 64 slots of where its time begins.
 - Where there's a knot at every tick, a query first tries that knot. It's exactly where the time begins, unless its group of 256 ticks has over 65,535 slots.
 
 These are only tested:
-- **That `new`, `add` and `cancel` return.** Their indexes, arithmetic and conversions that aren't proved safe are checked at run time, and so is that a refit leaves a gap for the add that needed one. The tests compare every call with a plain list, with times that arrive in 16 patterns, and add, cancel and ask with a function fitted to another timetable. The scripts in test/ run the planner's full year, and compare 200,000 departures with a SortedMap.
+- **That `new`, `add`, `cancel` and `clear` return.** Their indexes, arithmetic and conversions that aren't proved safe are checked at run time, and so is that a refit leaves a gap for the add that needed one. The tests compare every call with a plain list, with times that arrive in 16 patterns, and add, cancel and ask with a function fitted to another timetable. The scripts in test/ run the planner's full year, and compare 200,000 departures with a SortedMap.
 - **That scans stay short.** No limit on time is proved. test/short_scans.py counts the work of `next_after`, `last_before`, `cancel`, and starting a scan in either direction from a time or an id, at a rush hour, a crowded time or a canceled stretch. It may at most triple when the table and the disturbance are 1,000 times as large. test/crowd.sh pages both ways through a million trains at one time, cancels them and asks across where they were, in under 10 seconds.
 - **That adds and cancels stay cheap.** test/cheap_changes.py counts the work of 4,000 adds, with and without cancels, at a timetable's ends, in mid-season and on each side of a closure. It may at most triple when the timetable and the closure are 100 times as long.
 - **That memory comes back.** test/memory_returns.py cancels all but 1,000 of a million departures, in narrow slots and in wide ones. Keeping 20 such tables has to peak at under twice the memory of one, and each may hold at most four times what a new table of 1,000 does.
+- **That a cleared table is as good as new.** The tests compare it with a new table, slot for slot. test/reissues.py clears a year, stray times and 16 million trains at one time, and loads a year after each. The table's memory and the work of loading may be at most a tenth over a new table's. It also clears one table 100,000 times, and then a million trains, in under 10 seconds.
 - That the board with "Earlier" and "Later" pages runs as shown (test/readme_pages.py), and the tags that a `WrongTag` reports.
 - That a table made without a tag has tag 0, and that a copy has its original's tag and takes its ids.
 - Where a refit leaves its room, when the array grows and shrinks, when slots widen, and that a busy timetable gets a knot at every tick.
