@@ -200,7 +200,7 @@ These are proved for calls that return, however poor the fitted function is:
 - **Paging** from the last id seen, in either direction, never repeats a departure, and never skips one that's there throughout. That holds for any page sizes, and any adds, cancels and clearings between pages (proved.stet).
 - **No train is lost, duplicated or given another time** by a shift, a refit, a finer step or wider slots. A train stays through any adds and cancels until it's canceled itself or the table is cleared (proved.stet).
 - **A cancel** removes and returns the train that it names and no other, and that id never finds a train again.
-- **Clearing** returns how many departures there were, leaves none, keeps the tag and doesn't change a copy. An id from before it never finds or cancels a train again, through any adds, cancels and clearings (proved.stet).
+- **Clearing** returns how many departures there were, leaves none, keeps the tag and doesn't change a copy. An id that the table gave before it never finds or cancels a train there again, through any adds, cancels and clearings (proved.stet).
 - **An edit through `get`** changes that train and nothing else (proved.stet).
 - **Tags.** A table keeps the tag that it was made with, and every id from `add`, `next_after`, `last_before` or a scan has it. An id with a different tag finds no train, and canceling or editing with it changes nothing. Whatever the tag is, an id gets and cancels its own train until that train is canceled or the table is cleared (proved.stet).
 - **Ids compare** by time, then by tag with the lower first, and within one table in the order of adding (proved.stet).
