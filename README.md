@@ -190,28 +190,30 @@ Adds that keep crowding at many different times cause wider refits as the table 
 | The whole table, for each train | 1.6 | 1.7 |
 
 ## What's proved and what's tested
-The claims compare the table with a plain list of its departures (listing.stet). Each is checked here for trains of `Int`, `u32` or `Text`. Your own `stet prove` checks the table's order again for your type of train, which takes about ten seconds.
+The claims compare the table with a plain list of its departures (listing.stet). Each is checked here for trains of `Int`, `u32` or `Text`. Your own `stet prove` checks the table's order again for your types of train, which takes ten to twenty seconds for each.
+
+What's proved of an id holds in the table that gave it. A copy can give the same id to a different train, even if you later assign that copy back to the original, and so can any other table with the same tag.
 
 These are proved for calls that return, however poor the fitted function is:
-- **Order.** Departures are listed by time, and equal times in the order they were added. `add` puts its train after all those that aren't later, at exactly the time it was given, under an id that's never given again.
+- **Order.** Departures are listed by time, and equal times in the order they were added. `add` stores its train at exactly the time it was given, after any others at that time, under an id that the table never gives again.
 - **Exact answers.** `next_after` returns the first departure that's strictly later, and none only if there isn't one. That includes the shortcut that most queries take. `at`, `between`, `starting_at` and `iter` scan exactly the departures that they describe, in order. `get` finds the train with that id, and `size` is how many there are.
 - **Looking backward.** `last_before` returns the last departure that's strictly earlier, and none only if there isn't one. `backward`, `backward_at`, `backward_between` and `backward_before` scan exactly the departures that they describe, in reverse.
 - **Going on from an id.** `onward_from` scans exactly the departures with greater ids, and `back_from` exactly those with lesser ids in reverse, whether or not the id names a train. Both fail if the id has a different tag, and never otherwise.
-- **Paging** from the last id seen, in either direction, never repeats a departure, and never skips one that's there throughout. That holds for any page sizes, and any adds, cancels and clearings between pages (proved.stet).
+- **Paging** from the last id seen, in either direction, never repeats a departure, and never skips one that's there throughout. That holds for any page sizes, and any adds, cancels and clearings between pages (proved.stet). A train that's rescheduled or reissued is a new departure, so a traveler may see it twice, or miss it if it moves behind the bookmark.
 - **No train is lost, duplicated or given another time** by a shift, a refit, a finer step or wider slots. A train stays through any adds and cancels until it's canceled itself or the table is cleared (proved.stet).
 - **A cancel** removes and returns the train that it names and no other, and that id never finds a train again.
 - **Clearing** returns how many departures there were, leaves none, keeps the tag and doesn't change a copy. An id that the table gave before it never finds or cancels a train there again, through any adds, cancels and clearings (proved.stet).
 - **An edit through `get`** changes that train and nothing else (proved.stet).
 - **Tags.** A table keeps the tag that it was made with, and every id from `add`, `next_after`, `last_before` or a scan has it. An id with a different tag finds no train, and canceling or editing with it changes nothing. Whatever the tag is, an id gets and cancels its own train until that train is canceled or the table is cleared (proved.stet).
-- **Ids compare** by time, then by tag with the lower first, and within one table in the order of adding (proved.stet).
-- **Times convert to ticks and back exactly,** on every scale and out to the ends of time.
+- **Ids compare** by time, and then by tag with the lower first. One table's ids at the same time compare in the order they were added (proved.stet).
+- **No time is rounded.** Every `Moment`, from the earliest to the latest, is stored to the microsecond.
 
-`next_after`, `last_before`, `get`, and starting and stepping through any scan in either direction are also proved to always return, with no panic or endless loop, whatever the function's knots are.
+`next_after`, `last_before`, `get`, and starting and stepping through any scan in either direction are also proved to always return, with no panic or endless loop, however poor the fitted function is.
 
-These are proved of the function that the table calls, with both kinds of knots (hashing.stet):
-- Every add, cancel, clearing and edit of a train keeps the knots true to the slots.
+These are proved of the fitted function, which gives each time a home slot (hashing.stet):
+- Every add, cancel, clearing and edit of a train keeps the function's knots up to date.
 - So a later time never has an earlier home, and a search starts within 64 slots of where its time begins.
-- Where there's a knot at every tick, a query first tries that knot. It's exactly where the time begins, unless its group of 256 ticks has over 65,535 slots.
+- Where there's a knot at every tick, a query first tries that knot, to save a search. It's proved to be exactly where the time begins, unless its group of 256 ticks has over 65,535 slots. That queries take this shortcut isn't proved, and only affects their speed.
 
 These are only tested:
 - **That `new`, `add`, `cancel` and `clear` return.** Their indexes, arithmetic and conversions that aren't proved safe are checked at run time, and so is that a refit leaves a gap for the add that needed one. The tests compare every call with a plain list, with times that arrive in 16 patterns, and add, cancel and ask with a function fitted to another timetable. The scripts in test/ run the planner's full year, and compare 200,000 departures with a SortedMap.
