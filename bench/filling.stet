@@ -1,0 +1,177 @@
+// Enters trains into a stretch of days that may have a thin service already, and later trains after
+// it. It times each case, and panics at a wrong answer. The script test/filling_in.py also has
+// `stet eval` count their work, which doesn't depend on the machine.
+
+import departures { DepartureTable }
+import random
+
+const new_year = Moment.from_seconds(1_798_761_600)
+const day = 1440
+const daily = 8000
+
+fn minute(n: Int) -> Moment { new_year + 1m * n }
+
+fn check(is_right: Bool) {
+  if not is_right { panic("the table gave a wrong answer") }
+}
+
+// The trains at `loaded` are added in time order, and then those at `entered` as they come. These
+// are minutes, and a train's number is its place in the two lists.
+data Job { loaded: List<Int>, entered: List<Int> }
+
+// Each season is a number of days, and how many trains are spread evenly over each of them.
+fn minutes_of(seasons: [(Int, Int)]) -> List<Int> {
+  var minutes = List<Int>(), midnight = 0
+  for (days, trains) in seasons {
+    for _ in 0..days {
+      for n in 0..trains { minutes.push(midnight + n * day / trains) }
+      midnight += day
+    }
+  }
+
+  minutes
+}
+
+// A day's trains are at random minutes from 05:00 on.
+fn minutes_on(date: Int, edit rng: random.Rng) -> List<Int> {
+  List.filled_by(daily, _ => date * day + 300 + rng.below(day - 300))
+}
+
+// Each journey has 40 stops that are 3 minutes apart, and starts `step` after the one before it.
+fn journeys(count: Int, start: Int, step: Int) -> List<Int> {
+  List.filled_by(count * 40, n => start + n / 40 * step + n % 40 * 3)
+}
+
+pub type Order = day_by_day | in_time_order | last_day_first
+
+// Returns the trains of `count` days from `first` on, in the order that they're entered.
+fn Order.minutes(self, first: Int, count: Int, seed: u32) -> List<Int> {
+  var rng = random.new(seed)
+  var days = List.filled_by(count, n => minutes_on(first + n, edit rng))
+  match self {
+    :day_by_day => {}
+    :in_time_order => return joined(days).sorted()
+    :last_day_first => days.reverse()
+  }
+
+  joined(days)
+}
+
+fn joined(lists: [List<Int>]) -> List<Int> { lists.flat_map(list => list) }
+
+fn Job.load(self) -> DepartureTable<u32> {
+  var board = DepartureTable<u32>.new()
+  for train, time in @loaded { board.add(minute(time), u32(train)) }
+  board
+}
+
+fn Job.enter(self, edit board: DepartureTable<u32>) {
+  for n, time in @entered { board.add(minute(time), u32(@loaded.size + n)) }
+}
+
+// Checks that a table has the trains at `minutes`, by time and then in the order they were added.
+fn check_scan(board: DepartureTable<u32>, minutes: [Int]) {
+  var last = (Int.min_value(), 0), count = 0
+  for found in board.iter() {
+    next = (minutes[found.train], Int(found.train))
+    check(last < next and found.time == minute(next.0))
+    (last, count) = (next, count + 1)
+  }
+
+  check(count == minutes.size and board.size == count)
+}
+
+// Returns the table's size. A run that only loads it gives the work to leave out.
+fn Job.run(self, only_loads: Bool) -> Int {
+  var board = @load()
+  if not only_loads { @enter(edit board) }
+  board.size
+}
+
+pub type Case =
+  | empty_table
+  | empty_table_backward
+  | between_seasons
+  | thin_stretch
+  | thin_stretch_in_order
+  | hourly_to_the_end
+  | thin_journeys
+
+// Without its thin service, a stretch is as long but has no trains.
+fn Case.job(self, is_thin: Bool, seed: u32) -> Job {
+  year = (365, daily)
+  season = (182, 6 * day)
+  (hourly, sparse) = if is_thin { (24, 6) } else { (0, 0) }
+  loaded = match self {
+    :empty_table | :empty_table_backward => List<Int>()
+    :between_seasons => minutes_of([season, (365, 0), season])
+    :thin_stretch | :thin_stretch_in_order => minutes_of([year, (3650, sparse), (30, daily)])
+    :hourly_to_the_end => minutes_of([year, (3650, hourly)])
+    :thin_journeys => minutes_of([season, (2920, sparse), season])
+  }
+
+  entered = match self {
+    :empty_table => Order.day_by_day.minutes(0, 365, seed)
+    :empty_table_backward => Order.last_day_first.minutes(0, 365, seed)
+    :between_seasons => Order.day_by_day.minutes(182, 365, seed)
+    :thin_stretch | :hourly_to_the_end => Order.day_by_day.minutes(365, 365, seed)
+    :thin_stretch_in_order => Order.in_time_order.minutes(365, 365, seed)
+    :thin_journeys => journeys(10_000, (182 + 2920 / 2) * day, -5)
+  }
+
+  Job { loaded, entered }
+}
+
+pub fn Case.run(self, is_thin: Bool, seed: u32, only_loads: Bool) -> Int {
+  @job(is_thin, seed).run(only_loads)
+}
+
+// Returns the milliseconds that the adds take, at best of three tries.
+fn Job.time(self) -> Int {
+  all = @loaded + @entered
+  var best = 24h
+  for _ in 0..3 {
+    var board = @load()
+    start = Clock.monotonic()
+    @enter(edit board)
+    best = min(best, Clock.monotonic() - start)
+    check_scan(board, all)
+  }
+
+  best.ms()
+}
+
+// Enters a year among a thin service's trains, and cancels it again.
+fn check_thin_trains_stay() {
+  job = Case.thin_stretch.job(true, 1)
+  var board = job.load()
+  (four, eight) = (minute(365 * day + 240), minute(365 * day + 480))
+  kept = [four, eight].map(time => board.at(time).first()?.id else panic("the thin service has it"))
+  ids = List.filled_by(job.entered.size, n => {
+    board.add(minute(job.entered[n]), u32(job.loaded.size + n))
+  })
+
+  check(board.last_before(four + 1h)?.id == kept[0] and board.next_after(eight - 1m)?.id == kept[1])
+  check(board.get(kept[0]) == 365 * daily + 1 and board.get(kept[1]) == 365 * daily + 2)
+  for n, id in ids { check(board.cancel(id) == u32(job.loaded.size + n)) }
+  check_scan(board, job.loaded)
+}
+
+fn print_row(title: Str, cells: [Text]) {
+  Console.print(title.pad_end(24) + cells.map(cell => cell.pad_start(9)).join(""))
+}
+
+fn main() {
+  print_row("Milliseconds", ["no thin", "thin"])
+  for case in Case.all {
+    thin = if case is :empty_table | :empty_table_backward | :between_seasons {
+      ""
+    } else {
+      "{case.job(true, 1).time()}"
+    }
+
+    print_row(case.name, ["{case.job(false, 1).time()}", thin])
+  }
+
+  check_thin_trains_stay()
+}
