@@ -1,7 +1,7 @@
 # Notes
 
 ## Open questions
-- **Should a cleared table give out the old timetable's ids again?** The ticket on clearing wants the same answers as from a new table with the same tag. But a new table gives the old ids to new trains, so an id that was kept would cancel somebody else's train, against rule 4. Rule 4 wins, and a cleared table differs from a new one in its ids alone: they're never ones that it gave before, and so needn't equal a new table's. Times, trains, order, speed and memory are as in a new table.
+- **Is it enough for a thin service to be cheap when it's all that comes later?** Trains that are added in time order after all the rest are just appended, at about 15 ns each. With any later train, even a thin service's, each has to be put in its place, which takes 70 to 150 ns. So rule 15 is read as comparing with a table that has some later trains, or with adds that come in no order, as all the ticket's cases do.
 
 ## Rules that must always hold
 1. Departures are listed in time order, and those with equal times in the order they were added.
@@ -18,12 +18,17 @@
 12. A rush hour or a stretch of cancellations doesn't make the previous train, or another page, a long scan away.
 13. A cleared table has no departures, and keeps its tag.
 14. Clearing a table changes no other table, not even a copy of it.
+15. A thin service doesn't make the adds among its trains slow. They take at most twice as long as without it.
+16. Entering whole days of trains stays quick when later trains are already in the table. Day after day, forward or backward, it takes at most five times as long as in an empty table.
 
 ## Other rules
 - A range whose end isn't after its start is empty, and isn't an error.
 - Times are equal only if they match to the microsecond.
 - Ids with different tags are never equal.
+- A cleared table never gives out an old id again.
+- Tables that share a tag, and copies, needn't tell each other's ids or bookmarks apart.
+- An occasional add may pause for the whole table.
 - An id from before a clearing is like a canceled train's. It finds nothing, and is still a bookmark, with any new train at its time lying after it.
 - A cleared table keeps none of the old timetable's memory. The next one takes no more room than in a new table, whatever times the old one had and however often it's been reissued.
-- To reschedule a train, cancel it and add it again. It gets a new id, and goes after the others at its new time.
+- To reschedule a train, cancel it and add it again. It gets a new id, and goes after the others at its new time. A rescheduled or reissued train is a new departure.
 - A bookmark from another table with the same tag is placed only by how it compares. So a train that's added here later, at that bookmark's time, may lie on either side of it, or have an equal id and be left out both ways.

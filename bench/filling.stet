@@ -1,6 +1,6 @@
 // Enters trains into a stretch of days that may have a thin service already, and later trains after
-// it. It times each case, and panics at a wrong answer. The script test/filling_in.py also has
-// `stet eval` count their work, which doesn't depend on the machine.
+// it. It times each case, or given `orders` each order of adding, and panics at a wrong answer. The
+// scripts in test/ also have `stet eval` count their work, which doesn't depend on the machine.
 
 import departures { DepartureTable }
 import random
@@ -42,7 +42,20 @@ fn journeys(count: Int, start: Int, step: Int) -> List<Int> {
   List.filled_by(count * 40, n => start + n / 40 * step + n % 40 * 3)
 }
 
-pub type Order = day_by_day | in_time_order | last_day_first
+pub type Order =
+  | day_by_day
+  | in_time_order
+  | last_day_first
+  | latest_first
+  | rush_hours
+  | weekdays
+  | with_strays
+  | week_by_week
+  | service_by_service
+  | rising_journeys
+  | falling_journeys
+  | two_planners
+  | shuffled_days
 
 // Returns the trains of `count` days from `first` on, in the order that they're entered.
 fn Order.minutes(self, first: Int, count: Int, seed: u32) -> List<Int> {
@@ -52,12 +65,48 @@ fn Order.minutes(self, first: Int, count: Int, seed: u32) -> List<Int> {
     :day_by_day => {}
     :in_time_order => return joined(days).sorted()
     :last_day_first => days.reverse()
+    :latest_first => return joined(days).sorted().reversed()
+    :rush_hours => for n, edit minutes in days {
+      for edit time in minutes[..daily / 2] {
+        time = (first + n) * day + 420 + 540 * rng.below(2) + rng.below(120)
+      }
+
+      rng.shuffle(edit minutes)
+    }
+    :weekdays => days = List.filled_by(count, n => minutes_on(first + n + n / 5 * 2, edit rng))
+    :with_strays => for edit minutes in days {
+      for n in 0..daily by 50 { minutes[n] = rng.below((first + count) * day) }
+    }
+    :week_by_week => return joined(days.chunks(7).map(week => in_turns(week)))
+    :service_by_service => return in_turns(days)
+    :rising_journeys => return journeys(count * daily / 40, first * day, 5)
+    :falling_journeys => return journeys(count * daily / 40, (first + count) * day, -5)
+    :two_planners => return in_turns([joined(days[..count / 2]), joined(days[count / 2..])])
+    :shuffled_days => rng.shuffle(edit days)
   }
 
   joined(days)
 }
 
 fn joined(lists: [List<Int>]) -> List<Int> { lists.flat_map(list => list) }
+
+// Takes one item from each list in turn, until the first has run out.
+fn in_turns(lists: [List<Int>]) -> List<Int> {
+  List.filled_by(lists.size * lists[0].size, n => lists[n % lists.size][n / lists.size])
+}
+
+// A season and a stretch ten times as long, which has `thin` trains a day and `later` busy days
+// after it. Another season is entered in the middle of the stretch.
+fn Order.job(self, days: Int, thin: Int, later: Int, seed: u32) -> Job {
+  Job {
+    loaded: minutes_of([(days, daily), (10 * days, thin), (later, daily)]),
+    entered: @minutes(5 * days, days, seed),
+  }
+}
+
+pub fn Order.run(self, days: Int, thin: Int, later: Int, seed: u32, only_loads: Bool) -> Int {
+  @job(days, thin, later, seed).run(only_loads)
+}
 
 fn Job.load(self) -> DepartureTable<u32> {
   var board = DepartureTable<u32>.new()
@@ -163,6 +212,14 @@ fn print_row(title: Str, cells: [Text]) {
 
 fn main() {
   print_row("Milliseconds", ["no thin", "thin"])
+  if Env.args() is [arg] and "{arg}" == "orders" {
+    for order in Order.all {
+      print_row(order.name, [0, 6].map(thin => "{order.job(365, thin, 30, 1).time()}"))
+    }
+
+    return
+  }
+
   for case in Case.all {
     thin = if case is :empty_table | :empty_table_backward | :between_seasons {
       ""

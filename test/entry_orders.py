@@ -1,0 +1,28 @@
+#!/usr/bin/env python3
+# However a season is entered, a thin service may at most double the work. And whatever lies among
+# and after its days, the work stays within a few times that of entering them into an empty table.
+from entering import count, each, is_within
+
+DAYS, THIN, LATER, SEED = 100, (0, 1, 6, 24, 144), (0, 10), 7
+
+# The limit is five times for the rest. Each add in time order moves a long row of knots, and the
+# count makes much more of that than a clock does. Shuffled days can't be foreseen.
+LIMITS = {"in_time_order": 12, "latest_first": 12, "shuffled_days": 8}
+
+plain, _ = count("Case.empty_table.run", "false", SEED)
+usual = plain[()] * DAYS // 365
+work, _ = count("each(Order.all).run", DAYS, each(THIN), each(LATER), SEED)
+
+too_slow = []
+for order, thin, later in work:
+    name = f"{order}, {thin} a day, {later} later days"
+    if not is_within(LIMITS.get(order, 5), name, work[order, thin, later], usual):
+        too_slow.append(name)
+
+    # With no later trains at all, many of the adds are just appended.
+    if thin != "0" and later != "0":
+        name += ", against none a day"
+        if not is_within(2, name, work[order, thin, later], work[order, "0", later]):
+            too_slow.append(name)
+
+assert not too_slow, too_slow
