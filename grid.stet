@@ -17,6 +17,9 @@ const group_size = 1 << group_bits
 // A change to this many knots in a row is made by one vector instruction.
 const lanes = 16
 
+// A refit fills in the knots between one slot and the next at once, if a group has only this many.
+const max_thin_slots = 32
+
 // Row `lanes + n` adds 1 to the first n knots, and row `lanes - n` takes 1 from them.
 const steps_by_distance = rows_of_steps()
 
@@ -379,7 +382,7 @@ pub fn Grid.refit<T: Owned>(
       edge_never_falls(cells, @exact_tick(stop - 1), @exact_tick(stop))
     }
 
-    @refit_group(knot, stop, first_edge, cell_ends, proof_only(cells), before)
+    @refit_group(slots, knot, stop, first_edge, edge, cell_ends, before)
     knot = stop
   }
 }
@@ -417,18 +420,22 @@ spec fn Grid.spans_empty_groups(self, start: Int, end: Int) -> Bool {
     and @bases.slots()[start / group_size] == @bases.slots()[end / group_size]
 }
 
-// Moves the knots in knot..stop, which are in one group, to the slots from `first_edge` on.
+// Moves the knots in knot..stop, which are in one group, to the slots first_edge..=last_edge.
 inline fn Grid.refit_group<T: Owned>(
   edit self,
+  slots: Slots<T>,
   knot: Int,
   stop: Int,
   first_edge: Int,
+  last_edge: Int,
   cell_ends: [Int; group_size],
-  cells: ProofOnly<List<Cell<T>>>,
   before: ProofOnly<List<Cell<T>>>,
 ) {
+  spec cells = slots.cells()
   spec was_true = (old self).is_true_up_to(knot, cells, before)
+    and in_order(cells)
     and first_edge == edge_of(cells, (old self).exact_tick(knot))
+    and last_edge == edge_of(cells, (old self).exact_tick(stop - 1))
     and (old self).has_edges(cells, knot, cell_ends[..stop - knot - 1])
 
   proved require 0 <= knot < stop <= min((knot / group_size + 1) * group_size, @offsets.size)
@@ -443,6 +450,17 @@ inline fn Grid.refit_group<T: Owned>(
   }
 
   base = @bases.at(group)
+  if last_edge - first_edge <= max_thin_slots {
+    var next = knot
+    for slot in first_edge..=last_edge {
+      after = if slot < last_edge { @cell_of(slots.tick(slot)) + 1 } else { stop }
+      @offsets[next..after].fill(u16.wrap(slot - base))
+      next = after
+    }
+
+    return
+  }
+
   var knot_slot = first_edge
   for index, edit offset in @offsets[knot..stop] {
     invariant if was_true and knot + index < stop {

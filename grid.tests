@@ -93,3 +93,19 @@ test "the knots stay true through any change" (seed: u32) {
     expect_true_knots(grid, ticks)
   }
 }
+
+test "the knots are true however thinly the slots are spread over their groups" (seed: u32) {
+  var rng = random.new(seed)
+  spacing = try rng.choice([5, 8, 60, 256, 700])
+  thin = List.filled_by(3000 / spacing, _ => Tick(rng.below(3000)))
+  var ticks = (List.filled(800, Tick(0)) + thin + List.filled(800, Tick(3000))).sorted()
+  var grid = grid_for(ticks)
+  expect grid.shift == 0
+  expect_true_knots(grid, ticks)
+
+  start = 801 + rng.below(thin.size - 1)
+  for edit tick in ticks[start..800 + thin.size] { tick += rng.below(3001 - tick) / 8 }
+  ticks.sort()
+  grid.refit(slots_at(ticks), start, 800 + thin.size, proof_only([]))
+  expect_true_knots(grid, ticks)
+}
