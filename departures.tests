@@ -373,6 +373,13 @@ test "a search starts within one piece of where it ends, however times arrive" {
   expect_sound(board)
 }
 
+// Refits the whole table into `size` slots, with its room where an add at `time` would leave it.
+fn DepartureTable.refit_for(edit self, time: Moment, size: Int) {
+  (tick, region) = (@tick(time), @whole())
+  room = @room_in(Region { ..region, end: size })
+  @refit(region, size, @hot_spot(@edge_before(tick + 1), tick, region, room))
+}
+
 test "a refit leaves its spare room where the adds keep landing" {
   var board = DepartureTable<Int>.new()
   for n in 0..1000 { board.add(minute(n), n) }
@@ -382,14 +389,50 @@ test "a refit leaves its spare room where the adds keep landing" {
   expect not board.is_hot_spot(board.edge_before(board.tick(minute(500)) + 1))
 
   before = rows_of(board.iter())
-  board.refit(
-    board.whole(),
-    2000,
-    board.hot_spot(board.edge_before(board.tick(newest.time()) + 1), board.tick(newest.time())),
-  )
+  board.refit_for(newest.time(), 2000)
   slot = try board.slot_of(newest)
   expect (try board.occupancy.next_taken(slot + 1)) - slot > 500
   expect rows_of(board.iter()) == before
+  expect_sound(board)
+}
+
+test "a refit shares its reserve evenly over time, and not among the departures" {
+  is_falling = each(false, true)
+  var board = DepartureTable<Int>.new(), rows = List<Row>()
+  for train in 0..1000 { add_row(edit board, edit rows, minute(train / 10), train) }
+  for train, time in [200, 300, 600, 1100, 1200] {
+    add_row(edit board, edit rows, minute(time), train)
+  }
+
+  board.refit(board.whole(), 12_000, Forecast { early: 100, late: 1100, adds: 10_000, is_falling })
+  slots = rows[999..].map(row => board.slot_of(row.id) else panic("it's in the table"))
+  for n, minutes in [100, 100, 300, 500, 0] {
+    expect 10 * minutes <= slots[n + 1] - slots[n] <= 11 * minutes + 2
+  }
+
+  // The gaps are where adds that rise or fall from the train at 300 will find them.
+  (first, end) = (board.edge_before(300), board.edge_before(301))
+  expect (first == slots[2]) == is_falling and (end == slots[2] + 1) != is_falling
+  expect_same_answers(board, rows, [minute(99), minute(300)])
+  expect_sound(board)
+}
+
+test "a reserve at any times keeps every train, and leaves a gap near each" (
+  pattern: Pattern,
+  other: Pattern,
+  is_falling: Bool,
+  seed: u32,
+) {
+  var rng = random.new(seed), board = DepartureTable<Int>.new(), rows = List<Row>()
+  for train in 0..400 {
+    add_row(edit board, edit rows, pattern.time(train, edit rng), train)
+  }
+
+  ticks = [pattern, other].map(chosen => board.tick(chosen.time(rng.below(800), edit rng)))
+  (early, late) = (min(ticks[0], ticks[1]), max(ticks[0], ticks[1]))
+  board.refit(board.whole(), 1000, Forecast { early, late, adds: rng.below(551), is_falling })
+  for edge in 0..1000 { expect board.occupancy.nearest_gap(edge) is not none }
+  expect_same_answers(board, rows, moments_to_ask(rows, edit rng))
   expect_sound(board)
 }
 
@@ -399,14 +442,21 @@ test "a sorted timetable that's merged in finds its room ahead of it" {
   times.extend(List.filled_by(3000, n => minute(if is_falling { 5999 - 2 * n } else { 2 * n + 1 })))
   for train, time in times[..4000] { board.add(time, train) }
   tick = board.tick(times[4000])
-  spot = try board.hot_spot(board.edge_before(tick + 1), tick)
-  expect spot.is_falling == is_falling and 28 <= spot.passed <= 64
+  forecast = try board.hot_spot(board.edge_before(tick + 1), tick, board.whole(), 200)
+  (behind, ahead) = if is_falling {
+    (forecast.late, forecast.early)
+  } else {
+    (forecast.early, forecast.late)
+  }
+
+  expect forecast.is_falling == is_falling and forecast.adds == 200
+  expect (behind - tick).abs() <= 1 and 350 <= (ahead - tick).abs() <= 450
   for train in 4000..6000 { board.add(times[train], train) }
   expect trains(board.iter()) == times.sorted_indexes((a, b) => a < b)
   expect_sound(board)
 }
 
-// The refit gives all that's after the hot spot to its path, which leaves an empty last part.
+// The forecast reaches past the last departure, which has to stay in the last slot.
 test "a hot spot whose path reaches the end of the array changes no train's time" {
   var board = DepartureTable<Int>.new(), rows = List<Row>()
   for train in 0..189 { add_row(edit board, edit rows, minute(10 * train), train) }

@@ -25,34 +25,22 @@ type Region { start: Int, end: Int, count: Int }
 
 fn Region.width(self) -> Int { @end - @start }
 
-spec fn Region.has_room(self) -> Bool { 0 <= @count <= @end - @start }
-
 spec fn DepartureTable.has_region(self, region: Region) -> Bool {
   is_whole_words(region.start, region.end, @slots.cells().size)
     and region.start < region.end
     and region.count == @occupancy.number_in(region.start, region.end)
 }
 
-// A place where adds keep landing, as when a timetable is loaded in order, in reverse or all at one
-// time. It moves if they're merged with what's there, and `passed` is how many departures the
-// recent adds have gone past.
-type HotSpot { edge: Int, is_falling: Bool, passed: Int }
+// Some `adds` that are expected at the times from `early` to `late`, as when a timetable is loaded
+// in order, in reverse or all at one time.
+type Forecast { early: Tick, late: Tick, adds: Int, is_falling: Bool }
 
-// A region that's split at a hot spot. The spare slots go in its `path`, where it will reach them.
-type Parts { before: Region, path: Region, after: Region }
-
-// Whether the parts have exactly a region's slots and departures, and each has room for its own.
-spec fn Parts.divide(self, region: Region) -> Bool {
-  region.start == @before.start
-    and @before.end == @path.start
-    and @path.end == @after.start
-    and @after.end == region.end
-    and @before.count + @path.count + @after.count == region.count
-    and @before.has_room()
-    and @path.has_room()
-    and @after.has_room()
-    and @path.start % piece_size == 0
-    and (@after.start % piece_size == 0 or @after.start == region.end)
+// Returns the gaps that the adds would have in a region, if they were spread among its departures.
+fn Forecast.reserve_in(self, region: Region) -> Reserve {
+  if @adds <= 0 { return no_reserve }
+  gaps =
+    region.width().mul_div(@adds, region.count + @adds, :down) else panic("it's at most the width")
+  Reserve { early: @early, late: @late, gaps }
 }
 
 fn slots_for(count: Int, load: Int) -> Int { count * 100 / load + 1 }
@@ -83,13 +71,12 @@ fn DepartureTable.make_room(edit self, edge: Int, tick: Tick) {
   claim identical(@listing(), (old self).listing())
   claim if (old self).is_fitted() { @is_fitted() }
 
-  hot_spot = @hot_spot(edge, tick)
   if @busy_tail(edge) is some(tail) {
     return @refit(tail, tail.start + slots_for(tail.count, tail_load), none)
   }
 
   var region = if @is_overloaded() { @whole() } else { @piece_at(max(edge - 1, 0)) }
-  while region.end < @slots.size() and region.count > @capacity_of(region) {
+  while region.end < @slots.size() and @room_in(region) < 0 {
     // Its count stays right, which is what keeps a refit from leaving a departure behind.
     invariant @has_region(region) and region.start <= edge <= region.end
 
@@ -98,8 +85,11 @@ fn DepartureTable.make_room(edit self, edge: Int, tick: Tick) {
 
   proof counts_add_up(@occupancy, region.start, edge, region.end)
   is_last = region.end == @slots.size()
-  end = if is_last { region.start + slots_for(region.count, grown_load) } else { region.end }
-  @refit(region, max(end, region.end), hot_spot)
+  end = max(
+    if is_last { region.start + slots_for(region.count, grown_load) } else { 0 },
+    region.end,
+  )
+  @refit(region, end, @hot_spot(edge, tick, region, @room_in(Region { ..region, end })))
 }
 
 // Returns a short, crowded stretch at the end of the array that has `edge` and all the recent adds.
@@ -116,31 +106,35 @@ fn DepartureTable.busy_tail(self, edge: Int) -> Region? {
   if tail.count * 100 > tail.width() * grown_load { tail } else { none }
 }
 
-fn DepartureTable.hot_spot(self, edge: Int, tick: Tick) -> HotSpot? {
-  claim if result is some(spot) { spot.edge == edge }
-
-  is_falling = tick < @recent.last()
-  if @recent.is_heading_for(tick) {
-    trail = (edge - @edge_before(@recent.oldest() + 1)).abs()
-    if trail < max_trail {
-      return HotSpot { edge, is_falling, passed: max(trail - remembered, 0) }
-    }
+// Expects more adds where this one is, or on ahead if the recent ones came in time order. If
+// they've landed elsewhere in the region too, it only gets its share of the `room`.
+fn DepartureTable.hot_spot(self, edge: Int, tick: Tick, region: Region, room: Int) -> Forecast? {
+  is_moving =
+    @recent.is_heading_for(tick) and (edge - @edge_before(@recent.oldest() + 1)).abs() < max_trail
+  if not is_moving and not @is_hot_spot(edge) { return none }
+  near = @recent_adds_in(max(edge - max_trail, region.start), min(edge + max_trail, region.end))
+  adds = room * (near + 1) / (@recent_adds_in(region.start, region.end) + 1)
+  advance = if is_moving { tick - @recent.oldest() } else { 0 }
+  horizon = Tick((tick + i128(advance) * adds / remembered).clamp(-end_of_time, end_of_time - 1))
+  Forecast {
+    early: min(tick, horizon),
+    late: max(tick, horizon) + 1,
+    adds,
+    is_falling: tick < @recent.last(),
   }
-
-  if @is_hot_spot(edge) { HotSpot { edge, is_falling, passed: 0 } } else { none }
 }
 
 fn DepartureTable.is_hot_spot(self, edge: Int) -> Bool {
   @recent.has(@slots.tick(edge)) or (edge > 0 and @recent.has(@slots.tick(edge - 1)))
 }
 
-// Returns how many departures a region may be refitted with. As in a packed memory array, wider
-// regions have to be emptier, so that a costly refit pays for many cheap ones inside it.
-fn DepartureTable.capacity_of(self, region: Region) -> Int {
+// Returns how many more departures a region could be refitted with. As in a packed memory array,
+// wider regions have to be emptier, so that a costly refit pays for many cheap ones inside it.
+fn DepartureTable.room_in(self, region: Region) -> Int {
   level = u64(region.width() / piece_size).bit_width()
   levels = u64(@slots.size() / piece_size).bit_width() + 1
   blended_load = max_load * level + max_piece_load * (levels - level)
-  region.width() * blended_load / (100 * levels)
+  region.width() * blended_load / (100 * levels) - region.count
 }
 
 fn DepartureTable.piece_at(self, slot: Int) -> Region {
@@ -166,32 +160,22 @@ fn DepartureTable.widened(self, region: Region) -> Region {
 }
 
 // Only a region that reaches the end of the array can be given a new end.
-fn DepartureTable.refit(edit self, region: Region, new_end: Int, hot_spot: HotSpot?) {
+fn DepartureTable.refit(edit self, region: Region, new_end: Int, forecast: Forecast?) {
   spec slot_count = (old @slots).cells().size
 
   proved require @has_region(region), new_end > region.start, new_end >= region.start + region.count
   proved require new_end == region.end or region.end == slot_count
   proved require new_end >= region.end or region.start == 0
 
-  // A region at the end of the array needs a departure for its last slot, after any hot spot.
+  // A region at the end of the array needs a departure for its last slot.
   proved require region.end < slot_count or region.count > 0 or region.start == 0
-  proved require if hot_spot is some(spot) {
-    region.start <= spot.edge <= region.end and @occupancy.has(spot.edge)
-  }
 
   claim identical(@listing(), (old self).listing())
   claim if (old self).is_fitted() { @is_fitted() }
 
   proof @listing_is_sound()
   resized = Region { ..region, end: new_end }
-  parts = if hot_spot is some(spot) {
-    rank = @occupancy.count(region.start, spot.edge)
-    proof counts_add_up(@occupancy, region.start, spot.edge, region.end)
-    resized.split(rank, spot, @capacity_beside(spot, region, new_end))
-  } else {
-    none
-  }
-
+  reserve = forecast.map(coming => coming.reserve_in(resized)) else no_reserve
   @slots.gather(edit @occupancy, region.start, region.end)
   proof same_taken_same_listing((old @slots).cells(), @slots.cells(), @scale)
   if new_end != region.end {
@@ -205,21 +189,10 @@ fn DepartureTable.refit(edit self, region: Region, new_end: Int, hot_spot: HotSp
   prove is_gathered(@slots.cells(), @occupancy, region.start, region.start + region.count, new_end)
   spec gathered = @slots.cells()
   prove identical(listing_of(gathered, @scale), (old self).listing())
-  match parts {
-    some(Parts { before, path, after }) => {
-      // Each part's departures are still packed right after the earlier ones.
-      after.spread(edit @slots, edit @occupancy, region.start, before.count + path.count)
-      path.spread(edit @slots, edit @occupancy, region.start, before.count)
-      before.spread(edit @slots, edit @occupancy, region.start, 0)
-    }
-    none => resized.spread(edit @slots, edit @occupancy, region.start, 0)
-  }
-
+  @slots.spread(edit @occupancy, region.start, region.count, new_end, reserve)
   proof same_taken_same_listing(gathered, @slots.cells(), @scale)
   proof slots_follow_listing(@slots.cells(), @occupancy, @scale, @serials)
-  if parts is some(Parts { path, .. }) and path.count == 0 and hot_spot?.is_falling == true {
-    @backdate(path)
-  }
+  if reserve.gaps > 0 and forecast?.is_falling == true { @backdate(resized, reserve) }
 
   prove @slots.cells().size == if new_end == region.end { slot_count } else { new_end }
   prove same_outside(@slots.cells(), (old @slots).cells(), region.start, new_end)
@@ -233,89 +206,35 @@ fn DepartureTable.refit(edit self, region: Region, new_end: Int, hot_spot: HotSp
   }
 }
 
-// Returns how full the rest of a region is packed to leave room for a hot spot. If recent adds have
-// landed elsewhere in the region too, the spot only gets its share of the room.
-fn DepartureTable.capacity_beside(self, spot: HotSpot, region: Region, new_end: Int) -> Int {
-  room = @capacity_of(Region { ..region, end: new_end }) - region.count
-  near = @recent_adds_in(
-    max(spot.edge - max_trail, region.start),
-    min(spot.edge + max_trail, region.end),
-  )
-  region.count + room * (near + 1) / (@recent_adds_in(region.start, region.end) + 1)
-}
-
 fn DepartureTable.recent_adds_in(self, start: Int, end: Int) -> Int {
   @recent.count_in(@slots.tick(start), @slots.tick(end - 1))
 }
 
-// Splits a region at a hot spot that's just after its first `rank` departures, if there's room to.
-fn Region.split(self, rank: Int, spot: HotSpot, capacity: Int) -> Parts? {
-  proved require 0 <= rank <= @count, @start % piece_size == 0
-  claim if result is some(parts) {
-    parts.divide(self)
-      and parts.before.count <= rank
-      and (parts.after.count > 0 or parts.after.start == @end)
-  }
-
-  in_path = if spot.is_falling { rank } else { @count - rank }
-  count = ((capacity - @count) * spot.passed / remembered).clamp(0, in_path)
-  before = if spot.is_falling { rank - count } else { rank }
-  after = @count - before - count
-  start = @start + @width_for(before, capacity).round_up(piece_size)
-  end = if after == 0 { @end } else { (@end - @width_for(after, capacity)).round_down(piece_size) }
-  if end - start <= @width_for(count, capacity) { return none }
-  Parts {
-    before: Region { start: @start, end: start, count: before },
-    path: Region { start, end, count },
-    after: Region { start: end, end: @end, count: after },
-  }
-}
-
-// Returns how many slots `count` departures need, at the load of a region that's filled to
-// capacity. However badly that was chosen, they get a slot each.
-fn Region.width_for(self, count: Int, capacity: Int) -> Int {
-  width = count.mul_div(@width(), capacity, :up) else panic("a refitted region has some capacity")
-  max(width, count)
-}
-
-// Its departures are packed after `earlier` others, which begin at slot `first`.
-inline fn Region.spread<T: Owned>(
-  self,
-  edit slots: Slots<T>,
-  edit occupancy: Occupancy,
-  first: Int,
-  earlier: Int,
-) {
-  slots.spread(edit occupancy, proof_only(first), first + earlier, @count, @start, @end)
-}
-
-// An add takes the gap beside it, so falling times have to sort after the spare slots.
-fn DepartureTable.backdate(edit self, spare: Region) {
+// An add takes the gap beside it, so falling times have to sort after their reserve. This gives
+// each of its gaps the tick of the slot before it.
+fn DepartureTable.backdate(edit self, region: Region, reserve: Reserve) {
   spec before = (old @slots).cells()
 
-  proved require 0 <= spare.start <= spare.end <= before.size
-  proved require every slot in spare.start..spare.end { not before[slot].is_taken() }
+  proved require 0 <= region.start <= region.end <= before.size
   claim identical(@listing(), (old self).listing())
   claim @slots.cells().size == before.size
-    and same_outside(@slots.cells(), before, spare.start, spare.end)
+    and same_outside(@slots.cells(), before, region.start, region.end)
 
   proof @listing_is_sound()
-  tick = if spare.start > 0 {
-    @slots.tick(spare.start - 1)
-  } else {
-    min(@first_tick(), @slots.tick(0))
-  }
+  start = @slots.edge_near(region.start, reserve.early).clamp(region.start, region.end)
+  var tick = if start > 0 { @slots.tick(start - 1) } else { min(@first_tick(), @slots.tick(0)) }
+  for slot in start..region.end {
+    invariant only_gaps_differ(@slots.cells(), before) and in_order(@slots.cells())
+    invariant same_outside(@slots.cells(), before, start, slot)
+    invariant slot == 0 or tick == @slots.cells()[slot - 1].tick
+    invariant slot == before.size or tick <= before[slot].tick
 
-  for slot in spare.start..spare.end {
-    invariant @slots.cells().size == before.size
-    invariant every i in 0..before.size {
-      identical(
-        @slots.cells()[i],
-        if spare.start <= i < slot { Slot { ..before[i], tick } } else { before[i] },
-      )
+    if @slots.is_taken(slot) {
+      tick = @slots.tick(slot)
+      if tick >= reserve.late { break }
+    } else {
+      @slots.set_tick(slot, tick)
     }
-
-    @slots.set_tick(slot, tick)
   }
 
   proof gaps_hold_nothing(@slots.cells(), before)

@@ -6,6 +6,17 @@ part of slots
 // Departures at one time stay together, but there are gaps after this many.
 const max_run = 32
 
+// Gaps that are kept for the times from `early` to `late`, and shared evenly over that time. So a
+// departure that has a long wait before it gets many of them, and one in a rush hour gets few.
+pub data Reserve { early: Tick, late: Tick, gaps: Size }
+
+pub const no_reserve = Reserve { early: -end_of_time, late: -end_of_time, gaps: 0 }
+
+// `tick_fraction` is the part of its time that one tick is, as a fraction of 64 bits.
+inline fn Reserve.gaps_before(self, tick: Tick, tick_fraction: u64) -> Size {
+  Size((u64(max(tick - @early, 0)) * tick_fraction).mul_high(u64(@gaps)))
+}
+
 // The state in the middle of a refit. The departures of first..end are packed in first..packed and
 // aren't in the bitmap, and the gaps there may have any ticks. All else is as usual.
 pub spec fn is_gathered<K: Ordered, S, T: Owned>(
@@ -137,40 +148,34 @@ simd fn gather_items<K: Ordered, S, T: Owned>(
   }
 }
 
-// Spreads the last `count` packed departures, which are at `source`, over start..end, with gaps
-// between their times. The slots from `end` on have to be in place.
+// Spreads the `count` departures that are packed at `start` over start..end, with gaps between
+// their times. The gaps that aren't in the reserve are shared evenly among the departures.
 pub fn Slots.spread(
   edit self,
   edit occupancy: Occupancy,
-  first: ProofOnly<Int>,
-  source: Size,
-  count: Size,
   start: Size,
+  count: Size,
   end: Size,
+  reserve: Reserve,
 ) {
   spec before = (old self).cells()
 
-  proved require is_gathered(before, occupancy, first, source + count, end)
-  proved require first <= source <= start <= end - count
-  proved require start == end or is_whole_words(start, end, before.size)
+  require reserve.gaps <= end - start - count
+  proved require is_gathered(before, occupancy, start, start + count, end)
+  proved require start < end, is_whole_words(start, end, before.size)
 
   // The array's last slot needs a departure to take its tick from, unless there are none at all.
-  proved require start == end or end < before.size or count > 0 or source == 0
+  proved require end < before.size or count > 0 or start == 0
   claim @cells().size == before.size and identical(taken_of(@cells()), taken_of(before))
-  claim is_gathered(@cells(), occupancy, first, source, start)
-  claim same_outside(@cells(), before, source, end)
-  claim if count == 0 {
-    every slot in start..end { not @cells()[slot].is_taken() }
-  }
+  claim is_gathered(@cells(), occupancy, start, start, start)
+  claim same_outside(@cells(), before, start, end)
 
-  // An empty part at the end of the array may start inside a word that still has packed departures.
-  if start == end { return }
   if @is_narrow() {
-    move_apart(edit @narrow, edit occupancy, first, source, count, start, end)
-    time_gaps(edit @narrow, occupancy, first, start, end)
+    move_apart(edit @narrow, edit occupancy, start, count, end, reserve, tick => tick)
+    time_gaps(edit @narrow, occupancy, start, end)
   } else {
-    move_apart(edit @wide, edit occupancy, first, source, count, start, end)
-    time_gaps(edit @wide, occupancy, first, start, end)
+    move_apart(edit @wide, edit occupancy, start, count, end, reserve, tick => tick)
+    time_gaps(edit @wide, occupancy, start, end)
   }
 
   proof cells_follow_items(self)
@@ -180,30 +185,38 @@ pub fn Slots.spread(
 simd fn move_apart<K: Plain + Ordered, S, T: Owned>(
   edit items: [Slot<K, S, T>],
   edit occupancy: Occupancy,
-  first: ProofOnly<Int>,
-  source: Size,
-  count: Size,
   start: Size,
+  count: Size,
   end: Size,
+  reserve: Reserve,
+  as_tick: pure fn(K) -> Tick,
 ) {
-  proved require is_gathered(items, occupancy, first, source + count, end)
-  proved require first <= source <= start <= end - count, is_whole_words(start, end, items.size)
+  proved require is_gathered(items, occupancy, start, start + count, end)
+  proved require reserve.gaps <= end - start - count, is_whole_words(start, end, items.size)
   claim identical(taken_of(items), taken_of(old items))
-  claim is_packed(items, first, source, start) and in_order_around(items, first, end)
-  claim marks_around(items, occupancy, first, start)
-  claim same_outside(items, old items, source, end)
-  claim if count > 0 { items[end - 1].is_taken() } else { identical(items, old items) }
+  claim in_order_around(items, start, end) and marks_around(items, occupancy, start, start)
+  claim same_outside(items, old items, start, end)
+  claim if count == 0 { identical(items, old items) }
+  claim if count > 0 and end == items.size { items[end - 1].is_taken() }
 
   if count == 0 { return }
 
-  // `even_gaps` is how many gaps would be before a departure if they were evenly spaced. It has as
-  // many bits of fraction as will fit.
-  var gaps = end - start - count
+  // `reserved` is how many of the reserve's gaps would be before a departure, and `even_gaps` how
+  // many of the others. That has as many bits of fraction as will fit.
+  var gaps = end - start - count, reserved = reserve.gaps
   point = 62 - gaps.bit_width()
-  var even_gaps = gaps << point, later = items[source + count - 1].tick
+  var even_gaps = (gaps - reserved) << point
   step = even_gaps / count
+  tick_fraction = u64.max_value() / u64(max(reserve.late - reserve.early, 1))
+
+  // Only departures before `late` have fewer reserved gaps before them than the one after. No gaps
+  // may go after the array's last.
+  var late = reserve.late, later = Tick(end_of_time)
+  if end == items.size { late = min(late, as_tick(items[start + count - 1].tick)) }
   var word = (end - 1) >> 6, taken = u64(0)
-  for rank in reverse 0..count {
+  for source in reverse start..start + count {
+    spec rank = source - start
+
     // This is the slot that the last departure to be moved went to.
     spec placed = start + rank + gaps
 
@@ -212,28 +225,36 @@ simd fn move_apart<K: Plain + Ordered, S, T: Owned>(
       and even_gaps >= rank * step
       and word == min(placed, end - 1) / 64
     invariant if rank == count {
-      placed == end and even_gaps >> point == gaps
+      placed == end
+        and (even_gaps >> point) + reserved == gaps
+        and (end < items.size or late <= as_tick(items[start + count - 1].tick))
     } else {
-      placed < end and items[end - 1].is_taken()
+      placed < end and (end < items.size or items[end - 1].is_taken())
     }
 
     // A departure only moves over gaps, so the list of them never changes.
     invariant identical(taken_of(items), taken_of(old items))
-    invariant is_packed(items, first, source + rank, placed) and in_order_around(items, first, end)
-    invariant marks_around(items, occupancy, first, min(word * 64 + 64, end))
+    invariant is_packed(items, start, start + rank, placed) and in_order_around(items, start, end)
+    invariant marks_around(items, occupancy, start, min(word * 64 + 64, end))
     invariant every k in 0..64 {
       has_bit(taken, k) == (placed <= word * 64 + k < end and items[word * 64 + k].is_taken())
     }
 
+    tick = as_tick(items[source].tick)
+    if tick < late {
+      reserved = reserve.gaps_before(tick, tick_fraction)
+      if reserved == 0 { late = -end_of_time }
+    }
+
     // Inside a run, the limit is out of reach. That saves a branch that would be hard to predict.
-    tick = items[source + rank].tick
-    is_in_run = (tick == later) & (rank % max_run != 0)
-    prove (even_gaps >> point) | (Int(is_in_run) << 62) >= even_gaps >> point >= 0
-    gaps = min(gaps, (even_gaps >> point) | (Int(is_in_run) << 62))
-    slot = start + rank + gaps
+    is_in_run = (tick == later) & (source % max_run != 0)
+    limit = (even_gaps >> point) + reserved
+    prove limit | (Int(is_in_run) << 62) >= limit >= 0
+    gaps = min(gaps, limit | (Int(is_in_run) << 62))
+    slot = source + gaps
     spec before = items
-    items.swap(source + rank, slot)
-    proof slides_over_gaps(before, items, source + rank, slot, first, end)
+    items.swap(source, slot)
+    proof slides_over_gaps(before, items, source, slot, start, end)
     if slot >> 6 != word {
       occupancy.set_word(word, taken)
       (word, taken) = (slot >> 6, 0)
@@ -252,28 +273,27 @@ simd fn move_apart<K: Plain + Ordered, S, T: Owned>(
 simd fn time_gaps<K: Plain + Ordered, S, T: Owned>(
   edit items: [Slot<K, S, T>],
   occupancy: Occupancy,
-  first: ProofOnly<Int>,
   start: Size,
   end: Size,
 ) {
-  proved require 0 <= first <= start < end, is_whole_words(start, end, items.size)
-  proved require in_order_around(items, first, min(end, items.size - 1)),
-    marks_around(items, occupancy, first, start)
+  proved require start < end, is_whole_words(start, end, items.size)
+  proved require in_order_around(items, start, min(end, items.size - 1)),
+    marks_around(items, occupancy, start, start)
   claim only_gaps_differ(items, old items) and identical(taken_of(items), taken_of(old items))
-  claim in_order_around(items, first, start) and same_outside(items, old items, start, end)
+  claim in_order_around(items, start, start) and same_outside(items, old items, start, end)
 
   last = min(end, items.size - 1)
   for word in reverse start / 64..last.ceil_div(64) {
     invariant same_outside(items, old items, start, end)
     invariant only_gaps_differ(items, old items)
-      and in_order_around(items, first, min(word * 64, last))
+      and in_order_around(items, start, min(word * 64, last))
 
     var gaps = ~occupancy.word(word) & (u64.max_value() >> max(word * 64 + 64 - last, 0))
     spec var timed = min(word * 64 + 64, last)
     while gaps != 0 {
       invariant same_outside(items, old items, start, end)
       invariant word * 64 <= timed <= min(word * 64 + 64, last)
-      invariant only_gaps_differ(items, old items) and in_order_around(items, first, timed)
+      invariant only_gaps_differ(items, old items) and in_order_around(items, start, timed)
       invariant every k in 0..64 {
         has_bit(gaps, k) == (word * 64 + k < timed and not occupancy.has(word * 64 + k))
       }
