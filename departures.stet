@@ -7,6 +7,7 @@ pub module
 
 part backward
 part bookmarks
+part forecasting
 part hashing
 part listing
 part placing
@@ -18,7 +19,7 @@ part proofs/knots
 import ./curve { Curve, home_never_falls, piece_size }
 import ./grid { Bracket, Grid, keeps_edges_outside }
 import ./occupancy { Occupancy, TakenSlots, TakenSlotsBackward }
-import ./recent { RecentAdds, remembered }
+import ./recent { Cluster, RecentAdds, remembered }
 import ./scale { Micros, Scale, Tick, end_of_time, moment_at }
 import ./serials { Serials }
 import ./slots {

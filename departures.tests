@@ -377,7 +377,7 @@ test "a search starts within one piece of where it ends, however times arrive" {
 fn DepartureTable.refit_for(edit self, time: Moment, size: Int) {
   (tick, region) = (@tick(time), @whole())
   room = @room_in(Region { ..region, end: size })
-  @refit(region, size, @hot_spot(@edge_before(tick + 1), tick, region, room))
+  @refit(region, size, @forecast(@edge_before(tick + 1), tick, @front_at(tick), region, room))
 }
 
 test "a refit leaves its spare room where the adds keep landing" {
@@ -442,7 +442,7 @@ test "a sorted timetable that's merged in finds its room ahead of it" {
   times.extend(List.filled_by(3000, n => minute(if is_falling { 5999 - 2 * n } else { 2 * n + 1 })))
   for train, time in times[..4000] { board.add(time, train) }
   tick = board.tick(times[4000])
-  forecast = try board.hot_spot(board.edge_before(tick + 1), tick, board.whole(), 200)
+  forecast = board.forecast_front(try board.front_at(tick), board.whole(), 200)
   (behind, ahead) = if is_falling {
     (forecast.late, forecast.early)
   } else {
@@ -450,9 +450,69 @@ test "a sorted timetable that's merged in finds its room ahead of it" {
   }
 
   expect forecast.is_falling == is_falling and forecast.adds == 200
-  expect (behind - tick).abs() <= 1 and 350 <= (ahead - tick).abs() <= 450
+  expect (behind - tick).abs() <= 2 * remembered + 1 and 275 <= (ahead - tick).abs() <= 325
   for train in 4000..6000 { board.add(times[train], train) }
   expect trains(board.iter()) == times.sorted_indexes((a, b) => a < b)
+  expect_sound(board)
+}
+
+// Returns a table with a train every four hours for 60 days, and 2,000 more on the last of them.
+fn thin_board(step: Duration) -> (DepartureTable<Int>, List<Row>) {
+  var board = DepartureTable<Int>.new(), rows = List<Row>()
+  for n in 0..360 { add_row(edit board, edit rows, minute(240 * n), rows.size) }
+  for n in 0..2000 {
+    add_row(edit board, edit rows, minute(59 * 1440) + step * n, rows.size)
+  }
+
+  (board, rows)
+}
+
+fn any_time_on(day: Int, edit rng: random.Rng) -> Moment {
+  minute(day * 1440 + 300 + rng.below(1140))
+}
+
+test "days that are entered in no order are expected to go on the way that they came" (seed: u32) {
+  direction = each(1, -1)
+  var rng = random.new(seed), board = thin_board(1m).0
+  for n in 0..2048 {
+    board.add(any_time_on(30 + direction * (n / 128), edit rng), n)
+  }
+
+  tick = board.tick(any_time_on(30 + direction * 15, edit rng))
+  front = try board.front_at(tick)
+  expect front.run >= 256
+
+  // Three quarters of another eight days is six, which are after the day that's being entered.
+  forecast = board.forecast_front(front, board.whole(), 1024)
+  expect forecast.is_falling == (direction < 0) and forecast.early <= tick <= forecast.late
+  expect forecast.late - forecast.early >= 4 * 1440
+}
+
+test "a few adds that land close together don't make a front that has lasted" {
+  var rng = random.new(1), board = DepartureTable<Int>.new()
+  for n in 0..20_000 { board.add(minute(rng.below(100_000)), n) }
+  for n in 0..remembered { board.add(minute(50_000 + n), n) }
+  expect (try board.front_at(50_000)).run <= 2 * remembered
+}
+
+test "it agrees with a plain list while a thin stretch is filled in" (has_strays: Bool, seed: u32) {
+  var rng = random.new(seed)
+  var (board, rows) = thin_board(try rng.choice([1m, 1s, 1us]))
+  for _ in 0..3 {
+    (first, direction, daily) = (rng.below(60), rng.below(3) - 1, 1 + rng.below(200))
+    var times = List.filled_by(600, n => any_time_on(first + direction * (n / daily), edit rng))
+    if rng.chance(0.3) { times.sort_by(time => direction * time.micros()) }
+    for time in times {
+      add_row(edit board, edit rows, time, rows.size)
+      if has_strays and rng.chance(0.02) {
+        add_row(edit board, edit rows, Pattern.ends_of_time.time(0, edit rng), -1)
+      }
+
+      if rng.chance(0.05) { expect_cancel(edit board, rows.remove(rng.below(rows.size))) }
+    }
+  }
+
+  expect_same_answers(board, rows, moments_to_ask(rows, edit rng))
   expect_sound(board)
 }
 

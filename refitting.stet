@@ -31,18 +31,6 @@ spec fn DepartureTable.has_region(self, region: Region) -> Bool {
     and region.count == @occupancy.number_in(region.start, region.end)
 }
 
-// Some `adds` that are expected at the times from `early` to `late`, as when a timetable is loaded
-// in order, in reverse or all at one time.
-type Forecast { early: Tick, late: Tick, adds: Int, is_falling: Bool }
-
-// Returns the gaps that the adds would have in a region, if they were spread among its departures.
-fn Forecast.reserve_in(self, region: Region) -> Reserve {
-  if @adds <= 0 { return no_reserve }
-  gaps =
-    region.width().mul_div(@adds, region.count + @adds, :down) else panic("it's at most the width")
-  Reserve { early: @early, late: @late, gaps }
-}
-
 fn slots_for(count: Int, load: Int) -> Int { count * 100 / load + 1 }
 
 fn DepartureTable.whole(self) -> Region {
@@ -71,7 +59,8 @@ fn DepartureTable.make_room(edit self, edge: Int, tick: Tick) {
   claim identical(@listing(), (old self).listing())
   claim if (old self).is_fitted() { @is_fitted() }
 
-  if @busy_tail(edge) is some(tail) {
+  front = @front_at(tick)
+  if front is none and @busy_tail(edge) is some(tail) {
     return @refit(tail, tail.start + slots_for(tail.count, tail_load), none)
   }
 
@@ -89,7 +78,7 @@ fn DepartureTable.make_room(edit self, edge: Int, tick: Tick) {
     if is_last { region.start + slots_for(region.count, grown_load) } else { 0 },
     region.end,
   )
-  @refit(region, end, @hot_spot(edge, tick, region, @room_in(Region { ..region, end })))
+  @refit(region, end, @forecast(edge, tick, front, region, @room_in(Region { ..region, end })))
 }
 
 // Returns a short, crowded stretch at the end of the array that has `edge` and all the recent adds.
@@ -104,28 +93,6 @@ fn DepartureTable.busy_tail(self, edge: Int) -> Region? {
   if start < @slots.size() - @slots.size() / 16 { return none }
   tail = Region { start, end: @slots.size(), count: @occupancy.count(start, @slots.size()) }
   if tail.count * 100 > tail.width() * grown_load { tail } else { none }
-}
-
-// Expects more adds where this one is, or on ahead if the recent ones came in time order. If
-// they've landed elsewhere in the region too, it only gets its share of the `room`.
-fn DepartureTable.hot_spot(self, edge: Int, tick: Tick, region: Region, room: Int) -> Forecast? {
-  is_moving =
-    @recent.is_heading_for(tick) and (edge - @edge_before(@recent.oldest() + 1)).abs() < max_trail
-  if not is_moving and not @is_hot_spot(edge) { return none }
-  near = @recent_adds_in(max(edge - max_trail, region.start), min(edge + max_trail, region.end))
-  adds = room * (near + 1) / (@recent_adds_in(region.start, region.end) + 1)
-  advance = if is_moving { tick - @recent.oldest() } else { 0 }
-  horizon = Tick((tick + i128(advance) * adds / remembered).clamp(-end_of_time, end_of_time - 1))
-  Forecast {
-    early: min(tick, horizon),
-    late: max(tick, horizon) + 1,
-    adds,
-    is_falling: tick < @recent.last(),
-  }
-}
-
-fn DepartureTable.is_hot_spot(self, edge: Int) -> Bool {
-  @recent.has(@slots.tick(edge)) or (edge > 0 and @recent.has(@slots.tick(edge - 1)))
 }
 
 // Returns how many more departures a region could be refitted with. As in a packed memory array,
@@ -204,10 +171,6 @@ fn DepartureTable.refit(edit self, region: Region, new_end: Int, forecast: Forec
   } else {
     @grid.refit(@slots, region.start, new_end, proof_only((old @slots).cells()))
   }
-}
-
-fn DepartureTable.recent_adds_in(self, start: Int, end: Int) -> Int {
-  @recent.count_in(@slots.tick(start), @slots.tick(end - 1))
 }
 
 // An add takes the gap beside it, so falling times have to sort after their reserve. This gives
