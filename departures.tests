@@ -537,6 +537,17 @@ test "a new last day gets its room at the end, and moves no earlier day" {
   expect_sound(board)
 }
 
+test "days that are entered ahead of a short last season move no earlier season" {
+  var rng = random.new(1), board = DepartureTable<Int>.new()
+  ids = List.filled_by(20_000, n => board.add(minute(n / 4 - 5000), n))
+  for n in 0..600 { board.add(minute(240 * n), n) }
+  slots_before = ids[..15_000].map(id => board.slot_of(id))
+  for n in 0..3000 { board.add(any_time_on(n / 100, edit rng), n) }
+  expect ids[..15_000].map(id => board.slot_of(id)) == slots_before
+  expect (board.size + 64) * 100 >= board.slots.size() * 66
+  expect_sound(board)
+}
+
 test "a serial number that outgrows a narrow slot widens the table" {
   var board = DepartureTable<Int>.new(), rows = List<Row>()
   for train in 0..300 {

@@ -2,6 +2,9 @@
 
 part of departures
 
+// Adds that are within this many slots of each other are at the same place.
+const max_trail = 16 * remembered
+
 // Adds only make a front if they're at least one in this many of the slots that they land among.
 const max_spread = 8
 

@@ -15,9 +15,12 @@ const tail_load = 52
 // A refit leaves at most this percentage of a piece's slots taken.
 const max_piece_load = 95
 
-// Adds in time order are too thinly spread to be a hot spot if the recent ones cover this many
-// slots.
-const max_trail = 16 * remembered
+// A region that's refitted for a front needs room for its expected adds, or for this percentage of
+// its slots if that's less. With less, the front would soon be back to move the same departures.
+const front_room = 15
+
+// A front that's expected to have fewer adds than this only gets the room that's near it.
+const min_wanted = 4096
 
 // The slots from `start` up to `end`, which hold `count` departures. It starts where a piece does,
 // and ends where a piece or the array does.
@@ -64,8 +67,19 @@ fn DepartureTable.make_room(edit self, edge: Int, tick: Tick) {
     return @refit(tail, tail.start + slots_for(tail.count, tail_load), none)
   }
 
-  var region = if @is_overloaded() { @whole() } else { @piece_at(max(edge - 1, 0)) }
-  while region.end < @slots.size() and @room_in(region) < 0 {
+  expected = front?.expected_adds() else 0
+  wanted = if expected >= min_wanted and @recent.has_credit(@slots.size()) { expected } else { 0 }
+
+  // A front near the end of the array only needs that end to grow.
+  is_near_end = front is not none and edge >= @slots.size() - @slots.size() / 4
+  var region = if @is_overloaded() and not is_near_end {
+    @whole()
+  } else {
+    @piece_at(max(edge - 1, 0))
+  }
+
+  while region.end < @slots.size()
+      and @room_in(region) < min(wanted, region.width() * front_room / 100) {
     // Its count stays right, which is what keeps a refit from leaving a departure behind.
     invariant @has_region(region) and region.start <= edge <= region.end
 
@@ -73,12 +87,19 @@ fn DepartureTable.make_room(edit self, edge: Int, tick: Tick) {
   }
 
   proof counts_add_up(@occupancy, region.start, edge, region.end)
-  is_last = region.end == @slots.size()
-  end = max(
-    if is_last { region.start + slots_for(region.count, grown_load) } else { 0 },
-    region.end,
-  )
+  if wanted > 0 { @recent.charge(region.width()) }
+  end = if region.end == @slots.size() { @grown_end(region, expected) } else { region.end }
   @refit(region, end, @forecast(edge, tick, front, region, @room_in(Region { ..region, end })))
+}
+
+// Returns the new end of a region at the end of the array. It gets room for the `expected` adds
+// too, unless that would leave the whole array emptier than growing does.
+fn DepartureTable.grown_end(self, last: Region, expected: Int) -> Int {
+  claim result >= last.end and result > last.start + last.count
+
+  usual = last.start + slots_for(last.count, grown_load)
+  roomy = last.start + slots_for(last.count + expected, max_load)
+  max(max(last.end, usual), min(roomy, slots_for(@size, grown_load)))
 }
 
 // Returns a short, crowded stretch at the end of the array that has `edge` and all the recent adds.

@@ -56,6 +56,7 @@ pub type Order =
   | falling_journeys
   | two_planners
   | shuffled_days
+  | shuffled_sweeps
 
 // Returns the trains of `count` days from `first` on, in the order that they're entered.
 fn Order.minutes(self, first: Int, count: Int, seed: u32) -> List<Int> {
@@ -83,6 +84,10 @@ fn Order.minutes(self, first: Int, count: Int, seed: u32) -> List<Int> {
     :falling_journeys => return journeys(count * daily / 40, (first + count) * day, -5)
     :two_planners => return in_turns([joined(days[..count / 2]), joined(days[count / 2..])])
     :shuffled_days => rng.shuffle(edit days)
+    :shuffled_sweeps => days = List.filled_by(count / 4, _ => {
+      start = rng.below((first + count) * day)
+      List.filled_by(4 * daily, n => start - n / 2)
+    })
   }
 
   joined(days)
