@@ -129,7 +129,10 @@ pub fn Grid.fit<T: Owned>(edit self, slots: Slots<T>, first: Int = 0) {
   left_out = (count - first) / 64
   (early, late) = (slots.tick(first + left_out), slots.tick(count - 1 - left_out))
   margin = (late - early) / 8
-  @origin = max(slots.tick(first), early - margin)
+
+  // Gaps before the first departure are room for earlier times, which will want knots too.
+  lead = if first > left_out { 2 * margin } else { 0 }
+  @origin = max(max(slots.tick(first), early - margin) - lead, -end_of_time)
   span = min(slots.tick(count - 1), late + margin) - @origin
   if span < 0 { panic("the slots are in order") }
   @shift = if span < max_knots(count) { 0 } else { u64(span / (count / 4 + 1)).bit_width() }

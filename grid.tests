@@ -31,6 +31,14 @@ test "a busy timetable has a knot at every tick" {
   expect grid.quick_home(9) is none and grid.quick_home(16) is none
 }
 
+test "gaps before the first departure give the times just before it knots too" {
+  ticks = List.filled(200, Tick(-1_000_000)) + List.filled_by(1000, n => Tick(n))
+  var grid = Grid.new()
+  grid.fit(slots_at(ticks), first: 200)
+  expect grid.quick_home(-200) == 200 and grid.quick_home(-300) is none
+  expect_true_knots(grid, ticks)
+}
+
 test "one far-off departure doesn't make the cells wide" {
   grid = grid_for(List.filled_by(2000, n => Tick(if n < 1999 { n * 1000 } else { 1 << 59 })))
   for n in 0..1990 { expect (grid.bracket(n * 1000, 2000).home - n).abs() <= 1 }
