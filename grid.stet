@@ -7,7 +7,9 @@ part proofs/grid
 
 import ./bases { Bases }
 import ./scale { Tick, end_of_time }
-import ./slots { Cell, Slots, edge_never_falls, edge_of, edge_splits, has_cell_ends, in_order }
+import ./slots {
+  Cell, Slots, edge_never_falls, edge_of, edge_splits, has_cell_ends, in_order, splits_at,
+}
 
 // A knot is stored as an offset from the first in its group. That keeps the grid small enough for
 // the cache, and lets a long stretch of knots move in a few steps.
@@ -454,14 +456,7 @@ inline fn Grid.refit_group<T: Owned>(
 
   base = @bases.at(group)
   if last_edge - first_edge <= max_thin_slots {
-    var next = knot
-    for slot in first_edge..=last_edge {
-      after = if slot < last_edge { @cell_of(slots.tick(slot)) + 1 } else { stop }
-      @offsets[next..after].fill(u16.wrap(slot - base))
-      next = after
-    }
-
-    return
+    return @fill_runs(slots, knot, stop, first_edge, last_edge, base)
   }
 
   var knot_slot = first_edge
@@ -478,6 +473,61 @@ inline fn Grid.refit_group<T: Owned>(
 
     offset = u16.wrap(knot_slot - base)
     knot_slot = max(knot_slot, cell_ends[index])
+  }
+}
+
+// Does the same for the offsets from `base`, a run of knots with no slot between them at a time.
+inline fn Grid.fill_runs<T: Owned>(
+  edit self,
+  slots: Slots<T>,
+  knot: Int,
+  stop: Int,
+  first_edge: Int,
+  last_edge: Int,
+  base: Int,
+) {
+  spec cells = slots.cells()
+  spec has_ends = in_order(cells)
+    and first_edge == edge_of(cells, (old self).exact_tick(knot))
+    and last_edge == edge_of(cells, (old self).exact_tick(stop - 1))
+
+  proved require 0 <= knot < stop <= @offsets.size
+  claim if has_ends { @has_offsets(old @offsets, cells, knot, stop, base) }
+
+  proof if has_ends { @edges_split_slots(cells) }
+  var next = knot
+  for slot in first_edge..last_edge {
+    invariant @offsets.size == old @offsets.size
+    invariant if has_ends {
+      knot <= next < stop
+        and slot <= edge_of(cells, @exact_tick(next))
+        and (next == knot or edge_of(cells, @exact_tick(next - 1)) < slot)
+        and @has_offsets(old @offsets, cells, knot, next, base)
+    }
+
+    after = @cell_of(slots.tick(slot)) + 1
+    @offsets[next..after].fill(u16.wrap(slot - base))
+    next = after
+  }
+
+  @offsets[next..stop].fill(u16.wrap(last_edge - base))
+}
+
+// Whether the knots in start..end are true from `base`, and the other offsets are as they were.
+spec fn Grid.has_offsets<T: Owned>(
+  self,
+  before: [u16],
+  cells: [Cell<T>],
+  start: Int,
+  end: Int,
+  base: Int,
+) -> Bool {
+  @offsets.size == before.size and every knot in 0..@offsets.size {
+    if start <= knot < end {
+      (base + @offsets[knot] - edge_of(cells, @exact_tick(knot))) % (1 << 16) == 0
+    } else {
+      @offsets[knot] == before[knot]
+    }
   }
 }
 

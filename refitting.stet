@@ -95,6 +95,7 @@ fn DepartureTable.make_room(edit self, edge: Int, tick: Tick) {
 // Returns the new end of a region at the end of the array. It gets room for the `expected` adds
 // too, unless that would leave the whole array emptier than growing does.
 fn DepartureTable.grown_end(self, last: Region, expected: Int) -> Int {
+  proved require last.count >= 0
   claim result >= last.end and result > last.start + last.count
 
   usual = last.start + slots_for(last.count, grown_load)

@@ -303,6 +303,15 @@ proof fn Grid.edge_splits_cells<T: Owned>(self, cells: [Cell<T>], first: Int, ce
   }
 }
 
+proof fn Grid.edges_split_slots<T: Owned>(self, cells: [Cell<T>]) {
+  require in_order(cells)
+  claim every knot in 0..@offsets.size {
+    splits_at(cells, edge_of(cells, @exact_tick(knot)), @exact_tick(knot))
+  } by {
+    edge_splits(cells, @exact_tick(knot))
+  }
+}
+
 // The knots of groups that had no slots, and have none now, all move by the same step.
 proof fn Grid.empty_stretch_is_true<T: Owned>(
   self,
