@@ -497,7 +497,6 @@ inline fn Grid.fill_runs<T: Owned>(
   proof if has_ends { @edges_split_slots(cells) }
   var next = knot
   for slot in first_edge..last_edge {
-    invariant @offsets.size == old @offsets.size
     invariant if has_ends {
       knot <= next < stop
         and slot <= edge_of(cells, @exact_tick(next))

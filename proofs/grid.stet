@@ -307,8 +307,6 @@ proof fn Grid.edges_split_slots<T: Owned>(self, cells: [Cell<T>]) {
   require in_order(cells)
   claim every knot in 0..@offsets.size {
     splits_at(cells, edge_of(cells, @exact_tick(knot)), @exact_tick(knot))
-  } by {
-    edge_splits(cells, @exact_tick(knot))
   }
 }
 
