@@ -55,6 +55,7 @@ pub type Order =
   | rising_journeys
   | falling_journeys
   | two_planners
+  | forty_sorted_planners
   | shuffled_days
   | shuffled_sweeps
 
@@ -83,6 +84,10 @@ fn Order.minutes(self, first: Int, count: Int, seed: u32) -> List<Int> {
     :rising_journeys => return journeys(count * daily / 40, first * day, 5)
     :falling_journeys => return journeys(count * daily / 40, (first + count) * day, -5)
     :two_planners => return in_turns([joined(days[..count / 2]), joined(days[count / 2..])])
+    :forty_sorted_planners => {
+      sorted = joined(days).sorted()
+      return in_turns(sorted.chunks(sorted.size / 40).map(share => copy share))
+    }
     :shuffled_days => rng.shuffle(edit days)
     :shuffled_sweeps => days = List.filled_by(count / 4, _ => {
       start = rng.below((first + count) * day)

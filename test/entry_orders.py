@@ -5,10 +5,16 @@ from entering import count, each, is_within
 
 DAYS, THIN, LATER, SEED = 100, (0, 1, 6, 24, 144), (0, 10), 7
 
-# The limit is five times for the rest. Each add in time order moves a long row of knots, and the
-# count makes much more of that than a clock does. Shuffled days can't be foreseen, and shuffled
-# sweeps keep being foreseen wrongly.
-LIMITS = {"in_time_order": 12, "latest_first": 12, "shuffled_days": 8, "shuffled_sweeps": 10}
+# The limit is five times for the rest.
+LIMITS = {
+    # Each add moves a long row of knots, and the count makes much more of that than a clock does.
+    "in_time_order": 12,
+    "latest_first": 12,
+    # These can't be foreseen, or keep being foreseen wrongly.
+    "shuffled_days": 8,
+    "shuffled_sweeps": 10,
+    "forty_sorted_planners": 25,
+}
 
 plain, _ = count("Case.empty_table.run", "false", SEED)
 usual = plain[()] * DAYS // 365
