@@ -1,7 +1,8 @@
 # Notes
 
 ## Open questions
-- **Is it enough for a thin service to be cheap when it's all that comes later?** Trains that are added in time order after all the rest are just appended, at about 15 ns each. With any later train, even a thin service's, each has to be put in its place, which takes 70 to 150 ns. So rule 15 is read as comparing with a table that has some later trains, or with adds that come in no order, as all the ticket's cases do.
+- **Is it enough for a thin service to be cheap when it's all that comes later?** Trains that are added in time order after all the rest are just appended, at about 15 ns each. With any later train, even a thin service's, each has to be put in its place, which takes 90 to 160 ns. So rule 15 is read as comparing with a table that has some later trains, or with adds that come in no order, as all the ticket's cases do.
+- **Does rule 16 need to cover days that are entered in a shuffled order?** The ticket's limit is for day after day. Shuffled days can't be foreseen, and a year of them takes about ten times as long as in order, whether or not there are later trains.
 
 ## Rules that must always hold
 1. Departures are listed in time order, and those with equal times in the order they were added.
