@@ -23,9 +23,9 @@ import ./recent { Cluster, RecentAdds, remembered }
 import ./scale { Micros, Scale, Tick, end_of_time, moment_at }
 import ./serials { Serials }
 import ./slots {
-  Cell, Entry, Reserve, no_reserve, only_gaps_differ, SerialBase, Slot, Slots, edge_of, edge_splits,
-  gaps_hold_nothing, has_same_departure, in_order, is_gathered, is_shifted, is_whole_words,
-  same_outside, serial_of, splits_at, taken_of,
+  Cell, Entry, Reserve, SerialBase, Slot, Slots, edge_of, edge_splits, gaps_hold_nothing,
+  has_same_departure, in_order, is_gathered, is_shifted, is_whole_words, no_reserve,
+  only_gaps_differ, same_outside, serial_of, splits_at, taken_of,
 }
 
 // Names a departure in the table that returned it, and has that table's tag. Ids compare by time,

@@ -55,8 +55,9 @@ fn DepartureTable.refit_all(edit self) {
   @refit(@whole(), slots_for(@size, shrunk_load), none)
 }
 
-// Refits the smallest region around a crowded edge that has enough gaps. One that reaches the end
-// of the array gets new slots instead, so adding later and later times never disturbs the rest.
+// Refits the smallest region around a crowded edge that has enough gaps for the adds that are
+// expected there. One that reaches the end of the array gets new slots instead, so adding later and
+// later times never disturbs the rest.
 fn DepartureTable.make_room(edit self, edge: Int, tick: Tick) {
   proved require @occupancy.has(edge)
   claim identical(@listing(), (old self).listing())
