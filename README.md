@@ -104,7 +104,7 @@ Earlier: Olten, Chur
 
 - Neither scan includes the bookmark's own departure. A bookmark never expires, and the table stores nothing for it.
 - A scan shows the table as it is now. A train that's added later at the bookmark's own time lies after the bookmark.
-- **A rescheduled train is a new departure,** so a traveler may see it at its old time, and again at its new one.
+- To reschedule a train, cancel it and add it again. **It's then a new departure,** with a new id, after the others at its new time. So a traveler may see it at its old time, and again at its new one.
 - Given an id with a different tag, `onward_from` and `back_from` fail with `WrongTag`. An empty scan only means that there are no more trains. An id from another table with the same tag is placed by how it compares.
 
 ## Several tables
@@ -187,6 +187,10 @@ SortedMap is faster at loading times that are already in order, and much faster 
 | At the start of ten years between two seasons | 340 | 330 |
 | The same, with each day's trains in time order | 440 | 280 |
 | At the start of ten years that end the table, where the service is hourly | 200 | 270 |
+
+A thin service at most doubles the time of the adds among its trains. That limit doesn't compare with adds that come in time order after every other train, which are just appended.
+
+Entering days ahead of later trains takes at most five times as long as in an empty table. That limit is for days that are entered one after another, with each day's trains in no order. Shuffled days have no such limit.
 
 Adds that keep crowding at many different times cause wider refits as the table grows. With 40 times taking turns, an add takes about 350 ns at 60,000 departures and up to 2,200 at 4 million.
 
