@@ -1055,3 +1055,95 @@ test "each reissue agrees with a plain list, lies as in a new table, and ignores
     expect_same_answers(board, [], moments_to_ask(rows, edit rng))
   }
 }
+
+test "a change in place shows in every answer, and not in a copy" {
+  var (board, ids) = morning_board()
+  draft = copy board
+  chur = ids["Chur"]
+  if edit board.get(chur) is some(train) { train = "Chur, platform 4" }
+  next = try board.next_after(clock(8, 2))
+  expect next.train == "Chur, platform 4" and next.id == chur
+  expect trains_back(board.back_from(ids["Basel"])) == ["Chur, platform 4", "Thun"]
+  expect board.cancel(chur) == "Chur, platform 4"
+  expect draft.get(chur) == "Chur"
+}
+
+test "a scan that has ended keeps giving none, in either direction" {
+  board = morning_board().0
+  var onward = board.at(clock(8, 7)), back = board.backward_at(clock(8, 7))
+  for town in ["Chur", "Basel", "Lugano"] { expect onward.next()?.train == town }
+  for town in ["Lugano", "Basel", "Chur"] { expect back.next()?.train == town }
+  for _ in 0..3 {
+    expect onward.next() is none
+    expect back.next() is none
+  }
+}
+
+test "a cleared table still refuses another tag's bookmark, and takes its own old ones" {
+  var (board, ids) = morning_board()
+  var bern = tagged(bern_tag)
+  geneva = bern.add(clock(8, 7), "Geneva")
+  board.clear()
+  expect board.onward_from(geneva) fails WrongTag { table_tag: 8_503_000, id_tag: 8_507_000 }
+  expect board.back_from(geneva) fails WrongTag { table_tag: 8_503_000, id_tag: 8_507_000 }
+  expect board.onward_from(ids["Basel"]).count() == 0 and board.back_from(ids["Basel"]).count() == 0
+}
+
+test "a canceled train's bookmark keeps its place through a finer step and wider slots" {
+  var (board, ids) = morning_board()
+  basel = ids["Basel"]
+  expect board.cancel(basel) == "Basel"
+  board.add(clock(8, 7) + 1us, "Sion")
+  board.add(earliest, "First")
+  expect trains(board.onward_from(basel)) == ["Lugano", "Sion", "Zug"]
+  expect trains_back(board.back_from(basel)) == ["Chur", "Thun", "First"]
+  expect trains(board.at(clock(8, 7))) == ["Chur", "Lugano"] and board.get(basel) is none
+}
+
+test "times are exact on both sides of the start of 1970" {
+  (late, midnight) = (minute(-1), minute(0))
+  var board = DepartureTable<Text>.new()
+  for (town, time) in [("Chur", late), ("Basel", midnight), ("Thun", late)] {
+    board.add(time, town)
+  }
+
+  expect board.next_after(midnight - 1us)?.train == "Basel"
+  expect board.last_before(midnight - 1us)?.train == "Thun"
+  expect board.next_after(late - 1us)?.train == "Chur" and board.last_before(late - 1us) is none
+  expect trains(board.between(late + 1us, midnight)) == []
+  expect trains(board.between(late, midnight + 1us)) == ["Chur", "Thun", "Basel"]
+}
+
+fn enter_days(edit board: DepartureTable<Text>, first: Int, end: Int) {
+  for day in first..end {
+    for n in 0..500 {
+      board.add(minute(day * 1440 + 300 + 7 * n % 1140), "{day}/{n}")
+    }
+  }
+}
+
+test "a copy that's made while days are being entered goes on by itself" {
+  var board = DepartureTable<Text>.new()
+  for n in 0..60 * 6 { board.add(minute(240 * n), "thin {n}") }
+  enter_days(edit board, 10, 20)
+  var draft = copy board
+  noon = minute(20 * 1440 + 12 * 60)
+  extra = draft.add(noon + 30s, "Extra")
+  enter_days(edit board, 20, 30)
+  enter_days(edit draft, 20, 30)
+  expect board.size == 10_360 and draft.size == 10_361
+  expect draft.next_after(noon)?.train == "Extra"
+  expect draft.cancel(extra) == "Extra"
+  expect draft.iter().map(found => found.time) == board.iter().map(found => found.time)
+  expect trains(draft.iter()) == trains(board.iter())
+}
+
+test "a train that's none is told apart from no train" {
+  var board = DepartureTable<Int?>.new()
+  id = board.add(clock(8, 7), none)
+  expect board.size == 1 and board.next_after(clock(8, 0))?.id == id
+  expect board.get(id) is some(none)
+  expect board.cancel(id) is some(none)
+  expect board.cancel(id) is none
+  expect board.is_empty()
+}
