@@ -16,6 +16,7 @@ part proofs/listing
 part proofs/changes
 part proofs/knots
 
+import ./credit { Credit }
 import ./curve { Curve, home_never_falls, piece_size }
 import ./grid { Bracket, Grid, keeps_edges_outside }
 import ./occupancy { Occupancy, TakenSlots, TakenSlotsBackward }
@@ -54,6 +55,7 @@ pub type DepartureTable<T: Owned> {
   grid: Grid,
   curve: Curve,
   recent: RecentAdds,
+  credit: Credit,
   serials: Serials,
   pub readonly size: Size,
   pub readonly tag: Int,
@@ -92,6 +94,7 @@ fn DepartureTable.numbered_after(last: SerialBase, tag: Int) -> DepartureTable<T
     grid: Grid.new(),
     curve,
     recent: RecentAdds.new(),
+    credit: Credit.new(),
     serials: Serials.new(last),
     size: 0,
     tag,

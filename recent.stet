@@ -9,10 +9,6 @@ pub const remembered = 32
 // It takes this many of a sample's times to tell where adds were landing. Fewer may be strays.
 const quorum = 8
 
-// Each add pays for this many slots of the refits that are made wider for the sake of a forecast.
-// So however wrong the forecasts are, that's the most that those cost.
-const credit_per_add = 16
-
 // `times` is a ring, with the nth add's time at `n % remembered`. Each time around it's copied to
 // `samples`, at the number of zeros that end the count of laps. So each is kept twice as long as
 // the one before it.
@@ -20,7 +16,6 @@ pub type RecentAdds {
   times: [Tick; remembered],
   samples: List<[Tick; remembered]>,
   pub readonly count: Size,
-  charged: Int = 0,
 }
 
 // The times of some adds in a row, the last of which was `age` adds ago.
@@ -51,12 +46,6 @@ pub fn RecentAdds.sample(self, age: Int) -> Sample? {
   if taken_at <= 0 { return none }
   Sample { times: @samples[(taken_at / remembered).trailing_zeros()], age: @count - taken_at }
 }
-
-pub fn RecentAdds.has_credit(self, overdraft: Int) -> Bool {
-  @charged <= credit_per_add * @count + overdraft
-}
-
-pub fn RecentAdds.charge(edit self, slots: Int) { @charged += slots }
 
 pub inline fn RecentAdds.last(self) -> Tick { @times[@count % remembered] }
 

@@ -69,7 +69,8 @@ fn DepartureTable.make_room(edit self, edge: Int, tick: Tick) {
   }
 
   expected = front?.expected_adds() else 0
-  wanted = if expected >= min_wanted and @recent.has_credit(@slots.size()) { expected } else { 0 }
+  has_credit = @credit.is_covered(@recent.count, @slots.size())
+  wanted = if expected >= min_wanted and has_credit { expected } else { 0 }
 
   // A front near the end of the array only needs that end to grow.
   is_near_end = front is not none and edge >= @slots.size() - @slots.size() / 4
@@ -88,7 +89,7 @@ fn DepartureTable.make_room(edit self, edge: Int, tick: Tick) {
   }
 
   proof counts_add_up(@occupancy, region.start, edge, region.end)
-  if wanted > 0 { @recent.charge(region.width()) }
+  if wanted > 0 { @credit.spend(region.width()) }
   end = if region.end == @slots.size() { @grown_end(region, expected) } else { region.end }
   @refit(region, end, @forecast(edge, tick, front, region, @room_in(Region { ..region, end })))
 }
@@ -239,7 +240,9 @@ fn DepartureTable.rescale_for(edit self, time: Micros) -> Tick {
   @slots.rescale(coarse, fine)
   @scale = fine
   proof rescaling_keeps_listing((old @slots).cells(), @slots.cells(), coarse, fine)
-  @recent = RecentAdds.new()
+
+  // The recent adds' ticks are on the old scale, and the credit is counted against those adds.
+  (@recent, @credit) = (RecentAdds.new(), Credit.new())
   @update_knots(0, @slots.size())
   @fit_grid()
   fine.tick_from(time)
