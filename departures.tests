@@ -376,8 +376,15 @@ test "a search starts within one piece of where it ends, however times arrive" {
 // Refits the whole table into `size` slots, with its room where an add at `time` would leave it.
 fn DepartureTable.refit_for(edit self, time: Moment, size: Int) {
   (tick, region) = (@tick(time), @whole())
-  room = @room_in(Region { ..region, end: size })
-  @refit(region, size, @forecast(@edge_before(tick + 1), tick, @front_at(tick), region, room))
+  (edge, room) = (@edge_before(tick + 1), @room_in(Region { ..region, end: size }))
+  @refit(region, size, @forecast(edge, tick, @trend_for(tick), region, room))
+}
+
+// Returns the trend that an add at `tick` would see.
+fn DepartureTable.trend_for(self, tick: Tick) -> Trend { @trend_at(@edge_before(tick + 1), tick) }
+
+fn DepartureTable.front_at(self, tick: Tick) -> Front? {
+  if @trend_for(tick) is :front(front) { front } else { none }
 }
 
 test "a refit leaves its spare room where the adds keep landing" {
@@ -493,6 +500,27 @@ test "a few adds that land close together don't make a front that has lasted" {
   for n in 0..20_000 { board.add(minute(rng.below(100_000)), n) }
   for n in 0..remembered { board.add(minute(50_000 + n), n) }
   expect (try board.front_at(50_000)).run <= 2 * remembered
+}
+
+test "adds make a front if they're close, a loose cluster if not, and neither if they're all over" {
+  var board = DepartureTable<Int>.new()
+  for n in 0..10_000 { board.add(minute(n), n) }
+  expect board.trend_for(5000) is :unknown
+  for n in 0..remembered { board.add(minute(300 * n), n) }
+  expect board.trend_for(4800) is :unknown
+  for n in 0..remembered { board.add(minute(5000 + 30 * n), n) }
+  expect board.trend_for(5480) is :loose_cluster
+  for n in 0..remembered { board.add(minute(2000 + n), n) }
+  expect board.trend_for(2016) is :front(_)
+}
+
+test "adds that crowd the end of the array make a busy tail" {
+  var board = DepartureTable<Int>.new()
+  for n in 0..10_000 { board.add(minute(n), n) }
+  board.add(minute(9990), 0)
+  for n in 10_000..10_300 { board.add(minute(n), n) }
+  expect board.trend_for(10_200) is :busy_tail(_)
+  expect board.trend_for(9000) is :unknown
 }
 
 test "it agrees with a plain list while a thin stretch is filled in" (has_strays: Bool, seed: u32) {

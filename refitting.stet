@@ -63,17 +63,17 @@ fn DepartureTable.make_room(edit self, edge: Int, tick: Tick) {
   claim identical(@listing(), (old self).listing())
   claim if (old self).is_fitted() { @is_fitted() }
 
-  front = @front_at(tick)
-  if front is none and @busy_tail(edge) is some(tail) {
+  trend = @trend_at(edge, tick)
+  if trend is :busy_tail(tail) {
     return @refit(tail, tail.start + slots_for(tail.count, tail_load), none)
   }
 
-  expected = front?.expected_adds() else 0
+  expected = trend.expected_adds()
   has_credit = @credit.is_covered(@recent.count, @slots.size())
   wanted = if expected >= min_wanted and has_credit { expected } else { 0 }
 
   // A front near the end of the array only needs that end to grow.
-  is_near_end = front is not none and edge >= @slots.size() - @slots.size() / 4
+  is_near_end = trend is not :unknown and edge >= @slots.size() - @slots.size() / 4
   var region = if @is_overloaded() and not is_near_end {
     @whole()
   } else {
@@ -91,7 +91,7 @@ fn DepartureTable.make_room(edit self, edge: Int, tick: Tick) {
   proof counts_add_up(@occupancy, region.start, edge, region.end)
   if wanted > 0 { @credit.spend(region.width()) }
   end = if region.end == @slots.size() { @grown_end(region, expected) } else { region.end }
-  @refit(region, end, @forecast(edge, tick, front, region, @room_in(Region { ..region, end })))
+  @refit(region, end, @forecast(edge, tick, trend, region, @room_in(Region { ..region, end })))
 }
 
 // Returns the new end of a region at the end of the array. It gets room for the `expected` adds
@@ -103,20 +103,6 @@ fn DepartureTable.grown_end(self, last: Region, expected: Int) -> Int {
   usual = last.start + slots_for(last.count, grown_load)
   roomy = last.start + slots_for(last.count + expected, max_load)
   max(max(last.end, usual), min(roomy, slots_for(@size, grown_load)))
-}
-
-// Returns a short, crowded stretch at the end of the array that has `edge` and all the recent adds.
-fn DepartureTable.busy_tail(self, edge: Int) -> Region? {
-  claim if result is some(tail) {
-    @has_region(tail) and tail.end == @slots.cells().size and tail.count > 0
-  }
-
-  proved require edge < @slots.cells().size
-
-  start = max(min(@edge_before(@recent.earliest()), edge) - 1, 0).round_down(piece_size)
-  if start < @slots.size() - @slots.size() / 16 { return none }
-  tail = Region { start, end: @slots.size(), count: @occupancy.count(start, @slots.size()) }
-  if tail.count * 100 > tail.width() * grown_load { tail } else { none }
 }
 
 // Returns how many more departures a region could be refitted with. As in a packed memory array,
