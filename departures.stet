@@ -11,6 +11,7 @@ part forecasting
 part hashing
 part listing
 part placing
+part planning
 part refitting
 part proofs/listing
 part proofs/changes

@@ -2,26 +2,6 @@
 
 part of departures
 
-// These are percentages of the slots that are taken. The table grows when it's over `max_load` and
-// an add finds no gap, and shrinks when it's under `min_load`.
-const max_load = 88
-const grown_load = 72
-const min_load = 66
-const shrunk_load = 84
-
-// New days are entered at the end of the array, which gets more room since it fills quickly.
-const tail_load = 52
-
-// A refit leaves at most this percentage of a piece's slots taken.
-const max_piece_load = 95
-
-// A region that's refitted for a front needs room for its expected adds, or for this percentage of
-// its slots if that's less. With less, the front would soon be back to move the same departures.
-const front_room = 15
-
-// A front that's expected to have fewer adds than this only gets the room that's near it.
-const min_wanted = 4096
-
 // The slots from `start` up to `end`, which hold `count` departures. It starts where a piece does,
 // and ends where a piece or the array does.
 type Region { start: Int, end: Int, count: Int }
@@ -34,84 +14,10 @@ spec fn DepartureTable.has_region(self, region: Region) -> Bool {
     and region.count == @occupancy.number_in(region.start, region.end)
 }
 
-fn slots_for(count: Int, load: Int) -> Int { count * 100 / load + 1 }
-
 fn DepartureTable.whole(self) -> Region {
   claim @has_region(result) and result.start == 0 and result.end == @slots.cells().size
 
   Region { start: 0, end: @slots.size(), count: @size }
-}
-
-fn DepartureTable.is_overloaded(self) -> Bool { @size * 100 > @slots.size() * max_load }
-
-inline fn DepartureTable.is_mostly_gaps(self) -> Bool {
-  (@size + piece_size) * 100 < @slots.size() * min_load
-}
-
-fn DepartureTable.refit_all(edit self) {
-  claim identical(@listing(), (old self).listing())
-  claim if (old self).is_fitted() { @is_fitted() }
-
-  @refit(@whole(), slots_for(@size, shrunk_load), none)
-}
-
-// Refits the smallest region around a crowded edge that has enough gaps for the adds that are
-// expected there. One that reaches the end of the array gets new slots instead, so adding later and
-// later times never disturbs the rest.
-fn DepartureTable.make_room(edit self, edge: Int, tick: Tick) {
-  proved require @occupancy.has(edge)
-  claim identical(@listing(), (old self).listing())
-  claim if (old self).is_fitted() { @is_fitted() }
-
-  trend = @trend_at(edge, tick)
-  if trend is :busy_tail(tail) {
-    return @refit(tail, tail.start + slots_for(tail.count, tail_load), none)
-  }
-
-  expected = trend.expected_adds()
-  has_credit = @credit.is_covered(@recent.count, @slots.size())
-  wanted = if expected >= min_wanted and has_credit { expected } else { 0 }
-
-  // A front near the end of the array only needs that end to grow.
-  is_near_end = trend is not :unknown and edge >= @slots.size() - @slots.size() / 4
-  var region = if @is_overloaded() and not is_near_end {
-    @whole()
-  } else {
-    @piece_at(max(edge - 1, 0))
-  }
-
-  while region.end < @slots.size()
-      and @room_in(region) < min(wanted, region.width() * front_room / 100) {
-    // Its count stays right, which is what keeps a refit from leaving a departure behind.
-    invariant @has_region(region) and region.start <= edge <= region.end
-
-    region = @widened(region)
-  }
-
-  proof counts_add_up(@occupancy, region.start, edge, region.end)
-  if wanted > 0 { @credit.spend(region.width()) }
-  end = if region.end == @slots.size() { @grown_end(region, expected) } else { region.end }
-  @refit(region, end, @forecast(edge, tick, trend, region, @room_in(Region { ..region, end })))
-}
-
-// Returns the new end of a region at the end of the array. It gets room for the `expected` adds
-// too, unless that would leave the whole array emptier than growing does.
-fn DepartureTable.grown_end(self, last: Region, expected: Int) -> Int {
-  proved require last.count >= 0
-  claim result >= last.end and result > last.start + last.count
-
-  usual = last.start + slots_for(last.count, grown_load)
-  roomy = last.start + slots_for(last.count + expected, max_load)
-  max(max(last.end, usual), min(roomy, slots_for(@size, grown_load)))
-}
-
-// Returns how many more departures a region could be refitted with. As in a packed memory array,
-// wider regions have to be emptier, so that a costly refit pays for many cheap ones inside it.
-fn DepartureTable.room_in(self, region: Region) -> Int {
-  level = u64(region.width() / piece_size).bit_width()
-  levels = u64(@slots.size() / piece_size).bit_width() + 1
-  blended_load = max_load * level + max_piece_load * (levels - level)
-  region.width() * blended_load / (100 * levels) - region.count
 }
 
 fn DepartureTable.piece_at(self, slot: Int) -> Region {
@@ -136,17 +42,43 @@ fn DepartureTable.widened(self, region: Region) -> Region {
   Region { start, end, count: region.count + added }
 }
 
-// Only a region that reaches the end of the array can be given a new end.
+// Whether a region can be refitted to end at `end`. Only one that reaches the end of the array can
+// be given a new end, and only the whole array can shrink.
+spec fn DepartureTable.can_refit(self, region: Region, end: Int) -> Bool {
+  slot_count = @slots.cells().size
+
+  // A region at the end of the array needs a departure for its last slot.
+  can_fill_last_slot = region.end < slot_count or region.count > 0 or region.start == 0
+  @has_region(region)
+    and end > region.start
+    and end >= region.start + region.count
+    and (end == region.end or region.end == slot_count)
+    and (end >= region.end or region.start == 0)
+    and can_fill_last_slot
+}
+
+fn DepartureTable.refit_all(edit self) {
+  claim identical(@listing(), (old self).listing())
+  claim if (old self).is_fitted() { @is_fitted() }
+
+  @refit(@whole(), slots_for(@size, shrunk_load), none)
+}
+
+// Makes a gap near a crowded edge, for an add at `tick`.
+fn DepartureTable.make_room(edit self, edge: Int, tick: Tick) {
+  proved require @occupancy.has(edge)
+  claim identical(@listing(), (old self).listing())
+  claim if (old self).is_fitted() { @is_fitted() }
+
+  plan = @plan_refit(edge, tick)
+  @credit.spend(plan.cost)
+  @refit(plan.region, plan.end, plan.forecast)
+}
+
 fn DepartureTable.refit(edit self, region: Region, new_end: Int, forecast: Forecast?) {
   spec slot_count = (old @slots).cells().size
 
-  proved require @has_region(region), new_end > region.start, new_end >= region.start + region.count
-  proved require new_end == region.end or region.end == slot_count
-  proved require new_end >= region.end or region.start == 0
-
-  // A region at the end of the array needs a departure for its last slot.
-  proved require region.end < slot_count or region.count > 0 or region.start == 0
-
+  proved require @can_refit(region, new_end)
   claim identical(@listing(), (old self).listing())
   claim if (old self).is_fitted() { @is_fitted() }
 
