@@ -1,7 +1,7 @@
-// The knots of the table's hash that are evenly spaced in slots. They place the times that the
+// The knots of the table's hash that are evenly spaced in slots. They place the ticks that the
 // grid's knots are too far apart for.
 //
-// Every piece covers the same number of slots, and runs from the time at one knot to the time at
+// Every piece covers the same number of slots, and runs from the tick at one knot to the tick at
 // the next. So knots crowd together where departures do, and the function is steep in a rush hour.
 
 import ./scale { Tick, end_of_time }
@@ -20,44 +20,44 @@ pub fn Curve.new(piece_count: Int) -> Curve {
 
 pub fn Curve.grow_to(edit self, piece_count: Int) { @knots.grow_to(piece_count + 1, end_of_time) }
 
-pub inline fn Curve.set_knot(edit self, piece: Int, time: Tick) { @knots[piece] = time }
+pub inline fn Curve.set_knot(edit self, piece: Int, tick: Tick) { @knots[piece] = tick }
 
 fn Curve.piece_starts(self) -> [Tick] { @knots[..@knots.size - 1] }
 
-// Estimates the first slot whose time is `time` or later. The search for its piece starts at slot
+// Estimates the first slot whose tick is `tick` or later. The search for its piece starts at slot
 // `guess`, which doesn't affect the result.
-pub inline fn Curve.home(self, time: Tick, guess: Size = 0) -> Int {
+pub inline fn Curve.home(self, tick: Tick, guess: Size = 0) -> Int {
   spec found = result / piece_size
 
   claim 0 <= result < (@knots.size - 1) * piece_size
-  claim found == 0 or @knots[found] < time
-  claim if @knots.is_sorted() { found == @knots.size - 2 or time <= @knots[found + 1] }
-  claim result % piece_size == offset_in_piece(time, @knots[found], @knots[found + 1])
+  claim found == 0 or @knots[found] < tick
+  claim if @knots.is_sorted() { found == @knots.size - 2 or tick <= @knots[found + 1] }
+  claim result % piece_size == offset_in_piece(tick, @knots[found], @knots[found + 1])
 
-  piece = @piece_for(time, guess)
-  piece * piece_size + offset_in_piece(time, @knots[piece], @knots[piece + 1])
+  piece = @piece_for(tick, guess)
+  piece * piece_size + offset_in_piece(tick, @knots[piece], @knots[piece + 1])
 }
 
-// Returns a guess for `home`, for a time that begins in the slots `low..=high`.
-pub inline fn Curve.guess_between(self, time: Tick, low: Size, high: Size) -> Size {
+// Returns a guess for `home`, for a tick that begins in the slots `low..=high`.
+pub inline fn Curve.guess_between(self, tick: Tick, low: Size, high: Size) -> Size {
   first = low / piece_size
-  (first + @knots[first..high.ceil_div(piece_size)].partition_point(knot => knot < time))
+  (first + @knots[first..high.ceil_div(piece_size)].partition_point(knot => knot < tick))
     * piece_size
 }
 
-// Returns the last piece that starts before `time`, or the first piece if none does.
-inline fn Curve.piece_for(self, time: Tick, guess: Size) -> Int {
+// Returns the last piece that starts before `tick`, or the first piece if none does.
+inline fn Curve.piece_for(self, tick: Tick, guess: Size) -> Int {
   start = min(guess / piece_size, @knots.size - 2)
-  max(boundary_near(@piece_starts(), start, knot => knot < time) - 1, 0)
+  max(boundary_near(@piece_starts(), start, knot => knot < tick) - 1, 0)
 }
 
-// Places a time in the piece that runs from `start` to `end`. The function is flat outside that
+// Places a tick in the piece that runs from `start` to `end`. The function is flat outside that
 // span, and everywhere if the knots are out of order.
-pub fn offset_in_piece(time: Tick, start: Tick, end: Tick) -> Int {
+pub fn offset_in_piece(tick: Tick, start: Tick, end: Tick) -> Int {
   claim 0 <= result < piece_size
 
   span = max(end - start, 0)
-  (time - start).clamp(0, span) / (span / piece_size + 1)
+  (tick - start).clamp(0, span) / (span / piece_size + 1)
 }
 
 pub proof fn home_never_falls(

@@ -3,17 +3,17 @@ import ./timetables { Pattern }
 
 fn curve_through(starts: [Tick]) -> Curve {
   var curve = Curve.new(starts.size)
-  for piece, time in starts { curve.set_knot(piece, time) }
+  for piece, tick in starts { curve.set_knot(piece, tick) }
   curve
 }
 
 test "a short, busy span gets as many slots as a long, quiet one" {
   curve = curve_through([0, 63_999, 64_638])
-  expect [-5, 0, 32_000, 63_999].map(time => curve.home(time)) == [0, 0, 32, 63]
-  expect [64_000, 64_319, 64_638, 64_639].map(time => curve.home(time)) == [64, 96, 127, 128]
+  expect [-5, 0, 32_000, 63_999].map(tick => curve.home(tick)) == [0, 0, 32, 63]
+  expect [64_000, 64_319, 64_638, 64_639].map(tick => curve.home(tick)) == [64, 96, 127, 128]
 }
 
-test "a time that fills several pieces is at home just before them" {
+test "a tick that fills several pieces is at home just before them" {
   curve = curve_through([0, 639, 639, 639, 1278])
   expect curve.home(639) == 63 and curve.home(640) == 192
 }
@@ -28,9 +28,9 @@ test "every guess gives the same home" (pattern: Pattern, seed: u32) {
   starts =
     List.filled_by(1 + rng.below(200), n => Tick(pattern.time(n, edit rng).micros())).sorted()
   curve = curve_through(starts)
-  for time in starts {
+  for tick in starts {
     guess = rng.below(starts.size * 64 + 1)
-    expect curve.home(time, guess) == curve.home(time)
-    expect curve.home(time + 1, guess) == curve.home(time + 1)
+    expect curve.home(tick, guess) == curve.home(tick)
+    expect curve.home(tick + 1, guess) == curve.home(tick + 1)
   }
 }

@@ -38,7 +38,7 @@ const hindsight = 4
 // don't come evenly, and gaps that are passed cost less than running out of them.
 const headway = 75
 
-// Some `adds` that are expected at the times from `early` to `late`.
+// Some `adds` that are expected at the ticks from `early` to `late`.
 type Forecast { early: Tick, late: Tick, adds: Int, is_falling: Bool }
 
 // Returns the gaps that the adds would have in a region, if they were spread among its departures.

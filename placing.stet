@@ -77,7 +77,7 @@ simd fn DepartureTable.insert_among(edit self, tick: Tick, serial: Int, take tra
   proof shifting_adds(cells, @slots.cells(), @scale, edge, gap, cell)
   proof adding_keeps_order((old self).listing(), @serials, new)
   proof slots_follow_listing(@slots.cells(), @occupancy, @scale, @serials)
-  @update_knots(min(gap, edge), max(gap + 1, edge))
+  @update_curve(min(gap, edge), max(gap + 1, edge))
   @recent.record(tick)
 }
 
@@ -133,7 +133,7 @@ fn DepartureTable.fit_last_piece(edit self) {
   claim if (old @grid).is_true(cells) { @grid.is_true(cells) }
 
   last = @slots.size() - 1
-  @update_knots(last, last + 1)
+  @update_curve(last, last + 1)
   if @grid.is_stale(@slots) { @fit_grid() }
 }
 
@@ -149,7 +149,7 @@ fn grow_indexes(edit occupancy: Occupancy, edit curve: Curve, slot_count: Int) {
 }
 
 // Keeps the curve true to the slots in start..end, after they've changed.
-inline fn DepartureTable.update_knots(edit self, start: Size, end: Size) {
+inline fn DepartureTable.update_curve(edit self, start: Size, end: Size) {
   spec cells = (old @slots).cells()
 
   claim has_new_knots(@curve, old @curve, cells, start, end)

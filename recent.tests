@@ -1,6 +1,6 @@
-fn recorded(times: [Int]) -> RecentAdds {
+fn recorded(ticks: [Int]) -> RecentAdds {
   var recent = RecentAdds.new()
-  for time in times { recent.record(time) }
+  for tick in ticks { recent.record(tick) }
   recent
 }
 
@@ -15,7 +15,7 @@ test "a sample has the adds of the age that it says, which is under twice what w
       }
 
       expect age <= sample.age < 2 * age
-      expect sample.times.sorted() == List.filled_by(32, n => count - sample.age - 31 + n)
+      expect sample.ticks.sorted() == List.filled_by(32, n => count - sample.age - 31 + n)
     }
   }
 }

@@ -106,7 +106,7 @@ fn DepartureTable.refit(edit self, region: Region, new_end: Int, forecast: Forec
   prove @slots.cells().size == if new_end == region.end { slot_count } else { new_end }
   prove same_outside(@slots.cells(), (old @slots).cells(), region.start, new_end)
   proof refit_keeps_edges(@slots.cells(), (old @slots).cells(), region.start, new_end)
-  @update_knots(region.start, new_end)
+  @update_curve(region.start, new_end)
   prove if (old self).is_fitted() { passes_through(@curve, @slots.cells()) }
   if resized.width() == @slots.size() or @grid.is_stale(@slots) {
     @fit_grid()
@@ -161,7 +161,7 @@ fn DepartureTable.rescale_for(edit self, time: Micros) -> Tick {
 
   // The recent adds' ticks are on the old scale, and the credit is counted against those adds.
   (@recent, @credit) = (RecentAdds.new(), Credit.new())
-  @update_knots(0, @slots.size())
+  @update_curve(0, @slots.size())
   @fit_grid()
   fine.tick_from(time)
 }
