@@ -8,7 +8,7 @@ part proofs/grid
 import ./bases { Bases }
 import ./scale { Tick, end_of_time }
 import ./slots {
-  Cell, Slots, edge_never_falls, edge_of, edge_splits, has_cell_ends, in_order, splits_at,
+  Cell, Slots, edge_never_falls, edge_of, edge_splits, has_interval_ends, in_order, splits_at,
 }
 
 // A knot is stored as an offset from the first in its group. That keeps the grid small enough for
@@ -35,8 +35,9 @@ fn rows_of_steps() -> [[u16; lanes]; 2 * lanes + 1] {
   rows
 }
 
-// Knot i is at tick `origin + (i << shift)`, and cell i runs from there to the next. There's always
-// at least one knot. Offsets wrap in a group that has over 65,535 slots, and aren't used there.
+// Knot i is at tick `origin + (i << shift)`, and interval i is the ticks from there to the next.
+// There's always at least one knot. Offsets wrap in a group that has over 65,535 slots, and aren't
+// used there.
 pub type Grid {
   origin: Tick,
   shift: Int where 0 <= it <= 62,
@@ -126,7 +127,7 @@ pub fn Grid.new() -> Grid {
 pub fn Grid.fit<T: Owned>(edit self, slots: Slots<T>, first: Int = 0) {
   claim if in_order(slots.cells()) { @is_true(slots.cells()) }
 
-  // The ends may be left out, so that a few far-off times don't make every cell wide.
+  // The ends may be left out, so that a few far-off times don't make every interval wide.
   count = slots.size()
   left_out = (count - first) / 64
   (early, late) = (slots.tick(first + left_out), slots.tick(count - 1 - left_out))
@@ -151,10 +152,10 @@ pub fn Grid.is_stale<T: Owned>(self, slots: Slots<T>) -> Bool {
   count > 2 * @slots_when_fitted
     and not (@shift == 0
       and @bases.at(0) <= count / 64
-      and @cell_of(slots.tick(count - 1)) < @offsets.size)
+      and @interval_of(slots.tick(count - 1)) < @offsets.size)
 }
 
-inline fn Grid.cell_of(self, tick: Tick) -> Int {
+inline fn Grid.interval_of(self, tick: Tick) -> Int {
   claim @exact_tick(result) <= tick < @exact_tick(result + 1)
 
   (tick - @origin) >> @shift
@@ -172,7 +173,7 @@ inline fn Grid.slot_of(self, knot: Int) -> Int { @bases.at(knot >> group_bits) +
 inline fn Grid.knot_after(self, tick: Tick) -> Int {
   claim result == @first_after(tick)
 
-  (@cell_of(tick) + 1).clamp(0, @offsets.size)
+  (@interval_of(tick) + 1).clamp(0, @offsets.size)
 }
 
 // Returns a tick's home if every tick has a knot. In an overfull group, it's only a guess.
@@ -181,24 +182,24 @@ pub inline fn Grid.quick_home(self, tick: Tick) -> Int? {
   if @shift == 0 and 0 <= knot < @offsets.size { @slot_of(knot) } else { none }
 }
 
-pub inline fn Grid.prefetch(self, tick: Tick) { @offsets.prefetch(@cell_of(tick)) }
+pub inline fn Grid.prefetch(self, tick: Tick) { @offsets.prefetch(@interval_of(tick)) }
 
-// Returns the slot where a tick's cell starts, if the grid reaches it.
-pub inline fn Grid.cell_start(self, tick: Tick) -> Int? {
-  cell = @cell_of(tick)
-  if 0 <= cell < @offsets.size { @slot_of(cell) } else { none }
+// Returns the slot where a tick's interval starts, if the grid reaches it.
+pub inline fn Grid.interval_start(self, tick: Tick) -> Int? {
+  interval = @interval_of(tick)
+  if 0 <= interval < @offsets.size { @slot_of(interval) } else { none }
 }
 
 // The bracket is inside the array even if the knots are wrong.
 pub inline fn Grid.bracket(self, tick: Tick, slot_count: Size) -> Bracket {
   claim 0 <= result.low <= result.home <= result.high <= slot_count
 
-  cell = @cell_of(tick)
-  if cell < 0 {
+  interval = @interval_of(tick)
+  if interval < 0 {
     return Bracket { low: 0, home: 0, high: @bases.at(0).clamp(0, slot_count) }
   }
 
-  knot = min(cell, @offsets.size - 1)
+  knot = min(interval, @offsets.size - 1)
   (base, next_base) =
     (@bases.at(knot >> group_bits), @bases.get((knot >> group_bits) + 1) else slot_count)
   if next_base - base > u16.max_value() {
@@ -206,16 +207,16 @@ pub inline fn Grid.bracket(self, tick: Tick, slot_count: Size) -> Bracket {
   }
 
   low = @slot_of(knot).clamp(0, slot_count)
-  if cell > knot { return Bracket { low, home: slot_count, high: slot_count } }
+  if interval > knot { return Bracket { low, home: slot_count, high: slot_count } }
   high = if knot + 1 < @offsets.size { @slot_of(knot + 1) } else { slot_count }
   @interpolate(tick, low, high.clamp(low, slot_count), 0)
 }
 
-// `low` and `high` are the knots at the ends of the `1 << cell_bits` cells that `tick` is in.
-inline fn Grid.interpolate(self, tick: Tick, low: Int, high: Int, cell_bits: Int) -> Bracket {
+// `low` and `high` are the knots around the `1 << interval_bits` intervals that `tick` is in.
+inline fn Grid.interpolate(self, tick: Tick, low: Int, high: Int, interval_bits: Int) -> Bracket {
   claim result.low == low and result.high == high and low <= result.home <= high
 
-  fraction = (u64(tick - @origin) <<% 1) <<% (63 - min(@shift + cell_bits, 63))
+  fraction = (u64(tick - @origin) <<% 1) <<% (63 - min(@shift + interval_bits, 63))
   Bracket { low, home: low + Int(fraction.mul_high(u64(high - low))), high }
 }
 
@@ -223,9 +224,9 @@ inline fn Grid.interpolate(self, tick: Tick, low: Int, high: Int, cell_bits: Int
 pub inline fn Grid.replace(edit self, old_tick: Tick, new_tick: Tick) {
   claim @has_replaced(old self, old_tick, new_tick)
 
-  (old_cell, new_cell) = (@cell_of(old_tick), @cell_of(new_tick))
-  (first, distance) = (min(old_cell, new_cell) + 1, old_cell - new_cell)
-  is_near = -lanes <= distance <= lanes and old_cell >> group_bits == new_cell >> group_bits
+  (old_interval, new_interval) = (@interval_of(old_tick), @interval_of(new_tick))
+  (first, distance) = (min(old_interval, new_interval) + 1, old_interval - new_interval)
+  is_near = -lanes <= distance <= lanes and old_interval >> group_bits == new_interval >> group_bits
   if is_near and 1 <= first <= @offsets.size - lanes {
     edit row = @offsets[first..first + lanes]
     steps = steps_by_distance[distance + lanes]
@@ -242,8 +243,8 @@ pub inline fn Grid.replace(edit self, old_tick: Tick, new_tick: Tick) {
       row[lane] +%= steps[lane]
     }
 
-    prove (old_cell < new_cell or new_tick < old_tick or distance == 0)
-      and (new_cell < old_cell or old_tick <= new_tick or distance == 0)
+    prove (old_interval < new_interval or new_tick < old_tick or distance == 0)
+      and (new_interval < old_interval or old_tick <= new_tick or distance == 0)
   } else {
     @move_between(old_tick, new_tick)
   }
@@ -287,7 +288,7 @@ spec fn has_added(offsets: [u16], before: [u16], start: Int, end: Int, step: Int
 pub inline fn Grid.append(edit self, tick: Tick) {
   claim @has_appended(old self, tick)
 
-  if @cell_of(tick) + 1 < @offsets.size { @move_knots(@knot_after(tick), @offsets.size, 1) }
+  if @interval_of(tick) + 1 < @offsets.size { @move_knots(@knot_after(tick), @offsets.size, 1) }
 }
 
 // Adds knots up to the tick of a new departure, unless it's far beyond the rest.
@@ -298,12 +299,12 @@ pub inline fn Grid.extend_to<T: Owned>(edit self, slots: Slots<T>, slot: Int, ti
     @is_true(cells)
   }
 
-  cell = @cell_of(tick)
-  if @offsets.size <= cell < max_knots(slots.size()) {
+  interval = @interval_of(tick)
+  if @offsets.size <= interval < max_knots(slots.size()) {
     var edge = slot
-    while edge > 0 and @cell_of(slots.tick(edge - 1)) >= @offsets.size { edge -= 1 }
+    while edge > 0 and @interval_of(slots.tick(edge - 1)) >= @offsets.size { edge -= 1 }
     proof if in_order(cells) { edge_splits(cells, @exact_tick(@offsets.size)) }
-    @push_knots(slots, edge, cell + 1)
+    @push_knots(slots, edge, interval + 1)
   }
 }
 
@@ -352,12 +353,12 @@ pub fn Grid.refit<T: Owned>(
   }
 
   // What's left here from an earlier group is too small to matter.
-  var cell_ends = [0; group_size]
+  var interval_ends = [0; group_size]
   while knot < end_knot {
     invariant if was_true { @is_true_up_to(knot, cells, before) }
     invariant if was_true and knot < end_knot { 0 <= edge <= edge_of(cells, @exact_tick(knot)) }
     invariant if was_true {
-      every noted in cell_ends { noted <= edge }
+      every noted in interval_ends { noted <= edge }
     }
 
     first_edge = slots.edge_from(edge, @tick_of(knot))
@@ -373,21 +374,25 @@ pub fn Grid.refit<T: Owned>(
     }
 
     stop = min(((knot >> group_bits) + 1) * group_size, end_knot)
-    spec noted = cell_ends
-    edge =
-      slots.note_cell_ends(first_edge, @tick_of(knot), @shift, edit cell_ends[..stop - knot - 1])
+    spec noted = interval_ends
+    edge = slots.note_interval_ends(
+      first_edge,
+      @tick_of(knot),
+      @shift,
+      edit interval_ends[..stop - knot - 1],
+    )
     proof if was_true {
-      @cell_ends_are_edges(
+      @interval_ends_are_edges(
         cells,
         knot,
         edge,
-        cell_ends[..stop - knot - 1],
+        interval_ends[..stop - knot - 1],
         noted[..stop - knot - 1],
       )
       edge_never_falls(cells, @exact_tick(stop - 1), @exact_tick(stop))
     }
 
-    @refit_group(slots, knot, stop, first_edge, edge, cell_ends, before)
+    @refit_group(slots, knot, stop, first_edge, edge, interval_ends, before)
     knot = stop
   }
 }
@@ -411,9 +416,9 @@ inline fn Grid.empty_stretch_end<T: Owned>(
   }
 
   if knot % group_size != 0 { return none }
-  next_cell = if edge < slots.size() { @cell_of(slots.tick(edge)) } else { end_knot }
+  next_interval = if edge < slots.size() { @interval_of(slots.tick(edge)) } else { end_knot }
   group = knot >> group_bits
-  end_group = @bases.last_equal(group, min(next_cell, end_knot - 1) >> group_bits)
+  end_group = @bases.last_equal(group, min(next_interval, end_knot - 1) >> group_bits)
   if end_group > group { end_group * group_size } else { none }
 }
 
@@ -433,7 +438,7 @@ inline fn Grid.refit_group<T: Owned>(
   stop: Int,
   first_edge: Int,
   last_edge: Int,
-  cell_ends: [Int; group_size],
+  interval_ends: [Int; group_size],
   before: ProofOnly<List<Cell<T>>>,
 ) {
   spec cells = slots.cells()
@@ -441,7 +446,7 @@ inline fn Grid.refit_group<T: Owned>(
     and in_order(cells)
     and first_edge == edge_of(cells, (old self).exact_tick(knot))
     and last_edge == edge_of(cells, (old self).exact_tick(stop - 1))
-    and (old self).has_edges(cells, knot, cell_ends[..stop - knot - 1])
+    and (old self).has_edges(cells, knot, interval_ends[..stop - knot - 1])
 
   proved require 0 <= knot < stop <= min((knot / group_size + 1) * group_size, @offsets.size)
   claim if was_true { @is_true_up_to(stop, cells, before) }
@@ -472,7 +477,7 @@ inline fn Grid.refit_group<T: Owned>(
     }
 
     offset = u16.wrap(knot_slot - base)
-    knot_slot = max(knot_slot, cell_ends[index])
+    knot_slot = max(knot_slot, interval_ends[index])
   }
 }
 
@@ -504,7 +509,7 @@ inline fn Grid.fill_runs<T: Owned>(
         and @has_offsets(old @offsets, cells, knot, next, base)
     }
 
-    after = @cell_of(slots.tick(slot)) + 1
+    after = @interval_of(slots.tick(slot)) + 1
     @offsets[next..after].fill(u16.wrap(slot - base))
     next = after
   }

@@ -39,7 +39,7 @@ test "gaps before the first departure give the times just before it knots too" {
   expect_true_knots(grid, ticks)
 }
 
-test "one far-off departure doesn't make the cells wide" {
+test "one far-off departure doesn't make the intervals wide" {
   grid = grid_for(List.filled_by(2000, n => Tick(if n < 1999 { n * 1000 } else { 1 << 59 })))
   for n in 0..1990 { expect (grid.bracket(n * 1000, 2000).home - n).abs() <= 1 }
 }

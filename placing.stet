@@ -120,7 +120,7 @@ fn DepartureTable.open_gap(edit self, crowded_edge: Int, tick: Tick) -> (Int, In
 inline fn DepartureTable.prefetch_ahead(self, tick: Tick, stride: Int) {
   if stride.abs() > 1 << 55 { return }
   @grid.prefetch((Tick.of(tick + 1 + 12 * stride) else return))
-  slot = @grid.cell_start(Tick.of(tick + 1 + 6 * stride) else return) else return
+  slot = @grid.interval_start(Tick.of(tick + 1 + 6 * stride) else return) else return
   @occupancy.prefetch(slot)
   @slots.prefetch_around(slot)
 }

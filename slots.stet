@@ -43,7 +43,7 @@ pub type Slots<T: Owned> {
 }
   claim @narrow.is_empty() != @wide.is_empty()
 
-// Claims are about the slots as they'd be if they were wide.
+// A cell is a slot as the claims see it, which is as it would be if it were wide.
 pub type Cell<T: Owned> = Slot<Tick, Int, T>
 
 pub spec fn Slots.cells(self) -> [Cell<T>] {
@@ -251,14 +251,20 @@ pub inline fn Slots.edge_from(self, start: Int, tick: Int) -> Int {
   edge
 }
 
-// Cuts time into cells of `1 << shift` ticks from `origin`, and notes the slot where each cell
-// ends, unless it's empty. It goes from slot `start`, and returns where the last cell ends.
-pub fn Slots.note_cell_ends(self, start: Int, origin: Int, shift: Int, edit ends: [Int]) -> Int {
+// Cuts time into intervals of `1 << shift` ticks from `origin`, and notes the slot where each ends,
+// unless it's empty. It goes from slot `start`, and returns where the last interval ends.
+pub fn Slots.note_interval_ends(
+  self,
+  start: Int,
+  origin: Int,
+  shift: Int,
+  edit ends: [Int],
+) -> Int {
   spec cells = @cells()
 
   require 0 <= shift < 64
   require 0 <= start
-  claim has_cell_ends(cells, start, result, origin, shift, ends, old ends)
+  claim has_interval_ends(cells, start, result, origin, shift, ends, old ends)
   claim result >= cells.size or not 0 <= (cells[result].tick - origin) >> shift < ends.size
 
   var edge = start
@@ -277,8 +283,8 @@ pub fn Slots.note_cell_ends(self, start: Int, origin: Int, shift: Int, edit ends
   edge
 }
 
-// Whether `ends` is as it was, but for the end of each cell that has a slot in start..end.
-pub spec fn has_cell_ends<T: Owned>(
+// Whether `ends` is as it was, but for the end of each interval that has a slot in start..end.
+pub spec fn has_interval_ends<T: Owned>(
   cells: [Cell<T>],
   start: Int,
   end: Int,
@@ -293,9 +299,10 @@ pub spec fn has_cell_ends<T: Owned>(
     and (every slot in start..end {
       ends.get((cells[slot].tick - origin) >> shift) is some(noted) and noted > slot
     })
-    and every cell in 0..ends.size {
-      ends[cell] == before[cell]
-        or (start < ends[cell] <= end and (cells[ends[cell] - 1].tick - origin) >> shift == cell)
+    and every interval in 0..ends.size {
+      ends[interval] == before[interval]
+        or (start < ends[interval] <= end
+          and (cells[ends[interval] - 1].tick - origin) >> shift == interval)
     }
 }
 

@@ -30,11 +30,11 @@ spec fn Grid.is_overfull<T: Owned>(self, cells: [Cell<T>], group: Int) -> Bool {
   @slot_at(cells, (group + 1) * group_size) - @slot_at(cells, group * group_size) > u16.max_value()
 }
 
-// The knots at the two ends of a cell's bracket.
-spec fn Grid.ends_of<T: Owned>(self, cells: [Cell<T>], cell: Int) -> (Int, Int) {
-  knot = min(cell, @offsets.size - 1)
+// The knots at the two ends of an interval's bracket.
+spec fn Grid.ends_of<T: Owned>(self, cells: [Cell<T>], interval: Int) -> (Int, Int) {
+  knot = min(interval, @offsets.size - 1)
   group = knot / group_size
-  if cell < 0 {
+  if interval < 0 {
     (-1, 0)
   } else if @is_overfull(cells, group) {
     (group * group_size, (group + 1) * group_size)
@@ -51,7 +51,7 @@ proof fn Grid.knot_is_exact<T: Owned>(self, cells: [Cell<T>], knot: Int) {
 }
 
 proof fn Grid.bracket_is_at_knots<T: Owned>(self, cells: [Cell<T>], size: Size, tick: Tick) {
-  spec ends = @ends_of(cells, @cell_of(tick))
+  spec ends = @ends_of(cells, @interval_of(tick))
 
   require @is_true(cells), size == cells.size
 
@@ -59,7 +59,7 @@ proof fn Grid.bracket_is_at_knots<T: Owned>(self, cells: [Cell<T>], size: Size, 
     found.low == @slot_at(cells, ends.0) and found.high == @slot_at(cells, ends.1)
   }
 
-  knot = max(min(@cell_of(tick), @offsets.size - 1), 0)
+  knot = max(min(@interval_of(tick), @offsets.size - 1), 0)
   group = knot / group_size
   prove @has_knot(group * group_size, @slot_at(cells, group * group_size))
   if group + 1 < @bases.slots().size {
@@ -76,7 +76,7 @@ pub proof fn Grid.bracket_has_edge<T: Owned>(self, cells: [Cell<T>], size: Size,
   claim if @bracket(tick, size) returns found { found.low <= edge_of(cells, tick) <= found.high }
 
   @bracket_is_at_knots(cells, size, tick)
-  (low, high) = @ends_of(cells, @cell_of(tick))
+  (low, high) = @ends_of(cells, @interval_of(tick))
   if low >= 0 { edge_never_falls(cells, @exact_tick(low), tick) }
 }
 
@@ -99,14 +99,14 @@ pub proof fn Grid.brackets_never_fall<T: Owned>(
 
   @bracket_is_at_knots(cells, size, earlier)
   @bracket_is_at_knots(cells, size, later)
-  (cell, later_cell) = (@cell_of(earlier), @cell_of(later))
-  prove cell <= later_cell
-  (ends, later_ends) = (@ends_of(cells, cell), @ends_of(cells, later_cell))
+  (interval, later_interval) = (@interval_of(earlier), @interval_of(later))
+  prove interval <= later_interval
+  (ends, later_ends) = (@ends_of(cells, interval), @ends_of(cells, later_interval))
   if ends.1 <= later_ends.0 {
     @slots_rise(cells, ends.1, later_ends.0)
   } else {
     prove ends == later_ends
-    if cell == later_cell and cell >= 0 {
+    if interval == later_interval and interval >= 0 {
       if @bracket(earlier, size) returns first {
         @interpolation_rises(earlier, later, first.low, first.high)
       }
@@ -115,7 +115,7 @@ pub proof fn Grid.brackets_never_fall<T: Owned>(
 }
 
 proof fn Grid.interpolation_rises(self, earlier: Tick, later: Tick, low: Size, high: Size) {
-  require @origin <= earlier <= later, @cell_of(earlier) == @cell_of(later), low <= high
+  require @origin <= earlier <= later, @interval_of(earlier) == @interval_of(later), low <= high
   claim @interpolate(earlier, low, high, 0).home <= @interpolate(later, low, high, 0).home
 
   fraction_rises(u64(earlier - @origin), u64(later - @origin), @shift)
@@ -256,13 +256,13 @@ proof fn Grid.refit_covers_changes<T: Owned>(
 
 // Whether `ends` says how to get from each knot's slot to the next one's.
 spec fn Grid.has_edges<T: Owned>(self, cells: [Cell<T>], first: Int, ends: [Int]) -> Bool {
-  every cell in 0..ends.size {
-    max(edge_of(cells, @exact_tick(first + cell)), ends[cell])
-      == edge_of(cells, @exact_tick(first + cell + 1))
+  every interval in 0..ends.size {
+    max(edge_of(cells, @exact_tick(first + interval)), ends[interval])
+      == edge_of(cells, @exact_tick(first + interval + 1))
   }
 }
 
-proof fn Grid.cell_ends_are_edges<T: Owned>(
+proof fn Grid.interval_ends_are_edges<T: Owned>(
   self,
   cells: [Cell<T>],
   first: Int,
@@ -273,33 +273,35 @@ proof fn Grid.cell_ends_are_edges<T: Owned>(
   spec origin = @exact_tick(first)
   spec start = edge_of(cells, origin)
 
-  require in_order(cells), has_cell_ends(cells, start, end, origin, @shift, ends, before)
+  require in_order(cells), has_interval_ends(cells, start, end, origin, @shift, ends, before)
   require end >= cells.size or not 0 <= (cells[end].tick - origin) >> @shift < ends.size
   require every noted in before { noted <= start }
 
   claim end == edge_of(cells, @exact_tick(first + ends.size)) and @has_edges(cells, first, ends)
 
-  @edge_splits_cells(cells, first, 0)
-  @edge_splits_cells(cells, first, ends.size)
-  prove every cell in 0..ends.size {
-    max(edge_of(cells, @exact_tick(first + cell)), ends[cell])
-      == edge_of(cells, @exact_tick(first + cell + 1))
+  @edge_splits_intervals(cells, first, 0)
+  @edge_splits_intervals(cells, first, ends.size)
+  prove every interval in 0..ends.size {
+    max(edge_of(cells, @exact_tick(first + interval)), ends[interval])
+      == edge_of(cells, @exact_tick(first + interval + 1))
   } by {
-    (low, high) =
-      (edge_of(cells, @exact_tick(first + cell)), edge_of(cells, @exact_tick(first + cell + 1)))
-    @edge_splits_cells(cells, first, cell)
-    @edge_splits_cells(cells, first, cell + 1)
+    (low, high) = (
+      edge_of(cells, @exact_tick(first + interval)),
+      edge_of(cells, @exact_tick(first + interval + 1)),
+    )
+    @edge_splits_intervals(cells, first, interval)
+    @edge_splits_intervals(cells, first, interval + 1)
     prove if low < high {
-      (cells[high - 1].tick - origin) >> @shift == cell and ends[cell] >= high
+      (cells[high - 1].tick - origin) >> @shift == interval and ends[interval] >= high
     }
   }
 }
 
-proof fn Grid.edge_splits_cells<T: Owned>(self, cells: [Cell<T>], first: Int, cell: Int) {
+proof fn Grid.edge_splits_intervals<T: Owned>(self, cells: [Cell<T>], first: Int, interval: Int) {
   require in_order(cells)
   claim every slot in 0..cells.size {
-    (slot < edge_of(cells, @exact_tick(first + cell)))
-      == ((cells[slot].tick - @exact_tick(first)) >> @shift < cell)
+    (slot < edge_of(cells, @exact_tick(first + interval)))
+      == ((cells[slot].tick - @exact_tick(first)) >> @shift < interval)
   }
 }
 
