@@ -19,7 +19,7 @@ const group_size = 1 << group_bits
 // A change to this many knots in a row is made by one vector instruction.
 const lanes = 16
 
-// A refit fills in the knots between one slot and the next at once, if a group has only this many.
+// A group that has at most this many slots is quicker to refit slot by slot than knot by knot.
 const max_thin_slots = 32
 
 // Row `lanes + n` adds 1 to the first n knots, and row `lanes - n` takes 1 from them.
@@ -352,7 +352,10 @@ pub fn Grid.refit<T: Owned>(
     @refit_covers_changes(cells, before, start, end, knot, end_knot)
   }
 
-  // What's left here from an earlier group is too small to matter.
+  // This is reused for each group, to save clearing it. An empty interval's entry isn't written, so
+  // it keeps a slot from an earlier group. That's safe, since a refit only moves toward later
+  // slots. The stale entry is then no later than this group's first slot, and `fill_by_knot` starts
+  // from that slot and only takes an entry that's later.
   var interval_ends = [0; group_size]
   while knot < end_knot {
     invariant if was_true { @is_true_up_to(knot, cells, before) }
@@ -461,28 +464,46 @@ inline fn Grid.refit_group<T: Owned>(
 
   base = @bases.at(group)
   if last_edge - first_edge <= max_thin_slots {
-    return @fill_runs(slots, knot, stop, first_edge, last_edge, base)
+    @fill_by_slot(slots, knot, stop, first_edge, last_edge, base)
+  } else {
+    @fill_by_knot(slots, knot, stop, first_edge, interval_ends, base)
   }
+}
+
+// Sets the offsets from `base` of the knots in knot..stop, with a step for each knot. A knot's slot
+// is where the interval before it ends, or the same as the previous knot's if that one's empty.
+inline fn Grid.fill_by_knot<T: Owned>(
+  edit self,
+  slots: Slots<T>,
+  knot: Int,
+  stop: Int,
+  first_edge: Int,
+  interval_ends: [Int; group_size],
+  base: Int,
+) {
+  spec cells = slots.cells()
+  spec has_ends = first_edge == edge_of(cells, (old self).exact_tick(knot))
+    and (old self).has_edges(cells, knot, interval_ends[..stop - knot - 1])
+
+  proved require 0 <= knot < stop <= min(knot + group_size, @offsets.size)
+  claim if has_ends { @has_offsets(old @offsets, cells, knot, stop, base) }
 
   var knot_slot = first_edge
   for index, edit offset in @offsets[knot..stop] {
-    invariant if was_true and knot + index < stop {
+    invariant if has_ends and knot + index < stop {
       knot_slot == edge_of(cells, @exact_tick(knot + index))
     }
 
-    invariant if was_true {
-      every other in knot..knot + index {
-        (base + @offsets[other] - edge_of(cells, @exact_tick(other))) % (1 << 16) == 0
-      }
-    }
+    invariant if has_ends { @has_offsets(old @offsets, cells, knot, knot + index, base) }
 
     offset = u16.wrap(knot_slot - base)
     knot_slot = max(knot_slot, interval_ends[index])
   }
 }
 
-// Does the same for the offsets from `base`, a run of knots with no slot between them at a time.
-inline fn Grid.fill_runs<T: Owned>(
+// Sets the offsets from `base` of the knots in knot..stop, with a step for each slot. All the knots
+// between one slot's tick and the next get the same offset, so that whole run is filled at once.
+inline fn Grid.fill_by_slot<T: Owned>(
   edit self,
   slots: Slots<T>,
   knot: Int,
