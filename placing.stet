@@ -29,19 +29,18 @@ inline fn DepartureTable.append(edit self, tick: Tick, serial: Int, take train: 
   proof @listing_is_sound()
   slot = @slots.size()
   @slots.push(tick, serial, train)
-  @grid.append(tick)
+  index_new_slot(edit @occupancy, edit @grid, edit @curve, slot, tick)
   proof if (old self).is_fitted() {
     @grid.appended_is_true(old @grid, (old @slots).cells(), @slots.cells())
   }
 
   @grid.extend_to(@slots, slot, tick)
-  if slot % piece_size == 0 { grow_indexes(edit @occupancy, edit @curve, slot + 1) }
   @occupancy.mark_taken(slot)
   @size += 1
   proof appending_adds((old @slots).cells(), @slots.cells(), @scale)
   proof adding_keeps_order((old self).listing(), @serials, new)
   proof slots_follow_listing(@slots.cells(), @occupancy, @scale, @serials)
-  if slot % piece_size == 0 { @fit_last_piece() }
+  @renew_grid(slot)
 }
 
 simd fn DepartureTable.insert_among(edit self, tick: Tick, serial: Int, take train: T) {
@@ -56,8 +55,14 @@ simd fn DepartureTable.insert_among(edit self, tick: Tick, serial: Int, take tra
   if @recent.stride_to(tick) is some(stride) { @prefetch_ahead(tick, stride) }
 
   // It goes after the others at its time, which is where the next tick starts.
-  var edge = @edge_before(tick + 1), gap = @occupancy.nearest_gap(edge) else @slots.size()
-  if gap == @slots.size() { (edge, gap) = @open_gap(edge, tick) }
+  first_edge = @edge_before(tick + 1)
+  (edge, gap) = match @occupancy.nearest_gap(first_edge) {
+    some(near) => (first_edge, near)
+    none => @open_gap(first_edge, tick)
+  }
+
+  // The bitmap counts the slot after the array's last as a gap, so that one has to be made.
+  if gap == @slots.size() { @push_gap() }
   spec was_fitted = @is_fitted()
   spec grid = @grid
   @grid.replace(@slots.tick(gap), tick)
@@ -81,38 +86,38 @@ simd fn DepartureTable.insert_among(edit self, tick: Tick, serial: Int, take tra
   @recent.record(tick)
 }
 
-// Makes a gap near an edge that has none, and returns the new edge and the gap.
+// Refits the slots around an edge that has no gap near it, and returns the new edge and its gap.
 fn DepartureTable.open_gap(edit self, crowded_edge: Int, tick: Tick) -> (Int, Int) {
-  proved require crowded_edge < @slots.cells().size,
-    splits_at(@slots.cells(), crowded_edge, tick + 1)
+  proved require @occupancy.has(crowded_edge), splits_at(@slots.cells(), crowded_edge, tick + 1)
   claim identical(@listing(), (old self).listing())
   claim splits_at(@slots.cells(), result.0, tick + 1)
     and is_next_gap(@occupancy, result.0, result.1)
+  claim result.0 < @slots.cells().size
   claim if (old self).is_fitted() { @is_fitted() }
 
-  if @occupancy.nearest_gap(crowded_edge) is none {
-    @make_room(crowded_edge, tick)
-    proof departure_is_still_there((old @slots).cells(), @slots.cells(), @scale, crowded_edge)
-  }
-
+  @make_room(crowded_edge, tick)
+  proof departure_is_still_there((old @slots).cells(), @slots.cells(), @scale, crowded_edge)
   edge = @edge_before(tick + 1)
-  gap = @occupancy.nearest_gap(edge) else panic("a refit leaves a gap in each piece")
-  if gap == @slots.size() {
-    proof @listing_is_sound()
-    spec cells = @slots.cells()
-    @slots.resize(gap + 1)
-    proof resizing_keeps_listing(cells, @slots.cells(), @scale)
-    proof slots_follow_listing(@slots.cells(), @occupancy, @scale, @serials)
-    spec grid = @grid
-    @grid.append(@slots.tick(gap))
-    proof if (old self).is_fitted() { @grid.appended_is_true(grid, cells, @slots.cells()) }
-    if gap % piece_size == 0 {
-      grow_indexes(edit @occupancy, edit @curve, gap + 1)
-      @fit_last_piece()
-    }
-  }
+  (edge, @occupancy.nearest_gap(edge) else panic("a refit leaves a gap in each piece"))
+}
 
-  (edge, gap)
+// Adds a gap at the end of the array, with the last slot's tick.
+fn DepartureTable.push_gap(edit self) {
+  spec before = (old @slots).cells()
+
+  claim identical(@listing(), (old self).listing())
+  claim identical(@slots.cells(), before + [before[before.size - 1].emptied()])
+  claim every slot: Int { @occupancy.has(slot) == (old @occupancy).has(slot) }
+  claim if (old self).is_fitted() { @is_fitted() }
+
+  proof @listing_is_sound()
+  gap = @slots.size()
+  @slots.resize(gap + 1)
+  proof resizing_keeps_listing(before, @slots.cells(), @scale)
+  index_new_slot(edit @occupancy, edit @grid, edit @curve, gap, @slots.tick(gap))
+  proof if (old self).is_fitted() { @grid.appended_is_true(old @grid, before, @slots.cells()) }
+  proof slots_follow_listing(@slots.cells(), @occupancy, @scale, @serials)
+  @renew_grid(gap)
 }
 
 // Asks for what later adds will need if they keep to this stride. A knot has to arrive first, since
@@ -125,16 +130,28 @@ inline fn DepartureTable.prefetch_ahead(self, tick: Tick, stride: Int) {
   @slots.prefetch_around(slot)
 }
 
-// Call this when the last slot is the first of a new piece.
-fn DepartureTable.fit_last_piece(edit self) {
-  spec cells = (old @slots).cells()
+// Makes the indexes follow a new last slot, which the bitmap then has as a gap. It takes the
+// table's fields, since the table's claims don't hold again until its caller has finished with that
+// slot.
+inline fn index_new_slot(
+  edit occupancy: Occupancy,
+  edit grid: Grid,
+  edit curve: Curve,
+  slot: Int,
+  tick: Tick,
+) {
+  grid.append(tick)
+  if slot % piece_size == 0 {
+    grow_indexes(edit occupancy, edit curve, slot + 1)
+    curve.set_knot(slot / piece_size, tick)
+  }
+}
 
-  claim has_new_knots(@curve, old @curve, cells, cells.size - 1, cells.size)
-  claim if (old @grid).is_true(cells) { @grid.is_true(cells) }
+// Fits the grid again if the array has outgrown it. It's enough to ask when a piece starts.
+inline fn DepartureTable.renew_grid(edit self, new_slot: Int) {
+  claim if (old @grid).is_true(@slots.cells()) { @grid.is_true(@slots.cells()) }
 
-  last = @slots.size() - 1
-  @update_curve(last, last + 1)
-  if @grid.is_stale(@slots) { @fit_grid() }
+  if new_slot % piece_size == 0 and @grid.is_stale(@slots) { @fit_grid() }
 }
 
 fn grow_indexes(edit occupancy: Occupancy, edit curve: Curve, slot_count: Int) {
