@@ -2,6 +2,17 @@
 
 part of departures
 
+// Slots are asked for this many adds ahead, which gives them time to arrive from memory. In loading
+// a year by service, 3 is measurably slower and 12 is no faster.
+const slot_lead = 6
+
+// A knot says where its slots are, so it needs as long again to arrive before they're asked for.
+const knot_lead = 2 * slot_lead
+
+// A far longer stride would overflow when it's multiplied by `knot_lead` and added to a tick. This
+// is over a thousand years on any scale, so no timetable loses by it.
+const max_stride = 1 << 55
+
 inline fn DepartureTable.insert(edit self, tick: Tick, serial: Int, take train: T) {
   spec new = Listed { micros: (old @scale).exact_time(tick), serial, train: old train }
 
@@ -120,12 +131,11 @@ fn DepartureTable.push_gap(edit self) {
   @renew_grid(gap)
 }
 
-// Asks for what later adds will need if they keep to this stride. A knot has to arrive first, since
-// it says where the slots are.
+// Asks for what later adds will need if they keep to this stride.
 inline fn DepartureTable.prefetch_ahead(self, tick: Tick, stride: Int) {
-  if stride.abs() > 1 << 55 { return }
-  @grid.prefetch((Tick.of(tick + 1 + 12 * stride) else return))
-  slot = @grid.interval_start(Tick.of(tick + 1 + 6 * stride) else return) else return
+  if stride.abs() > max_stride { return }
+  @grid.prefetch((Tick.of(tick + 1 + knot_lead * stride) else return))
+  slot = @grid.interval_start(Tick.of(tick + 1 + slot_lead * stride) else return) else return
   @occupancy.prefetch(slot)
   @slots.prefetch_around(slot)
 }
