@@ -7,7 +7,9 @@ pub module
 
 part backward
 part bookmarks
+part finding
 part forecasting
+part forward
 part hashing
 part listing
 part placing
@@ -172,237 +174,6 @@ pub fn DepartureTable.clear(edit self) -> ignorable Size {
 // Returns a departure's train, or none if it's been canceled or the id has a different tag. To
 // change the train in place, write `if edit board.get(id) is some(train)`.
 pub fn DepartureTable.get(self, id: DepartureId) -> edit T? { @slots.train(try @slot_of(id)) }
-
-// Returns the first departure that's strictly later than `moment`.
-pub inline fn DepartureTable.next_after(self, moment: Moment) -> Departure<T>? {
-  spec later = @listing().filter(row => row.micros > moment.micros())
-
-  claim if result is some(next) { later.size > 0 and next.shows(later[0]) } else { later.size == 0 }
-  claim if result is some(next) { next.id.tag == @tag }
-
-  // Nobody is sent to a train that has left, or kept waiting while another one leaves.
-  claim if result is some(next) { next.time > moment }
-  claim every row in @listing() {
-    row.micros <= moment.micros() or (result is some(next) and next.time.micros() <= row.micros)
-  }
-
-  // It always answers, whatever the knots are.
-  claim never panics
-  claim terminates
-
-  edge = @edge_before(@scale.tick_after(moment.micros()))
-  found = @occupancy.next_taken(edge)
-  proof {
-    cells = @slots.cells()
-    rows_are_in_slots(cells, @scale)
-    slots_list_matches(cells, @scale, edge, cells.size, row => row.micros > moment.micros())
-    listing_starts_at(cells, @scale, edge, found, cells.size)
-  }
-
-  @departure_in(try found)
-}
-
-// Scans the departures at exactly `time`.
-pub inline fn DepartureTable.at(self, time: Moment) -> Scan<T> {
-  claim identical(result.remaining(), @listing().filter(row => row.micros == time.micros()))
-  claim result.tag() == @tag
-  claim never panics
-  claim terminates
-
-  proof rows_are_in_slots(@slots.cells(), @scale)
-  @scan(@scale.tick_from(time.micros()), @scale.tick_after(time.micros()))
-}
-
-// Scans the departures at or after `start` and before `end`. There are none unless `start < end`.
-pub inline fn DepartureTable.between(self, start: Moment, end: Moment) -> Scan<T> {
-  claim identical(
-    result.remaining(),
-    @listing().filter(row => start.micros() <= row.micros < end.micros()),
-  )
-  claim result.tag() == @tag
-  claim never panics
-  claim terminates
-
-  proof rows_are_in_slots(@slots.cells(), @scale)
-  @scan(@scale.tick_from(start.micros()), @scale.tick_from(end.micros()))
-}
-
-// Scans the departures at or after `start`.
-pub fn DepartureTable.starting_at(self, start: Moment) -> Scan<T> {
-  claim identical(result.remaining(), @listing().filter(row => row.micros >= start.micros()))
-  claim result.tag() == @tag
-  claim never panics
-  claim terminates
-
-  edge = @edge_before(@scale.tick_from(start.micros()))
-  proof slots_list_matches(
-    @slots.cells(),
-    @scale,
-    edge,
-    @slots.size(),
-    row => row.micros >= start.micros(),
-  )
-  @scan_slots(edge, @slots.size())
-}
-
-// Scans every departure.
-pub fn DepartureTable.iter(self) -> Scan<T> {
-  claim identical(result.remaining(), @listing())
-  claim result.tag() == @tag
-  claim never panics
-  claim terminates
-
-  @scan_slots(0, @slots.size())
-}
-
-// Goes through departures in time order, and through those with equal times in the order they were
-// added. It only reads as far as it's asked to.
-pub type Scan<T: Owned> { source: read DepartureTable<T>, taken: TakenSlots }
-  claim @taken.follows(@source.occupancy)
-    and @taken.start >= 0
-    and @taken.end <= @source.slots.cells().size
-
-pub Scan<T: Owned> is Iterator {
-  inline fn next(edit self) -> Departure<T>? {
-    spec before = (old self).remaining()
-
-    claim if result is some(next) {
-      before.size > 0 and next.shows(before[0]) and identical(@remaining(), before[1..])
-    } else {
-      before.size == 0 and @remaining().size == 0
-    }
-
-    claim @tag() == (old self).tag()
-    claim if result is some(next) { next.id.tag == @tag() }
-    claim never panics
-    claim terminates
-
-    spec start = min(@taken.start, @taken.end)
-    found = @taken.next(@source.occupancy)
-    proof listing_starts_at(@source.slots.cells(), @source.scale, start, found, @taken.end)
-    @source.departure_in(try found)
-  }
-}
-
-// Both ends are found first, so that the processor can see where the scan stops without waiting for
-// its slots to arrive from memory.
-inline fn DepartureTable.scan(self, start: Tick, until: Tick) -> Scan<T> {
-  spec early = @scale.exact_time(start)
-  spec late = @scale.exact_time(until)
-
-  claim identical(result.remaining(), @listing().filter(row => early <= row.micros < late))
-
-  (first, end) = (@edge_before(start), @edge_before(until))
-  proof slots_list_matches(
-    @slots.cells(),
-    @scale,
-    min(first, end),
-    end,
-    row => early <= row.micros < late,
-  )
-  @scan_slots(first, end)
-}
-
-inline fn DepartureTable.scan_slots(self, start: Size, end: Size) -> Scan<T> {
-  proved require end <= @slots.cells().size
-  claim identical(result.remaining(), listing_of(@slots.cells()[min(start, end)..end], @scale))
-
-  @slots.prefetch(start, min(end, start + max_prefetch))
-  Scan { source: self, taken: @occupancy.taken_in(start, end) }
-}
-
-inline fn DepartureTable.slot_of(self, id: DepartureId) -> Int? {
-  spec cells = @slots.cells()
-
-  claim if result is some(slot) {
-    id.tag == @tag
-      and 0 <= slot < cells.size
-      and cells[slot].is_taken()
-      and id.names(listed(cells[slot], @scale))
-  } else {
-    id.tag != @tag or every row in @listing() { not id.names(row) }
-  }
-
-  claim never panics
-  claim terminates
-
-  if id.tag != @tag { return none }
-  proof rows_are_in_slots(cells, @scale)
-  tick = try @scale.tick_at(id.micros)
-  first = try @occupancy.next_taken(@edge_before(tick))
-  if @slots.serial(first) == id.serial and @slots.tick(first) == tick { return first }
-  @slot_among(first, @edge_before(tick + 1), id.serial)
-}
-
-// Finds a serial number in the slots of one time.
-inline fn DepartureTable.slot_among(self, first: Int, last: Int, serial: Int) -> Int? {
-  spec cells = @slots.cells()
-
-  proved require first >= 0, last <= cells.size
-  proved require every j in first..last {
-    every i in first..j {
-      if cells[i].is_taken() and cells[j].is_taken() { serial_of(cells[i]) < serial_of(cells[j]) }
-    }
-  }
-
-  claim if result is some(slot) {
-    first <= slot < last and cells[slot].is_taken() and serial_of(cells[slot]) == serial
-  } else {
-    every slot in first..last {
-      not (cells[slot].is_taken() and serial_of(cells[slot]) == serial)
-    }
-  }
-
-  var start = first, end = last
-  while end - start > piece_size {
-    invariant first <= start and end <= last
-    invariant every slot in first..last {
-      if cells[slot].is_taken() and serial_of(cells[slot]) == serial { start <= slot < end }
-    }
-
-    middle = (start + end) / 2
-    for next_middle in [(start + middle) / 2, (middle + end) / 2] {
-      @slots.prefetch_around(next_middle)
-    }
-
-    match @occupancy.next_taken(middle) {
-      some(slot) if slot < end and @slots.serial(slot) <= serial => start = slot
-      else => end = middle
-    }
-  }
-
-  var taken = @occupancy.taken_in(start, end)
-  while taken.next(@occupancy) is some(slot) {
-    invariant taken.follows(@occupancy) and taken.end == end and taken.start >= start
-    invariant every passed in start..min(taken.start, end) {
-      not (cells[passed].is_taken() and serial_of(cells[passed]) == serial)
-    }
-
-    if @slots.serial(slot) == serial { return slot }
-  }
-
-  none
-}
-
-// Returns how many slots are earlier than `tick`, whatever the hash says.
-inline fn DepartureTable.edge_before(self, tick: Tick) -> Int {
-  claim splits_at(@slots.cells(), result, tick)
-
-  // However departures crowd, a search starts within 64 slots of where it ends.
-  claim before Slots.edge_near(_, start, _) {
-    if @is_fitted() { (start - edge_of(@slots.cells(), tick)).abs() <= 64 }
-  }
-
-  if @grid.quick_home(tick) is some(home) and @slots.is_edge(home, tick) { return home }
-  @search_from_home(tick)
-}
-
-fn DepartureTable.search_from_home(self, tick: Tick) -> Int {
-  claim splits_at(@slots.cells(), result, tick)
-
-  proof if @is_fitted() { @home_is_near(tick) }
-  @slots.edge_near(@home(tick), tick)
-}
 
 inline fn DepartureTable.departure_in(self, taken_slot: Int) -> Departure<T> {
   spec cells = @slots.cells()

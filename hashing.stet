@@ -1,4 +1,4 @@
-// The table's hash, and what's proved of it.
+// The table's hash, the search that starts from it, and what's proved of them.
 
 part of departures
 
@@ -7,6 +7,26 @@ inline fn DepartureTable.home(self, tick: Tick) -> Int {
   Bracket { low, home, high } = @grid.bracket(tick, @slots.size())
   if high - low <= piece_size { return home }
   @curve.home(tick, @curve.guess_between(tick, low, high)).clamp(low, high)
+}
+
+// Returns how many slots are earlier than `tick`, whatever the hash says.
+inline fn DepartureTable.edge_before(self, tick: Tick) -> Int {
+  claim splits_at(@slots.cells(), result, tick)
+
+  // However departures crowd, a search starts within 64 slots of where it ends.
+  claim before Slots.edge_near(_, start, _) {
+    if @is_fitted() { (start - edge_of(@slots.cells(), tick)).abs() <= 64 }
+  }
+
+  if @grid.quick_home(tick) is some(home) and @slots.is_edge(home, tick) { return home }
+  @search_from_home(tick)
+}
+
+fn DepartureTable.search_from_home(self, tick: Tick) -> Int {
+  claim splits_at(@slots.cells(), result, tick)
+
+  proof if @is_fitted() { @home_is_near(tick) }
+  @slots.edge_near(@home(tick), tick)
 }
 
 // Whether both kinds of knots are true to the slots.
