@@ -1,7 +1,15 @@
 // Finds where an id lies among the slots.
+//
+// There are two searches for a serial number among one time's slots, and speed needs both.
+// `slot_among` finds a train to get or cancel. Halving all the way, as `edge_beside` does, would
+// make that about 1.6 times as slow at a busy time. `edge_beside` places a bookmark, whose train
+// may be gone. Reading through the last piece, as `slot_among` does, is quicker in some tables, but
+// at 60 trains to a time it's half as much work again, and slower if the slots are in the cache.
 
 part of departures
 
+// Returns the slot of the train that `id` names. A time's oldest train is tried first, which saves
+// finding where the time ends.
 inline fn DepartureTable.slot_of(self, id: DepartureId) -> Int? {
   spec cells = @slots.cells()
 
@@ -25,7 +33,7 @@ inline fn DepartureTable.slot_of(self, id: DepartureId) -> Int? {
   @slot_among(first, @edge_before(tick + 1), id.serial)
 }
 
-// Finds a serial number in the slots of one time.
+// Finds a serial number in the slots of one time. It halves them down to a piece, and reads that.
 inline fn DepartureTable.slot_among(self, first: Int, last: Int, serial: Int) -> Int? {
   spec cells = @slots.cells()
 
