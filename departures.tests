@@ -7,10 +7,9 @@ fn micro(n: Int) -> Moment { Moment.checked_from_micros(n) else panic("not a Mom
 const earliest = micro(-(1 << 59))
 const latest = micro(1 << 59)
 
-fn trains<T: Owned + Copy>(scan: Scan<T>) -> List<T> { (copy scan).map(found => copy found.train) }
-
-fn trains_back<T: Owned + Copy>(scan: BackwardScan<T>) -> List<T> {
-  (copy scan).map(found => copy found.train)
+// A scan can go in either direction.
+fn trains<T: Owned + Copy, S: Iterator of Departure<T>>(take scan: S) -> List<T> {
+  (take scan).map(found => copy found.train)
 }
 
 fn DepartureTable.tick(self, time: Moment) -> Tick { @scale.tick_from(time.micros()) }
@@ -133,15 +132,15 @@ fn row_of(found: Departure<Int>) -> Row {
   Row { id: found.id, time: found.time, train: found.train }
 }
 
-fn rows_of(scan: Scan<Int>) -> List<Row> { (copy scan).map(found => row_of(found)) }
-
-fn rows_back(scan: BackwardScan<Int>) -> List<Row> { (copy scan).map(found => row_of(found)) }
+fn rows_of<S: Iterator of Departure<Int>>(take scan: S) -> List<Row> {
+  (take scan).map(found => row_of(found))
+}
 
 fn expect_same_answers(board: DepartureTable<Int>, added: [Row], moments: [Moment]) {
   rows = added.sorted_by(row => row.time)
   expect board.size == rows.size and rows_of(board.iter()) == rows
   backward = rows.reversed()
-  expect rows_back(board.backward()) == backward
+  expect rows_of(board.backward()) == backward
   expect rows.all(row => board.get(row.id) == row.train and row.id.tag == board.tag)
   for index, moment in moments {
     end = moments[(index + 4) % moments.size]
@@ -152,9 +151,9 @@ fn expect_same_answers(board: DepartureTable<Int>, added: [Row], moments: [Momen
     expect rows_of(board.at(moment)) == rows.filter(row => row.time == moment)
     expect rows_of(board.starting_at(moment)) == rows.filter(row => row.time >= moment)
     expect rows_of(board.between(moment, end)) == rows.filter(row => moment <= row.time < end)
-    expect rows_back(board.backward_at(moment)) == backward.filter(row => row.time == moment)
-    expect rows_back(board.backward_before(moment)) == backward.filter(row => row.time < moment)
-    expect rows_back(board.backward_between(moment, end))
+    expect rows_of(board.backward_at(moment)) == backward.filter(row => row.time == moment)
+    expect rows_of(board.backward_before(moment)) == backward.filter(row => row.time < moment)
+    expect rows_of(board.backward_between(moment, end))
       == backward.filter(row => moment <= row.time < end)
     if rows.last_where(row => row.time <= moment) is some(row) {
       expect_same_place(board, rows, row.id)
@@ -166,7 +165,7 @@ fn expect_same_answers(board: DepartureTable<Int>, added: [Row], moments: [Momen
 
 fn expect_same_place(board: DepartureTable<Int>, sorted: [Row], bookmark: DepartureId) {
   expect rows_of(board.onward_from(bookmark)) == sorted.filter(row => row.id > bookmark)
-  expect rows_back(board.back_from(bookmark)) == sorted.filter(row => row.id < bookmark).reversed()
+  expect rows_of(board.back_from(bookmark)) == sorted.filter(row => row.id < bookmark).reversed()
 }
 
 fn moments_to_ask(rows: [Row], edit rng: random.Rng) -> List<Moment> {
@@ -197,8 +196,7 @@ test "it agrees with a plain list through any mix of changes" (seed: u32, tag: I
     step = try rng.choice([Step.add, :add, :add_and_cancel, :cancel_some, :cancel_span, :refit])
     match step {
       :add | :add_and_cancel => for _ in 0..rng.below(400) {
-        time = pattern.time(train, edit rng)
-        rows.push(Row { id: board.add(time, train), time, train })
+        add_row(edit board, edit rows, pattern.time(train, edit rng), train)
         train += 1
         if step is :add_and_cancel { expect_cancel(edit board, rows.remove(0)) }
       }
@@ -241,8 +239,7 @@ test "an id is never given twice, and later ones at a time are greater" (
 ) {
   var rng = random.new(seed), board = DepartureTable<Int>.new(), rows = List<Row>()
   for train in 0..300 {
-    time = pattern.time(train, edit rng)
-    rows.push(Row { id: board.add(time, train), time, train })
+    add_row(edit board, edit rows, pattern.time(train, edit rng), train)
     if rng.chance(0.5) { _ = board.cancel(rows[train].id) }
   }
 
@@ -257,16 +254,14 @@ test "it agrees with a plain list through a planner's small year" (seed: u32) {
   services = List.filled_by(150, n => if n % 2 == 0 { 60 + rng.below(8) } else { rng.below(200) })
   for train, after_midnight in services {
     for day in 0..10 {
-      time = minute(day * 240 + after_midnight)
-      rows.push(Row { id: board.add(time, train), time, train })
+      add_row(edit board, edit rows, minute(day * 240 + after_midnight), train)
     }
   }
 
   for _ in 0..300 {
     row = rows.remove(rng.below(rows.size))
     expect_cancel(edit board, row)
-    time = row.time + 1m * rng.below(31)
-    rows.push(Row { id: board.add(time, row.train), time, train: row.train })
+    add_row(edit board, edit rows, row.time + 1m * rng.below(31), row.train)
   }
 
   for day in 10..20 {
@@ -275,19 +270,26 @@ test "it agrees with a plain list through a planner's small year" (seed: u32) {
     for row in rows.filter(row => row.time < cutoff) { expect_cancel(edit board, row) }
     rows.retain(row => row.time >= cutoff)
     for train, after_midnight in services {
-      time = minute(day * 240 + after_midnight)
-      rows.push(Row { id: board.add(time, train), time, train })
+      add_row(edit board, edit rows, minute(day * 240 + after_midnight), train)
     }
   }
 
   expect_sound(board)
 }
 
-// Gives the table the hash of `count` other departures, without moving its own.
-fn DepartureTable.misfit(edit self, other: Pattern, count: Int, edit rng: random.Rng) {
-  ticks = List.filled_by(count, n => @tick(other.time(n, edit rng))).sorted()
+// Gives the table the hash of another timetable, without moving its own departures. That one has
+// `count` times, with `repeats` departures at each.
+fn DepartureTable.misfit(
+  edit self,
+  other: Pattern,
+  count: Int,
+  edit rng: random.Rng,
+  repeats: Int = 1,
+) {
+  drawn = List.filled_by(count, n => @tick(other.time(n, edit rng))).sorted()
+  ticks = drawn.flat_map(tick => List.filled(repeats, tick))
   pieces = @curve.knots.size - 1
-  for piece in 0..pieces { @curve.set_knot(piece, ticks[piece * count / pieces]) }
+  for piece in 0..pieces { @curve.set_knot(piece, ticks[piece * ticks.size / pieces]) }
   var other_slots = Slots<Int>.new()
   for tick in ticks {
     other_slots.widen_for(tick, 0)
@@ -304,20 +306,10 @@ test "answers are exact with a curve that was fitted to another timetable" (
 ) {
   var rng = random.new(seed), board = DepartureTable<Int>.new(), rows = List<Row>()
   for train in 0..500 {
-    time = pattern.time(train, edit rng)
-    rows.push(Row { id: board.add(time, train), time, train })
+    add_row(edit board, edit rows, pattern.time(train, edit rng), train)
   }
 
-  knots =
-    List.filled_by(board.curve.knots.size - 1, n => board.tick(other.time(n, edit rng))).sorted()
-  for piece, knot in knots { board.curve.set_knot(piece, knot) }
-  var other_slots = Slots<Int>.new()
-  for knot in knots.flat_map(knot => List.filled(60, knot)) {
-    other_slots.widen_for(knot, 0)
-    other_slots.push(max(knot, other_slots.tick(0)), 0, 0)
-  }
-
-  board.grid.fit(other_slots)
+  board.misfit(other, board.curve.knots.size - 1, edit rng, repeats: 60)
   for _ in 0..50 { expect_cancel(edit board, rows.remove(rng.below(rows.size))) }
   expect_same_answers(board, rows, moments_to_ask(rows, edit rng))
 }
@@ -545,7 +537,7 @@ test "it agrees with a plain list while a thin stretch is filled in" (has_strays
 }
 
 // The forecast reaches past the last departure, which has to stay in the last slot.
-test "a hot spot whose path reaches the end of the array changes no train's time" {
+test "a forecast that reaches the end of the array changes no train's time" {
   var board = DepartureTable<Int>.new(), rows = List<Row>()
   for train in 0..189 { add_row(edit board, edit rows, minute(10 * train), train) }
   for _ in 0..54 { expect_cancel(edit board, rows.remove(134)) }
@@ -580,8 +572,7 @@ test "a serial number that outgrows a narrow slot widens the table" {
   var board = DepartureTable<Int>.new(), rows = List<Row>()
   for train in 0..300 {
     if train == 150 { board.serials = Serials.new(last: (1 << 24) - 3) }
-    time = minute(train * 7 % 10)
-    rows.push(Row { id: board.add(time, train), time, train })
+    add_row(edit board, edit rows, minute(train * 7 % 10), train)
   }
 
   expect not board.slots.is_narrow()
@@ -812,12 +803,11 @@ test "the first and last moments can be looked back from" {
   var (board, ids) = morning_board()
   (first, last) = (board.add(earliest, "First"), board.add(latest, "Last"))
   expect board.onward_from(last).count() == 0 and board.back_from(first).count() == 0
-  expect trains_back(board.back_from(ids["Basel"])) == ["Chur", "Thun", "First"]
+  expect trains(board.back_from(ids["Basel"])) == ["Chur", "Thun", "First"]
   expect board.last_before(earliest) is none
   expect board.last_before(earliest + 1us)?.train == "First"
   expect board.last_before(latest)?.train == "Zug"
-  expect trains_back(board.backward())
-    == ["Last", "Zug", "Lugano", "Basel", "Chur", "Thun", "First"]
+  expect trains(board.backward()) == ["Last", "Zug", "Lugano", "Basel", "Chur", "Thun", "First"]
 }
 
 test "a backward scan gives the last added first among equal times, with the ids from adding" {
@@ -832,7 +822,7 @@ test "a backward scan gives the last added first among equal times, with the ids
   ]
 
   for (scan, towns) in scans {
-    expect trains_back(scan).join(" ") == towns
+    expect trains(scan).join(" ") == towns
     expect (copy scan).all(found => found.id == ids[found.train])
   }
 }
@@ -882,7 +872,7 @@ test "a bookmark keeps its place after its train is canceled, or every train" {
   board.add(clock(8, 7), "Sion")
   board.add(clock(8, 5), "Olten")
   expect trains(board.onward_from(basel)) == ["Lugano", "Sion", "Zug"]
-  expect trains_back(board.back_from(basel)) == ["Chur", "Olten", "Thun"]
+  expect trains(board.back_from(basel)) == ["Chur", "Olten", "Thun"]
 
   for id in board.iter().map(found => found.id) { _ = board.cancel(id) }
   expect board.onward_from(basel).count() == 0 and board.back_from(basel).count() == 0
@@ -904,7 +894,7 @@ test "a bookmark from a copy has a place, even between two of the table's ticks"
   var draft = copy board
   arosa = draft.add(clock(8, 7) + 30s, "Arosa")
   expect trains(board.onward_from(arosa)) == ["Zug"]
-  expect trains_back(board.back_from(arosa)) == ["Lugano", "Basel", "Chur", "Thun"]
+  expect trains(board.back_from(arosa)) == ["Lugano", "Basel", "Chur", "Thun"]
 }
 
 test "a rescheduled train can be on two pages" {
@@ -1030,7 +1020,7 @@ test "an old timetable's id names no train of a later one, and is a bookmark bef
 
   expect trains(board.iter()) == ["Olten", "Sion", "Biel", "Brig", "Arosa"]
   expect trains(board.onward_from(ids["Lugano"])) == ["Sion", "Biel", "Brig", "Arosa"]
-  expect trains_back(board.back_from(ids["Lugano"])) == ["Olten"]
+  expect trains(board.back_from(ids["Lugano"])) == ["Olten"]
 }
 
 // Where each slot's time and train lie, and how wide the slots are.
@@ -1091,7 +1081,7 @@ test "a change in place shows in every answer, and not in a copy" {
   if edit board.get(chur) is some(train) { train = "Chur, platform 4" }
   next = try board.next_after(clock(8, 2))
   expect next.train == "Chur, platform 4" and next.id == chur
-  expect trains_back(board.back_from(ids["Basel"])) == ["Chur, platform 4", "Thun"]
+  expect trains(board.back_from(ids["Basel"])) == ["Chur, platform 4", "Thun"]
   expect board.cancel(chur) == "Chur, platform 4"
   expect draft.get(chur) == "Chur"
 }
@@ -1124,7 +1114,7 @@ test "a canceled train's bookmark keeps its place through a finer step and wider
   board.add(clock(8, 7) + 1us, "Sion")
   board.add(earliest, "First")
   expect trains(board.onward_from(basel)) == ["Lugano", "Sion", "Zug"]
-  expect trains_back(board.back_from(basel)) == ["Chur", "Thun", "First"]
+  expect trains(board.back_from(basel)) == ["Chur", "Thun", "First"]
   expect trains(board.at(clock(8, 7))) == ["Chur", "Lugano"] and board.get(basel) is none
 }
 
