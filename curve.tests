@@ -1,5 +1,5 @@
 import random
-import ./timetables { Pattern }
+import ./helpers/timetables { Pattern }
 
 fn curve_through(starts: [Tick]) -> Curve {
   var curve = Curve.new(starts.size)

@@ -1,16 +1,13 @@
 import random
-import ./timetables { Pattern }
-
-fn minute(n: Int) -> Moment { Moment.from_seconds(n * 60) }
-fn micro(n: Int) -> Moment { Moment.checked_from_micros(n) else panic("not a Moment") }
-
-const earliest = micro(-(1 << 59))
-const latest = micro(1 << 59)
-
-// A scan can go in either direction.
-fn trains<T: Owned + Copy, S: Iterator of Departure<T>>(take scan: S) -> List<T> {
-  (take scan).map(found => copy found.train)
+import ./helpers/boards {
+  Sleeper, any_time_on, bern_tag, clock, earliest, latest, micro, minute, morning_board, tagged,
+  trains, zurich_tag,
 }
+import ./helpers/plain_list {
+  Row, add_row, expect_cancel, expect_same_answers, expect_same_place, moments_to_ask, rows_of,
+  thin_board,
+}
+import ./helpers/timetables { Pattern }
 
 fn DepartureTable.tick(self, time: Moment) -> Tick { @scale.tick_from(time.micros()) }
 
@@ -112,8 +109,6 @@ test "a train can be changed in place" {
   expect trains(board.iter()) == ["Chur, platform 4"]
 }
 
-unique type Sleeper { berths: List<Int> }
-
 test "trains that can't be copied survive growing and shrinking" {
   var board = DepartureTable<Sleeper>.new()
   ids = List.filled_by(2000, n => board.add(minute(n * 37 % 500), Sleeper { berths: [n] }))
@@ -125,68 +120,7 @@ test "trains that can't be copied survive growing and shrinking" {
   expect_sound(board)
 }
 
-// The plain version is a list in the order of adding, which is sorted stably when it's asked.
-data Row { id: DepartureId, time: Moment, train: Int }
-
-fn row_of(found: Departure<Int>) -> Row {
-  Row { id: found.id, time: found.time, train: found.train }
-}
-
-fn rows_of<S: Iterator of Departure<Int>>(take scan: S) -> List<Row> {
-  (take scan).map(found => row_of(found))
-}
-
-fn expect_same_answers(board: DepartureTable<Int>, added: [Row], moments: [Moment]) {
-  rows = added.sorted_by(row => row.time)
-  expect board.size == rows.size and rows_of(board.iter()) == rows
-  backward = rows.reversed()
-  expect rows_of(board.backward()) == backward
-  expect rows.all(row => board.get(row.id) == row.train and row.id.tag == board.tag)
-  for index, moment in moments {
-    end = moments[(index + 4) % moments.size]
-    expect board.next_after(moment).map(found => row_of(found))
-      == rows.first_where(row => row.time > moment)
-    expect board.last_before(moment).map(found => row_of(found))
-      == rows.last_where(row => row.time < moment)
-    expect rows_of(board.at(moment)) == rows.filter(row => row.time == moment)
-    expect rows_of(board.starting_at(moment)) == rows.filter(row => row.time >= moment)
-    expect rows_of(board.between(moment, end)) == rows.filter(row => moment <= row.time < end)
-    expect rows_of(board.backward_at(moment)) == backward.filter(row => row.time == moment)
-    expect rows_of(board.backward_before(moment)) == backward.filter(row => row.time < moment)
-    expect rows_of(board.backward_between(moment, end))
-      == backward.filter(row => moment <= row.time < end)
-    if rows.last_where(row => row.time <= moment) is some(row) {
-      expect_same_place(board, rows, row.id)
-    }
-  }
-
-  if added.get(added.size / 2) is some(row) { expect_same_place(board, rows, row.id) }
-}
-
-fn expect_same_place(board: DepartureTable<Int>, sorted: [Row], bookmark: DepartureId) {
-  expect rows_of(board.onward_from(bookmark)) == sorted.filter(row => row.id > bookmark)
-  expect rows_of(board.back_from(bookmark)) == sorted.filter(row => row.id < bookmark).reversed()
-}
-
-fn moments_to_ask(rows: [Row], edit rng: random.Rng) -> List<Moment> {
-  var moments: List<Moment> = [earliest, latest]
-  for _ in 0..3 {
-    if rng.choice(rows) is some(row) { moments.extend([row.time - 1us, row.time, row.time + 1us]) }
-  }
-
-  moments
-}
-
 type Step = add | add_and_cancel | cancel_some | cancel_span | refit
-
-fn add_row(edit board: DepartureTable<Int>, edit rows: List<Row>, time: Moment, train: Int) {
-  rows.push(Row { id: board.add(time, train), time, train })
-}
-
-fn expect_cancel(edit board: DepartureTable<Int>, row: Row) {
-  expect board.cancel(row.id) == row.train
-  expect board.cancel(row.id) is none
-}
 
 // The steps come from a seed, since generated lists are too short to fill many pieces.
 test "it agrees with a plain list through any mix of changes" (seed: u32, tag: Int) {
@@ -455,21 +389,6 @@ test "a sorted timetable that's merged in finds its room ahead of it" {
   expect_sound(board)
 }
 
-// Returns a table with a train every four hours for 60 days, and 2,000 more on the last of them.
-fn thin_board(step: Duration) -> (DepartureTable<Int>, List<Row>) {
-  var board = DepartureTable<Int>.new(), rows = List<Row>()
-  for n in 0..360 { add_row(edit board, edit rows, minute(240 * n), rows.size) }
-  for n in 0..2000 {
-    add_row(edit board, edit rows, minute(59 * 1440) + step * n, rows.size)
-  }
-
-  (board, rows)
-}
-
-fn any_time_on(day: Int, edit rng: random.Rng) -> Moment {
-  minute(day * 1440 + 300 + rng.below(1140))
-}
-
 test "days that are entered in no order are expected to go on the way that they came" (seed: u32) {
   direction = each(1, -1)
   var rng = random.new(seed), board = thin_board(1m).0
@@ -641,11 +560,6 @@ test "a busy timetable has a knot at each of its minutes, even if it's only appe
   expect times.all(time => board.grid.quick_home(board.tick(time)) is not none)
 }
 
-const zurich_tag = 8_503_000
-const bern_tag = 8_507_000
-
-fn clock(hours: Int, minutes: Int) -> Moment { minute(30_000_960 + hours * 60 + minutes) }
-
 test "a table that's given no tag has tag 0, and so do its ids" {
   var board = DepartureTable<Text>.new()
   id = board.add(clock(8, 7), "Chur")
@@ -719,8 +633,6 @@ test "another station's id doesn't find, change or cancel a train" {
   expect zurich.cancel(chur) == "Chur"
 }
 
-fn tagged(tag: Int) -> DepartureTable<Text> { DepartureTable.new(tag) }
-
 test "tags that differ in any way keep two tables' ids apart" {
   tables = each(
     (DepartureTable<Text>.new(), tagged(1)),
@@ -763,16 +675,6 @@ test "a reissued timetable takes the old one's ids only if it has the same tag" 
 
   expect_same_answers(board, rows, moments_to_ask(rows, edit rng))
   expect_same_answers(reissued, new_rows, moments_to_ask(rows, edit rng))
-}
-
-// Returns Zurich's morning board, and the id that each of its trains got.
-fn morning_board() -> (DepartureTable<Text>, Map<Text, DepartureId>) {
-  var board = tagged(zurich_tag), ids = Map<Text, DepartureId>()
-  for (town, minutes) in [("Chur", 7), ("Basel", 7), ("Thun", 2), ("Lugano", 7), ("Zug", 30)] {
-    ids[town] = board.add(clock(8, minutes), town)
-  }
-
-  (board, ids)
 }
 
 test "the previous train is strictly earlier, and the last that was added at its time" {

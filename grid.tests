@@ -1,5 +1,5 @@
 import random
-import ./timetables { Pattern }
+import ./helpers/timetables { Pattern }
 
 fn slots_at(ticks: [Tick]) -> Slots<Int> {
   var slots = Slots<Int>.new()
