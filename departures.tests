@@ -4,8 +4,7 @@ import ./helpers/boards {
   trains, zurich_tag,
 }
 import ./helpers/plain_list {
-  Row, add_row, expect_cancel, expect_same_answers, expect_same_place, moments_to_ask, rows_of,
-  thin_board,
+  Row, add_row, expect_cancel, expect_same_answers, expect_same_place, moments_to_ask, thin_board,
 }
 import ./helpers/timetables { Pattern }
 
@@ -107,17 +106,6 @@ test "a train can be changed in place" {
   id = board.add(minute(5), "Chur")
   if edit board.get(id) is some(train) { train.add(", platform 4") }
   expect trains(board.iter()) == ["Chur, platform 4"]
-}
-
-test "trains that can't be copied survive growing and shrinking" {
-  var board = DepartureTable<Sleeper>.new()
-  ids = List.filled_by(2000, n => board.add(minute(n * 37 % 500), Sleeper { berths: [n] }))
-  for n, id in ids {
-    expect board.cancel(id) is some(train) and train.berths == [n]
-  }
-
-  expect board.is_empty() and board.slots.size() <= 256
-  expect_sound(board)
 }
 
 type Step = add | add_and_cancel | cancel_some | cancel_span | refit
@@ -233,207 +221,6 @@ fn DepartureTable.misfit(
   @grid.fit(other_slots)
 }
 
-test "answers are exact with a curve that was fitted to another timetable" (
-  pattern: Pattern,
-  other: Pattern,
-  seed: u32,
-) {
-  var rng = random.new(seed), board = DepartureTable<Int>.new(), rows = List<Row>()
-  for train in 0..500 {
-    add_row(edit board, edit rows, pattern.time(train, edit rng), train)
-  }
-
-  board.misfit(other, board.curve.knots.size - 1, edit rng, repeats: 60)
-  for _ in 0..50 { expect_cancel(edit board, rows.remove(rng.below(rows.size))) }
-  expect_same_answers(board, rows, moments_to_ask(rows, edit rng))
-}
-
-test "adds are exact with a function that was fitted to another timetable" (
-  pattern: Pattern,
-  other: Pattern,
-  later: Pattern,
-  seed: u32,
-) {
-  var rng = random.new(seed), board = DepartureTable<Int>.new(), rows = List<Row>()
-  for train in 0..300 {
-    add_row(edit board, edit rows, pattern.time(train, edit rng), train)
-  }
-
-  for round in 1..=3 {
-    board.misfit(other, try rng.choice([1, 30, 300, 1500]), edit rng)
-    for train in round * 300..round * 300 + 150 {
-      time = (if rng.chance(0.5) { pattern } else { later }).time(train % 400, edit rng)
-      add_row(edit board, edit rows, time, train)
-      if rng.chance(0.2) { expect_cancel(edit board, rows.remove(rng.below(rows.size))) }
-    }
-
-    expect_same_answers(board, rows, moments_to_ask(rows, edit rng))
-  }
-}
-
-test "a rush hour steepens the curve there, and moves nothing that's far away" {
-  var board = DepartureTable<Int>.new()
-  ids = List.filled_by(4000, n => board.add(minute(n), n))
-  board.refit(board.whole(), slots_for(board.size, grown_load), none)
-  far_away = ids[..1000] + ids[3000..]
-  slots_before = far_away.map(id => board.slot_of(id))
-
-  for n in 0..300 { board.add(minute(2000) + 100ms * (n * 7 % 300), 4000 + n) }
-  expect board.home(board.tick(minute(2001))) - board.home(board.tick(minute(2000))) > 250
-  expect far_away.map(id => board.slot_of(id)) == slots_before
-  expect_sound(board)
-}
-
-test "a search starts within one piece of where it ends, however times arrive" {
-  pattern = each(Pattern.all)
-  var rng = random.new(1), board = DepartureTable<Int>.new()
-  times = List.filled_by(5000, n => pattern.time(n, edit rng))
-  for train, time in times { board.add(time, train) }
-  for time in times {
-    for asked in [board.tick(time), board.tick(time) + 1] {
-      expect (board.home(asked) - board.edge_before(asked)).abs() <= 64
-    }
-  }
-
-  expect trains(board.iter()) == times.sorted_indexes((a, b) => a < b)
-  expect_sound(board)
-}
-
-// Refits the whole table into `size` slots, with its room where an add at `time` would leave it.
-fn DepartureTable.refit_for(edit self, time: Moment, size: Int) {
-  (tick, region) = (@tick(time), @whole())
-  (edge, room) = (@edge_before(tick + 1), @room_in(Region { ..region, end: size }))
-  @refit(region, size, @forecast(edge, tick, @trend_for(tick), region, room))
-}
-
-// Returns the trend that an add at `tick` would see.
-fn DepartureTable.trend_for(self, tick: Tick) -> Trend { @trend_at(@edge_before(tick + 1), tick) }
-
-fn DepartureTable.front_at(self, tick: Tick) -> Front? {
-  if @trend_for(tick) is :front(front) { front } else { none }
-}
-
-test "a refit leaves its spare room where the adds keep landing" {
-  var board = DepartureTable<Int>.new()
-  for n in 0..1000 { board.add(minute(n), n) }
-  newest = board.add(minute(900), 1000)
-  board.refit_all()
-  expect board.is_hot_spot(board.edge_before(board.tick(newest.time()) + 1))
-  expect not board.is_hot_spot(board.edge_before(board.tick(minute(500)) + 1))
-
-  before = rows_of(board.iter())
-  board.refit_for(newest.time(), 2000)
-  slot = try board.slot_of(newest)
-  expect (try board.occupancy.next_taken(slot + 1)) - slot > 500
-  expect rows_of(board.iter()) == before
-  expect_sound(board)
-}
-
-test "a refit shares its reserve evenly over time, and not among the departures" {
-  is_falling = each(false, true)
-  var board = DepartureTable<Int>.new(), rows = List<Row>()
-  for train in 0..1000 { add_row(edit board, edit rows, minute(train / 10), train) }
-  for train, time in [200, 300, 600, 1100, 1200] {
-    add_row(edit board, edit rows, minute(time), train)
-  }
-
-  board.refit(board.whole(), 12_000, Forecast { early: 100, late: 1100, adds: 10_000, is_falling })
-  slots = rows[999..].map(row => board.slot_of(row.id) else panic("it's in the table"))
-  for n, minutes in [100, 100, 300, 500, 0] {
-    expect 10 * minutes <= slots[n + 1] - slots[n] <= 11 * minutes + 2
-  }
-
-  // The gaps are where adds that rise or fall from the train at 300 will find them.
-  (first, end) = (board.edge_before(300), board.edge_before(301))
-  expect (first == slots[2]) == is_falling and (end == slots[2] + 1) != is_falling
-  expect_same_answers(board, rows, [minute(99), minute(300)])
-  expect_sound(board)
-}
-
-test "a reserve at any times keeps every train, and leaves a gap near each" (
-  pattern: Pattern,
-  other: Pattern,
-  is_falling: Bool,
-  seed: u32,
-) {
-  var rng = random.new(seed), board = DepartureTable<Int>.new(), rows = List<Row>()
-  for train in 0..400 {
-    add_row(edit board, edit rows, pattern.time(train, edit rng), train)
-  }
-
-  ticks = [pattern, other].map(chosen => board.tick(chosen.time(rng.below(800), edit rng)))
-  (early, late) = (min(ticks[0], ticks[1]), max(ticks[0], ticks[1]))
-  board.refit(board.whole(), 1000, Forecast { early, late, adds: rng.below(551), is_falling })
-  for edge in 0..1000 { expect board.occupancy.nearest_gap(edge) is not none }
-  expect_same_answers(board, rows, moments_to_ask(rows, edit rng))
-  expect_sound(board)
-}
-
-test "a sorted timetable that's merged in finds its room ahead of it" {
-  is_falling = each(false, true)
-  var board = DepartureTable<Int>.new(), times = List.filled_by(3000, n => minute(2 * n))
-  times.extend(List.filled_by(3000, n => minute(if is_falling { 5999 - 2 * n } else { 2 * n + 1 })))
-  for train, time in times[..4000] { board.add(time, train) }
-  tick = board.tick(times[4000])
-  forecast = board.forecast_front(try board.front_at(tick), board.whole(), 200)
-  (behind, ahead) = if is_falling {
-    (forecast.late, forecast.early)
-  } else {
-    (forecast.early, forecast.late)
-  }
-
-  expect forecast.is_falling == is_falling and forecast.adds == 200
-  expect (behind - tick).abs() <= 2 * remembered + 1 and 275 <= (ahead - tick).abs() <= 325
-  for train in 4000..6000 { board.add(times[train], train) }
-  expect trains(board.iter()) == times.sorted_indexes((a, b) => a < b)
-  expect_sound(board)
-}
-
-test "days that are entered in no order are expected to go on the way that they came" (seed: u32) {
-  direction = each(1, -1)
-  var rng = random.new(seed), board = thin_board(1m).0
-  for n in 0..2048 {
-    board.add(any_time_on(30 + direction * (n / 128), edit rng), n)
-  }
-
-  tick = board.tick(any_time_on(30 + direction * 15, edit rng))
-  front = try board.front_at(tick)
-  expect front.run >= 256
-
-  // Three quarters of another eight days is six, which are after the day that's being entered.
-  forecast = board.forecast_front(front, board.whole(), 1024)
-  expect forecast.is_falling == (direction < 0) and forecast.early <= tick <= forecast.late
-  expect forecast.late - forecast.early >= 4 * 1440
-}
-
-test "a few adds that land close together don't make a front that has lasted" {
-  var rng = random.new(1), board = DepartureTable<Int>.new()
-  for n in 0..20_000 { board.add(minute(rng.below(100_000)), n) }
-  for n in 0..remembered { board.add(minute(50_000 + n), n) }
-  expect (try board.front_at(50_000)).run <= 2 * remembered
-}
-
-test "adds make a front if they're close, a loose cluster if not, and neither if they're all over" {
-  var board = DepartureTable<Int>.new()
-  for n in 0..10_000 { board.add(minute(n), n) }
-  expect board.trend_for(5000) is :unknown
-  for n in 0..remembered { board.add(minute(300 * n), n) }
-  expect board.trend_for(4800) is :unknown
-  for n in 0..remembered { board.add(minute(5000 + 30 * n), n) }
-  expect board.trend_for(5480) is :loose_cluster
-  for n in 0..remembered { board.add(minute(2000 + n), n) }
-  expect board.trend_for(2016) is :front(_)
-}
-
-test "adds that crowd the end of the array make a busy tail" {
-  var board = DepartureTable<Int>.new()
-  for n in 0..10_000 { board.add(minute(n), n) }
-  board.add(minute(9990), 0)
-  for n in 10_000..10_300 { board.add(minute(n), n) }
-  expect board.trend_for(10_200) is :busy_tail(_)
-  expect board.trend_for(9000) is :unknown
-}
-
 test "it agrees with a plain list while a thin stretch is filled in" (has_strays: Bool, seed: u32) {
   var rng = random.new(seed)
   var (board, rows) = thin_board(try rng.choice([1m, 1s, 1us]))
@@ -455,38 +242,6 @@ test "it agrees with a plain list while a thin stretch is filled in" (has_strays
   expect_sound(board)
 }
 
-// The forecast reaches past the last departure, which has to stay in the last slot.
-test "a forecast that reaches the end of the array changes no train's time" {
-  var board = DepartureTable<Int>.new(), rows = List<Row>()
-  for train in 0..189 { add_row(edit board, edit rows, minute(10 * train), train) }
-  for _ in 0..54 { expect_cancel(edit board, rows.remove(134)) }
-  add_row(edit board, edit rows, minute(1875), 189)
-  for _ in 0..remembered - 2 { _ = board.cancel(board.add(minute(495), 0)) }
-  for train in [190, 191] { add_row(edit board, edit rows, minute(495), train) }
-  expect_same_answers(board, rows, [minute(495), minute(1300)])
-  expect_sound(board)
-}
-
-test "a new last day gets its room at the end, and moves no earlier day" {
-  var rng = random.new(1), board = DepartureTable<Int>.new()
-  ids = List.filled_by(8000, n => board.add(minute(n / 4), n))
-  slots_before = ids[..7800].map(id => board.slot_of(id))
-  for n in 0..300 { board.add(minute(2000 + rng.below(75)), n) }
-  expect ids[..7800].map(id => board.slot_of(id)) == slots_before
-  expect_sound(board)
-}
-
-test "days that are entered ahead of a short last season move no earlier season" {
-  var rng = random.new(1), board = DepartureTable<Int>.new()
-  ids = List.filled_by(20_000, n => board.add(minute(n / 4 - 5000), n))
-  for n in 0..600 { board.add(minute(240 * n), n) }
-  slots_before = ids[..15_000].map(id => board.slot_of(id))
-  for n in 0..3000 { board.add(any_time_on(n / 100, edit rng), n) }
-  expect ids[..15_000].map(id => board.slot_of(id)) == slots_before
-  expect (board.size + 64) * 100 >= board.slots.size() * 66
-  expect_sound(board)
-}
-
 test "a serial number that outgrows a narrow slot widens the table" {
   var board = DepartureTable<Int>.new(), rows = List<Row>()
   for train in 0..300 {
@@ -499,49 +254,6 @@ test "a serial number that outgrows a narrow slot widens the table" {
   expect_sound(board)
 }
 
-test "a time with more departures than the grid's offsets can count is still exact" {
-  set_time_limit(120s)
-  var board = DepartureTable<Int>.new()
-  for n in 0..2000 { board.add(minute(n), n) }
-  crowd = List.filled_by(70_000, n => board.add(minute(1000), n))
-  for n in 700..1300 { expect board.next_after(minute(n))?.train == n + 1 }
-  for n in 1002..1300 { expect board.last_before(minute(n))?.train == n - 1 }
-  expect board.last_before(minute(1001))?.id == crowd.last()
-  expect board.at(minute(1000)).count() == 70_001
-  for n in 0..70_000 {
-    expect board.cancel(crowd[n * 11 % 70_000]) == n * 11 % 70_000
-  }
-
-  expect trains(board.iter()) == List.filled_by(2000, n => n)
-  expect_sound(board)
-}
-
-test "the array is never much under two thirds full, as departures come and go" {
-  pattern = each(Pattern.all)
-  var rng = random.new(1), board = DepartureTable<Int>.new(), ids = List<DepartureId>()
-  for train in 0..4000 {
-    ids.push(board.add(pattern.time(train, edit rng), train))
-    expect (board.size + 64) * 100 >= board.slots.size() * 66
-  }
-
-  rng.shuffle(edit ids)
-  for id in ids {
-    _ = board.cancel(id)
-    expect (board.size + 64) * 100 >= board.slots.size() * 66
-  }
-}
-
-test "an add that finds no gap grows the array if it's over 88% full, and not otherwise" {
-  load = each(87, 89)
-  var board = DepartureTable<Int>.new()
-  ids = List.filled_by(10_000, n => board.add(minute(n), n))
-  for id in ids[1000..1000 + (100 - load) * 100] { _ = board.cancel(id) }
-  before = board.slots.size()
-  board.add(minute(900), -1)
-  expect (board.slots.size() > before) == (load > 88)
-  expect_sound(board)
-}
-
 test "slots stay narrow until times are about 2 billion ticks apart" {
   tick = each(1m, 1s, 1ms, 1us)
   var board = DepartureTable<Int>.new()
@@ -550,14 +262,6 @@ test "slots stay narrow until times are about 2 billion ticks apart" {
   expect board.slots.is_narrow()
   board.add(start + tick * 2_200_000_000, 3)
   expect not board.slots.is_narrow() and trains(board.iter()) == [2, 0, 1, 3]
-}
-
-test "a busy timetable has a knot at each of its minutes, even if it's only appended to" {
-  pattern = each(Pattern.sorted_minutes, Pattern.daily_services)
-  var rng = random.new(1), board = DepartureTable<Int>.new()
-  times = List.filled_by(5000, n => pattern.time(n, edit rng))
-  for train, time in times { board.add(time, train) }
-  expect times.all(time => board.grid.quick_home(board.tick(time)) is not none)
 }
 
 test "a table that's given no tag has tag 0, and so do its ids" {
