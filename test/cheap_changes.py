@@ -1,33 +1,22 @@
 #!/usr/bin/env python3
 # A timetable that's 100 times as long may at most triple the work of the same adds and cancels.
-import json
-import subprocess
+from measuring import added_work, costs, is_within
 
-SMALL, LARGE, CALLS = 20000, 2000000, 4000
+PROGRAM, SMALL, LARGE, CALLS = "bench/changes.stet", 20000, 2000000, 4000
 
 sizes = f"each({SMALL}, {LARGE}), each(0, {CALLS})"
-lines = [
-    f"finish_spring({sizes})",
-    f"each(Place.all).change(each(Order.all), each(Stay.all), {sizes})",
-]
-command = ["stet", "eval", "bench/changes.stet", "--cost", "--json", *lines]
-report = json.loads(subprocess.run(command, check=True, stdout=subprocess.PIPE).stdout)
-assert len(report["lines"]) == len(lines), report
+cases = {
+    **costs(PROGRAM, f"finish_spring({sizes})"),
+    **costs(PROGRAM, f"each(Place.all).change(each(Order.all), each(Stay.all), {sizes})"),
+}
+assert all(cost.result == "true" for cost in cases.values()), cases
 
-work = {}
-for outcome in report["lines"]:
-    assert outcome["is_complete"] and outcome["cases"], outcome
-    for case in outcome["cases"]:
-        assert case["results"] == ["true"], case
-        *choices, count, calls = case["choices"]
-        work[" ".join(choices) or "finish_spring", int(count), int(calls)] = case["work"]
-
+work = added_work(cases, baseline=0)
 too_slow = []
-for name in sorted({name for name, _, _ in work}):
-    # The run with no calls is the work of building the table.
-    small, large = ((work[name, n, CALLS] - work[name, n, 0]) // CALLS for n in (SMALL, LARGE))
-    print(f"{name}: {small} units of work, and then {large}")
-    if not 0 < large <= 3 * small:
+for choices in sorted({key[:-1] for key in work}):
+    name = " ".join(choices) or "finish_spring"
+    small, large = (work[(*choices, count)] // CALLS for count in (SMALL, LARGE))
+    if not is_within(3, name, large, small):
         too_slow.append(name)
 
 assert not too_slow, too_slow

@@ -1,8 +1,9 @@
 #!/usr/bin/env python3
 # However a season is entered, a thin service may at most double the work. And whatever lies among
 # and after its days, the work stays within a few times that of entering them into an empty table.
-from entering import count, each, is_within
+from measuring import added_work, costs, each, is_within
 
+PROGRAM = "bench/filling.stet"
 DAYS, THIN, LATER, SEED = 100, (0, 1, 6, 24, 144), (0, 10), 7
 
 # The limit is five times for the rest.
@@ -16,9 +17,15 @@ LIMITS = {
     "forty_sorted_planners": 25,
 }
 
-plain, _ = count("Case.empty_table.run", "false", SEED)
-usual = plain[()] * DAYS // 365
-work, _ = count("each(Order.all).run", DAYS, each(THIN), each(LATER), SEED)
+
+def work_of(call, arguments):
+    cases = costs(PROGRAM, f"{call}({arguments}, {SEED}, each(false, true))")
+    assert all(cost.result.isdigit() for cost in cases.values()), cases
+    return added_work(cases, baseline="true")
+
+
+usual = work_of("Case.empty_table.run", "false")[()] * DAYS // 365
+work = work_of("each(Order.all).run", f"{DAYS}, {each(THIN)}, {each(LATER)}")
 
 too_slow = []
 for order, thin, later in work:
@@ -27,9 +34,9 @@ for order, thin, later in work:
         too_slow.append(name)
 
     # With no later trains at all, many of the adds are just appended.
-    if thin != "0" and later != "0":
+    if thin != 0 and later != 0:
         name += ", against none a day"
-        if not is_within(2, name, work[order, thin, later], work[order, "0", later]):
+        if not is_within(2, name, work[order, thin, later], work[order, 0, later]):
             too_slow.append(name)
 
 assert not too_slow, too_slow
