@@ -2,10 +2,9 @@
 // test/cheap_changes.py has `stet eval` count their work, which doesn't depend on the machine.
 
 import departures { DepartureId, DepartureTable }
+import ./shared/times { minute }
 
 const per_minute = 8
-
-fn minute(n: Int) -> Moment { Moment.from_seconds(60 * n) }
 
 // Loads the last `calls` departures of a spring, when the autumn is already in the table.
 pub fn finish_spring(count: Int, calls: Int) -> Bool {

@@ -2,6 +2,8 @@
 // It panics at a wrong answer. test/crowd.sh runs it against the clock.
 
 import departures { DepartureTable }
+import ./shared/reporting { check }
+import ./shared/times { clock }
 
 const crowd_size = 1_000_000
 const page_size = 10
@@ -9,14 +11,6 @@ const page_size = 10
 // The crowd's trains are numbered from 1.
 const early = 0
 const late = crowd_size + 1
-
-fn clock(hours: Int, minutes: Int) -> Moment {
-  Moment.from_seconds(1_798_761_600) + 1h * hours + 1m * minutes
-}
-
-fn check(is_right: Bool) {
-  if not is_right { panic("the table gave a wrong answer") }
-}
 
 fn trains_paging_onward(board: DepartureTable<Int>) -> List<Int> {
   var trains = List<Int>(), scan = board.iter()

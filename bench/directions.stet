@@ -2,12 +2,12 @@
 
 import departures { Departure, DepartureTable }
 import random
+import ./shared/times { new_year }
 
 const service_count = 8000
 const day_count = 365
 const question_count = 1_000_000
 const page_size = 10
-const new_year = Moment.from_seconds(1_798_761_600)
 
 fn year_of_trains(edit rng: random.Rng) -> DepartureTable<u32> {
   var board = DepartureTable<u32>.new()

@@ -4,16 +4,11 @@
 
 import departures { DepartureTable }
 import random
+import ./shared/reporting { check, print_row }
+import ./shared/times { after_new_year }
 
-const new_year = Moment.from_seconds(1_798_761_600)
 const day = 1440
 const daily = 8000
-
-fn minute(n: Int) -> Moment { new_year + 1m * n }
-
-fn check(is_right: Bool) {
-  if not is_right { panic("the table gave a wrong answer") }
-}
 
 // The trains at `loaded` are added in time order, and then those at `entered` as they come. These
 // are minutes, and a train's number is its place in the two lists.
@@ -120,12 +115,12 @@ pub fn Order.run(self, days: Int, thin: Int, later: Int, seed: u32, only_loads: 
 
 fn Job.load(self) -> DepartureTable<u32> {
   var board = DepartureTable<u32>.new()
-  for train, time in @loaded { board.add(minute(time), u32(train)) }
+  for train, time in @loaded { board.add(after_new_year(time), u32(train)) }
   board
 }
 
 fn Job.enter(self, edit board: DepartureTable<u32>) {
-  for n, time in @entered { board.add(minute(time), u32(@loaded.size + n)) }
+  for n, time in @entered { board.add(after_new_year(time), u32(@loaded.size + n)) }
 }
 
 // Checks that a table has the trains at `minutes`, by time and then in the order they were added.
@@ -133,7 +128,7 @@ fn check_scan(board: DepartureTable<u32>, minutes: [Int]) {
   var last = (Int.min_value(), 0), count = 0
   for found in board.iter() {
     next = (minutes[found.train], Int(found.train))
-    check(last < next and found.time == minute(next.0))
+    check(last < next and found.time == after_new_year(next.0))
     (last, count) = (next, count + 1)
   }
 
@@ -204,20 +199,16 @@ fn Job.time(self) -> Int {
 fn check_thin_trains_stay() {
   job = Case.thin_stretch.job(true, 1)
   var board = job.load()
-  (four, eight) = (minute(365 * day + 240), minute(365 * day + 480))
+  (four, eight) = (after_new_year(365 * day + 240), after_new_year(365 * day + 480))
   kept = [four, eight].map(time => board.at(time).first()?.id else panic("the thin service has it"))
   ids = List.filled_by(job.entered.size, n => {
-    board.add(minute(job.entered[n]), u32(job.loaded.size + n))
+    board.add(after_new_year(job.entered[n]), u32(job.loaded.size + n))
   })
 
   check(board.last_before(four + 1h)?.id == kept[0] and board.next_after(eight - 1m)?.id == kept[1])
   check(board.get(kept[0]) == 365 * daily + 1 and board.get(kept[1]) == 365 * daily + 2)
   for n, id in ids { check(board.cancel(id) == u32(job.loaded.size + n)) }
   check_scan(board, job.loaded)
-}
-
-fn print_row(title: Str, cells: [Text]) {
-  Console.print(title.pad_end(24) + cells.map(cell => cell.pad_start(9)).join(""))
 }
 
 fn main() {

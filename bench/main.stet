@@ -5,6 +5,7 @@
 import departures { DepartureId, DepartureTable }
 import random
 import sorted { SortedMap }
+import ./shared/reporting { print_row }
 
 type Workload =
   | uniform
@@ -110,10 +111,6 @@ fn run_sorted_map(job: Job) -> Run {
   run.phase((edit sum) => for entry in map.iter() { mix(edit sum, entry.value) })
   run.phase((edit sum) => for key in keys { mix(edit sum, map.remove(key)) })
   run
-}
-
-fn print_row(title: Str, cells: [Text]) {
-  Console.print(title.pad_end(12) + cells.map(cell => cell.pad_start(13)).join(""))
 }
 
 fn report(workload: Workload, count: Int) {

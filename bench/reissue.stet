@@ -5,20 +5,15 @@
 
 import departures { DepartureTable }
 import random
+import ./shared/reporting { check }
+import ./shared/times { clock }
 
 const tag = 8_503_000
 const service_count = 8000
 const day_count = 365
-const new_year = Moment.from_seconds(1_798_761_600)
 
 // What the table held before. `crowd` is more trains at one time than a narrow slot can number.
 pub type Past = unused | strays | year | year_and_stray | crowd
-
-fn check(is_right: Bool) {
-  if not is_right { panic("the table gave a wrong answer") }
-}
-
-fn clock(hours: Int, minutes: Int) -> Moment { new_year + 1h * hours + 1m * minutes }
 
 fn micro(n: Int) -> Moment { Moment.checked_from_micros(n) else panic("not a Moment") }
 

@@ -2,6 +2,7 @@
 // test/short_scans.py has `stet eval` count their work, which doesn't depend on the machine.
 
 import departures { DepartureId, DepartureTable }
+import ./shared/times { minute }
 
 pub type Call =
   | next_after_cancellations
@@ -26,8 +27,6 @@ pub type Call =
 // A departure each minute, with a disturbance a third of the way through. `ids` are those of the
 // trains that it canceled or added, and trains `before` and `before + 1` are on each side of it.
 type Timetable { board: DepartureTable<Int>, before: Int, ids: List<DepartureId> }
-
-fn minute(n: Int) -> Moment { Moment.from_seconds(60 * n) }
 
 // The stretch is too short to make the table shrink, which would close it up.
 fn with_cancellations(count: Int) -> Timetable {

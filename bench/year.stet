@@ -3,11 +3,11 @@
 
 import departures { Departure, DepartureId, DepartureTable }
 import random
+import ./shared/times { new_year }
 
 const service_count = 8000
 const day_count = 365
 const round_count = 1_000_000
-const new_year = Moment.from_seconds(1_798_761_600)
 
 type Service { train: u32, after_midnight: Duration }
 
