@@ -2,7 +2,7 @@
 # A timetable that's 100 times as long may at most triple the work of the same adds and cancels.
 from measuring import added_work, costs, is_within
 
-PROGRAM, SMALL, LARGE, CALLS = "bench/changes.stet", 20000, 2000000, 4000
+PROGRAM, SMALL, LARGE, CALLS = "test_programs/cheap_changes.stet", 20000, 2000000, 4000
 
 sizes = f"each({SMALL}, {LARGE}), each(0, {CALLS})"
 cases = {

@@ -2,7 +2,8 @@
 # A table that's been mostly canceled doesn't keep the memory of its busiest day.
 from measuring import build, costs, is_within, peak_memory
 
-PROGRAM, BUILT, BUSIEST, KEPT = "bench/memory.stet", "tmp/memory_test", 1000000, 1000
+PROGRAM, BUILT = "test_programs/memory_returns.stet", "tmp/memory_test"
+BUSIEST, KEPT = 1000000, 1000
 
 build(PROGRAM, BUILT)
 

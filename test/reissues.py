@@ -4,7 +4,7 @@ import subprocess
 
 from measuring import added_work, build, costs, is_within, peak_memory
 
-PROGRAM, BUILT, YEAR = "bench/reissue.stet", "tmp/reissue_test", 365
+PROGRAM, BUILT, YEAR = "test_programs/reissues.stet", "tmp/reissue_test", 365
 
 build(PROGRAM, BUILT)
 subprocess.run([BUILT, "often"], check=True, timeout=10)

@@ -2,7 +2,7 @@
 # A rush hour or a canceled stretch that's 1,000 times as long may at most triple a call's work.
 from measuring import added_work, costs, is_within
 
-PROGRAM, SMALL, LARGE, CALLS = "bench/work.stet", 4000, 4000000, 100
+PROGRAM, SMALL, LARGE, CALLS = "test_programs/short_scans.stet", 4000, 4000000, 100
 
 cases = costs(PROGRAM, f"each(Call.all).make(each({SMALL}, {LARGE}), each(0, {CALLS}))")
 assert all(cost.result == "true" for cost in cases.values()), cases

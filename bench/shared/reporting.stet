@@ -1,4 +1,4 @@
-// How the benchmarks and the programs in test/programs/ report what they find.
+// How the benchmarks and the programs in test_programs/ report what they find.
 
 pub fn check(is_right: Bool) {
   if not is_right { panic("the table gave a wrong answer") }

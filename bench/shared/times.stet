@@ -1,4 +1,4 @@
-// The times that the benchmarks and the programs in test/programs/ share.
+// The times that the benchmarks and the programs in test_programs/ share.
 
 // The start of 2027, in UTC.
 pub const new_year = Moment.from_seconds(1_798_761_600)

@@ -2,7 +2,7 @@
 // test/cheap_changes.py has `stet eval` count their work, which doesn't depend on the machine.
 
 import departures { DepartureId, DepartureTable }
-import ./shared/times { minute }
+import ../bench/shared/times { minute }
 
 const per_minute = 8
 

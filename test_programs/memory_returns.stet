@@ -43,6 +43,6 @@ fn main() -> u8 {
     return if width.keep_tables(table_count, count) { 0 } else { 1 }
   }
 
-  Log.line("usage: memory narrow|wide TABLES DEPARTURES")
+  Log.line("usage: memory_returns narrow|wide TABLES DEPARTURES")
   2
 }

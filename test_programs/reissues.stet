@@ -5,8 +5,8 @@
 
 import departures { DepartureTable }
 import random
-import ./shared/reporting { check }
-import ./shared/times { clock }
+import ../bench/shared/reporting { check }
+import ../bench/shared/times { clock }
 
 const tag = 8_503_000
 const service_count = 8000
@@ -102,6 +102,6 @@ fn main() -> u8 {
     }
   }
 
-  Log.line("usage: reissue often|unused|strays|year|year_and_stray|crowd")
+  Log.line("usage: reissues often|unused|strays|year|year_and_stray|crowd")
   2
 }

@@ -2,8 +2,8 @@
 // It panics at a wrong answer. test/crowd.sh runs it against the clock.
 
 import departures { DepartureTable }
-import ./shared/reporting { check }
-import ./shared/times { clock }
+import ../bench/shared/reporting { check }
+import ../bench/shared/times { clock }
 
 const crowd_size = 1_000_000
 const page_size = 10

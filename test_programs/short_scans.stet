@@ -2,7 +2,7 @@
 // test/short_scans.py has `stet eval` count their work, which doesn't depend on the machine.
 
 import departures { DepartureId, DepartureTable }
-import ./shared/times { minute }
+import ../bench/shared/times { minute }
 
 pub type Call =
   | next_after_cancellations
