@@ -177,7 +177,7 @@ Both tables of times were measured when an id took 16 bytes. The calls take abou
 
 SortedMap is faster at loading times that are already in order, and much faster if they're in reverse.
 
-`stet build bench/filling.stet -o tmp/filling && tmp/filling` times entering a year ahead of later trains. That's 365 days one after another, each with 8,000 trains in no order. A thin service is already on those days, with a train every four hours. These are the best of three runs.
+`stet build bench/entering.stet -o tmp/entering && tmp/entering` times entering a year ahead of later trains. That's 365 days one after another, each with 8,000 trains in no order. A thin service is already on those days, with a train every four hours. These are the best of three runs.
 
 | Milliseconds to enter a year | No thin service | With one |
 |-|-|-|
@@ -194,7 +194,7 @@ Entering days ahead of later trains takes at most five times as long as in an em
 
 Adds that keep crowding at many different times cause wider refits as the table grows. With 40 times taking turns, an add takes about 350 ns at 60,000 departures and up to 2,200 at 4 million.
 
-**The slowest order that's known** is 40 planners who take turns, with each entering its own days in time order. A year then takes about 8 seconds, or 2,900 ns an add, with or without a thin service. Whole days in a shuffled order take about 2 seconds. `tmp/filling orders` times those and 13 other orders.
+**The slowest order that's known** is 40 planners who take turns, with each entering its own days in time order. A year then takes about 8 seconds, or 2,900 ns an add, with or without a thin service. Whole days in a shuffled order take about 2 seconds. `tmp/entering orders` times those and 13 other orders.
 
 **An occasional add or cancel pauses for the whole table,** so a live board has to allow for that. In a year of 2.92 million trains that was loaded in order, the first add among them takes about 40 ms, or 60 to 150 ms if the trains are `Text`. The pause grows with the table, to between 60 and 100 ms at two years, or about 200 ms with `Text`. Entering another year has about five such pauses. An add that makes the step finer takes about as long.
 
@@ -239,7 +239,7 @@ These are only tested:
 - **That `new`, `add`, `cancel` and `clear` return.** Their indexes, arithmetic and conversions that aren't proved safe are checked at run time, and so is that a refit leaves a gap for the add that needed one. The tests compare every call with a plain list, with times that arrive in 16 patterns, and add, cancel and ask with a function fitted to another timetable. The scripts in test/ run the planner's full year, and compare 200,000 departures with a SortedMap.
 - **That scans stay short.** No limit on time is proved. test/short_scans.py counts the work of `next_after`, `last_before`, `cancel`, and starting a scan in either direction from a time or an id, at a rush hour, a crowded time or a canceled stretch. It may at most triple when the table and the disturbance are 1,000 times as large. test/crowd.sh pages both ways through a million trains at one time, cancels them and asks across where they were, in under 10 seconds.
 - **That adds and cancels stay cheap.** test/cheap_changes.py counts the work of 4,000 adds, with and without cancels, at a timetable's ends, in mid-season and on each side of a closure. It may at most triple when the timetable and the closure are 100 times as long.
-- **That entering days ahead of later trains stays quick.** test/filling_in.py counts the work of entering a year. A thin service may at most double it, and between two seasons or last day first it may be at most five times that in an empty table. test/entry_orders.py enters 100 days in 15 orders, among five spacings of thin service. With a later season, a thin service may at most double the work of any of them. Ten of the orders are held to the five times, and the rest to between 8 and 25.
+- **That entering days ahead of later trains stays quick.** test/entering_speed_year.py counts the work of entering a year. A thin service may at most double it, and between two seasons or last day first it may be at most five times that in an empty table. test/entering_speed_orders.py enters 100 days in 15 orders, among five spacings of thin service. With a later season, a thin service may at most double the work of any of them. Ten of the orders are held to the five times, and the rest to between 8 and 25.
 - **That memory comes back.** test/memory_returns.py cancels all but 1,000 of a million departures, in narrow slots and in wide ones. Keeping 20 such tables has to peak at under twice the memory of one, and each may hold at most four times what a new table of 1,000 does.
 - **That a cleared table is as good as new.** The tests compare it with a new table, slot for slot. test/reissues.py clears a year, stray times and 16 million trains at one time, and loads a year after each. The table's memory and the work of loading may be at most a tenth over a new table's. It also clears one table 100,000 times, and then a million trains, in under 10 seconds.
 - That the board with "Earlier" and "Later" pages runs as shown (test/readme_pages.py), and the tags that a `WrongTag` reports.

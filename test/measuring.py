@@ -1,6 +1,6 @@
 # What the scripts beside this file share. It isn't a test itself.
 #
-# A script runs the program in test_programs/ that has its name, or else a benchmark.
+# A script runs the program in test_programs/ whose name its own starts with, or else a benchmark.
 # `stet eval` counts a program's work, and its heap to the byte. Neither depends on the machine.
 import collections
 import json

@@ -1,18 +1,18 @@
-// Enters trains into a stretch of days that may have a thin service already, and later trains after
-// it. It times each case, or given `orders` each order of adding, and panics at a wrong answer. The
-// scripts in test/ also have `stet eval` count their work, which doesn't depend on the machine.
+// Jobs that enter trains into a stretch of days, which may have a thin service already and later
+// trains after it. bench/entering.stet times them, and the scripts named test/entering_* check
+// them.
 
 import departures { DepartureTable }
 import random
-import ./shared/reporting { check, print_row }
-import ./shared/times { after_new_year }
+import ./reporting { check }
+import ./times { after_new_year }
 
-const day = 1440
-const daily = 8000
+pub const day = 1440
+pub const daily = 8000
 
 // The trains at `loaded` are added in time order, and then those at `entered` as they come. These
 // are minutes, and a train's number is its place in the two lists.
-data Job { loaded: List<Int>, entered: List<Int> }
+pub data Job { loaded: List<Int>, entered: List<Int> }
 
 // Each season is a number of days, and how many trains are spread evenly over each of them.
 fn minutes_of(seasons: [(Int, Int)]) -> List<Int> {
@@ -102,29 +102,25 @@ fn in_turns(lists: [List<Int>]) -> List<Int> {
 
 // A season and a stretch ten times as long, which has `thin` trains a day and `later` busy days
 // after it. Another season is entered in the middle of the stretch.
-fn Order.job(self, days: Int, thin: Int, later: Int, seed: u32) -> Job {
+pub fn Order.job(self, days: Int, thin: Int, later: Int, seed: u32) -> Job {
   Job {
     loaded: minutes_of([(days, daily), (10 * days, thin), (later, daily)]),
     entered: @minutes(5 * days, days, seed),
   }
 }
 
-pub fn Order.run(self, days: Int, thin: Int, later: Int, seed: u32, only_loads: Bool) -> Int {
-  @job(days, thin, later, seed).run(only_loads)
-}
-
-fn Job.load(self) -> DepartureTable<u32> {
+pub fn Job.load(self) -> DepartureTable<u32> {
   var board = DepartureTable<u32>.new()
   for train, time in @loaded { board.add(after_new_year(time), u32(train)) }
   board
 }
 
-fn Job.enter(self, edit board: DepartureTable<u32>) {
+pub fn Job.enter(self, edit board: DepartureTable<u32>) {
   for n, time in @entered { board.add(after_new_year(time), u32(@loaded.size + n)) }
 }
 
 // Checks that a table has the trains at `minutes`, by time and then in the order they were added.
-fn check_scan(board: DepartureTable<u32>, minutes: [Int]) {
+pub fn check_scan(board: DepartureTable<u32>, minutes: [Int]) {
   var last = (Int.min_value(), 0), count = 0
   for found in board.iter() {
     next = (minutes[found.train], Int(found.train))
@@ -133,13 +129,6 @@ fn check_scan(board: DepartureTable<u32>, minutes: [Int]) {
   }
 
   check(count == minutes.size and board.size == count)
-}
-
-// Returns the table's size. A run that only loads it gives the work to leave out.
-fn Job.run(self, only_loads: Bool) -> Int {
-  var board = @load()
-  if not only_loads { @enter(edit board) }
-  board.size
 }
 
 pub type Case =
@@ -152,7 +141,7 @@ pub type Case =
   | thin_journeys
 
 // Without its thin service, a stretch is as long but has no trains.
-fn Case.job(self, is_thin: Bool, seed: u32) -> Job {
+pub fn Case.job(self, is_thin: Bool, seed: u32) -> Job {
   year = (365, daily)
   season = (182, 6 * day)
   (hourly, sparse) = if is_thin { (24, 6) } else { (0, 0) }
@@ -176,60 +165,7 @@ fn Case.job(self, is_thin: Bool, seed: u32) -> Job {
   Job { loaded, entered }
 }
 
-pub fn Case.run(self, is_thin: Bool, seed: u32, only_loads: Bool) -> Int {
-  @job(is_thin, seed).run(only_loads)
-}
-
-// Returns the milliseconds that the adds take, at best of three tries.
-fn Job.time(self) -> Int {
-  all = @loaded + @entered
-  var best = 24h
-  for _ in 0..3 {
-    var board = @load()
-    start = Clock.monotonic()
-    @enter(edit board)
-    best = min(best, Clock.monotonic() - start)
-    check_scan(board, all)
-  }
-
-  best.ms()
-}
-
-// Enters a year among a thin service's trains, and cancels it again.
-fn check_thin_trains_stay() {
-  job = Case.thin_stretch.job(true, 1)
-  var board = job.load()
-  (four, eight) = (after_new_year(365 * day + 240), after_new_year(365 * day + 480))
-  kept = [four, eight].map(time => board.at(time).first()?.id else panic("the thin service has it"))
-  ids = List.filled_by(job.entered.size, n => {
-    board.add(after_new_year(job.entered[n]), u32(job.loaded.size + n))
-  })
-
-  check(board.last_before(four + 1h)?.id == kept[0] and board.next_after(eight - 1m)?.id == kept[1])
-  check(board.get(kept[0]) == 365 * daily + 1 and board.get(kept[1]) == 365 * daily + 2)
-  for n, id in ids { check(board.cancel(id) == u32(job.loaded.size + n)) }
-  check_scan(board, job.loaded)
-}
-
-fn main() {
-  print_row("Milliseconds", ["no thin", "thin"])
-  if Env.args() is [arg] and "{arg}" == "orders" {
-    for order in Order.all {
-      print_row(order.name, [0, 6].map(thin => "{order.job(365, thin, 30, 1).time()}"))
-    }
-
-    return
-  }
-
-  for case in Case.all {
-    thin = if case is :empty_table | :empty_table_backward | :between_seasons {
-      ""
-    } else {
-      "{case.job(true, 1).time()}"
-    }
-
-    print_row(case.name, ["{case.job(false, 1).time()}", thin])
-  }
-
-  check_thin_trains_stay()
+// Whether the case has a stretch that a thin service can run in.
+pub fn Case.can_be_thin(self) -> Bool {
+  self is not :empty_table | :empty_table_backward | :between_seasons
 }

@@ -3,7 +3,7 @@
 # and after its days, the work stays within a few times that of entering them into an empty table.
 from measuring import added_work, costs, each, is_within
 
-PROGRAM = "bench/filling.stet"
+PROGRAM = "test_programs/entering_speed.stet"
 DAYS, THIN, LATER, SEED = 100, (0, 1, 6, 24, 144), (0, 10), 7
 
 # The limit is five times for the rest.
@@ -24,8 +24,8 @@ def work_of(call, arguments):
     return added_work(cases, baseline="true")
 
 
-usual = work_of("Case.empty_table.run", "false")[()] * DAYS // 365
-work = work_of("each(Order.all).run", f"{DAYS}, {each(THIN)}, {each(LATER)}")
+usual = work_of("enter_year", "Case.empty_table, false")[()] * DAYS // 365
+work = work_of("enter_in_order", f"each(Order.all), {DAYS}, {each(THIN)}, {each(LATER)}")
 
 too_slow = []
 for order, thin, later in work:

@@ -3,7 +3,7 @@
 # of later trains may take at most five times the work of entering it into an empty table.
 from measuring import added_work, costs, each, is_within
 
-PROGRAM, SEEDS = "bench/filling.stet", (1, 2, 3)
+PROGRAM, SEEDS = "test_programs/entering_speed.stet", (1, 2, 3)
 
 # Each case has the size that its table ends with.
 AHEAD = {"between_seasons": 6064960, "empty_table_backward": 2920000}
@@ -17,7 +17,7 @@ THIN = {
 
 def run(names, is_thin):
     """Returns each case's cost, and the work of its adds. The last choice is to skip those."""
-    line = f"{each(names, 'Case.')}.run({is_thin}, {each(SEEDS)}, each(false, true))"
+    line = f"enter_year({each(names, 'Case.')}, {is_thin}, {each(SEEDS)}, each(false, true))"
     cases = costs(PROGRAM, line)
     assert all(cost.result.isdigit() for cost in cases.values()), cases
     return cases, added_work(cases, baseline="true")
