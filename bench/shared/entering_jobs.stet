@@ -119,12 +119,14 @@ pub fn Job.enter(self, edit board: DepartureTable<u32>) {
   for n, time in @entered { board.add(after_new_year(time), u32(@loaded.size + n)) }
 }
 
-// Checks that a table has the trains at `minutes`, by time and then in the order they were added.
+// Checks that a table has the trains at `minutes`, by time and then in the order they were added,
+// and that each one's id finds it.
 pub fn check_scan(board: DepartureTable<u32>, minutes: [Int]) {
   var last = (Int.min_value(), 0), count = 0
   for found in board.iter() {
     next = (minutes[found.train], Int(found.train))
     check(last < next and found.time == after_new_year(next.0))
+    check(board.get(found.id) == found.train)
     (last, count) = (next, count + 1)
   }
 
