@@ -321,6 +321,8 @@ pub inline fn Occupancy.nearest_gap(self, edge: Int) -> Int? {
   after = window(word, @slots.get(index + 1) else 0, offset)
   before = window(@slots.get(index - 1) else u64.max_value(), word, offset)
   proof runs_of_ones(after, before)
+
+  // The two windows are the 64 slots on each side of the edge.
   prove every slot in edge..edge + 64 { has_bit(after, slot - edge) == @has(slot) }
   prove every slot in edge - 64..edge {
     has_bit(before, slot - edge + 64) == (slot < 0 or @has(slot))

@@ -95,9 +95,7 @@ fn DepartureTable.refit(edit self, region: Region, new_end: Int, forecast: Forec
     grow_indexes(edit @occupancy, edit @curve, new_end)
   }
 
-  prove is_gathered(@slots.cells(), @occupancy, region.start, region.start + region.count, new_end)
   spec gathered = @slots.cells()
-  prove identical(listing_of(gathered, @scale), (old self).listing())
   @slots.spread(edit @occupancy, region.start, region.count, new_end, reserve)
   proof same_taken_same_listing(gathered, @slots.cells(), @scale)
   proof slots_follow_listing(@slots.cells(), @occupancy, @scale, @serials)

@@ -284,7 +284,6 @@ simd fn time_gaps<K: Plain + Ordered, S, T: Owned>(
 
   last = min(end, items.size - 1)
   for word in reverse start / 64..last.ceil_div(64) {
-    invariant same_outside(items, old items, start, end)
     invariant only_gaps_differ(items, old items)
       and in_order_around(items, start, min(word * 64, last))
 

@@ -163,6 +163,8 @@ proof fn resizing_keeps_listing<T: Owned>(before: [Cell<T>], after: [Cell<T>], s
 
   listing_splits(after, scale, kept)
   gaps_list_nothing(before[kept..], scale)
+
+  // New gaps list nothing, just as the dropped ones did.
   gaps_list_nothing(after[kept..], scale)
 }
 

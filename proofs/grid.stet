@@ -62,12 +62,7 @@ proof fn Grid.bracket_is_at_knots<T: Owned>(self, cells: [Cell<T>], size: Size, 
   knot = max(min(@interval_of(tick), @offsets.size - 1), 0)
   group = knot / group_size
   prove @has_knot(group * group_size, @slot_at(cells, group * group_size))
-  if group + 1 < @bases.slots().size {
-    prove @has_knot((group + 1) * group_size, @slot_at(cells, (group + 1) * group_size))
-  }
-
   @knot_is_exact(cells, knot)
-  if knot + 1 < @offsets.size { @knot_is_exact(cells, knot + 1) }
   @slots_rise(cells, knot, knot + 1)
 }
 
@@ -76,8 +71,6 @@ pub proof fn Grid.bracket_has_edge<T: Owned>(self, cells: [Cell<T>], size: Size,
   claim if @bracket(tick, size) returns found { found.low <= edge_of(cells, tick) <= found.high }
 
   @bracket_is_at_knots(cells, size, tick)
-  (low, high) = @ends_of(cells, @interval_of(tick))
-  if low >= 0 { edge_never_falls(cells, @exact_tick(low), tick) }
 }
 
 // A later tick has a later bracket, or else the same one and a home that's no earlier. The home in
@@ -103,6 +96,7 @@ pub proof fn Grid.brackets_never_fall<T: Owned>(
   prove interval <= later_interval
   (ends, later_ends) = (@ends_of(cells, interval), @ends_of(cells, later_interval))
   if ends.1 <= later_ends.0 {
+    // The brackets are at different knots, and later knots have later slots.
     @slots_rise(cells, ends.1, later_ends.0)
   } else {
     prove ends == later_ends
@@ -165,11 +159,6 @@ proof fn Grid.moved_is_true<T: Owned>(
   }
 
   claim @is_true(cells)
-
-  prove every knot in 0..@offsets.size { @has_knot(knot, edge_of(cells, @exact_tick(knot))) } by {
-    head = knot / group_size * group_size
-    prove before.has_knot(head, edge_of(old_cells, @exact_tick(head)))
-  }
 }
 
 pub proof fn Grid.replaced_is_true<T: Owned>(

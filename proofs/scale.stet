@@ -17,7 +17,11 @@ proof fn reciprocal_divides(reciprocal: Int, unit: Unit, shift: Int, n: Int) {
   error = reciprocal * unit - scale
   prove 0 <= n * error < scale
   quotient = n / unit
+
+  // `n` is at least this quotient's multiple of the unit.
   prove quotient * unit * scale <= n * scale
+
+  // It's also short of the next one's.
   prove (n + 1) * scale <= (quotient + 1) * unit * scale
 
   // So the rounding error is too small to carry the product into the next quotient.
